@@ -1,0 +1,3 @@
+# Pump Spares Within Reach
+
+An HTTP service on Postgres that tracks hand pump parts in village shops.

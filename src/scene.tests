@@ -1,0 +1,40 @@
+// Helpers for tests that run the real server beside an empty database, on a simulated network.
+import json
+import keys { FakeKeys }
+import server/db { Schema }
+import server/scenarios { Reply, TestClient, as_user }
+import server/test_db
+import ./database
+import ./main
+
+const admin_token: Str = "the admin's token for tests"
+
+// The test database accepts any client, so its password is empty.
+pub fn fake_keys() -> FakeKeys {
+  FakeKeys.with_keys([("DATABASE_URL", "".bytes), ("ADMIN_TOKEN", admin_token.bytes)])
+}
+
+pub fn with_server(scene: fn()) { test_db.run(main.main, database.Migrations.steps, scene) }
+
+fn with_token(name: Str, token: Str) -> TestClient {
+  as_user(name).with_header("authorization", "Bearer {token}")
+}
+
+pub fn admin() -> TestClient { with_token("admin", admin_token) }
+
+// Has the coordinator add something, and returns its id.
+pub fn add(path: Str, body: Str) -> Int {
+  reply = admin().post(path, body)
+  expect reply.status() == 201
+  reply.int_at("id")
+}
+
+pub fn named(name: Str) -> Text { json.object().put("name", name).finish() }
+
+fn sign_in(name: Str, account: Int) -> TestClient {
+  with_token(name, admin().post("/accounts/{account}/token", "").text_at("token"))
+}
+
+pub fn add_mechanic(name: Str) -> TestClient {
+  sign_in(name, add("/accounts", json.object().put("name", name).put("role", "mechanic").finish()))
+}
