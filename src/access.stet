@@ -58,3 +58,21 @@ pub type Parts {}
 Parts is tables.Shared { name = "part" }
 pub fn parts() -> sql.Rows<Parts> { Parts.rows().read_only() }
 pub fn parts_for(_: Coordinator) -> sql.Writable<Parts, sql.Everyone> { Parts.rows() }
+
+pub type Models {}
+Models is tables.Shared { name = "model" }
+pub fn models() -> sql.Rows<Models> { Models.rows().read_only() }
+pub fn models_for(_: Coordinator) -> sql.Writable<Models, sql.Everyone> { Models.rows() }
+
+pub type Repairs {}
+Repairs is tables.Shared { name = "repair" }
+pub fn repairs() -> sql.Rows<Repairs> { Repairs.rows().read_only() }
+pub fn repairs_for(_: Coordinator) -> sql.Writable<Repairs, sql.Everyone> { Repairs.rows() }
+
+pub type RepairParts {}
+RepairParts is tables.Shared { name = "repair_part" }
+pub fn repair_parts() -> sql.Rows<RepairParts> { RepairParts.rows().read_only() }
+
+pub fn repair_parts_for(_: Coordinator) -> sql.Writable<RepairParts, sql.Everyone> {
+  RepairParts.rows()
+}

@@ -1,20 +1,97 @@
-// The parts that the charity supplies.
+// The parts that the charity supplies, the models of pump, and the parts that each repair needs.
 import error
 import json { Json }
-import server/db { Tx }
-import server/http { Created }
+import sql { Row }
+import server/db { Page, Tx }
+import server/http { Created, SignedIn }
 import server/verbs { Verbs }
 import ./access { Coordinator }
-import ./api { Added, Name }
+import ./api { Added, Line, Name, Named, NewName, Paging, SomeLines }
 
-pub fn add_routes(edit router: http.Router<Text>) { router.change("POST /parts", add_part) }
+pub fn add_routes(edit router: http.Router<Text>) {
+  router.read("GET /parts", list_parts)
+  router.change("POST /parts", add_part)
+  router.read("GET /models", list_models)
+  router.change("POST /models", add_model)
+  router.query("GET /models/:id", show_model)
+  router.change("POST /models/:id/repairs", add_repair)
+  router.change("PUT /repairs/:id", replace_repair)
+  router.change("DELETE /repairs/:id", remove_repair)
+}
 
-data NewName is Json { name: Name }
+fn list_parts(_: SignedIn<Text>, paging: Paging) -> Page<Named> {
+  db.page<Named>(access.parts(), "id", paging.page())
+}
 
 fn add_part(coordinator: Coordinator, edit tx: Tx, new: NewName) -> Created<Added> {
   added = tx.execute_one<Added>("""
     insert into {access.parts_for(coordinator)} (name) values ({new.name})
     on conflict (name) do nothing returning id
     """)
+
   Created(added else fail error.conflict(code: "name_taken"))
+}
+
+fn list_models(_: SignedIn<Text>, paging: Paging) -> Page<Named> {
+  db.page<Named>(access.models(), "id", paging.page())
+}
+
+fn add_model(coordinator: Coordinator, edit tx: Tx, new: NewName) -> Created<Added> {
+  added = tx.execute_one<Added>("""
+    insert into {access.models_for(coordinator)} (name) values ({new.name})
+    on conflict (name) do nothing returning id
+    """)
+
+  Created(added else fail error.conflict(code: "name_taken"))
+}
+
+data RepairView is Json { id: Int, name: Text, parts: List<Line> }
+data ModelView is Json { id: Int, name: Text, repairs: List<RepairView> }
+
+fn show_model(_: SignedIn<Text>, edit tx: Tx, id: Int) -> ModelView {
+  model = error.found(tx.find<Named>(access.models(), id))
+  found = tx.all<Named>("select * from {access.repairs()} where model_id = {id} order by id")
+
+  var repairs = List<RepairView>()
+  for repair in found {
+    parts = tx.all<Line>(
+      "select * from {access.repair_parts()} where repair_id = {repair.id} order by part_id"
+    )
+    repairs.push(RepairView { id: repair.id, name: repair.name, parts })
+  }
+
+  ModelView { id, name: model.name, repairs }
+}
+
+// A repair has to need a part, or it would count as covered everywhere.
+data NewRepair is Json { name: Name, parts: SomeLines }
+
+fn add_repair(coordinator: Coordinator, edit tx: Tx, id: Int, new: NewRepair) -> Created<Added> {
+  model = error.found(tx.find<Named>(access.models(), id))
+  added = tx.execute_one<Added>("""
+    insert into {access.repairs_for(coordinator)} (model_id, name) values ({model.id}, {new.name})
+    on conflict (model_id, name) do nothing returning id
+    """)
+    else fail error.conflict(code: "name_taken")
+
+  set_parts(coordinator, edit tx, added.id, new.parts)
+  Created(added)
+}
+
+fn replace_repair(coordinator: Coordinator, edit tx: Tx, id: Int, new: NewRepair) {
+  tx.must_change("update {access.repairs_for(coordinator)} set name = {new.name} where id = {id}")
+  set_parts(coordinator, edit tx, id, new.parts)
+}
+
+fn remove_repair(coordinator: Coordinator, edit tx: Tx, id: Int) {
+  tx.must_change("delete from {access.repairs_for(coordinator)} where id = {id}")
+}
+
+data RepairPart is Row { repair_id: Int, line: Line }
+
+fn set_parts(coordinator: Coordinator, edit tx: Tx, repair_id: Int, parts: [Line]) {
+  api.check_parts(edit tx, parts)
+  rows = access.repair_parts_for(coordinator)
+  tx.execute("delete from {rows} where repair_id = {repair_id}")
+  _ = tx.insert_all(rows, parts.map(line => RepairPart { repair_id, line }))
 }

@@ -1,6 +1,6 @@
 import keys
 import server/scenarios
-import ./scene { add, add_mechanic, admin, named, with_server }
+import ./scene { add, add_mechanic, admin, lines, named, repair, with_server }
 
 with scenarios, Keys, keys.KeyChecks = scene.fake_keys()
 
@@ -10,5 +10,35 @@ test "only a coordinator adds a part, and its name is its own" {
     _ = add("/parts", named("U-seal"))
     expect admin().post("/parts", named("U-seal")).text_at("code") == "name_taken"
     expect admin().post("/parts", named(" ")).status() == 400
+  })
+}
+
+test "a repair's parts list can be read, replaced and removed" {
+  with_server(() => {
+    (seal, rod) = (add("/parts", named("U-seal")), add("/parts", named("Rod")))
+    model = "/models/{add("/models", named("Afridev"))}"
+    id = add("{model}/repairs", repair("Plunger", [(rod, 1), (seal, 2)]))
+    expect admin().get(model).json_at("repairs.0.parts") == lines([(seal, 2), (rod, 1)])
+
+    expect admin().put("/repairs/{id}", repair("Seals", [(seal, 3)])).status() == 204
+    expect admin().get(model).text_at("repairs.0.name") == "Seals"
+    expect admin().get(model).json_at("repairs.0.parts") == lines([(seal, 3)])
+
+    expect admin().delete("/repairs/{id}").status() == 204
+    expect admin().get(model).int_at("repairs.size") == 0
+    expect admin().put("/repairs/{id}", repair("Seals", [(seal, 3)])).status() == 404
+  })
+}
+
+test "a repair needs known parts, each listed once, and at least one" {
+  with_server(() => {
+    seal = add("/parts", named("U-seal"))
+    model = "/models/{add("/models", named("Afridev"))}"
+    bad: List<List<(Int, Int)>> = [[], [(seal, 0)], [(seal, 1), (seal, 1)], [(99, 1)]]
+    for parts in bad {
+      expect admin().post("{model}/repairs", repair("Seals", parts)).status() == 400
+    }
+
+    expect admin().get(model).int_at("repairs.size") == 0
   })
 }

@@ -27,5 +27,21 @@ pub Migrations is db.Schema {
       "create_part",
       "create table part (id bigserial primary key, name text not null unique)",
     ),
+    db.step(
+      "create_repair",
+      """
+        create table model (id bigserial primary key, name text not null unique);
+        create table repair (
+          id bigserial primary key,
+          model_id bigint not null references model,
+          name text not null,
+          unique (model_id, name));
+        create table repair_part (
+          repair_id bigint not null references repair on delete cascade,
+          part_id bigint not null references part,
+          quantity bigint not null check (quantity > 0),
+          primary key (repair_id, part_id))
+        """,
+    ),
   ]
 }

@@ -38,3 +38,14 @@ fn sign_in(name: Str, account: Int) -> TestClient {
 pub fn add_mechanic(name: Str) -> TestClient {
   sign_in(name, add("/accounts", json.object().put("name", name).put("role", "mechanic").finish()))
 }
+
+// The JSON for a list of (part, quantity).
+pub fn lines(parts: [(Int, Int)]) -> Text {
+  items =
+    parts.map(((part, count)) => json.object().put("part_id", part).put("quantity", count).finish())
+  "[{items.join(",")}]"
+}
+
+pub fn repair(name: Str, parts: [(Int, Int)]) -> Text {
+  "\{\"name\":{json.quote(name)},\"parts\":{lines(parts)}}"
+}
