@@ -76,3 +76,37 @@ pub fn repair_parts() -> sql.Rows<RepairParts> { RepairParts.rows().read_only() 
 pub fn repair_parts_for(_: Coordinator) -> sql.Writable<RepairParts, sql.Everyone> {
   RepairParts.rows()
 }
+
+pub type Shops {}
+Shops is tables.Shared { name = "shop" }
+pub fn shops() -> sql.Rows<Shops> { Shops.rows().read_only() }
+pub fn shops_for(_: Coordinator) -> sql.Writable<Shops, sql.Everyone> { Shops.rows() }
+
+pub type Communities {}
+Communities is tables.Shared { name = "community" }
+pub fn communities() -> sql.Rows<Communities> { Communities.rows().read_only() }
+
+pub fn communities_for(_: Coordinator) -> sql.Writable<Communities, sql.Everyone> {
+  Communities.rows()
+}
+
+pub type TravelTimes {}
+TravelTimes is tables.Shared { name = "travel_time" }
+pub fn travel_times() -> sql.Rows<TravelTimes> { TravelTimes.rows().read_only() }
+
+pub fn travel_times_for(_: Coordinator) -> sql.Writable<TravelTimes, sql.Everyone> {
+  TravelTimes.rows()
+}
+
+pub type Pumps {}
+Pumps is tables.Shared { name = "pump" }
+pub fn pumps() -> sql.Rows<Pumps> { Pumps.rows().read_only() }
+pub fn pumps_for(_: Coordinator) -> sql.Writable<Pumps, sql.Everyone> { Pumps.rows() }
+
+pub type TravelLimit {}
+TravelLimit is tables.Shared { name = "travel_limit" }
+pub fn travel_limit() -> sql.Rows<TravelLimit> { TravelLimit.rows().read_only() }
+
+pub fn travel_limit_for(_: Coordinator) -> sql.Writable<TravelLimit, sql.Everyone> {
+  TravelLimit.rows()
+}

@@ -43,5 +43,32 @@ pub Migrations is db.Schema {
           primary key (repair_id, part_id))
         """,
     ),
+    db.step(
+      "create_places",
+      """
+        create table shop (id bigserial primary key, name text not null unique);
+        create table community (
+          id bigserial primary key,
+          name text not null,
+          people bigint not null check (people >= 0));
+        create table travel_time (
+          community_id bigint not null references community,
+          shop_id bigint not null references shop,
+          minutes bigint not null check (minutes >= 0),
+          primary key (community_id, shop_id));
+        create index travel_time_by_shop on travel_time (shop_id);
+        create table pump (
+          id bigserial primary key,
+          name text not null,
+          community_id bigint not null references community,
+          model_id bigint not null references model,
+          is_retired boolean not null);
+        create index pump_by_community on pump (community_id, id);
+        create table travel_limit (
+          id boolean primary key check (id),
+          minutes bigint not null check (minutes >= 0));
+        insert into travel_limit values (true, 60)
+        """,
+    ),
   ]
 }

@@ -49,3 +49,18 @@ pub fn lines(parts: [(Int, Int)]) -> Text {
 pub fn repair(name: Str, parts: [(Int, Int)]) -> Text {
   "\{\"name\":{json.quote(name)},\"parts\":{lines(parts)}}"
 }
+
+// The JSON for a community, whose travel times are (shop, minutes).
+pub fn community(name: Str, people: Int, travel_times: [(Int, Int)]) -> Text {
+  times = travel_times.map(((shop, minutes)) => "\{\"shop_id\":{shop},\"minutes\":{minutes}}")
+  "\{\"name\":{json.quote(name)},\"people\":{people},\"travel_times\":[{times.join(",")}]}"
+}
+
+pub fn pump(community_id: Int, model_id: Int, is_retired: Bool = false) -> Text {
+  json.object()
+    .put("name", "Borehole")
+    .put("community_id", community_id)
+    .put("model_id", model_id)
+    .put("is_retired", is_retired)
+    .finish()
+}
