@@ -5,13 +5,16 @@ import json { Json }
 import keys
 import sql { Row }
 import server/auth
-import server/http { Staff }
+import server/db { Tx }
+import server/http { SignedIn, Staff }
+import server/row
 import server/tables
+import server/verbs
 
 // ## Callers
 
 // In order of rank, since the library knows a role by its number.
-pub type Role = mechanic | coordinator
+pub type Role = mechanic | shopkeeper | coordinator
 pub Role is Json
 pub Role is Row
 
@@ -36,6 +39,21 @@ pub fn sign_in(request: http.SignInRequest, admin_token: keys.Key) -> auth.SignI
     owner = Accounts.whole().find_by_token<TokenOwner>("token_hash", hash) else return :unknown
     :found("{owner.id}", Int(owner.role))
   })
+}
+
+pub data Account is Json, Row { id: Int, name: Text, role: Role, shop_id: Int? }
+
+// Anyone who's signed in, for the routes where their role and their shop matter.
+pub check Person { pub account: Account }
+
+pub Person is verbs.Caller<Text> {
+  checks = ["account"]
+
+  fn admit(take by: SignedIn<Text>, _given: (), edit tx: Tx) -> Person {
+    Person {
+      account: row.required(tx.one<Account>("select * from {Accounts.readable(by.owner())}")),
+    }
+  }
 }
 
 // ## Tables

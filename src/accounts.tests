@@ -1,6 +1,6 @@
 import keys
 import server/scenarios { anonymous }
-import ./scene { add_mechanic, admin, named, with_server }
+import ./scene { add, add_mechanic, add_shopkeeper, admin, named, with_server }
 
 with scenarios, Keys, keys.KeyChecks = scene.fake_keys()
 
@@ -11,5 +11,26 @@ test "only a coordinator hands out tokens, and a new token ends the last one" {
     expect mphatso.post("/accounts/2/token", "").status() == 403
     expect admin().post("/accounts/2/token", "").status() == 201
     expect mphatso.post("/accounts/2/token", "").status() == 401
+  })
+}
+
+test "a shopkeeper has a shop, and nobody else does" {
+  with_server(() => {
+    shop = add("/shops", named("Mpale"))
+    expect add_shopkeeper("grace", shop).get("/me").int_at("shop_id") == shop
+
+    expect admin().post("/accounts", `{"name":"a","role":"shopkeeper"}`).status() == 400
+    expect admin().post("/accounts", `{"name":"a","role":"shopkeeper","shop_id":9}`).status() == 400
+    expect admin().post("/accounts", `{"name":"a","role":"mechanic","shop_id":1}`).status() == 400
+    expect admin().get("/accounts").int_at("items.size") == 2
+  })
+}
+
+test "someone whose token was ended can't sign in" {
+  with_server(() => {
+    mphatso = add_mechanic("mphatso")
+    expect mphatso.get("/me").text_at("role") == "mechanic"
+    expect admin().delete("/accounts/2/token").status() == 204
+    expect mphatso.get("/me").status() == 401
   })
 }

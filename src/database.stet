@@ -70,5 +70,13 @@ pub Migrations is db.Schema {
         insert into travel_limit values (true, 60)
         """,
     ),
+    db.step(
+      "add_shopkeepers",
+      """
+        alter table account
+          add column shop_id bigint references shop,
+          add constraint shopkeeper_has_shop check ((role = 'shopkeeper') = (shop_id is not null))
+        """,
+    ),
   ]
 }
