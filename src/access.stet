@@ -1,6 +1,7 @@
 // Who is calling, and which rows they may reach. A statement takes each table from one of these
 // functions, so a handler can't write to one without the caller that's needed.
 
+import error
 import json { Json }
 import keys
 import sql { Row }
@@ -10,6 +11,7 @@ import server/http { SignedIn, Staff }
 import server/row
 import server/tables
 import server/verbs
+import ./shelf { Kind }
 
 // ## Callers
 
@@ -54,6 +56,28 @@ pub Person is verbs.Caller<Text> {
       account: row.required(tx.one<Account>("select * from {Accounts.readable(by.owner())}")),
     }
   }
+}
+
+// Leave to change one shop's stock.
+pub check Permit { pub account_id: Int, pub shop_id: Int }
+
+fn Account.runs(self, shop_id: Int) -> Bool {
+  @role == :coordinator or (@role == :shopkeeper and @shop_id == shop_id)
+}
+
+// A coordinator may report anything, since not every shopkeeper or mechanic has a phone.
+pub fn Person.permit_to_report(self, kind: Kind, shop_id: Int) -> Permit {
+  claim succeeds == match @account.role {
+    :mechanic => kind == :fitting
+    :shopkeeper => kind != :fitting and @account.shop_id == shop_id
+    :coordinator => true
+  }
+
+  claim if succeeds { result.shop_id == shop_id }
+
+  is_allowed = if kind == :fitting { @account.role != :shopkeeper } else { @account.runs(shop_id) }
+  if not is_allowed { fail error.forbidden() }
+  Permit { account_id: @account.id, shop_id }
 }
 
 // ## Tables
@@ -128,3 +152,36 @@ pub fn travel_limit() -> sql.Rows<TravelLimit> { TravelLimit.rows().read_only() 
 pub fn travel_limit_for(_: Coordinator) -> sql.Writable<TravelLimit, sql.Everyone> {
   TravelLimit.rows()
 }
+
+// ### Stock, and the reports that change it
+
+pub type Stock {}
+
+Stock is tables.Shared {
+  name = "stock"
+  fixed = ["shop_id", "part_id"]
+}
+
+pub fn stock() -> sql.Rows<Stock> { Stock.rows().read_only() }
+
+pub fn stock_at(permit: Permit) -> sql.Writable<Stock, sql.Everyone> {
+  Stock.rows().restrict_to("shop_id = {permit.shop_id}")
+}
+
+pub type Reports {}
+
+Reports is tables.Shared {
+  name = "report"
+  fixed = ["kind", "shop_id", "reference", "account_id"]
+}
+
+pub fn reports_at(permit: Permit) -> sql.Writable<Reports, sql.Everyone> {
+  Reports.rows().restrict_to("shop_id = {permit.shop_id}")
+}
+
+pub type ReportLines {}
+ReportLines is tables.Shared { name = "report_line" }
+
+// Join these to reports that the caller may see.
+pub fn report_lines() -> sql.Rows<ReportLines> { ReportLines.rows().read_only() }
+pub fn report_lines_for(_: Permit) -> sql.Writable<ReportLines, sql.Everyone> { ReportLines.rows() }

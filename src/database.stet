@@ -78,5 +78,38 @@ pub Migrations is db.Schema {
           add constraint shopkeeper_has_shop check ((role = 'shopkeeper') = (shop_id is not null))
         """,
     ),
+    db.step(
+      "create_report",
+      """
+        create table report (
+          id bigserial primary key,
+          kind text not null check (kind in ('delivery', 'sale', 'fitting')),
+          shop_id bigint not null references shop,
+          reference text not null,
+          pump_id bigint references pump,
+          fitted_on date,
+          account_id bigint not null references account,
+          reported_at timestamptz not null default now(),
+          is_withdrawn boolean not null default false,
+          check ((kind = 'fitting') = (pump_id is not null)),
+          check ((kind = 'fitting') = (fitted_on is not null)));
+        create unique index paper_reported_once on report (shop_id, reference, kind)
+          where kind <> 'fitting' and not is_withdrawn;
+        create unique index job_reported_once on report (shop_id, reference, pump_id, fitted_on)
+          where kind = 'fitting' and not is_withdrawn;
+        create index report_by_reference on report (shop_id, reference);
+        create index report_by_account on report (account_id, id);
+        create table report_line (
+          report_id bigint not null references report,
+          part_id bigint not null references part,
+          quantity bigint not null check (quantity > 0),
+          primary key (report_id, part_id));
+        create table stock (
+          shop_id bigint not null references shop,
+          part_id bigint not null references part,
+          quantity bigint not null check (quantity >= 0),
+          primary key (shop_id, part_id))
+        """,
+    ),
   ]
 }

@@ -13,11 +13,15 @@ import ./accounts
 import ./catalog
 import ./database
 import ./places
+import ./reports
+import ./stock
 
 fn add_routes(edit router: http.Router<Text>) {
   accounts.add_routes(edit router)
   catalog.add_routes(edit router)
   places.add_routes(edit router)
+  reports.add_routes(edit router)
+  stock.add_routes(edit router)
   router.health("/healthz", () => true)
 }
 

@@ -69,3 +69,32 @@ pub fn pump(community_id: Int, model_id: Int, is_retired: Bool = false) -> Text 
     .put("is_retired", is_retired)
     .finish()
 }
+
+pub fn deliver(client: TestClient, shop: Int, note: Str, parts: [(Int, Int)]) -> Reply {
+  client.post("/shops/{shop}/deliveries", "\{\"note\":\"{note}\",\"parts\":{lines(parts)}}")
+}
+
+pub fn sell(client: TestClient, shop: Int, receipt: Str, parts: [(Int, Int)]) -> Reply {
+  client.post("/shops/{shop}/sales", "\{\"receipt\":\"{receipt}\",\"parts\":{lines(parts)}}")
+}
+
+pub fn fit(
+  client: TestClient,
+  pump_id: Int,
+  shop: Int,
+  receipt: Str,
+  parts: [(Int, Int)],
+  on: Str = "2027-03-01",
+) -> Reply {
+  heading = "\"shop_id\":{shop},\"receipt\":\"{receipt}\",\"fitted_on\":\"{on}\""
+  client.post("/pumps/{pump_id}/fittings", "\{{heading},\"parts\":{lines(parts)}}")
+}
+
+pub fn on_hand(shop: Int, part: Int) -> Int {
+  reply = admin().get("/shops/{shop}/stock")
+  for at in 0..reply.int_at("parts.size") {
+    if reply.int_at("parts.{at}.part_id") == part { return reply.int_at("parts.{at}.quantity") }
+  }
+
+  0
+}

@@ -8,7 +8,7 @@ pub Kind is Row
 
 // A shop's stock of one part, and how many of it have been reported sold and fitted under one
 // receipt.
-pub data Shelf is Row { on_hand: Size, sold: Size, fitted: Size }
+pub data Shelf { on_hand: Size, sold: Size, fitted: Size }
 
 // Returns the shelf after a report of `quantity` parts, or none if a count would fall below zero.
 // A negative quantity withdraws an earlier report.

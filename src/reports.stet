@@ -1,0 +1,144 @@
+// Deliveries and sales, which shopkeepers report, and fittings, which mechanics do.
+//
+// A report is known by the paper that it came from, so one that's sent again, on any day and by
+// anyone, changes nothing.
+import error
+import json { Json }
+import sql { Row }
+import time { Date }
+import server/db { Tx }
+import server/http { Created }
+import server/row
+import server/verbs { Verbs }
+import ./access { Permit, Person }
+import ./api { Line, Named, SomeLines }
+import ./places { Pump }
+import ./reference { Reference }
+import ./shelf { Kind, Shelf }
+import ./stock
+
+pub fn add_routes(edit router: http.Router<Text>) {
+  router.change("POST /shops/:id/deliveries", record_delivery)
+  router.change("POST /shops/:id/sales", record_sale)
+  router.change("POST /pumps/:id/fittings", record_fitting)
+}
+
+// What tells one report from another. A receipt has one sale, and a fitting for each pump and day.
+data Heading is Row {
+  kind: Kind,
+  shop_id: Int,
+  reference: Reference,
+  pump_id: Int? = none,
+  fitted_on: Date? = none,
+}
+
+data Recorded is Json { id: Int, is_repeat: Bool }
+
+data NewDelivery is Json { note: Reference, parts: SomeLines }
+
+fn record_delivery(person: Person, edit tx: Tx, id: Int, new: NewDelivery) -> Created<Recorded> {
+  shop = error.found(tx.find<Named>(access.shops(), id))
+  record(
+    person,
+    edit tx,
+    Heading { kind: :delivery, shop_id: shop.id, reference: new.note },
+    new.parts,
+  )
+}
+
+data NewSale is Json { receipt: Reference, parts: SomeLines }
+
+fn record_sale(person: Person, edit tx: Tx, id: Int, new: NewSale) -> Created<Recorded> {
+  shop = error.found(tx.find<Named>(access.shops(), id))
+  record(
+    person,
+    edit tx,
+    Heading { kind: :sale, shop_id: shop.id, reference: new.receipt },
+    new.parts,
+  )
+}
+
+data NewFitting is Json { shop_id: Int, receipt: Reference, fitted_on: Date, parts: SomeLines }
+
+fn record_fitting(person: Person, edit tx: Tx, id: Int, new: NewFitting) -> Created<Recorded> {
+  pump = error.found(tx.find<Pump>(access.pumps(), id))
+  places.check_shops(edit tx, [new.shop_id])
+  heading = Heading {
+    kind: :fitting,
+    shop_id: new.shop_id,
+    reference: new.receipt,
+    pump_id: pump.id,
+    fitted_on: new.fitted_on,
+  }
+
+  record(person, edit tx, heading, new.parts)
+}
+
+data ReportLine is Row { report_id: Int, line: Line }
+
+fn record(person: Person, edit tx: Tx, heading: Heading, parts: [Line]) -> Created<Recorded> {
+  permit = person.permit_to_report(heading.kind, heading.shop_id)
+  api.check_parts(edit tx, parts)
+
+  if find_earlier(edit tx, permit, heading) is some(id) {
+    if lines_of(edit tx, id) != parts.sorted_by(line => line.part_id) {
+      fail error.conflict(
+        "Report {id} has this number, with other parts.",
+        code: "reported_differently",
+      )
+    }
+
+    return Created(Recorded { id, is_repeat: true })
+  }
+
+  for line in parts {
+    change_shelf(edit tx, permit, heading, line.part_id, line.quantity)
+  }
+
+  id = row.required(tx.execute_one<Int>("""
+    insert into {access.reports_at(permit)} (kind, shop_id, reference, pump_id, fitted_on, account_id)
+    values ({heading.kind}, {heading.shop_id}, {heading.reference}, {heading.pump_id},
+      {heading.fitted_on}, {permit.account_id})
+    returning id
+    """))
+
+  rows = parts.map(line => ReportLine { report_id: id, line })
+  _ = tx.insert_all(access.report_lines_for(permit), rows)
+  Created(Recorded { id, is_repeat: false })
+}
+
+fn find_earlier(edit tx: Tx, permit: Permit, heading: Heading) -> Int? {
+  tx.one<Int>("""
+    select id from {access.reports_at(permit)}
+    where reference = {heading.reference} and kind = {heading.kind} and not is_withdrawn
+      and pump_id is not distinct from {heading.pump_id}
+      and fitted_on is not distinct from {heading.fitted_on}
+    """)
+}
+
+fn lines_of(edit tx: Tx, report_id: Int) -> List<Line> {
+  tx.all<Line>(
+    "select * from {access.report_lines()} where report_id = {report_id} order by part_id"
+  )
+}
+
+data Tally is Row { sold: Size, fitted: Size }
+
+// This adds up the stored reports, so call it before storing the one that it's for.
+fn change_shelf(edit tx: Tx, permit: Permit, heading: Heading, part_id: Int, quantity: Int) {
+  on_hand = stock.on_hand(edit tx, permit.shop_id, part_id)
+  tally = row.required(tx.one<Tally>("""
+    select coalesce(sum(quantity) filter (where kind = 'sale'), 0)::bigint as sold,
+      coalesce(sum(quantity) filter (where kind = 'fitting'), 0)::bigint as fitted
+    from {access.reports_at(permit)} join {access.report_lines()} on report_id = report.id
+    where reference = {heading.reference} and part_id = {part_id} and not is_withdrawn
+    """))
+
+  before = Shelf { on_hand, sold: tally.sold, fitted: tally.fitted }
+  after = before.after(heading.kind, quantity) else fail error.conflict(
+    "The shop has only {on_hand} of part {part_id} on record.",
+    code: "not_in_stock",
+  )
+
+  stock.set_on_hand(edit tx, permit, part_id, after.on_hand)
+}

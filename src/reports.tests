@@ -1,0 +1,130 @@
+import keys
+import tasks
+import server/scenarios { TestClient, day, wait }
+import ./scene {
+  add, add_mechanic, add_shopkeeper, admin, community, deliver, fit, named, on_hand, pump, sell,
+  with_server,
+}
+
+with scenarios, Keys, keys.KeyChecks = scene.fake_keys()
+
+// The ids that `with_shop` gets.
+const shop = 1
+const other_shop = 2
+const seal = 1
+const rod = 2
+const borehole = 1
+const well = 2
+
+// Runs a scene with a shopkeeper and a mechanic. The shop has ten seals, and no rods.
+fn with_shop(steps: fn(TestClient, TestClient)) {
+  with_server(() => {
+    for name in ["Mpale", "Chisi"] { _ = add("/shops", named(name)) }
+    for name in ["U-seal", "Rod"] { _ = add("/parts", named(name)) }
+    (home, model) =
+      (add("/communities", community("Mpale", 300, [])), add("/models", named("Afridev")))
+    for _ in [borehole, well] { _ = add("/pumps", pump(home, model)) }
+
+    keeper = add_shopkeeper("grace", shop)
+    expect deliver(keeper, shop, "1", [(seal, 10)]).status() == 201
+    steps(keeper, add_mechanic("mphatso"))
+  })
+}
+
+test "a part that's sold and fitted leaves once, whichever is reported first" {
+  with_shop((keeper, mechanic) => {
+    expect sell(keeper, shop, "R-1", [(seal, 2)]).status() == 201 and on_hand(shop, seal) == 8
+    expect fit(mechanic, borehole, shop, "r 001", [(seal, 2)]).status() == 201
+    expect on_hand(shop, seal) == 8
+
+    expect fit(mechanic, borehole, shop, "R-2", [(seal, 8)]).status() == 201
+    expect on_hand(shop, seal) == 0
+    expect sell(keeper, shop, "R-2", [(seal, 8)]).status() == 201 and on_hand(shop, seal) == 0
+  })
+}
+
+test "one receipt's parts can go to several pumps, on several days" {
+  with_shop((keeper, mechanic) => {
+    _ = fit(mechanic, borehole, shop, "7", [(seal, 1)])
+    _ = fit(mechanic, well, shop, "7", [(seal, 1)])
+    expect on_hand(shop, seal) == 8
+    _ = sell(keeper, shop, "7", [(seal, 3)])
+    expect fit(mechanic, well, shop, "7", [(seal, 1)], on: "2027-03-09").json_at("is_repeat")
+      == "false"
+    expect on_hand(shop, seal) == 7
+  })
+}
+
+test "the same number on another shop's receipt is another sale" {
+  with_shop((keeper, mechanic) => {
+    _ = deliver(admin(), other_shop, "1", [(seal, 5)])
+    _ = sell(keeper, shop, "1", [(seal, 2)])
+    _ = fit(mechanic, borehole, other_shop, "1", [(seal, 2)])
+    expect on_hand(shop, seal) == 8 and on_hand(other_shop, seal) == 3
+  })
+}
+
+test "a report that's sent again changes nothing, even days later or by someone else" {
+  with_shop((keeper, mechanic) => {
+    _ = deliver(keeper, shop, "2", [(seal, 1), (rod, 4)])
+    sale = sell(keeper, shop, "1", [(seal, 2)]).int_at("id")
+    _ = fit(mechanic, borehole, shop, "2", [(rod, 1)])
+    wait(day * 2)
+
+    expect deliver(keeper, shop, "2", [(rod, 4), (seal, 1)]).json_at("is_repeat") == "true"
+    expect sell(admin(), shop, "1", [(seal, 2)]).int_at("id") == sale
+    expect fit(add_mechanic("bo"), borehole, shop, "2", [(rod, 1)]).json_at("is_repeat") == "true"
+    expect sell(keeper, shop, "1", [(seal, 3)]).text_at("code") == "reported_differently"
+    expect on_hand(shop, seal) == 9 and on_hand(shop, rod) == 3
+  })
+}
+
+test "a report of more than the shop has is refused whole" {
+  with_shop((keeper, mechanic) => {
+    expect sell(keeper, shop, "1", [(seal, 1), (rod, 1)]).text_at("code") == "not_in_stock"
+    expect fit(mechanic, borehole, shop, "1", [(seal, 11)]).text_at("code") == "not_in_stock"
+    expect on_hand(shop, seal) == 10
+  })
+}
+
+test "each role reports only its own work" {
+  with_shop((keeper, mechanic) => {
+    expect deliver(keeper, other_shop, "1", [(seal, 1)]).status() == 403
+    expect sell(keeper, other_shop, "1", [(seal, 1)]).status() == 403
+    expect fit(keeper, borehole, shop, "1", [(seal, 1)]).status() == 403
+    expect deliver(mechanic, shop, "2", [(seal, 1)]).status() == 403
+    expect sell(mechanic, shop, "1", [(seal, 1)]).status() == 403
+  })
+}
+
+test "a sale, its fitting and their repeats can all arrive at once" {
+  with_shop((keeper, mechanic) => {
+    statuses = tasks.map_index(4, i => {
+      if i % 2 == 0 { return sell(keeper, shop, "1", [(seal, 2)]).status() }
+      fit(mechanic, borehole, shop, "1", [(seal, 2)]).status()
+    })
+
+    expect statuses == [201, 201, 201, 201] and on_hand(shop, seal) == 8
+  })
+}
+
+test "two sales at once can't both take the last parts" {
+  with_shop((keeper, _) => {
+    statuses = tasks.map_index(2, i => sell(keeper, shop, "{i}", [(seal, 6)]).status())
+    expect statuses.sorted() == [201, 409] and on_hand(shop, seal) == 4
+  })
+}
+
+test "a part leaves once even if replies are lost and the reports are sent again" {
+  set_time_limit(3m)
+  with_shop((keeper, mechanic) => {
+    simulate(only: [:lost_reply], () => {
+      _ = sell(keeper, shop, "1", [(seal, 2)])
+      _ = fit(mechanic, borehole, shop, "1", [(seal, 2)])
+    })
+
+    expect sell(keeper, shop, "1", [(seal, 2)]).status() == 201
+    expect fit(mechanic, borehole, shop, "1", [(seal, 2)]).status() == 201
+    expect on_hand(shop, seal) == 8
+  })
+}
