@@ -179,6 +179,16 @@ pub fn reports_at(permit: Permit) -> sql.Writable<Reports, sql.Everyone> {
   Reports.rows().restrict_to("shop_id = {permit.shop_id}")
 }
 
+// A shopkeeper sees all that changed their stock, and a mechanic sees their own fittings.
+pub fn reports_seen_by(person: Person) -> sql.Rows<Reports> {
+  reports = Reports.rows().read_only()
+  match person.account.role {
+    :mechanic => reports.where("account_id = {person.account.id}")
+    :shopkeeper => reports.where("shop_id = {person.account.shop_id}")
+    :coordinator => reports
+  }
+}
+
 pub type ReportLines {}
 ReportLines is tables.Shared { name = "report_line" }
 

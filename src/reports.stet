@@ -6,12 +6,12 @@ import error
 import json { Json }
 import sql { Row }
 import time { Date }
-import server/db { Tx }
+import server/db { Page, Tx }
 import server/http { Created }
 import server/row
 import server/verbs { Verbs }
 import ./access { Permit, Person }
-import ./api { Line, Named, SomeLines }
+import ./api { Line, Named, Paging, SomeLines }
 import ./places { Pump }
 import ./reference { Reference }
 import ./shelf { Kind, Shelf }
@@ -21,10 +21,16 @@ pub fn add_routes(edit router: http.Router<Text>) {
   router.change("POST /shops/:id/deliveries", record_delivery)
   router.change("POST /shops/:id/sales", record_sale)
   router.change("POST /pumps/:id/fittings", record_fitting)
+  router.query("GET /reports", list_reports)
+  router.query("GET /reports/:id", show_report)
+  router.change("DELETE /reports/:id", withdraw)
+  router.query("GET /shops/:id/unmatched", list_unmatched)
 }
 
+// ## Recording
+
 // What tells one report from another. A receipt has one sale, and a fitting for each pump and day.
-data Heading is Row {
+data Heading {
   kind: Kind,
   shop_id: Int,
   reference: Reference,
@@ -124,7 +130,7 @@ fn lines_of(edit tx: Tx, report_id: Int) -> List<Line> {
 
 data Tally is Row { sold: Size, fitted: Size }
 
-// This adds up the stored reports, so call it before storing the one that it's for.
+// This adds up the stored reports, so call it before storing or withdrawing the one it's for.
 fn change_shelf(edit tx: Tx, permit: Permit, heading: Heading, part_id: Int, quantity: Int) {
   on_hand = stock.on_hand(edit tx, permit.shop_id, part_id)
   tally = row.required(tx.one<Tally>("""
@@ -141,4 +147,66 @@ fn change_shelf(edit tx: Tx, permit: Permit, heading: Heading, part_id: Int, qua
   )
 
   stock.set_on_hand(edit tx, permit, part_id, after.on_hand)
+}
+
+// ## Reviewing and correcting
+
+data Report is Json, Row {
+  id: Int,
+  kind: Kind,
+  shop_id: Int,
+  reference: Reference,
+  pump_id: Int?,
+  fitted_on: Date?,
+  account_id: Int,
+  reported_at: Moment,
+  is_withdrawn: Bool,
+}
+
+data Filter is http.Query { shop_id: Int? = none, reference: Reference? = none }
+
+fn list_reports(person: Person, edit tx: Tx, filter: Filter, paging: Paging) -> Page<Report> {
+  var rows = access.reports_seen_by(person)
+  if filter.shop_id is some(shop_id) { rows = rows.where("shop_id = {shop_id}") }
+  if filter.reference is some(number) { rows = rows.where("reference = {number}") }
+  tx.page<Report>(rows, "id desc", paging.page())
+}
+
+data ReportView is Json { report: Report, parts: List<Line> }
+
+fn show_report(person: Person, edit tx: Tx, id: Int) -> ReportView {
+  report = error.found(tx.find<Report>(access.reports_seen_by(person), id))
+  ReportView { report, parts: lines_of(edit tx, id) }
+}
+
+// Undoes a mistaken report. It stays in the list, and its number can be reported again.
+fn withdraw(person: Person, edit tx: Tx, id: Int) {
+  report = error.found(tx.find<Report>(access.reports_seen_by(person), id))
+  permit = person.permit_to_report(report.kind, report.shop_id)
+  if report.is_withdrawn { return }
+
+  heading = Heading { kind: report.kind, shop_id: report.shop_id, reference: report.reference }
+  for line in lines_of(edit tx, id) {
+    change_shelf(edit tx, permit, heading, line.part_id, -line.quantity)
+  }
+
+  tx.must_change("update {access.reports_at(permit)} set is_withdrawn = true where id = {id}")
+}
+
+data Unmatched is Json, Row { receipt: Reference, part_id: Int, sold: Size, fitted: Size }
+
+// Lists the receipts under which more was fitted than sold. Each is a sale that's still to be
+// reported, or else a mistake that may have taken a part twice.
+fn list_unmatched(person: Person, edit tx: Tx, id: Int, paging: Paging) -> Page<Unmatched> {
+  shop = error.found(tx.find<Named>(access.shops(), id))
+  permit = person.permit_to_report(:sale, shop.id)
+  tallies: sql.Rows<Unmatched> = """
+    select reference as receipt, part_id,
+      coalesce(sum(quantity) filter (where kind = 'sale'), 0)::bigint as sold,
+      coalesce(sum(quantity) filter (where kind = 'fitting'), 0)::bigint as fitted
+    from {access.reports_at(permit)} join {access.report_lines()} on report_id = report.id
+    where not is_withdrawn group by reference, part_id
+    """
+
+  tx.page<Unmatched>(tallies.where("fitted > sold"), "receipt, part_id", paging.page())
 }

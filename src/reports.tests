@@ -128,3 +128,104 @@ test "a part leaves once even if replies are lost and the reports are sent again
     expect on_hand(shop, seal) == 8
   })
 }
+
+test "a mistyped receipt shows as unmatched, and can be put right" {
+  with_shop((keeper, mechanic) => {
+    _ = sell(keeper, shop, "17", [(seal, 2)])
+    mistake = fit(mechanic, borehole, shop, "71", [(seal, 2)]).int_at("id")
+    unmatched = `[{"receipt":"71","part_id":1,"sold":0,"fitted":2}]`
+    expect keeper.get("/shops/{shop}/unmatched").json_at("items") == unmatched
+    expect on_hand(shop, seal) == 6
+
+    for _ in 0..2 { expect mechanic.delete("/reports/{mistake}").status() == 204 }
+    _ = fit(mechanic, borehole, shop, "17", [(seal, 2)])
+    expect keeper.get("/shops/{shop}/unmatched").int_at("items.size") == 0
+    expect on_hand(shop, seal) == 8
+    expect mechanic.get("/reports/{mistake}").json_at("report.is_withdrawn") == "true"
+  })
+}
+
+test "a withdrawn sale leaves its fitted parts gone, and its number free" {
+  with_shop((keeper, mechanic) => {
+    sale = sell(keeper, shop, "1", [(seal, 5)]).int_at("id")
+    _ = fit(mechanic, borehole, shop, "1", [(seal, 2)])
+    expect keeper.delete("/reports/{sale}").status() == 204 and on_hand(shop, seal) == 8
+    expect sell(keeper, shop, "1", [(seal, 3)]).status() == 201 and on_hand(shop, seal) == 7
+  })
+}
+
+test "a delivery can't be withdrawn once its parts have gone" {
+  with_shop((keeper, _) => {
+    _ = sell(keeper, shop, "1", [(seal, 1)])
+    expect keeper.delete("/reports/1").text_at("code") == "not_in_stock"
+    expect on_hand(shop, seal) == 9
+  })
+}
+
+test "a report is seen by its shop and its mechanic, and withdrawn only by its own side" {
+  with_shop((keeper, mechanic) => {
+    fitting = "/reports/{fit(mechanic, borehole, shop, "1", [(seal, 1)]).int_at("id")}"
+    expect keeper.get("/reports").int_at("items.size") == 2
+    expect mechanic.get("/reports").int_at("items.size") == 1
+    expect admin().get("/reports?shop_id={shop}&reference=01").int_at("items.size") == 2
+    expect keeper.delete(fitting).status() == 403
+    expect mechanic.delete("/reports/1").status() == 404
+
+    for stranger in [add_mechanic("bo"), add_shopkeeper("cy", other_shop)] {
+      expect stranger.get("/reports").int_at("items.size") == 0
+      expect stranger.get(fitting).status() == 404 and stranger.delete(fitting).status() == 404
+      expect stranger.get("/shops/{shop}/unmatched").status() == 403
+    }
+  })
+}
+
+data Step { kind: Kind, receipt: Bool, at_well: Bool, extra: Bool, withdraws: Bool }
+
+// The model gives each part a tag, made of its receipt and its place on it. The shop has lost one
+// part for each tag that any standing report names.
+fn stock_in_model(standing: Map<Int, Step>) -> Int {
+  var delivered = 10, tags = Set<(Bool, Int)>(), named_so_far = Map<(Kind, Bool), Int>()
+  for _, step in standing {
+    for _ in 0..step.quantity() {
+      named_so_far.increment((step.kind, step.receipt))
+      if step.kind == :delivery {
+        delivered += 1
+        continue
+      }
+
+      tags.add((step.receipt, named_so_far[(step.kind, step.receipt)]))
+    }
+  }
+
+  delivered - tags.size
+}
+
+fn Step.quantity(self) -> Int {
+  if @extra { 2 } else { 1 }
+}
+
+test "any mix of reports, repeats and withdrawals agrees with a model" (steps: [Step; 12]) {
+  set_time_limit(5m)
+  with_shop((keeper, mechanic) => {
+    var standing = Map<Int, Step>()
+    for step in steps {
+      (number, parts) = ("{step.receipt}", [(seal, step.quantity())])
+      reply = match step.kind {
+        :delivery => deliver(keeper, shop, number, parts)
+        :sale => sell(keeper, shop, number, parts)
+        :fitting => fit(mechanic, if step.at_well { well } else { borehole }, shop, number, parts)
+      }
+
+      if reply.status() != 201 {
+        expect reply.text_at("code") == "reported_differently"
+      } else if step.withdraws {
+        expect admin().delete("/reports/{reply.int_at("id")}").status() == 204
+        _ = standing.swap_remove(reply.int_at("id"))
+      } else {
+        standing[reply.int_at("id")] = step
+      }
+
+      expect on_hand(shop, seal) == stock_in_model(standing)
+    }
+  })
+}
