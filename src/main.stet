@@ -11,6 +11,7 @@ import server/http
 import ./access { Role }
 import ./accounts
 import ./catalog
+import ./coverage
 import ./database
 import ./places
 import ./reports
@@ -22,6 +23,7 @@ fn add_routes(edit router: http.Router<Text>) {
   places.add_routes(edit router)
   reports.add_routes(edit router)
   stock.add_routes(edit router)
+  coverage.add_routes(edit router)
   router.health("/healthz", () => true)
 }
 

@@ -6,6 +6,7 @@ import server/scenarios { Reply, TestClient, as_user }
 import server/test_db
 import ./database
 import ./main
+import ./samples { bearing, rod, seal }
 
 const admin_token: Str = "the admin's token for tests"
 
@@ -98,3 +99,30 @@ pub fn on_hand(shop: Int, part: Int) -> Int {
 
   0
 }
+
+// ## A small district
+// There are three shops, and a community with an Afridev pump beside each. Its plunger takes two
+// seals and a rod, and its handle takes two bearings. These are the ids, for shops, communities and
+// pumps alike.
+
+pub const mpale = 1  // 300 people
+pub const chisi = 2  // 500 people, who are also exactly an hour from Mpale's shop
+pub const tsoka = 3  // 200 people, who are 61 minutes from Mpale's shop
+
+pub fn add_district() {
+  for name in ["Mpale", "Chisi", "Tsoka"] { _ = add("/shops", named(name)) }
+  for name in ["U-seal", "Rod", "Bearing"] { _ = add("/parts", named(name)) }
+  model = add("/models", named("Afridev"))
+  _ = add("/models/{model}/repairs", repair("Plunger", [(seal, 2), (rod, 1)]))
+  _ = add("/models/{model}/repairs", repair("Handle", [(bearing, 2)]))
+
+  communities = [
+    community("Mpale", 300, [(mpale, 10)]),
+    community("Chisi", 500, [(chisi, 5), (mpale, 60)]),
+    community("Tsoka", 200, [(tsoka, 20), (mpale, 61)]),
+  ]
+
+  for body in communities { _ = add("/pumps", pump(add("/communities", body), model)) }
+}
+
+pub fn people_with_a_repair() -> Int { admin().get("/coverage").int_at("people_with_a_repair") }
