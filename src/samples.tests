@@ -1,4 +1,5 @@
 // Small networks for tests, with a travel limit of an hour.
+import random
 import ./api { Line }
 import ./network { Community, Network, Repair, Stock }
 import ./places { Minutes, People }
@@ -39,4 +40,46 @@ pub fn network_of(communities: [Community]) -> Network {
 // Each is (shop, part, quantity).
 pub fn stock_of(shelves: [(Int, Int, Int)]) -> Stock {
   Map.of(shelves, ((shop, part, quantity)) => ((shop, part), Size(quantity)))
+}
+
+// A few communities around shops 1 to `shops`, which hold odds and ends.
+pub fn random_district(edit rng: random.Rng, shops: Int) -> (Network, Stock) {
+  var communities = List<Community>(), stock = Stock()
+  for id in 1..=2 + rng.below(6) {
+    var community =
+      village(id, 10 * rng.below(50), [], if rng.below(4) == 0 { malda } else { afridev })
+    if rng.below(4) == 0 { community.models.add(malda) }
+    for shop in 1..=shops { community.minutes_to[shop] = 30 + 30 * rng.below(5) }
+    communities.push(community)
+  }
+
+  for shop in 1..=shops {
+    for part in [seal, rod, bearing] {
+      if rng.below(3) == 0 { stock[(shop, part)] = rng.below(5) }
+    }
+  }
+
+  (network_of(communities), stock)
+}
+
+// A plain model of coverage. Returns each (community, repair) that's covered.
+pub fn covered(district: Network, stock: Stock) -> Set<(Int, Int)> {
+  var found = Set<(Int, Int)>()
+  for community in district.communities {
+    var bag = Map<Int, Int>()
+    for (shop, part), quantity in stock {
+      if community.minutes_to.get(shop) is some(minutes) and minutes <= district.travel_limit {
+        bag.get_or_insert(part, 0) += quantity
+      }
+    }
+
+    for repair in district.repairs {
+      is_complete = repair.parts.all(line => (bag.get(line.part_id) else 0) >= line.quantity)
+      if is_complete and community.models.has(repair.model_id) {
+        found.add((community.id, repair.id))
+      }
+    }
+  }
+
+  found
 }

@@ -1,0 +1,177 @@
+// Which parts can be taken from a shop without any pump losing a repair.
+import ./network { Community, Network, Repair, Stock, is_in_reach, on_shelf, stock_within }
+
+// Every repair that's covered with the stock `before` is still covered with the stock `after`.
+pub spec fn keeps_coverage(network: Network, before: Stock, after: Stock) -> Bool {
+  every community in network.communities {
+    every repair in network.repairs {
+      if community.models.has(repair.model_id)
+          and is_in_reach(network.travel_limit, community, before, repair) {
+        is_in_reach(network.travel_limit, community, after, repair)
+      }
+    }
+  }
+}
+
+// Takes up to `wanted` of a part from a shop, as far as they're idle, and returns how many it took.
+pub fn take_from(edit stock: Stock, network: Network, shop: Int, part: Int, wanted: Size) -> Size {
+  claim keeps_coverage(network, old stock, stock)
+  claim result <= wanted and on_shelf(stock, shop, part) == on_shelf(old stock, shop, part) - result
+  claim every other: (Int, Int) {
+    other == (shop, part) or stock.get(other) == (old stock).get(other)
+  }
+
+  on_hand = on_shelf(stock, shop, part)
+  var taken: Size = min(wanted, on_hand)
+  for at, community in network.communities {
+    invariant taken <= wanted and taken <= on_hand
+    invariant every done in network.communities[..at] {
+      can_spare(network, done, stock, shop, part, taken)
+    }
+
+    if reaches(network, community, shop) {
+      taken = min(taken, surplus(network, community, stock, part))
+    }
+  }
+
+  spec before = stock
+  stock[(shop, part)] = on_hand - taken
+  prove every community in network.communities {
+    every repair in network.repairs {
+      if community.models.has(repair.model_id)
+          and is_in_reach(network.travel_limit, community, before, repair) {
+        is_in_reach(network.travel_limit, community, stock, repair)
+      }
+    }
+  } by {
+    sparing_keeps_coverage(network, community, before, stock, shop, part, taken)
+  }
+
+  taken
+}
+
+// The community's covered repairs don't depend on `count` of the part that's near it.
+spec fn has_surplus(
+  network: Network,
+  community: Community,
+  stock: Stock,
+  part: Int,
+  count: Int,
+) -> Bool {
+  every repair in network.repairs {
+    if community.models.has(repair.model_id)
+        and is_in_reach(network.travel_limit, community, stock, repair) {
+      every line in repair.parts {
+        if line.part_id == part {
+          stock_within(network.travel_limit, community, stock, part) - count >= line.quantity
+        }
+      }
+    }
+  }
+}
+
+spec fn can_spare(
+  network: Network,
+  community: Community,
+  stock: Stock,
+  shop: Int,
+  part: Int,
+  count: Int,
+) -> Bool {
+  not is_near(network.travel_limit, community, shop)
+    or has_surplus(network, community, stock, part, count)
+}
+
+spec fn is_near(limit: Int, community: Community, shop: Int) -> Bool {
+  community.minutes_to.get(shop) is some(minutes) and minutes <= limit
+}
+
+fn reaches(network: Network, community: Community, shop: Int) -> Bool {
+  community.minutes_to.get(shop) is some(minutes) and minutes <= network.travel_limit
+}
+
+// How many of the part near a community are beyond what its covered repairs need.
+fn surplus(network: Network, community: Community, stock: Stock, part: Int) -> Size {
+  claim has_surplus(network, community, stock, part, result)
+
+  nearby = network.nearby(community, stock, part)
+  var needed = 0
+  for repair in network.repairs {
+    for line in repair.parts {
+      if line.part_id == part and network.covers(community, stock, repair) {
+        needed = max(needed, line.quantity)
+      }
+    }
+  }
+
+  nearby - needed
+}
+
+proof fn taking_lowers_one_total(
+  limit: Int,
+  community: Community,
+  before: Stock,
+  after: Stock,
+  shop: Int,
+  part: Int,
+  count: Int,
+  asked: Int,
+) {
+  require (after.get((shop, part)) else 0) == (before.get((shop, part)) else 0) - count
+  require every other: (Int, Int) {
+    other == (shop, part) or after.get(other) == before.get(other)
+  }
+
+  claim stock_within(limit, community, after, asked)
+    == stock_within(limit, community, before, asked)
+      - if asked == part and is_near(limit, community, shop) { count } else { 0 }
+
+  spec ways = community.minutes_to.entry_list()
+  if ways.find_where(way => way.key == shop) is some(at) {
+    sum_differs_at(
+      ways,
+      at,
+      way => if way.value <= limit { after.get((way.key, asked)) else 0 } else { 0 },
+      way => if way.value <= limit { before.get((way.key, asked)) else 0 } else { 0 },
+    )
+  } else {
+    sum_same(
+      ways,
+      way => if way.value <= limit { after.get((way.key, asked)) else 0 } else { 0 },
+      way => if way.value <= limit { before.get((way.key, asked)) else 0 } else { 0 },
+    )
+  }
+}
+
+proof fn sparing_keeps_coverage(
+  network: Network,
+  community: Community,
+  before: Stock,
+  after: Stock,
+  shop: Int,
+  part: Int,
+  count: Int,
+) {
+  require (after.get((shop, part)) else 0) == (before.get((shop, part)) else 0) - count
+  require every other: (Int, Int) {
+    other == (shop, part) or after.get(other) == before.get(other)
+  }
+
+  require can_spare(network, community, before, shop, part, count)
+  claim every repair in network.repairs {
+    if community.models.has(repair.model_id)
+        and is_in_reach(network.travel_limit, community, before, repair) {
+      is_in_reach(network.travel_limit, community, after, repair)
+    }
+  }
+
+  prove every asked: Int {
+    stock_within(network.travel_limit, community, after, asked)
+      == stock_within(network.travel_limit, community, before, asked)
+        - if asked == part and is_near(network.travel_limit, community, shop) { count } else { 0 }
+  } by {
+    taking_lowers_one_total(
+      network.travel_limit, community, before, after, shop, part, count, asked,
+    )
+  }
+}
