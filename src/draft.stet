@@ -1,0 +1,282 @@
+// A trip while it's being worked out: what's been placed so far, and what could be placed next.
+//
+// This keeps running totals for speed. Nothing here is trusted, since plan.stet checks the outcome
+// against the rules themselves.
+import ./api { Line }
+import ./network { Network, Stock }
+
+// What a placement achieves. A first repair for someone outranks any number of further ones.
+pub data Gain {
+  first_repairs: Int = 0,  // People who had no complete repair nearby, and get one.
+  repairs: Int = 0,        // Each newly covered repair, times the people that it reaches.
+}
+
+// Parts to leave at a shop. They're just what each of `areas` lacks for one of its repairs.
+pub data Offer { shop: Int, parts: List<Line>, areas: List<Size>, gain: Gain }
+
+// Communities that reach the same shops and have the same models, and so fare alike.
+type Area {
+  people: Int,
+  shops: List<Int>,
+  open_repairs: List<Size>,  // Those not yet covered, by their place in `Draft.repairs`.
+  has_repair: Bool = false,
+  nearby: Map<Int, Int> = Map(),  // By part, for each part that its repairs need.
+  // How many of each part its shops can give up. Deliveries don't add to this, so coverage holds
+  // while the parts are in the van.
+  spare: Map<Int, Int> = Map(),
+}
+
+type Shop { areas: List<Size> = [], shelf: Map<Int, Int> = Map() }
+
+pub type Draft {
+  repairs: List<List<Line>>,
+  areas: List<Area> = [],
+  shops: Map<Int, Shop> = Map(),
+  van: Map<Int, Int>,
+  holders: Map<Int, List<Int>> = Map(),  // By part, the shops that may still have some idle.
+  pub readonly max_shops: Int,
+  pub readonly visited: Set<Int> = Set(),
+  pub readonly changes: Map<(Int, Int), Int> = Map(),  // By (shop, part), and negative to collect.
+  pub readonly gain: Gain = Gain {},
+  pub readonly work: Int = 0,  // Roughly how many steps it has taken.
+}
+
+pub fn Draft.new(district: Network, stock: Stock, load: Map<Int, Size>, max_shops: Int) -> Draft {
+  var draft = Draft {
+    repairs: district.repairs.map(repair => repair.parts),
+    van: Map.of(load.entry_list(), entry => (entry.key, Int(entry.value))),
+    max_shops,
+  }
+
+  for (shop, part), quantity in stock {
+    draft.shops.get_or_insert(shop, Shop {}).shelf[part] = quantity
+    draft.holders.get_or_insert(part, []).push(shop)
+  }
+
+  var alike = Map<(List<Int>, List<Int>), Int>()
+  for community in district.communities {
+    near = community.minutes_to.filter_map((shop, minutes) => {
+      if minutes <= district.travel_limit { some(shop) } else { none }
+    })
+
+    alike.get_or_insert((near.sorted(), community.models.keys().sorted()), 0) += community.people
+  }
+
+  for (shops, models), people in alike {
+    var area = Area { people, shops, open_repairs: [] }
+    for at, repair in district.repairs {
+      if not models.has(repair.model_id) { continue }
+      area.open_repairs.push(at)
+      for line in repair.parts {
+        area.nearby[line.part_id] = shops.sum(shop => network.on_shelf(stock, shop, line.part_id))
+      }
+    }
+
+    area.spare = area.nearby
+    _ = area.close_covered(draft.repairs)
+    for shop in shops {
+      draft.shops.get_or_insert(shop, Shop {}).areas.push(draft.areas.size)
+    }
+
+    draft.areas.push(area)
+  }
+
+  draft
+}
+
+fn Area.lacks(self, parts: [Line]) -> List<Line> {
+  parts.filter_map(line => {
+    short = line.quantity - @nearby[line.part_id]
+    if short > 0 { Line { part_id: line.part_id, quantity: short } } else { none }
+  })
+}
+
+// Closes the repairs that are now covered, and sets their parts aside.
+fn Area.close_covered(edit self, repairs: [List<Line>]) -> Gain {
+  covered = @open_repairs.filter(at => {
+    repairs[at].all(line => @nearby[line.part_id] >= line.quantity)
+  })
+
+  if covered.is_empty() { return Gain {} }
+  @open_repairs.retain(at => not covered.has(at))
+  for at in covered {
+    for line in repairs[at] {
+      @spare[line.part_id] = min(@spare[line.part_id], @nearby[line.part_id] - line.quantity)
+    }
+  }
+
+  had_repair = replace(edit @has_repair, true)
+  Gain { first_repairs: if had_repair { 0 } else { @people }, repairs: @people * covered.size }
+}
+
+// ## What could be placed
+
+pub fn Draft.shop_ids(self) -> List<Int> { @shops.keys() }
+
+pub fn Draft.may_visit(self, shop: Int) -> Bool { @visited.size < @max_shops or @visited.has(shop) }
+
+// At most this many of a part can be had, from the van and from shelves.
+pub fn Draft.supply(self, part: Int) -> Int {
+  (@van.get(part) else 0) + @shops.keys().sum(shop => @idle(shop, part))
+}
+
+fn Draft.idle(self, shop: Int, part: Int) -> Int {
+  found = @shops[shop]
+  var count = found.shelf.get(part) else 0
+  for at in found.areas {
+    if count == 0 { break }
+    if @areas[at].spare.get(part) is some(spare) { count = min(count, spare) }
+  }
+
+  count
+}
+
+fn Draft.may_find(self, line: Line) -> Bool {
+  (@van.get(line.part_id) else 0) >= line.quantity
+    or (@holders.get(line.part_id) is some(shops) and not shops.is_empty())
+}
+
+fn includes(parts: [Line], wanted: [Line]) -> Bool {
+  wanted.all(
+    want => parts.any(line => line.part_id == want.part_id and line.quantity >= want.quantity)
+  )
+}
+
+// Each set of parts that would complete a repair for someone, if it were left at this shop.
+pub fn Draft.offers_at(edit self, shop: Int) -> List<Offer> {
+  var gaps = Map<List<Line>, List<Size>>(), steps = 0
+  for at in @shops[shop].areas {
+    area = @areas[at]
+    if area.people == 0 { continue }
+    steps += 10 * area.open_repairs.size
+    for repair in area.open_repairs {
+      lacking = area.lacks(@repairs[repair])
+      if lacking.all(line => @may_find(line)) { gaps.get_or_insert(lacking, []).push(at) }
+    }
+  }
+
+  @work += steps + gaps.size * gaps.size
+  gaps.map((parts, areas) => Offer { shop, parts, areas, gain: @gain_from(parts, gaps) })
+}
+
+fn Draft.gain_from(self, parts: [Line], gaps: Map<List<Line>, List<Size>>) -> Gain {
+  var gain = Gain {}, served = Set<Size>()
+  for lacking, areas in gaps {
+    if not includes(parts, lacking) { continue }
+    for at in areas {
+      area = @areas[at]
+      gain.repairs += area.people
+      if not area.has_repair and served.add(at) { gain.first_repairs += area.people }
+    }
+  }
+
+  gain
+}
+
+// ## Placing
+
+data Pickup { shop: Int, part: Int, count: Int }
+
+// Places an offer's parts, and returns the shops whose offers that changes. If the parts can't be
+// had, it returns none and places nothing.
+pub fn Draft.accept(edit self, offer: Offer) -> Set<Int>? {
+  if not @may_visit(offer.shop) { return none }
+  for line in offer.parts { @forget_empty_holders(line.part_id) }
+
+  for at in offer.areas {
+    pickups = @gather(offer, copy @areas[at].shops) else continue
+    return @deliver(offer, pickups)
+  }
+
+  none
+}
+
+fn Draft.forget_empty_holders(edit self, part: Int) {
+  shops = @holders.get(part) else return
+  steps = shops.size
+  @holders[part] = shops.filter(shop => @idle(shop, part) > 0)
+  @work += 10 * steps
+}
+
+// Takes from shelves whatever the van lacks for an offer. Parts in the shops `off_limits` are
+// within reach of the people that it's for, so moving those would gain them nothing.
+fn Draft.gather(edit self, offer: Offer, off_limits: [Int]) -> List<Pickup>? {
+  var pickups = List<Pickup>(), route = copy @visited
+  route.add(offer.shop)
+
+  for line in offer.parts {
+    part = line.part_id
+    while (@van.get(part) else 0) < line.quantity {
+      pickup = @best_pickup(part, line.quantity - (@van.get(part) else 0), route, off_limits) else {
+        for made in pickups { @collect(Pickup { ..made, count: -made.count }) }
+        return none
+      }
+
+      @collect(pickup)
+      route.add(pickup.shop)
+      pickups.push(pickup)
+    }
+  }
+
+  @visited = route
+  pickups
+}
+
+// Prefers a shop that's already on the route, and then the one that has the most idle.
+fn Draft.best_pickup(
+  edit self,
+  part: Int,
+  wanted: Int,
+  route: Set<Int>,
+  off_limits: [Int],
+) -> Pickup? {
+  holders = try @holders.get(part)
+  choices = holders.filter_map(shop => {
+    if off_limits.has(shop) or (route.size >= @max_shops and not route.has(shop)) { return none }
+    count = @idle(shop, part)
+    if count > 0 { Pickup { shop, part, count } } else { none }
+  })
+
+  @work += 10 * holders.size
+  best = try choices.max_by(choice => (route.has(choice.shop), choice.count))
+  Pickup { ..best, count: min(best.count, wanted) }
+}
+
+// Moves parts from a shelf to the van, or back if the count is negative.
+fn Draft.collect(edit self, pickup: Pickup) {
+  Pickup { shop, part, count } = pickup
+  @shops[shop].shelf[part] -= count
+  @van.get_or_insert(part, 0) += count
+  @changes.get_or_insert((shop, part), 0) -= count
+  for at in @shops[shop].areas {
+    edit area = @areas[at]
+    if not area.nearby.has(part) { continue }
+    area.nearby[part] -= count
+    area.spare[part] -= count
+  }
+}
+
+fn Draft.deliver(edit self, offer: Offer, pickups: [Pickup]) -> Set<Int> {
+  for line in offer.parts {
+    @van[line.part_id] -= line.quantity
+    @changes.get_or_insert((offer.shop, line.part_id), 0) += line.quantity
+  }
+
+  for at in @shops[offer.shop].areas {
+    edit area = @areas[at]
+    for line in offer.parts {
+      if edit area.nearby.get(line.part_id) is some(count) { count += line.quantity }
+    }
+
+    gain = area.close_covered(@repairs)
+    @gain.first_repairs += gain.first_repairs
+    @gain.repairs += gain.repairs
+  }
+
+  var affected = Set<Int>()
+  for shop in pickups.map(pickup => pickup.shop) + [offer.shop] {
+    for at in @shops[shop].areas { affected.extend(@areas[at].shops) }
+  }
+
+  affected
+}
