@@ -113,6 +113,9 @@ fn Area.close_covered(edit self, repairs: [List<Line>]) -> Gain {
 
 pub fn Draft.shop_ids(self) -> List<Int> { @shops.keys() }
 
+// Roughly how many steps it takes to copy.
+pub fn Draft.size(self) -> Int { 20 * (@areas.size + @shops.size) }
+
 pub fn Draft.may_visit(self, shop: Int) -> Bool { @visited.size < @max_shops or @visited.has(shop) }
 
 // At most this many of a part can be had, from the van and from shelves.

@@ -1,8 +1,4 @@
-import ./samples { bearing, network_of, parts, rod, seal, stock_of, village }
-
-fn load_of(counts: [(Int, Int)]) -> Map<Int, Size> {
-  Map.of(counts, ((part, count)) => (part, Size(count)))
-}
+import ./samples { bearing, load_of, network_of, parts, rod, seal, stock_of, village }
 
 test "an offer is just what's lacking, and counts everyone that it would serve" {
   district = network_of([village(1, 300, [1]), village(2, 50, [1, 2]), village(3, 7, [2])])

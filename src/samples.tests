@@ -42,6 +42,11 @@ pub fn stock_of(shelves: [(Int, Int, Int)]) -> Stock {
   Map.of(shelves, ((shop, part, quantity)) => ((shop, part), Size(quantity)))
 }
 
+// Each is (part, quantity).
+pub fn load_of(counts: [(Int, Int)]) -> Map<Int, Size> {
+  Map.of(counts, ((part, count)) => (part, Size(count)))
+}
+
 // A few communities around shops 1 to `shops`, which hold odds and ends.
 pub fn random_district(edit rng: random.Rng, shops: Int) -> (Network, Stock) {
   var communities = List<Community>(), stock = Stock()

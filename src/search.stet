@@ -1,0 +1,106 @@
+// Chooses a trip's placements. Finding the very best is NP-hard, so this takes the best value at
+// each step, and then spends a fixed amount of work on trying other choices.
+import ./draft { Draft, Offer }
+
+// About half a second. It's counted in steps, so that the same data always gives the same plan.
+const work_on_other_choices = 20_000_000
+
+pub fn best_draft(start: Draft, parts: Set<Int>) -> Draft {
+  var settled = Search(start, parts)
+  var best = settled.finished()
+  var work_left = work_on_other_choices
+  loop {
+    for choice in settled.choices() {
+      if work_left <= 0 { return best.draft }
+      var trial = copy settled
+      work_left -= trial.draft.size()
+      if trial.accept(choice.offer) { trial.finish() }
+      work_left -= trial.draft.work - settled.draft.work
+      if trial.accepted.size > settled.accepted.size and trial.score() > best.score() {
+        best = trial
+      }
+    }
+
+    next = best.accepted.get(settled.accepted.size) else return best.draft
+    if not settled.accept(next) { panic("the best draft began with these same offers") }
+  }
+}
+
+// `value` is the gain for each share of the trip's means that's used up.
+type Choice { offer: Offer, value: (F64, F64) }
+
+type Search {
+  draft: Draft,
+  supply: Map<Int, Int>,                       // By part, at the start.
+  choices_at: Map<Int, List<Choice>> = Map(),  // By shop, with the best last.
+  accepted: List<Offer> = [],
+}
+
+fn Search.new(start: Draft, parts: Set<Int>) -> Search {
+  var search = Search {
+    draft: start,
+    supply: Map.of(parts.keys(), part => (part, start.supply(part))),
+  }
+
+  for shop in start.shop_ids() { search.review(shop) }
+  search
+}
+
+fn Search.review(edit self, shop: Int) {
+  offers = if @draft.may_visit(shop) { @draft.offers_at(shop) } else { [] }
+  var choices = offers
+    .filter(offer => offer.parts.all(line => line.quantity <= @supply[line.part_id]))
+    .map(offer => Choice { offer, value: @value_of(offer) })
+
+  choices.sort_by(choice => choice.value)
+  @choices_at[shop] = choices
+}
+
+// A scarce part costs more than a plentiful one, and one more shop to visit has a cost too.
+fn Search.value_of(self, offer: Offer) -> (F64, F64) {
+  var cost = if @draft.visited.has(offer.shop) { 0.0 } else { 1.0 / F64(@draft.max_shops) }
+  for line in offer.parts { cost += F64(line.quantity) / F64(@supply[line.part_id]) }
+  (F64(offer.gain.first_repairs) / cost, F64(offer.gain.repairs) / cost)
+}
+
+// Every choice, with the best first.
+fn Search.choices(self) -> List<Choice> {
+  @choices_at.values().flat_map(choices => choices).sorted_by(choice => choice.value).reversed()
+}
+
+fn Search.accept(edit self, offer: Offer) -> Bool {
+  affected = @draft.accept(offer) else return false
+  @accepted.push(offer)
+  for shop in affected { @review(shop) }
+  true
+}
+
+// Takes the best choice until none is left.
+fn Search.finish(edit self) {
+  while @pop_best() is some(choice) { _ = @accept(choice.offer) }
+}
+
+fn Search.finished(self) -> Search {
+  var search = copy self
+  search.finish()
+  search
+}
+
+fn Search.pop_best(edit self) -> Choice? {
+  var best: (Int, (F64, F64))? = none
+  for shop, choices in @choices_at {
+    choice = choices.last() else continue
+    if not @draft.may_visit(shop) { continue }
+    if best is some((_, value)) and choice.value <= value { continue }
+    best = (shop, choice.value)
+  }
+
+  (shop, _) = try best
+  @choices_at[shop].pop()
+}
+
+// Of two trips that gain the same, the one with fewer shops and fewer parts to handle is better.
+fn Search.score(self) -> (Int, Int, Int, Int) {
+  handled = @draft.changes.values().sum(change => change.abs())
+  (@draft.gain.first_repairs, @draft.gain.repairs, -@draft.visited.size, -handled)
+}
