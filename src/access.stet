@@ -195,3 +195,21 @@ ReportLines is tables.Shared { name = "report_line" }
 // Join these to reports that the caller may see.
 pub fn report_lines() -> sql.Rows<ReportLines> { ReportLines.rows().read_only() }
 pub fn report_lines_for(_: Permit) -> sql.Writable<ReportLines, sql.Everyone> { ReportLines.rows() }
+
+// ### Trips
+// Anyone who's signed in may see what's coming, and only a coordinator may plan it.
+
+pub type Trips {}
+Trips is tables.Shared { name = "trip" }
+pub fn trips() -> sql.Rows<Trips> { Trips.rows().read_only() }
+pub fn trips_for(_: Coordinator) -> sql.Writable<Trips, sql.Everyone> { Trips.rows() }
+
+pub type TripLoads {}
+TripLoads is tables.Shared { name = "trip_load" }
+pub fn trip_loads() -> sql.Rows<TripLoads> { TripLoads.rows().read_only() }
+pub fn trip_loads_for(_: Coordinator) -> sql.Writable<TripLoads, sql.Everyone> { TripLoads.rows() }
+
+pub type TripLines {}
+TripLines is tables.Shared { name = "trip_line" }
+pub fn trip_lines() -> sql.Rows<TripLines> { TripLines.rows().read_only() }
+pub fn trip_lines_for(_: Coordinator) -> sql.Writable<TripLines, sql.Everyone> { TripLines.rows() }

@@ -111,5 +111,33 @@ pub Migrations is db.Schema {
           primary key (shop_id, part_id))
         """,
     ),
+    db.step(
+      "create_trip",
+      """
+        create table trip (
+          id bigserial primary key,
+          planned_at timestamptz not null default now(),
+          is_open boolean not null default true,
+          people_gaining bigint not null,
+          people_gaining_first_repair bigint not null,
+          communities_gaining bigint[] not null);
+        create unique index one_open_trip on trip (is_open) where is_open;
+        create table trip_load (
+          trip_id bigint not null references trip,
+          part_id bigint not null references part,
+          quantity bigint not null check (quantity > 0),
+          primary key (trip_id, part_id));
+        create table trip_line (
+          trip_id bigint not null references trip,
+          stop bigint not null,
+          shop_id bigint not null references shop,
+          action text not null check (action in ('collect', 'deliver')),
+          part_id bigint not null references part,
+          planned bigint not null check (planned > 0),
+          moved bigint check (moved between 0 and planned),
+          primary key (trip_id, stop, part_id));
+        create index trip_line_by_shelf on trip_line (shop_id, part_id)
+        """,
+    ),
   ]
 }

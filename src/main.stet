@@ -16,6 +16,7 @@ import ./database
 import ./places
 import ./reports
 import ./stock
+import ./trips
 
 fn add_routes(edit router: http.Router<Text>) {
   accounts.add_routes(edit router)
@@ -24,6 +25,7 @@ fn add_routes(edit router: http.Router<Text>) {
   reports.add_routes(edit router)
   stock.add_routes(edit router)
   coverage.add_routes(edit router)
+  trips.add_routes(edit router)
   router.health("/healthz", () => true)
 }
 

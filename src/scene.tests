@@ -126,3 +126,7 @@ pub fn add_district() {
 }
 
 pub fn people_with_a_repair() -> Int { admin().get("/coverage").int_at("people_with_a_repair") }
+
+pub fn plan_trip(load: [(Int, Int)]) -> Reply {
+  admin().post("/trips", "\{\"load\":{lines(load)}}")
+}

@@ -1,0 +1,53 @@
+import keys
+import tasks
+import server/scenarios
+import ./samples { bearing, rod, seal }
+import ./scene { add_district, admin, deliver, mpale, on_hand, plan_trip, tsoka, with_server }
+
+with scenarios, Keys, keys.KeyChecks = scene.fake_keys()
+
+test "a trip collects idle parts, adds new stock, and says who gains" {
+  with_server(() => {
+    add_district()
+    _ = deliver(admin(), tsoka, "1", [(seal, 2)])
+
+    trip = plan_trip([(rod, 1)])
+    expect trip.json_at("forecast")
+      == `{"people_gaining":800,"people_gaining_first_repair":800,"communities_gaining":[1,2]}`
+    expect trip.json_at("stops.0")
+      == `{"number":1,"shop_id":3,"action":"collect","parts":[{"part_id":1,"planned":2}]}`
+    expect trip.int_at("stops.1.shop_id") == mpale and trip.int_at("stops.1.parts.size") == 2
+    expect admin().get("/trips/{trip.int_at("id")}").body == trip.body
+
+    // Planning moves nothing.
+    expect on_hand(tsoka, seal) == 2 and on_hand(mpale, rod) == 0
+  })
+}
+
+test "a trip can be limited to a few shops" {
+  with_server(() => {
+    add_district()
+    trip = admin().post("/trips", `{"load":[{"part_id":3,"quantity":9}],"max_shops":1}`)
+    expect trip.int_at("stops.size") == 1 and trip.int_at("forecast.people_gaining") == 800
+  })
+}
+
+test "only one trip is open, even if two are planned at once" {
+  with_server(() => {
+    add_district()
+    expect tasks.map_index(2, _ => plan_trip([(bearing, 2)]).status()).sorted() == [201, 409]
+    expect plan_trip([]).text_at("code") == "trip_open"
+
+    id = admin().get("/trips").int_at("items.0.id")
+    expect admin().post("/trips/{id}/close", "").json_at("is_open") == "false"
+    expect plan_trip([]).int_at("stops.size") == 0
+  })
+}
+
+test "a load has to be of known parts, and a trip has to exist" {
+  with_server(() => {
+    expect plan_trip([(9, 1)]).text_at("code") == "unknown_part"
+    expect admin().post("/trips/9/close", "").status() == 404
+    expect plan_trip([]).int_at("forecast.people_gaining") == 0
+  })
+}
