@@ -80,6 +80,16 @@ pub fn Person.permit_to_report(self, kind: Kind, shop_id: Int) -> Permit {
   Permit { account_id: @account.id, shop_id }
 }
 
+pub fn Person.permit_to_make_stop(self, shop_id: Int) -> Permit {
+  claim succeeds
+    == (@account.role == :coordinator
+      or (@account.role == :shopkeeper and @account.shop_id == shop_id))
+  claim if succeeds { result.shop_id == shop_id }
+
+  if not @account.runs(shop_id) { fail error.forbidden() }
+  Permit { account_id: @account.id, shop_id }
+}
+
 // ## Tables
 
 pub type Accounts {}
@@ -213,3 +223,7 @@ pub type TripLines {}
 TripLines is tables.Shared { name = "trip_line" }
 pub fn trip_lines() -> sql.Rows<TripLines> { TripLines.rows().read_only() }
 pub fn trip_lines_for(_: Coordinator) -> sql.Writable<TripLines, sql.Everyone> { TripLines.rows() }
+
+pub fn trip_lines_at(permit: Permit) -> sql.Writable<TripLines, sql.Everyone> {
+  TripLines.rows().restrict_to("shop_id = {permit.shop_id}")
+}

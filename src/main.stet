@@ -16,6 +16,7 @@ import ./database
 import ./places
 import ./reports
 import ./stock
+import ./stops
 import ./trips
 
 fn add_routes(edit router: http.Router<Text>) {
@@ -26,6 +27,7 @@ fn add_routes(edit router: http.Router<Text>) {
   stock.add_routes(edit router)
   coverage.add_routes(edit router)
   trips.add_routes(edit router)
+  stops.add_routes(edit router)
   router.health("/healthz", () => true)
 }
 

@@ -130,3 +130,7 @@ pub fn people_with_a_repair() -> Int { admin().get("/coverage").int_at("people_w
 pub fn plan_trip(load: [(Int, Int)]) -> Reply {
   admin().post("/trips", "\{\"load\":{lines(load)}}")
 }
+
+pub fn stop_at(client: TestClient, number: Int, at_most: [(Int, Int)] = []) -> Reply {
+  client.post("/trips/1/stops/{number}", "\{\"at_most\":{lines(at_most)}}")
+}

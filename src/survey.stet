@@ -14,6 +14,16 @@ pub fn of_community(edit tx: Tx, id: Int) -> Survey {
   load(edit tx, access.communities().where("id = {id}"))
 }
 
+// Has every community that the shop's stock could matter to.
+pub fn around_shop(edit tx: Tx, id: Int) -> Survey {
+  load(
+    edit tx,
+    access.communities().where(
+      "id in (select way.community_id from {access.travel_times()} way where way.shop_id = {id})"
+    ),
+  )
+}
+
 data Populated is Row { id: Int, people: People, models: Set<Int> }
 data Shelved is Row { shop_id: Int, part_id: Int, quantity: Size }
 

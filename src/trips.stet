@@ -125,7 +125,8 @@ fn list_trips(_: SignedIn<Text>, paging: Paging) -> Page<Trip> {
   db.page<Trip>(access.trips(), "id desc", paging.page())
 }
 
-data StopPart is Json { part_id: Int, planned: Size, moved: Size? }
+data InVan is Json { part_id: Int, quantity: Int }
+pub data StopPart is Json { part_id: Int, planned: Size, moved: Size? }
 pub data Stop is Json { number: Int, shop_id: Int, action: Action, parts: List<StopPart> }
 
 data TripView is Json {
@@ -134,6 +135,7 @@ data TripView is Json {
   forecast: Forecast,
   load: List<Line>,
   stops: List<Stop>,
+  in_van: List<InVan>,
 }
 
 pub fn load_of(edit tx: Tx, id: Int) -> List<Line> {
@@ -144,6 +146,17 @@ pub fn lines_of(edit tx: Tx, id: Int) -> List<TripLine> {
   tx.all<TripLine>(
     "select * from {access.trip_lines()} where trip_id = {id} order by stop, part_id"
   )
+}
+
+// What's in the van after the stops that have been made, by part.
+pub fn van(load: [Line], lines: [TripLine]) -> Map<Int, Int> {
+  var aboard = Map.of(load, line => (line.part_id, Int(line.quantity)))
+  for line in lines {
+    moved = line.moved else continue
+    aboard.get_or_insert(line.part_id, 0) += if line.action == :collect { moved } else { -moved }
+  }
+
+  aboard
 }
 
 // Shows the lines of one stop.
@@ -161,5 +174,9 @@ fn view(edit tx: Tx, id: Int) -> TripView {
   trip = error.found(tx.find<Trip>(access.trips(), id))
   (load, lines) = (load_of(edit tx, id), lines_of(edit tx, id))
   stops = lines.chunks_by(line => line.stop).map(at_stop => as_stop(at_stop))
-  TripView { id, is_open: trip.is_open, forecast: trip.forecast, load, stops }
+  in_van = van(load, lines).filter_map((part_id, quantity) => {
+    if quantity > 0 { InVan { part_id, quantity } } else { none }
+  })
+
+  TripView { id, is_open: trip.is_open, forecast: trip.forecast, load, stops, in_van }
 }

@@ -1,0 +1,101 @@
+// Making a trip's stops, which is when its parts leave and reach the shops' stock.
+import error
+import json { Json }
+import server/db { Tx }
+import server/http
+import server/verbs { Verbs }
+import ./access { Permit, Person }
+import ./api
+import ./idle
+import ./network
+import ./stock
+import ./survey
+import ./trips { Stop, Trip, TripLine }
+
+pub fn add_routes(edit router: http.Router<Text>) {
+  router.change("POST /trips/:id/stops/:number", make_stop)
+}
+
+// For when fewer are on the shelf or in the van than the records say.
+data Cap is Json { part_id: Int, quantity: Size }
+type Caps = List<Cap> where api.are_distinct(it.map(cap => cap.part_id)), "must list each part once"
+data Visit is Json { at_most: Caps = [] }
+
+// A stop is made once. A repeat is shown what was moved the first time.
+fn make_stop(person: Person, edit tx: Tx, id: Int, number: Int, visit: Visit) -> Stop {
+  trip = error.found(tx.find<Trip>(access.trips(), id))
+  all_lines = trips.lines_of(edit tx, id)
+  var lines = all_lines.filter(line => line.stop == number)
+  first = copy error.found(lines.first())
+  permit = person.permit_to_make_stop(first.shop_id)
+  if first.moved is not none { return trips.as_stop(lines) }
+  if not trip.is_open {
+    fail error.conflict("This trip is closed.", code: "trip_closed")
+  }
+
+  var wanted = Map.of(lines, line => (line.part_id, line.planned))
+  for cap in visit.at_most {
+    edit count = wanted.get(cap.part_id)
+      else fail error.bad_request("This stop has no part {cap.part_id}.", code: "unknown_part")
+
+    count = min(count, cap.quantity)
+  }
+
+  moved = match first.action {
+    :collect => collect(edit tx, permit, wanted)
+    :deliver => unload(edit tx, permit, wanted, id, all_lines)
+  }
+
+  for edit line in lines {
+    line.moved = moved[line.part_id]
+    tx.must_change("""
+      update {access.trip_lines_at(permit)} set moved = {line.moved}
+      where trip_id = {id} and stop = {number} and part_id = {line.part_id}
+      """)
+  }
+
+  trips.as_stop(lines)
+}
+
+// Takes only what's idle now. Since the trip was planned, a sale or a new pump may have made these
+// the parts that someone relies on.
+fn collect(edit tx: Tx, permit: Permit, wanted: Map<Int, Size>) -> Map<Int, Size> {
+  var around = survey.around_shop(edit tx, permit.shop_id), taken = Map<Int, Size>()
+  for part, count in wanted {
+    taken[part] = idle.take_from(edit around.stock, around.network, permit.shop_id, part, count)
+    stock.set_on_hand(edit tx, permit, part, network.on_shelf(around.stock, permit.shop_id, part))
+  }
+
+  taken
+}
+
+// Leaves as many as the van has. It's refused if it would fall short only for being made too early.
+fn unload(
+  edit tx: Tx,
+  permit: Permit,
+  wanted: Map<Int, Size>,
+  trip_id: Int,
+  lines: [TripLine],
+) -> Map<Int, Size> {
+  van = trips.van(trips.load_of(edit tx, trip_id), lines)
+  var left = Map<Int, Size>()
+  for part, count in wanted {
+    aboard = van.get(part) else 0
+    waiting = lines.first_where(
+      line => line.action == :collect and line.part_id == part and line.moved is none
+    )
+    if aboard < count and waiting is some(line) {
+      fail error.conflict("Collect part {part} at stop {line.stop} first.", code: "collect_first")
+    }
+
+    left[part] = min(count, aboard)
+    stock.set_on_hand(
+      edit tx,
+      permit,
+      part,
+      stock.on_hand(edit tx, permit.shop_id, part) + left[part],
+    )
+  }
+
+  left
+}
