@@ -1,5 +1,6 @@
 // The tables, and the rules that the database itself keeps.
 import server/db
+import server/db_rules
 import server/idempotency_sql
 
 pub type Migrations {}
@@ -137,6 +138,37 @@ pub Migrations is db.Schema {
           moved bigint check (moved between 0 and planned),
           primary key (trip_id, stop, part_id));
         create index trip_line_by_shelf on trip_line (shop_id, part_id)
+        """,
+    ),
+    // The routes keep `stock` up to date a report at a time. This works it out from the start.
+    db_rules.always(
+      "stock_adds_up",
+      "stock",
+      """
+        quantity = (
+          select coalesce(sum(paper.net), 0) from (
+            select sum(case when report.kind = 'delivery' then line.quantity else 0 end) - greatest(
+              sum(case when report.kind = 'sale' then line.quantity else 0 end),
+              sum(case when report.kind = 'fitting' then line.quantity else 0 end)) as net
+            from report join report_line line on line.report_id = report.id
+            where report.shop_id = stock.shop_id and line.part_id = stock.part_id
+              and not report.is_withdrawn
+            group by report.reference) paper
+        ) + (
+          select coalesce(sum(case when action = 'deliver' then moved else -moved end), 0)
+          from trip_line where trip_line.shop_id = stock.shop_id and trip_line.part_id = stock.part_id
+        )
+        """,
+    ),
+    db_rules.always(
+      "van_is_never_short",
+      "trip",
+      """
+        not exists (
+          select 1 from trip_line line where line.trip_id = trip.id group by line.part_id
+          having sum(case when line.action = 'deliver' then line.moved else -line.moved end) > (
+            select coalesce(sum(loaded.quantity), 0) from trip_load loaded
+            where loaded.trip_id = trip.id and loaded.part_id = line.part_id))
         """,
     ),
   ]
