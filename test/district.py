@@ -1,0 +1,169 @@
+#!/usr/bin/env python3
+"""Runs the built program on a made-up district, from empty shelves through two restocking trips.
+
+Coverage is worked out again here, from the shops' stock, and compared with what the server says.
+SHOPS and COMMUNITIES set the size.
+"""
+import http.client
+import json
+import math
+import os
+import random
+import subprocess
+import threading
+import time
+from concurrent.futures import ThreadPoolExecutor
+
+SHOPS = int(os.environ.get("SHOPS", 40))
+COMMUNITIES = int(os.environ.get("COMMUNITIES", 1000))
+TOKEN = "a token for this script only"
+rng = random.Random(1)
+local = threading.local()
+
+
+def call(method, path, body=None):
+    if not hasattr(local, "connection"):
+        local.connection = http.client.HTTPConnection("127.0.0.1", int(os.environ["PORT"]))
+    headers = {"authorization": f"Bearer {TOKEN}", "content-type": "application/json"}
+    local.connection.request(method, path, None if body is None else json.dumps(body), headers)
+    reply = local.connection.getresponse()
+    text = reply.read()
+    assert reply.status < 300, (method, path, reply.status, text)
+    return json.loads(text) if text else None
+
+
+def add(path, **body):
+    return call("POST", path, body)["id"]
+
+
+def lines(counts):
+    return [{"part_id": part, "quantity": count} for part, count in counts.items()]
+
+
+def timed(label, work):
+    start = time.monotonic()
+    result = work()
+    print(f"{label}: {time.monotonic() - start:.2f} s", flush=True)
+    return result
+
+
+def at_once(work, items):
+    with ThreadPoolExecutor(4) as pool:
+        return list(pool.map(work, items))
+
+
+def wait_until_up(server):
+    for _ in range(600):
+        assert server.poll() is None, "the server stopped"
+        try:
+            return call("GET", "/me")
+        except OSError:
+            del local.connection
+            time.sleep(0.1)
+    raise AssertionError("the server didn't start")
+
+
+class District:
+    def __init__(self):
+        self.parts = [add("/parts", name=f"Part {n}") for n in range(40)]
+        self.repairs = {}
+        for n in range(3):
+            model = add("/models", name=f"Model {n}")
+            self.repairs[model] = [self.some_parts(rng.randint(1, 4), 4) for _ in range(10)]
+            for number, parts in enumerate(self.repairs[model]):
+                add(f"/models/{model}/repairs", name=f"Repair {number}", parts=lines(parts))
+
+        # Distances are in minutes. A community has about two shops within the hour.
+        side = 75 * math.sqrt(SHOPS)
+        place = lambda: (rng.uniform(0, side), rng.uniform(0, side))
+        self.shops = {add("/shops", name=f"Shop {n}"): place() for n in range(SHOPS)}
+        self.communities = []
+        for _ in range(COMMUNITIES):
+            home = place()
+            minutes = {shop: round(math.dist(home, at)) for shop, at in self.shops.items()}
+            self.communities.append({
+                "people": rng.randint(50, 1500),
+                "minutes": {shop: m for shop, m in minutes.items() if m <= 120},
+                "models": rng.choices(list(self.repairs), [8, 1, 1], k=rng.randint(1, 2)),
+            })
+        at_once(self.save, self.communities)
+
+    def some_parts(self, kinds, most):
+        return {part: rng.randint(1, most) for part in rng.sample(self.parts, kinds)}
+
+    def save(self, community):
+        times = [{"shop_id": shop, "minutes": m} for shop, m in community["minutes"].items()]
+        id = add("/communities", name="Village", people=community["people"], travel_times=times)
+        for model in community["models"]:
+            community["pump"] = add("/pumps", name="Borehole", community_id=id, model_id=model)
+
+    def stock(self):
+        shown = {shop: call("GET", f"/shops/{shop}/stock")["parts"] for shop in self.shops}
+        return {(shop, line["part_id"]): line["quantity"] for shop in shown for line in shown[shop]}
+
+    def covered(self):
+        """Returns each community's set of covered repairs."""
+        stock, found = self.stock(), []
+        for community in self.communities:
+            near = [shop for shop, m in community["minutes"].items() if m <= 60]
+            found.append({
+                (model, number)
+                for model in community["models"]
+                for number, parts in enumerate(self.repairs[model])
+                if all(sum(stock.get((s, part), 0) for s in near) >= n for part, n in parts.items())
+            })
+        return found
+
+    def people(self, flags):
+        return sum(each["people"] for each, flag in zip(self.communities, flags) if flag)
+
+
+def trade(district):
+    """Each shop gets odds and ends, and then sales race with their fittings and their repeats."""
+    pump, expected, reports = district.communities[0]["pump"], {}, []
+    for shop in district.shops:
+        parts = district.some_parts(8, 6)
+        add(f"/shops/{shop}/deliveries", note="1", parts=lines(parts))
+        expected.update({(shop, part): count for part, count in parts.items()})
+        for part in list(parts)[:2]:
+            sale = {"receipt": str(part), "parts": lines({part: 1})}
+            fitting = {**sale, "shop_id": shop, "fitted_on": "2027-01-08"}
+            reports += [(f"/shops/{shop}/sales", sale), (f"/pumps/{pump}/fittings", fitting)] * 2
+            expected[shop, part] -= 1
+
+    at_once(lambda report: call("POST", *report), reports)
+    assert district.stock() == {shelf: count for shelf, count in expected.items() if count}
+
+
+def make_trip(district, **request):
+    before = district.covered()
+    trip = timed("plan", lambda: call("POST", "/trips", request))
+    visit = lambda stop: call("POST", f"/trips/{trip['id']}/stops/{stop['number']}", {})
+    for action in ["collect", "deliver"]:
+        stops = [stop for stop in trip["stops"] if stop["action"] == action]
+        made = timed(f"{len(stops)} stops to {action}", lambda: [visit(stop) for stop in stops])
+        assert all(part["moved"] == part["planned"] for stop in made for part in stop["parts"])
+        after = district.covered()
+        assert all(had <= has for had, has in zip(before, after)), "a pump lost coverage"
+
+    forecast = trip["forecast"]
+    gaining = district.people(has > had for had, has in zip(before, after))
+    assert forecast["people_gaining"] == gaining > 0
+    first = district.people(after) - district.people(before)
+    assert forecast["people_gaining_first_repair"] == first
+    overview = timed("coverage", lambda: call("GET", "/coverage"))
+    assert overview["people_with_a_repair"] == district.people(after)
+    print(f"{gaining} of {overview['people']} people gained, {first} of them a first repair")
+    call("POST", f"/trips/{trip['id']}/close")
+
+
+server = subprocess.Popen([os.environ["PROGRAM"]], env={**os.environ, "ADMIN_TOKEN": TOKEN})
+try:
+    wait_until_up(server)
+    district = timed("set up", District)
+    timed("trade", lambda: trade(district))
+    make_trip(district, load=lines({part: 10 for part in district.parts}), max_shops=12)
+    make_trip(district, load=lines({part: 1_000_000 for part in district.parts}))
+finally:
+    server.terminate()
+    server.wait()
