@@ -63,8 +63,10 @@ fn show_model(_: SignedIn<Text>, edit tx: Tx, id: Int) -> ModelView {
   ModelView { id, name: model.name, repairs }
 }
 
-// A repair has to need a part, or it would count as covered everywhere.
-data NewRepair is Json { name: Name, parts: SomeLines }
+// A repair has to need a part, or it would count as covered everywhere. Planning slows as
+// the lists grow.
+type PartsList = SomeLines where it.size <= 100, "must have up to 100 parts"
+data NewRepair is Json { name: Name, parts: PartsList }
 
 fn add_repair(coordinator: Coordinator, edit tx: Tx, id: Int, new: NewRepair) -> Created<Added> {
   model = error.found(tx.find<Named>(access.models(), id))

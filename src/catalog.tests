@@ -30,6 +30,15 @@ test "a repair's parts list can be read, replaced and removed" {
   })
 }
 
+test "a repair has up to 100 parts" {
+  with_server(() => {
+    parts = List.filled_by(101, n => (add("/parts", named("Part {n}")), 1))
+    path = "/models/{add("/models", named("Afridev"))}/repairs"
+    expect admin().post(path, repair("Overhaul", parts)).status() == 400
+    expect admin().post(path, repair("Overhaul", parts[..100])).status() == 201
+  })
+}
+
 test "a repair needs known parts, each listed once, and at least one" {
   with_server(() => {
     seal = add("/parts", named("U-seal"))

@@ -20,11 +20,12 @@ type Area {
   shops: List<Int>,
   open_repairs: List<Size>,  // Those not yet covered, by their place in `Draft.repairs`.
   has_repair: Bool = false,
-  nearby: Map<Int, Int> = Map(),  // By part, for each part that its repairs need.
-  // How many of each part its shops can give up. Deliveries don't add to this, so coverage holds
-  // while the parts are in the van.
-  spare: Map<Int, Int> = Map(),
+  levels: Map<Int, Level> = Map(),  // By part, for each part that its repairs need.
 }
+
+// How many of a part an area's shops have, and how many of those they can give up. Deliveries don't
+// add to `spare`, so coverage holds while the parts are in the van.
+type Level { nearby: Int, spare: Int }
 
 type Shop { areas: List<Size> = [], shelf: Map<Int, Int> = Map() }
 
@@ -43,7 +44,7 @@ pub type Draft {
 
 pub fn Draft.new(district: Network, stock: Stock, load: Map<Int, Size>, max_shops: Int) -> Draft {
   var draft = Draft {
-    repairs: district.repairs.map(repair => repair.parts),
+    repairs: district.repairs.map(repair => repair.parts.sorted_by(line => line.part_id)),
     van: Map.of(load.entry_list(), entry => (entry.key, Int(entry.value))),
     max_shops,
   }
@@ -68,11 +69,11 @@ pub fn Draft.new(district: Network, stock: Stock, load: Map<Int, Size>, max_shop
       if not models.has(repair.model_id) { continue }
       area.open_repairs.push(at)
       for line in repair.parts {
-        area.nearby[line.part_id] = shops.sum(shop => network.on_shelf(stock, shop, line.part_id))
+        nearby = shops.sum(shop => network.on_shelf(stock, shop, line.part_id))
+        area.levels[line.part_id] = Level { nearby, spare: nearby }
       }
     }
 
-    area.spare = area.nearby
     _ = area.close_covered(draft.repairs)
     for shop in shops {
       draft.shops.get_or_insert(shop, Shop {}).areas.push(draft.areas.size)
@@ -86,7 +87,7 @@ pub fn Draft.new(district: Network, stock: Stock, load: Map<Int, Size>, max_shop
 
 fn Area.lacks(self, parts: [Line]) -> List<Line> {
   parts.filter_map(line => {
-    short = line.quantity - @nearby[line.part_id]
+    short = line.quantity - @levels[line.part_id].nearby
     if short > 0 { Line { part_id: line.part_id, quantity: short } } else { none }
   })
 }
@@ -94,14 +95,15 @@ fn Area.lacks(self, parts: [Line]) -> List<Line> {
 // Closes the repairs that are now covered, and sets their parts aside.
 fn Area.close_covered(edit self, repairs: [List<Line>]) -> Gain {
   covered = @open_repairs.filter(at => {
-    repairs[at].all(line => @nearby[line.part_id] >= line.quantity)
+    repairs[at].all(line => @levels[line.part_id].nearby >= line.quantity)
   })
 
   if covered.is_empty() { return Gain {} }
   @open_repairs.retain(at => not covered.has(at))
   for at in covered {
     for line in repairs[at] {
-      @spare[line.part_id] = min(@spare[line.part_id], @nearby[line.part_id] - line.quantity)
+      edit level = @levels[line.part_id]
+      level.spare = min(level.spare, level.nearby - line.quantity)
     }
   }
 
@@ -128,7 +130,7 @@ fn Draft.idle(self, shop: Int, part: Int) -> Int {
   var count = found.shelf.get(part) else 0
   for at in found.areas {
     if count == 0 { break }
-    if @areas[at].spare.get(part) is some(spare) { count = min(count, spare) }
+    if @areas[at].levels.get(part) is some(level) { count = min(count, level.spare) }
   }
 
   count
@@ -139,10 +141,16 @@ fn Draft.may_find(self, line: Line) -> Bool {
     or (@holders.get(line.part_id) is some(shops) and not shops.is_empty())
 }
 
+// Both lists are in order of part.
 fn includes(parts: [Line], wanted: [Line]) -> Bool {
-  wanted.all(
-    want => parts.any(line => line.part_id == want.part_id and line.quantity >= want.quantity)
-  )
+  var at = 0
+  for want in wanted {
+    while at < parts.size and parts[at].part_id < want.part_id { at += 1 }
+    line = parts.get(at) else return false
+    if line.part_id != want.part_id or line.quantity < want.quantity { return false }
+  }
+
+  true
 }
 
 // Each set of parts that would complete a repair for someone, if it were left at this shop.
@@ -252,10 +260,9 @@ fn Draft.collect(edit self, pickup: Pickup) {
   @van.get_or_insert(part, 0) += count
   @changes.get_or_insert((shop, part), 0) -= count
   for at in @shops[shop].areas {
-    edit area = @areas[at]
-    if not area.nearby.has(part) { continue }
-    area.nearby[part] -= count
-    area.spare[part] -= count
+    edit level = @areas[at].levels.get(part) else continue
+    level.nearby -= count
+    level.spare -= count
   }
 }
 
@@ -268,7 +275,7 @@ fn Draft.deliver(edit self, offer: Offer, pickups: [Pickup]) -> Set<Int> {
   for at in @shops[offer.shop].areas {
     edit area = @areas[at]
     for line in offer.parts {
-      if edit area.nearby.get(line.part_id) is some(count) { count += line.quantity }
+      if edit area.levels.get(line.part_id) is some(level) { level.nearby += line.quantity }
     }
 
     gain = area.close_covered(@repairs)

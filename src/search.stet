@@ -5,7 +5,7 @@ import ./draft { Draft, Offer }
 // About half a second. It's counted in steps, so that the same data always gives the same plan.
 const work_on_other_choices = 20_000_000
 
-pub fn best_draft(start: Draft, parts: Set<Int>) -> Draft {
+pub fn best_draft(take start: Draft, parts: Set<Int>) -> Draft {
   var settled = Search(start, parts)
   var best = settled.finished()
   var work_left = work_on_other_choices
@@ -36,13 +36,10 @@ type Search {
   accepted: List<Offer> = [],
 }
 
-fn Search.new(start: Draft, parts: Set<Int>) -> Search {
-  var search = Search {
-    draft: start,
-    supply: Map.of(parts.keys(), part => (part, start.supply(part))),
-  }
-
-  for shop in start.shop_ids() { search.review(shop) }
+fn Search.new(take start: Draft, parts: Set<Int>) -> Search {
+  supply = Map.of(parts.keys(), part => (part, start.supply(part)))
+  var search = Search { draft: start, supply }
+  for shop in search.draft.shop_ids() { search.review(shop) }
   search
 }
 

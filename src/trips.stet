@@ -15,7 +15,9 @@ pub fn add_routes(edit router: http.Router<Text>) {
   router.read("GET /trips", list_trips)
   router.query("GET /trips/:id", show_trip)
   router.change("POST /trips/:id/close", close)
-  router.with(http.Options { time_limit: 2m }, slow => {
+
+  // The search keeps a few copies of every community's totals for every part.
+  router.with(http.Options { time_limit: 2m, memory: 2 << 30 }, slow => {
     slow.change_after("POST /trips", work_out, save)
   })
 }
