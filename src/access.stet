@@ -204,7 +204,10 @@ ReportLines is tables.Shared { name = "report_line" }
 
 // Join these to reports that the caller may see.
 pub fn report_lines() -> sql.Rows<ReportLines> { ReportLines.rows().read_only() }
-pub fn report_lines_for(_: Permit) -> sql.Writable<ReportLines, sql.Everyone> { ReportLines.rows() }
+
+pub fn report_lines_at(permit: Permit) -> sql.Writable<ReportLines, sql.Everyone> {
+  ReportLines.rows().restrict_to("shop_id = {permit.shop_id}")
+}
 
 // ### Trips
 // Anyone who's signed in may see what's coming, and only a coordinator may plan it.

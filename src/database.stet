@@ -92,6 +92,7 @@ pub Migrations is db.Schema {
           account_id bigint not null references account,
           reported_at timestamptz not null default now(),
           is_withdrawn boolean not null default false,
+          unique (id, shop_id),
           check ((kind = 'fitting') = (pump_id is not null)),
           check ((kind = 'fitting') = (fitted_on is not null)));
         create unique index paper_reported_once on report (shop_id, reference, kind)
@@ -101,10 +102,13 @@ pub Migrations is db.Schema {
         create index report_by_reference on report (shop_id, reference);
         create index report_by_account on report (account_id, id);
         create table report_line (
-          report_id bigint not null references report,
+          report_id bigint not null,
+          shop_id bigint not null,
           part_id bigint not null references part,
           quantity bigint not null check (quantity > 0),
-          primary key (report_id, part_id));
+          primary key (report_id, part_id),
+          foreign key (report_id, shop_id) references report (id, shop_id));
+        create index report_line_by_shelf on report_line (shop_id, part_id);
         create table stock (
           shop_id bigint not null references shop,
           part_id bigint not null references part,
@@ -141,6 +145,8 @@ pub Migrations is db.Schema {
         """,
     ),
     // The routes keep `stock` up to date a report at a time. This works it out from the start.
+    // It finds lines by their own shop and part, so that a write rechecks only the shelves it
+    // touches.
     db_rules.always(
       "stock_adds_up",
       "stock",
@@ -151,7 +157,7 @@ pub Migrations is db.Schema {
               sum(case when report.kind = 'sale' then line.quantity else 0 end),
               sum(case when report.kind = 'fitting' then line.quantity else 0 end)) as net
             from report join report_line line on line.report_id = report.id
-            where report.shop_id = stock.shop_id and line.part_id = stock.part_id
+            where line.shop_id = stock.shop_id and line.part_id = stock.part_id
               and not report.is_withdrawn
             group by report.reference) paper
         ) + (

@@ -80,7 +80,7 @@ fn record_fitting(person: Person, edit tx: Tx, id: Int, new: NewFitting) -> Crea
   record(person, edit tx, heading, new.parts)
 }
 
-data ReportLine is Row { report_id: Int, line: Line }
+data ReportLine is Row { report_id: Int, shop_id: Int, line: Line }
 
 fn record(person: Person, edit tx: Tx, heading: Heading, parts: [Line]) -> Created<Recorded> {
   permit = person.permit_to_report(heading.kind, heading.shop_id)
@@ -108,8 +108,8 @@ fn record(person: Person, edit tx: Tx, heading: Heading, parts: [Line]) -> Creat
     returning id
     """))
 
-  rows = parts.map(line => ReportLine { report_id: id, line })
-  _ = tx.insert_all(access.report_lines_for(permit), rows)
+  rows = parts.map(line => ReportLine { report_id: id, shop_id: permit.shop_id, line })
+  _ = tx.insert_all(access.report_lines_at(permit), rows)
   Created(Recorded { id, is_repeat: false })
 }
 
