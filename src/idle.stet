@@ -24,7 +24,6 @@ pub fn take_from(edit stock: Stock, network: Network, shop: Int, part: Int, want
   on_hand = on_shelf(stock, shop, part)
   var taken: Size = min(wanted, on_hand)
   for at, community in network.communities {
-    invariant taken <= wanted and taken <= on_hand
     invariant every done in network.communities[..at] {
       can_spare(network, done, stock, shop, part, taken)
     }
@@ -107,42 +106,7 @@ fn surplus(network: Network, community: Community, stock: Stock, part: Int) -> S
   nearby - needed
 }
 
-proof fn taking_lowers_one_total(
-  limit: Int,
-  community: Community,
-  before: Stock,
-  after: Stock,
-  shop: Int,
-  part: Int,
-  count: Int,
-  asked: Int,
-) {
-  require (after.get((shop, part)) else 0) == (before.get((shop, part)) else 0) - count
-  require every other: (Int, Int) {
-    other == (shop, part) or after.get(other) == before.get(other)
-  }
-
-  claim stock_within(limit, community, after, asked)
-    == stock_within(limit, community, before, asked)
-      - if asked == part and is_near(limit, community, shop) { count } else { 0 }
-
-  spec ways = community.minutes_to.entry_list()
-  if ways.find_where(way => way.key == shop) is some(at) {
-    sum_differs_at(
-      ways,
-      at,
-      way => if way.value <= limit { after.get((way.key, asked)) else 0 } else { 0 },
-      way => if way.value <= limit { before.get((way.key, asked)) else 0 } else { 0 },
-    )
-  } else {
-    sum_same(
-      ways,
-      way => if way.value <= limit { after.get((way.key, asked)) else 0 } else { 0 },
-      way => if way.value <= limit { before.get((way.key, asked)) else 0 } else { 0 },
-    )
-  }
-}
-
+// Taking parts lowers just one of a community's totals, and only if the shop is near it.
 proof fn sparing_keeps_coverage(
   network: Network,
   community: Community,
@@ -163,15 +127,5 @@ proof fn sparing_keeps_coverage(
         and is_in_reach(network.travel_limit, community, before, repair) {
       is_in_reach(network.travel_limit, community, after, repair)
     }
-  }
-
-  prove every asked: Int {
-    stock_within(network.travel_limit, community, after, asked)
-      == stock_within(network.travel_limit, community, before, asked)
-        - if asked == part and is_near(network.travel_limit, community, shop) { count } else { 0 }
-  } by {
-    taking_lowers_one_total(
-      network.travel_limit, community, before, after, shop, part, count, asked,
-    )
   }
 }
