@@ -30,3 +30,25 @@ SPEC.md is silent on these. Each has the answer that the program gives today.
    nobody twice.
 6. A shopkeeper records only their own shop's deliveries and sales, and only the coordinator changes
    the pumps, the parts lists and the travel times, or plans a trip.
+
+## Other rules
+- The travel limit starts at 60 minutes, and a shop that's exactly at it is within reach. A shop with
+  no travel time is out of reach. All of a community's pumps share its travel times.
+- One set of parts covers every pump that can reach it. Nothing is reserved for a pump.
+- A community has a repair if any of its pumps in use has one. With no pump in use it isn't counted,
+  and a model with no parts lists has no repair.
+- Receipt and delivery numbers ignore case, punctuation and leading zeros, so "r 0042" is R-42.
+- A shop's number is used for one sale and one delivery, ever, so a new receipt book needs a prefix.
+  A fitting is known by its shop, receipt, pump and day.
+- The same report again gets its first id and `is_repeat`. With other parts it gets 409, and is
+  corrected by withdrawing it first. A delivery can't be withdrawn if that leaves less than nothing.
+- There's no stock count. A lost part is recorded as a sale, and a found one as a delivery.
+- One trip is open at a time. Planning it moves and reserves nothing, and its forecast isn't updated.
+- A trip uses new stock before idle parts, and leaves only parts that help complete a repair. The rest
+  stays in the van. Shops that it only collects from count toward `max_shops`.
+- A stop is recorded once, at the shop, before parts are taken. It changes the stock by itself, so
+  those parts mustn't be reported as a delivery too.
+- A collection takes only what's still idle, and a delivery leaves only what the van has. One that
+  would fall short is refused while a collection of that part is still to be made.
+- What's in the van when a trip closes goes back to the charity's store, which isn't tracked.
+- A list has up to 500 parts, or 100 for a repair, and up to a million of each.

@@ -1,3 +1,86 @@
 # Pump Spares Within Reach
 
-An HTTP service on Postgres that tracks hand pump parts in village shops.
+An HTTP service on Postgres that tracks hand pump parts in village shops. It finds the communities
+with no complete repair nearby, plans the next restocking trip, including moving idle parts between
+shops, and says how many people gain. NOTES.md has the rules, and the questions left for the owner.
+
+## Running it
+Postgres 14 or later has to be installed. This builds the program, and serves it at
+http://127.0.0.1:8080 on a development database:
+
+    export ADMIN_TOKEN=$(openssl rand -hex 16)
+    stet build
+    kit/bin/with-database tmp/main
+
+In production, set `DATABASE_URL`, and `HOST`, `PORT` and `HOSTS` as needed. `ADMIN_TOKEN` signs in
+the first coordinator. In a shell with the same token:
+
+    api() { curl -s -w '\n' -H "Authorization: Bearer $ADMIN_TOKEN" "127.0.0.1:8080$1" ${2:+--json "$2"}; }
+    api /parts '{"name": "U-seal"}'
+    api /models '{"name": "Afridev"}'
+    api /models/1/repairs '{"name": "New seals", "parts": [{"part_id": 1, "quantity": 2}]}'
+    api /shops '{"name": "Mpale Grocery"}'
+    api /communities '{"name": "Mpale", "people": 300, "travel_times": [{"shop_id": 1, "minutes": 25}]}'
+    api /pumps '{"name": "School borehole", "community_id": 1, "model_id": 1}'
+    api /coverage                                            # Mpale has no repair
+    api /trips '{"load": [{"part_id": 1, "quantity": 10}]}'  # 300 people gain
+    api /trips/1/stops/1 '{}'                                # two seals are delivered
+    api /trips/1/close '{}'
+    api /shops/1/sales '{"receipt": "R-17", "parts": [{"part_id": 1, "quantity": 1}]}'
+    api /pumps/1/fittings '{"shop_id": 1, "receipt": "r17", "fitted_on": "2027-01-08", "parts": [{"part_id": 1, "quantity": 1}]}'
+    api /shops/1/stock                                       # one seal is left
+
+## Routes
+Each needs a bearer token. A coordinator may call them all, and the last column says who else may.
+`parts`, `load` and `at_most` are lists of `{part_id, quantity}`. A list that replies with `items`
+takes `limit`, and `after` with the last page's `next`.
+
+| Route | Body, or what it shows | Also for |
+|-|-|-|
+| `POST /accounts` | `name`, `role` (`coordinator`, `shopkeeper` or `mechanic`), and a shopkeeper's `shop_id` | |
+| `GET /accounts`; `POST`, `DELETE /accounts/:id/token` | Lists accounts; issues or ends a token | |
+| `POST /parts`, `/models`, `/shops` | `name` | |
+| `POST /models/:id/repairs`; `PUT`, `DELETE /repairs/:id` | `name`, `parts` | |
+| `POST /communities`, `PUT /communities/:id` | `name`, `people`, `travel_times` of `{shop_id, minutes}` | |
+| `POST /pumps`, `PUT /pumps/:id` | `name`, `community_id`, `model_id`, optional `is_retired` | |
+| `PUT /travel-limit` | `minutes` | |
+| `GET /me`, `/parts`, `/models`, `/models/:id`, `/shops`, `/communities`, `/communities/:id`, `/pumps`, `/travel-limit` | What was set above | Everyone |
+| `POST /shops/:id/deliveries` | `note` (its number), `parts` | That shop's keeper |
+| `POST /shops/:id/sales` | `receipt`, `parts` | That shop's keeper |
+| `POST /pumps/:id/fittings` | `shop_id`, `receipt`, `fitted_on`, `parts` | Mechanics |
+| `GET /reports`, `/reports/:id` | Those three kinds, filtered by `shop_id` and `reference` | A keeper for their shop, a mechanic for their own |
+| `DELETE /reports/:id` | Withdraws a mistaken report | The same, for the kinds that they may report |
+| `GET /shops/:id/unmatched` | Receipts with more fitted than sold | That shop's keeper |
+| `GET /shops/:id/stock` | What's on the shelves | Everyone |
+| `GET /coverage` | People covered, and the communities with no repair | Everyone |
+| `GET /communities/:id/coverage` | Each pump's repairs, where the parts are and what's missing | Everyone |
+| `POST /trips` | `load`, optional `max_shops`. Replies with the stops and who gains | |
+| `GET /trips`, `/trips/:id` | The forecast, the stops and what's in the van | Everyone |
+| `POST /trips/:id/stops/:number` | Optional `at_most`. Replies with how many to take or leave | That shop's keeper |
+| `POST /trips/:id/close` | Ends or abandons a trip | |
+
+## How sure it is
+**Proved,** for all inputs to these calculations:
+- A repair counts as covered exactly when every part on its list is in stock within the travel limit,
+  in the number required.
+- Taking idle parts from a shop leaves every covered repair covered, among the communities that it's
+  given.
+- Under one receipt, the stock falls by the larger of what's sold and what's fitted, in either order,
+  and withdrawing a report undoes it.
+- A trip's two totals are exactly the people who gain a repair, and a first repair, between the stock
+  before and the stock after. No community is counted twice.
+- Leave to change a shop's stock goes only to a coordinator, its shopkeeper, or a mechanic who reports
+  a fitting.
+
+**Checked as it runs:** each plan is rehearsed, and isn't saved if it collects a part that's not idle
+or delivers one that's not in the van. At each commit, the database checks that stock equals what its
+records add up to and isn't negative, and that a trip has delivered no more than it had.
+
+**Only tested:** reading those calculations' inputs from the database and saving their answers,
+finding a shop's communities, matching receipts and noticing repeats, races and lost replies, the
+coverage pages' totals, and who may call each route.
+
+The planner is a search, and isn't certain to find the best trip. In 9,997 of 10,000 small random
+districts, it gave a first repair to at least as many people as the best sharing of the new stock.
+The tests keep 300 of those. With 400 shops and 20,000 communities (slow/country.sh), a plan takes
+1 to 10 seconds. One that takes over two minutes is stopped with 503.
