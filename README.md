@@ -83,4 +83,5 @@ coverage pages' totals, and who may call each route.
 The planner is a search, and isn't certain to find the best trip. In 9,997 of 10,000 small random
 districts, it gave a first repair to at least as many people as the best sharing of the new stock.
 The tests keep 300 of those. With 400 shops and 20,000 communities (slow/country.sh), a plan takes
-1 to 10 seconds. One that takes over two minutes is stopped with 503.
+1 to 10 seconds. With twice the travel limit and a repair of 100 parts it took 42, and one that takes
+over two minutes is stopped with 503.
