@@ -6,7 +6,7 @@ import server/http { SignedIn }
 import server/verbs { Verbs }
 import ./access
 import ./api { Named }
-import ./network { Community, Repair }
+import ./network { Community, Repair, has_a_repair, has_every_repair, is_in_reach, stock_within }
 import ./places { Pump }
 import ./survey { Survey }
 
@@ -33,6 +33,30 @@ fn show_coverage(_: SignedIn<Text>, request: http.Request) -> Overview {
 }
 
 fn overview(found: Survey, named: Map<Int, places.Community>) -> Overview {
+  require every community in found.network.communities { named.has(community.id) }
+
+  spec communities = found.network.communities
+  claim result.people == communities.sum(community => community.people)
+  claim result.people_with_a_repair == communities.sum(community => {
+    if has_a_repair(found.network, community, found.stock) { community.people } else { 0 }
+  })
+
+  claim result.people_with_every_repair == communities.sum(community => {
+    if has_every_repair(found.network, community, found.stock) { community.people } else { 0 }
+  })
+
+  // Each community with no repair is listed once, and no other is.
+  claim is_permutation(
+    result.communities_with_no_repair,
+    communities
+      .filter(community => not has_a_repair(found.network, community, found.stock))
+      .map(community => named[community.id]),
+  )
+
+  claim every at in 1..result.communities_with_no_repair.size {
+    result.communities_with_no_repair[at - 1].people >= result.communities_with_no_repair[at].people
+  }
+
   var totals = Overview {}
   for community in found.network.communities {
     totals.people += community.people
@@ -79,6 +103,22 @@ fn show_community(_: SignedIn<Text>, edit tx: Tx, id: Int) -> CommunityView {
 }
 
 fn describe(found: Survey, community: Community, repair: Repair, name: Str) -> RepairView {
+  spec limit = found.network.travel_limit
+  claim result.is_covered
+    == (community.models.has(repair.model_id)
+      and is_in_reach(limit, community, found.stock, repair))
+  claim result.parts.size == repair.parts.size and every at, line in repair.parts {
+    result.parts[at].part_id == line.part_id
+      and result.parts[at].needed == line.quantity
+      and result.parts[at].missing
+        == max(line.quantity - stock_within(limit, community, found.stock, line.part_id), 0)
+  }
+
+  // A mechanic is never told that a repair is covered while a part of it is missing.
+  claim if result.is_covered {
+    every part in result.parts { part.missing == 0 }
+  }
+
   parts = repair.parts.map(line => {
     shops = community.minutes_to.map((shop_id, minutes) => {
       Source { shop_id, minutes, quantity: network.on_shelf(found.stock, shop_id, line.part_id) }

@@ -59,3 +59,16 @@ test "a community is shown what's missing, and where the rest is" {
     expect admin().get("/communities/99/coverage").status() == 404
   })
 }
+
+test "communities of the same size are listed by id, and one with nobody counted comes last" {
+  with_server(() => {
+    add_district()
+    for people in [0, 300] {
+      _ = add("/pumps", pump(add("/communities", community("Lake", people, [])), 1))
+    }
+
+    shown = admin().get("/coverage")
+    expect List.filled_by(5, at => shown.int_at("communities_with_no_repair.{at}.id"))
+      == [chisi, mpale, 5, tsoka, 4]
+  })
+}

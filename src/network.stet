@@ -54,19 +54,25 @@ pub fn Network.covers(self, community: Community, stock: Stock, repair: Repair) 
 // How many of the repairs that a community's pumps can need are covered.
 pub type Cover = no_repair | some_repairs | every_repair
 
-pub fn Network.cover(self, community: Community, stock: Stock) -> Cover {
-  claim (result == :no_repair) == every repair in @repairs {
-    not (community.models.has(repair.model_id)
-      and is_in_reach(@travel_limit, community, stock, repair))
+pub spec fn has_a_repair(network: Network, community: Community, stock: Stock) -> Bool {
+  any repair in network.repairs {
+    community.models.has(repair.model_id)
+      and is_in_reach(network.travel_limit, community, stock, repair)
   }
+}
 
-  claim if result == :every_repair {
-    every repair in @repairs {
-      if community.models.has(repair.model_id) {
-        is_in_reach(@travel_limit, community, stock, repair)
-      }
+// A community whose models have no parts lists doesn't count as having them all.
+pub spec fn has_every_repair(network: Network, community: Community, stock: Stock) -> Bool {
+  has_a_repair(network, community, stock) and every repair in network.repairs {
+    if community.models.has(repair.model_id) {
+      is_in_reach(network.travel_limit, community, stock, repair)
     }
   }
+}
+
+pub fn Network.cover(self, community: Community, stock: Stock) -> Cover {
+  claim (result == :no_repair) == not has_a_repair(self, community, stock)
+  claim (result == :every_repair) == has_every_repair(self, community, stock)
 
   if not @repairs.any(repair => @covers(community, stock, repair)) { return :no_repair }
   is_short = @repairs.any(repair => {
