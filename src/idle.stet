@@ -1,5 +1,7 @@
 // Which parts can be taken from a shop without any pump losing a repair.
-import ./network { Community, Network, Repair, Stock, is_in_reach, on_shelf, stock_within }
+import ./network {
+  Community, Network, Repair, Stock, has_at_least, is_in_reach, on_shelf, stock_within,
+}
 
 // Every repair that's covered with the stock `before` is still covered with the stock `after`.
 pub spec fn keeps_coverage(network: Network, before: Stock, after: Stock) -> Bool {
@@ -9,6 +11,19 @@ pub spec fn keeps_coverage(network: Network, before: Stock, after: Stock) -> Boo
           and is_in_reach(network.travel_limit, community, before, repair) {
         is_in_reach(network.travel_limit, community, after, repair)
       }
+    }
+  }
+}
+
+// A delivery never costs a pump a repair.
+pub proof fn more_stock_keeps_coverage(network: Network, less: Stock, more: Stock) {
+  require has_at_least(more, less)
+  claim keeps_coverage(network, less, more)
+
+  prove every community in network.communities {
+    every part: Int {
+      stock_within(network.travel_limit, community, more, part)
+        >= stock_within(network.travel_limit, community, less, part)
     }
   }
 }

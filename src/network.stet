@@ -18,6 +18,12 @@ pub type Stock = Map<(Int, Int), Size>
 
 pub fn on_shelf(stock: Stock, shop: Int, part: Int) -> Size { stock.get((shop, part)) else 0 }
 
+pub spec fn has_at_least(more: Stock, less: Stock) -> Bool {
+  every shop: Int {
+    every part: Int { on_shelf(more, shop, part) >= on_shelf(less, shop, part) }
+  }
+}
+
 pub spec fn stock_within(limit: Int, community: Community, stock: Stock, part: Int) -> Int {
   community.minutes_to.entry_list().sum(way => {
     if way.value <= limit { stock.get((way.key, part)) else 0 } else { 0 }

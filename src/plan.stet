@@ -2,8 +2,8 @@
 import json { Json }
 import sql { Row }
 import ./draft { Draft }
-import ./idle
-import ./network { Community, Network, Stock, is_in_reach }
+import ./idle { keeps_coverage }
+import ./network { Community, Network, Stock, has_a_repair, is_in_reach, on_shelf }
 import ./search
 
 pub data Move { shop_id: Int, part_id: Int, quantity: Size }
@@ -17,8 +17,65 @@ pub data Forecast is Json, Row {
 // Both lists are in order of shop and part. A trip makes all of its collections first.
 pub data Plan { collections: List<Move>, deliveries: List<Move>, forecast: Forecast }
 
+pub spec fn moved_at(moves: [Move], shop: Int, part: Int) -> Int {
+  moves.sum(move => if move.shop_id == shop and move.part_id == part { move.quantity } else { 0 })
+}
+
+spec fn moved_in_all(moves: [Move], part: Int) -> Int {
+  moves.sum(move => if move.part_id == part { move.quantity } else { 0 })
+}
+
+// Making these moves turns the stock `before` into the stock `after`.
+spec fn leads_to(before: Stock, collections: [Move], deliveries: [Move], after: Stock) -> Bool {
+  every shop: Int {
+    every part: Int {
+      on_shelf(after, shop, part)
+        == on_shelf(before, shop, part)
+          - moved_at(collections, shop, part)
+          + moved_at(deliveries, shop, part)
+    }
+  }
+}
+
+// No pump loses a repair, whichever of the collections have been made, in full or in part, and
+// whatever has been delivered.
+spec fn are_idle(district: Network, before: Stock, collections: [Move]) -> Bool {
+  every partway: Stock {
+    if every shop: Int {
+      every part: Int {
+        on_shelf(partway, shop, part)
+          >= on_shelf(before, shop, part) - moved_at(collections, shop, part)
+      }
+    } {
+      keeps_coverage(district, before, partway)
+    }
+  }
+}
+
+spec fn are_in_van(load: Map<Int, Size>, collections: [Move], deliveries: [Move]) -> Bool {
+  every part: Int {
+    moved_in_all(deliveries, part) <= (load.get(part) else 0) + moved_in_all(collections, part)
+  }
+}
+
 // `load` is the new stock in the van, by part.
 pub fn plan_trip(district: Network, stock: Stock, load: Map<Int, Size>, max_shops: Int) -> Plan {
+  // The forecast is true of the stock that the plan's own moves lead to.
+  claim every after: Stock {
+    if leads_to(stock, result.collections, result.deliveries, after) {
+      is_true(result.forecast, district, stock, after)
+    }
+  }
+
+  // These three hold because the rehearsal panics otherwise. The first says that no shelf is asked
+  // for more than it has.
+  claim any after: Stock {
+    leads_to(stock, result.collections, result.deliveries, after)
+  }
+
+  claim are_idle(district, stock, result.collections)
+  claim are_in_van(load, result.collections, result.deliveries)
+
   parts = Set.of(district.repairs.flat_map(repair => repair.parts.map(line => line.part_id)))
   best = search.best_draft(Draft(district, stock, load, max_shops), parts)
 
@@ -34,8 +91,15 @@ pub fn plan_trip(district: Network, stock: Stock, load: Map<Int, Size>, max_shop
     }
   }
 
-  after = rehearse(district, stock, load, collections, deliveries)
-  Plan { collections, deliveries, forecast: forecast(district, stock, after) }
+  rehearsed = rehearse(district, stock, load, collections, deliveries)
+  expected = forecast(district, stock, rehearsed)
+  prove every after: Stock {
+    if leads_to(stock, collections, deliveries, after) { is_true(expected, district, stock, after) }
+  } by {
+    same_shelves_same_forecast(expected, district, stock, rehearsed, after)
+  }
+
+  Plan { collections, deliveries, forecast: expected }
 }
 
 // Returns the stock after the trip. It panics on a move that the trip itself would be refused.
@@ -46,14 +110,40 @@ fn rehearse(
   collections: [Move],
   deliveries: [Move],
 ) -> Stock {
+  claim leads_to(stock, collections, deliveries, result)
+  claim are_idle(district, stock, collections)
+  claim are_in_van(load, collections, deliveries)
+
   var after = copy stock, van = copy load
-  for move in collections {
+  for at, move in collections {
+    invariant leads_to(stock, collections[..at], [], after)
+    invariant keeps_coverage(district, stock, after)
+    invariant every part: Int {
+      (van.get(part) else 0) == (load.get(part) else 0) + moved_in_all(collections[..at], part)
+    }
+
     taken = idle.take_from(edit after, district, move.shop_id, move.part_id, move.quantity)
     if taken < move.quantity { panic("a plan collects only idle parts") }
     van.get_or_insert(move.part_id, 0) += taken
   }
 
-  for move in deliveries {
+  prove every partway: Stock {
+    if network.has_at_least(partway, after) { keeps_coverage(district, stock, partway) }
+  } by {
+    idle.more_stock_keeps_coverage(district, after, partway)
+  }
+
+  prove are_idle(district, stock, collections)
+
+  for at, move in deliveries {
+    invariant leads_to(stock, collections, deliveries[..at], after)
+    invariant every part: Int {
+      (van.get(part) else 0)
+        == (load.get(part) else 0)
+          + moved_in_all(collections, part)
+          - moved_in_all(deliveries[..at], part)
+    }
+
     edit aboard = van.get_or_insert(move.part_id, 0)
     if aboard < move.quantity { panic("a plan delivers only what's in the van") }
     aboard -= move.quantity
@@ -71,26 +161,26 @@ spec fn gains(district: Network, community: Community, before: Stock, after: Sto
   }
 }
 
-spec fn had_none(district: Network, community: Community, before: Stock) -> Bool {
-  every repair in district.repairs {
-    not (community.models.has(repair.model_id)
-      and is_in_reach(district.travel_limit, community, before, repair))
-  }
+spec fn gainers(district: Network, before: Stock, after: Stock) -> [Community] {
+  district.communities.filter(community => gains(district, community, before, after))
+}
+
+// The forecast lists just these communities, and counts their people.
+spec fn Forecast.counts(self, gaining: [Community], district: Network, before: Stock) -> Bool {
+  @communities_gaining == gaining.map(community => community.id)
+    and @people_gaining == gaining.sum(community => community.people)
+    and @people_gaining_first_repair == gaining.sum(community => {
+      if has_a_repair(district, community, before) { 0 } else { community.people }
+    })
+}
+
+spec fn is_true(said: Forecast, district: Network, before: Stock, after: Stock) -> Bool {
+  said.counts(gainers(district, before, after), district, before)
 }
 
 // Counts the people who have a repair within reach `after` that they didn't have `before`.
 fn forecast(district: Network, before: Stock, after: Stock) -> Forecast {
-  claim result.people_gaining == district.communities.sum(community => {
-    if gains(district, community, before, after) { community.people } else { 0 }
-  })
-
-  claim result.people_gaining_first_repair == district.communities.sum(community => {
-    if gains(district, community, before, after) and had_none(district, community, before) {
-      community.people
-    } else {
-      0
-    }
-  })
+  claim is_true(result, district, before, after)
 
   // Nobody is counted twice.
   claim result.people_gaining_first_repair
@@ -98,7 +188,13 @@ fn forecast(district: Network, before: Stock, after: Stock) -> Forecast {
     <= district.communities.sum(community => community.people)
 
   var totals = Forecast {}
-  for community in district.communities {
+  for at, community in district.communities {
+    invariant totals.counts(
+      district.communities[..at].filter(done => gains(district, done, before, after)),
+      district,
+      before,
+    )
+
     is_gaining = district.repairs.any(repair => {
       district.covers(community, after, repair) and not district.covers(community, before, repair)
     })
@@ -112,4 +208,29 @@ fn forecast(district: Network, before: Stock, after: Stock) -> Forecast {
   }
 
   totals
+}
+
+// Two stocks may list their shelves in different orders, or leave out different empty ones.
+proof fn same_shelves_same_forecast(
+  said: Forecast,
+  district: Network,
+  before: Stock,
+  one: Stock,
+  other: Stock,
+) {
+  require network.has_at_least(one, other) and network.has_at_least(other, one)
+  require is_true(said, district, before, one)
+  claim is_true(said, district, before, other)
+
+  idle.more_stock_keeps_coverage(district, one, other)
+  idle.more_stock_keeps_coverage(district, other, one)
+  prove every community in district.communities {
+    gains(district, community, before, one) == gains(district, community, before, other)
+  }
+
+  filter_same(
+    district.communities,
+    community => gains(district, community, before, one),
+    community => gains(district, community, before, other),
+  )
 }

@@ -60,6 +60,16 @@ test "nothing is planned where there's nobody, or no shop in reach" {
   }
 }
 
+test "a community that gains two repairs is listed once, and one that gains none isn't listed" {
+  district = network_of([village(1, 100, [1]), village(2, 70, [2]), village(3, 0, [1])])
+  load = load_of([(seal, 2), (rod, 1), (bearing, 2)])
+  expect plan_trip(district, stock_of([(2, bearing, 2)]), load, 1).forecast == Forecast {
+    people_gaining: 100,
+    people_gaining_first_repair: 100,
+    communities_gaining: [1, 3],
+  }
+}
+
 fn people_in(district: Network, repairs: Set<(Int, Int)>) -> Int {
   district.communities.sum(community => {
     if repairs.any(((id, _)) => id == community.id) { community.people } else { 0 }
@@ -91,6 +101,8 @@ test "a plan loses no coverage, makes up no parts, and gains what it says" (seed
   }
 
   has = covered(district, stock)
+  gaining = Set.of(has.difference(had).map(((community, _)) => community))
+  expect planned.forecast.communities_gaining == gaining.keys().sorted()
   expect planned.forecast.people_gaining == people_in(district, has.difference(had))
   expect planned.forecast.people_gaining_first_repair
     == people_in(district, has) - people_in(district, had)
