@@ -8,7 +8,7 @@ import server/row
 import server/verbs { Verbs }
 import ./access { Coordinator }
 import ./api { Line, Lines, Paging }
-import ./plan { Forecast, Plan }
+import ./plan { Forecast, Move, Plan }
 import ./survey
 
 pub fn add_routes(edit router: http.Router<Text>) {
@@ -51,6 +51,16 @@ fn work_out(
   request: http.Request,
   new: NewTrip,
 ) -> Proposal {
+  claim if succeeds {
+    any survey.everywhere(_) returned found {
+      any plan.plan_trip(district, stock, _, _) returned planned {
+        identical(district, found.network)
+          and identical(stock, found.stock)
+          and result.plan == planned
+      }
+    }
+  }
+
   found = db.snapshot(tx => {
     api.check_parts(edit tx, new.load)
     check_none_open(edit tx)
@@ -71,6 +81,15 @@ fn check_none_open(edit tx: Tx) {
 data Loaded is Row { trip_id: Int, line: Line }
 
 fn save(coordinator: Coordinator, edit tx: Tx, proposal: Proposal) -> Created<TripView> {
+  // The lines that go to the database are the moves that were rehearsed.
+  claim before Tx.insert_all<access.TripLines, sql.Everyone, TripLine>(_, _, lines, _) {
+    are_lines_of(proposal.plan, lines)
+  }
+
+  claim if succeeds {
+    Tx.insert_all<access.TripLines, sql.Everyone, TripLine> returned _
+  }
+
   check_none_open(edit tx)
   forecast = proposal.plan.forecast
   trip_id = row.required(tx.execute_one<Int>("""
@@ -89,28 +108,66 @@ fn save(coordinator: Coordinator, edit tx: Tx, proposal: Proposal) -> Created<Tr
   Created(view(edit tx, trip_id))
 }
 
-fn into_stops(trip_id: Int, planned: Plan) -> List<TripLine> {
-  var lines = List<TripLine>(), stop = 0
-  for (action, moves) in [
-    (Action.collect, planned.collections),
-    (Action.deliver, planned.deliveries),
-  ] {
-    for at_shop in moves.chunks_by(move => move.shop_id) {
-      stop += 1
-      for move in at_shop {
-        lines.push(TripLine {
-          trip_id,
-          stop,
-          shop_id: move.shop_id,
-          action,
-          part_id: move.part_id,
-          planned: move.quantity,
-        })
-      }
+spec fn moves_in(lines: [TripLine], action: Action) -> [Move] {
+  lines
+    .filter(line => line.action == action)
+    .map(line => Move { shop_id: line.shop_id, part_id: line.part_id, quantity: line.planned })
+}
+
+spec fn are_lines_of(planned: Plan, lines: [TripLine]) -> Bool {
+  moves_in(lines, :collect) == planned.collections
+    and moves_in(lines, :deliver) == planned.deliveries
+}
+
+// A stop is made by its first line's shop and action, so its other lines have to share them.
+spec fn are_in_stops(lines: [TripLine]) -> Bool {
+  every at, line in lines {
+    every earlier in lines[..at] {
+      earlier.stop < line.stop
+        or (earlier.stop == line.stop
+          and earlier.shop_id == line.shop_id
+          and earlier.action == line.action)
     }
+  }
+}
+
+fn into_stops(trip_id: Int, planned: Plan) -> List<TripLine> {
+  claim are_lines_of(planned, result)
+  claim are_in_stops(result)
+  claim every line in result { line.trip_id == trip_id and line.moved is none }
+
+  var lines = List<TripLine>()
+  for at, move in planned.collections {
+    invariant moves_in(lines, :collect) == planned.collections[..at]
+      and moves_in(lines, :deliver) == []
+    invariant are_in_stops(lines)
+
+    add_line(edit lines, trip_id, :collect, move)
+  }
+
+  for at, move in planned.deliveries {
+    invariant moves_in(lines, :collect) == planned.collections
+      and moves_in(lines, :deliver) == planned.deliveries[..at]
+    invariant are_in_stops(lines)
+
+    add_line(edit lines, trip_id, :deliver, move)
   }
 
   lines
+}
+
+// A move joins the last stop if that has the same shop and action, and otherwise starts the next.
+fn add_line(edit lines: List<TripLine>, trip_id: Int, action: Action, move: Move) {
+  claim if are_in_stops(old lines) { are_in_stops(lines) }
+
+  stop = match lines.last() {
+    some(last) if last.shop_id == move.shop_id and last.action == action => last.stop
+    some(last) => last.stop + 1
+    none => 1
+  }
+
+  Move { shop_id, part_id, quantity } = move
+  lines.push(TripLine { trip_id, stop, shop_id, action, part_id, planned: quantity })
 }
 
 // Stops that weren't made are dropped, and what's in the van goes back to the charity's store.

@@ -51,3 +51,19 @@ test "a load has to be of known parts, and a trip has to exist" {
     expect plan_trip([]).int_at("forecast.people_gaining") == 0
   })
 }
+
+test "a shop that's both collected from and delivered to gets a stop for each" {
+  planned = Plan {
+    collections: [
+      Move { shop_id: 7, part_id: seal, quantity: 1 },
+      Move { shop_id: 7, part_id: rod, quantity: 1 },
+    ],
+    deliveries: [
+      Move { shop_id: 7, part_id: bearing, quantity: 2 },
+      Move { shop_id: 8, part_id: rod, quantity: 1 },
+    ],
+    forecast: Forecast {},
+  }
+
+  expect into_stops(1, planned).map(line => line.stop) == [1, 1, 2, 3]
+}
