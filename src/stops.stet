@@ -7,9 +7,9 @@ import server/verbs { Verbs }
 import ./access { Permit, Person }
 import ./api
 import ./idle
-import ./network
+import ./network { Stock }
 import ./stock
-import ./survey
+import ./survey { Survey }
 import ./trips { Stop, Trip, TripLine }
 
 pub fn add_routes(edit router: http.Router<Text>) {
@@ -57,11 +57,40 @@ fn make_stop(person: Person, edit tx: Tx, id: Int, number: Int, visit: Visit) ->
   trips.as_stop(lines)
 }
 
+// The shop can give up all of `taken`, which is by part, and no pump loses a repair.
+spec fn can_give_up(found: Survey, shop: Int, taken: Map<Int, Size>) -> Bool {
+  any after: Stock {
+    is_left_by(found.stock, shop, taken, after)
+      and idle.keeps_coverage(found.network, found.stock, after)
+  }
+}
+
+spec fn is_left_by(before: Stock, shop: Int, taken: Map<Int, Size>, after: Stock) -> Bool {
+  every other: Int {
+    every part: Int {
+      network.on_shelf(before, other, part) - network.on_shelf(after, other, part)
+        == if other == shop { taken.get(part) else 0 } else { 0 }
+    }
+  }
+}
+
 // Takes only what's idle now. Since the trip was planned, a sale or a new pump may have made these
 // the parts that someone relies on.
 fn collect(edit tx: Tx, permit: Permit, wanted: Map<Int, Size>) -> Map<Int, Size> {
+  claim if succeeds {
+    any survey.around_shop(_, shop) returned found {
+      shop == permit.shop_id and can_give_up(found, shop, result)
+    }
+  }
+
   var around = survey.around_shop(edit tx, permit.shop_id), taken = Map<Int, Size>()
+  spec start = around
   for part, count in wanted {
+    invariant identical(around.network, start.network)
+    invariant every done: Int { not (taken.has(done) and _rest.has(done)) }
+    invariant is_left_by(start.stock, permit.shop_id, taken, around.stock)
+    invariant idle.keeps_coverage(start.network, start.stock, around.stock)
+
     taken[part] = idle.take_from(edit around.stock, around.network, permit.shop_id, part, count)
     stock.set_on_hand(edit tx, permit, part, network.on_shelf(around.stock, permit.shop_id, part))
   }

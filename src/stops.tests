@@ -3,8 +3,8 @@ import tasks
 import server/scenarios
 import ./samples { bearing }
 import ./scene {
-  add, add_district, add_mechanic, add_shopkeeper, admin, chisi, community, deliver, stop_at, mpale,
-  on_hand, people_with_a_repair, plan_trip, pump, sell, tsoka, with_server,
+  add, add_district, add_mechanic, add_shopkeeper, admin, chisi, community, deliver, fit, stop_at,
+  mpale, on_hand, people_with_a_repair, plan_trip, pump, repair, sell, tsoka, with_server,
 }
 
 with scenarios, Keys, keys.KeyChecks = scene.fake_keys()
@@ -55,6 +55,62 @@ test "a pump that was added after the planning keeps its coverage" {
     )
     expect stop_at(admin(), 1).int_at("parts.0.moved") == 0
     expect people_with_a_repair() == 9
+  })
+}
+
+test "a parts list that grew after the planning keeps its parts" {
+  with_trip(() => {
+    expect admin().put("/repairs/2", repair("Handle", [(bearing, 3)])).status() == 204
+    expect stop_at(admin(), 1).int_at("parts.0.moved") == 1
+    expect on_hand(tsoka, bearing) == 3 and people_with_a_repair() == 200
+  })
+}
+
+test "a repair that was added after the planning stays covered, though the pump has another" {
+  with_trip(() => {
+    _ = add("/models/1/repairs", repair("Handle and hanger", [(bearing, 4)]))
+    expect stop_at(admin(), 1).int_at("parts.0.moved") == 0
+  })
+}
+
+// Chisi's shop has two bearings. Stop 1 is to collect them, since its people can also reach the two
+// at Mpale, which report 1 delivered.
+fn with_backed_up_shop(steps: fn()) {
+  with_server(() => {
+    add_district()
+    for shop in [mpale, chisi] { _ = deliver(admin(), shop, "1", [(bearing, 2)]) }
+    expect plan_trip([]).json_at("stops.0")
+      == `{"number":1,"shop_id":2,"action":"collect","parts":[{"part_id":3,"planned":2}]}`
+    steps()
+  })
+}
+
+test "a shop keeps its parts if the one that backed it up no longer does" {
+  with_backed_up_shop(() => {
+    reply = match each(0..5) {
+      0 => admin().delete("/reports/1")
+      1 => sell(admin(), mpale, "1", [(bearing, 2)])
+      2 => fit(admin(), mpale, mpale, "1", [(bearing, 2)])
+      3 => admin().put("/travel-limit", `{"minutes":59}`)
+      else =>
+        admin().put("/communities/{chisi}", community("Chisi", 500, [(chisi, 5), (mpale, 61)]))
+    }
+
+    expect reply.status() < 300
+    expect stop_at(admin(), 1).int_at("parts.0.moved") == 0 and on_hand(chisi, bearing) == 2
+  })
+}
+
+test "a repair that a longer travel limit brought within reach stays covered" {
+  with_server(() => {
+    add_district()
+    for shop in [mpale, tsoka] { _ = deliver(admin(), shop, "1", [(bearing, 1)]) }
+    expect plan_trip([]).json_at("stops.0")
+      == `{"number":1,"shop_id":3,"action":"collect","parts":[{"part_id":3,"planned":1}]}`
+
+    _ = admin().put("/travel-limit", `{"minutes":61}`)
+    expect people_with_a_repair() == 200
+    expect stop_at(admin(), 1).int_at("parts.0.moved") == 0 and people_with_a_repair() == 200
   })
 }
 
@@ -110,5 +166,46 @@ test "two shops that back each other up aren't both emptied by stops made at onc
 
     moved = tasks.map_index(2, i => stop_at(admin(), 1 + i).int_at("parts.0.moved"))
     expect moved.sorted() == [0, 1] and people_with_a_repair() == 9
+  })
+}
+
+test "a sale and a collection at the same moment end as if one came first" {
+  set_time_limit(3m)
+  with_trip(() => {
+    sold = each(1, 2, 3)
+    replies = simulate(only: [], () => tasks.map_index(2, i => {
+      if i == 0 { sell(admin(), tsoka, "1", [(bearing, sold)]) } else { stop_at(admin(), 1) }
+    }))
+
+    // Each is the sale's status, how many were collected and how many are left.
+    (sale_first, stop_first) = match sold {
+      1 => ((201, 1, 2), (201, 2, 1))
+      2 => ((201, 0, 2), (201, 2, 0))
+      else => ((201, 1, 0), (409, 2, 2))
+    }
+
+    outcome = (replies[0].status(), replies[1].int_at("parts.0.moved"), on_hand(tsoka, bearing))
+    expect outcome == sale_first or outcome == stop_first
+  })
+}
+
+test "a delivery can't be both withdrawn and collected from" {
+  set_time_limit(3m)
+  with_trip(() => {
+    replies = simulate(only: [], () => tasks.map_index(2, i => {
+      if i == 0 { admin().delete("/reports/1") } else { stop_at(admin(), 1) }
+    }))
+
+    outcome = (replies[0].status(), replies[1].int_at("parts.0.moved"), on_hand(tsoka, bearing))
+    expect outcome == (204, 0, 0) or outcome == (409, 2, 2)
+  })
+}
+
+test "whatever fails, stops that are sent again move their parts once" {
+  set_time_limit(5m)
+  with_trip(() => {
+    simulate(() => for number in 1..=2 { _ = stop_at(admin(), number) })
+    for number in 1..=2 { expect stop_at(admin(), number).int_at("parts.0.moved") == 2 }
+    expect on_hand(tsoka, bearing) == 2 and on_hand(mpale, bearing) == 2
   })
 }
