@@ -1,5 +1,6 @@
 import keys
 import server/scenarios
+import ./model { Model }
 import ./samples { bearing, rod, seal }
 import ./scene {
   add, add_district, admin, chisi, community, deliver, mpale, people_with_a_repair, pump, sell,
@@ -70,5 +71,18 @@ test "communities of the same size are listed by id, and one with nobody counted
     shown = admin().get("/coverage")
     expect List.filled_by(5, at => shown.int_at("communities_with_no_repair.{at}.id"))
       == [chisi, mpale, 5, tsoka, 4]
+  })
+}
+
+test "after any mix of changes, stock and coverage agree with a plain model" (seed: u32) {
+  set_time_limit(5m)
+  with_server(() => {
+    var district = Model.set_up(seed)
+    for part in [seal, rod, bearing] {
+      for _ in 0..4 { district.change(part) }
+      district.check_coverage()
+    }
+
+    district.check_stock()
   })
 }

@@ -1,0 +1,262 @@
+// A plain model of a small district. Each of its methods makes a random change both here and on the
+// scene's server, and expects the reply that NOTES.md calls for.
+import json
+import random { Rng }
+import ./network { Community, Network, Repair, Stock }
+import ./places { Minutes }
+import ./samples { afridev, bearing, malda, rod, seal }
+import ./scene { add, admin, named }
+import ./shelf { Kind }
+
+const shops = [1, 2, 3, 4]
+const all_parts = [seal, rod, bearing]
+
+data Village { people: Int, minutes_to: List<(Int, Int)> }
+data Pump { village: Int, model: Int, is_retired: Bool }
+data Report { kind: Kind, shop: Int, number: Int, part: Int, quantity: Int }
+
+// Each map's keys are the server's ids.
+pub type Model {
+  rng: Rng,
+  travel_limit: Int = 60,
+  repairs: Map<Int, Repair> = Map(),
+  villages: Map<Int, Village> = Map(),
+  pumps: Map<Int, Pump> = Map(),
+  reports: Map<Int, Report> = Map(),
+  last_number: Int = 0,
+}
+
+pub fn Model.set_up(seed: u32) -> Model {
+  var model = Model { rng: random.new(seed) }
+  for shop in shops { _ = add("/shops", named("Shop {shop}")) }
+  for part in all_parts { _ = add("/parts", named("Part {part}")) }
+  for name in ["Afridev", "Malda"] { _ = add("/models", named(name)) }
+  for _ in 0..3 { model.add_repair() }
+  for _ in 0..5 { model.add_village() }
+  for shop in shops {
+    for part in all_parts {
+      if model.one_in(3) { model.deliver(shop, part) }
+    }
+  }
+
+  model
+}
+
+pub fn Model.one_in(edit self, count: Int) -> Bool { @rng.below(count) == 0 }
+
+fn Model.pick(edit self, choices: [Int]) -> Int { choices[@rng.below(choices.size)] }
+
+fn Model.new_number(edit self) -> Int {
+  @last_number += 1
+  @last_number
+}
+
+// ## What the server should show
+
+// By (shop, part), worked out from the start. A count is below zero if too much was taken.
+fn Model.counts(self) -> Map<(Int, Int), Int> {
+  var counts = Map<(Int, Int), Int>(), gone = Map<(Int, Int, Int), Int>()
+  for _, Report { kind, shop, number, part, quantity } in @reports {
+    if kind == :delivery {
+      counts.get_or_insert((shop, part), 0) += quantity
+    } else {
+      gone[(shop, part, number)] = max(gone.get((shop, part, number)) else 0, quantity)
+    }
+  }
+
+  for (shop, part, _), quantity in gone { counts.get_or_insert((shop, part), 0) -= quantity }
+  counts
+}
+
+fn Model.is_overdrawn(self) -> Bool { @counts().any((_, count) => count < 0) }
+
+// Each (community, repair) that's covered.
+pub fn Model.covered(self) -> Set<(Int, Int)> {
+  communities = @villages.map((id, village) => Community {
+    id,
+    people: village.people,
+    models: @models_at(id),
+    minutes_to: Map.of(village.minutes_to, ((shop, minutes)) => (shop, Minutes(minutes))),
+  })
+
+  stock: Stock = Map.of(@counts().entry_list(), entry => (entry.key, Size(entry.value)))
+  samples.covered(
+    Network { travel_limit: @travel_limit, repairs: @repairs.values(), communities },
+    stock,
+  )
+}
+
+fn Model.models_at(self, village: Int) -> Set<Int> {
+  in_use = @pumps.values().filter(pump => pump.village == village and not pump.is_retired)
+  Set.of(in_use.map(pump => pump.model))
+}
+
+pub fn Model.people_in(self, villages: [Int]) -> Int { villages.sum(id => @villages[id].people) }
+
+pub fn villages_of(repairs: Set<(Int, Int)>) -> List<Int> {
+  Set.of(repairs.map(((village, _)) => village)).keys().sorted()
+}
+
+pub fn Model.check_stock(self) {
+  counts = @counts()
+  for shop in shops {
+    for part in all_parts {
+      expect scene.on_hand(shop, part) == (counts.get((shop, part)) else 0)
+    }
+  }
+}
+
+pub fn Model.check_coverage(self) {
+  covered = @covered()
+  var shown = Set<(Int, Int)>()
+  for id, _ in @villages {
+    page = json.parse(admin().get("/communities/{id}/coverage").body)
+    for pump in page.at("pumps").items() {
+      for repair in pump.at("repairs").items() {
+        if repair.at("is_covered").bool() { shown.add((id, repair.at("id").int())) }
+      }
+    }
+  }
+
+  expect shown == covered
+
+  with_some = villages_of(covered)
+  with_all = with_some.filter(village => @repairs.all((id, repair) => {
+    covered.has((village, id)) or not @models_at(village).has(repair.model_id)
+  }))
+
+  with_none = @villages.keys().filter(id => not @models_at(id).is_empty() and not with_some.has(id))
+  overview = json.parse(admin().get("/coverage").body)
+  expect overview.at("people").int() == @people_in(with_some + with_none)
+  expect overview.at("people_with_a_repair").int() == @people_in(with_some)
+  expect overview.at("people_with_every_repair").int() == @people_in(with_all)
+  expect overview.at("communities_with_no_repair").items().map(item => item.at("id").int())
+    == with_none.sorted_by(id => -@villages[id].people)
+}
+
+// ## Changes
+
+// Changes something that coverage depends on. A change to stock or a parts list involves `part`.
+pub fn Model.change(edit self, part: Int) {
+  shop = @pick(shops)
+  match @rng.below(12) {
+    0 => @deliver(shop, part)
+    1 | 2 => @sell_or_fit(shop, part)
+    3 => @withdraw(part)
+    4 | 5 => @set_travel_limit()
+    6 => @add_repair()
+    7 => @replace_repair(part)
+    8 => @remove_repair()
+    9 => @add_village()
+    10 => @replace_village()
+    else => @replace_pump()
+  }
+}
+
+fn Model.deliver(edit self, shop: Int, part: Int) {
+  @report(Report {
+    kind: :delivery,
+    shop,
+    number: @new_number(),
+    part,
+    quantity: 1 + @rng.below(6),
+  })
+}
+
+fn Model.sell_or_fit(edit self, shop: Int, part: Int) {
+  var kinds = [Kind.sale, Kind.fitting]
+  @rng.shuffle(edit kinds)
+  number = @new_number()
+  for kind in kinds[..1 + @rng.below(2)] {
+    @report(Report { kind, shop, number, part, quantity: 1 + @rng.below(2) })
+  }
+}
+
+fn Model.report(edit self, report: Report) {
+  (number, parts) = ("{report.number}", [(report.part, report.quantity)])
+  reply = match report.kind {
+    :delivery => scene.deliver(admin(), report.shop, number, parts)
+    :sale => scene.sell(admin(), report.shop, number, parts)
+    :fitting => scene.fit(admin(), 1, report.shop, number, parts)
+  }
+
+  var tried = copy self
+  tried.reports[0] = report
+  expect reply.status() == if tried.is_overdrawn() { 409 } else { 201 }
+  if reply.status() == 201 { @reports[reply.int_at("id")] = report }
+}
+
+fn Model.withdraw(edit self, part: Int) {
+  ids = @reports.keys().filter(id => @reports[id].part == part)
+  if ids.is_empty() { return }
+  id = @pick(ids)
+
+  var tried = copy self
+  _ = tried.reports.swap_remove(id)
+  expect admin().delete("/reports/{id}").status() == if tried.is_overdrawn() { 409 } else { 204 }
+  if not tried.is_overdrawn() { self = tried }
+}
+
+// Travel times are drawn from these too, so that shops are often exactly at the limit.
+const times = [30, 60, 61, 120]
+
+fn Model.set_travel_limit(edit self) {
+  @travel_limit = @pick(times)
+  expect admin().put("/travel-limit", "\{\"minutes\":{@travel_limit}}").status() == 204
+}
+
+fn Model.parts_list_with(edit self, part: Int) -> List<(Int, Int)> {
+  all_parts.filter(each => each == part or @one_in(4)).map(each => (each, 1 + @rng.below(3)))
+}
+
+fn Model.any_model(edit self) -> Int { @pick([afridev, afridev, afridev, malda]) }
+
+fn Model.add_repair(edit self) {
+  (model_id, parts) = (@any_model(), @parts_list_with(@pick(all_parts)))
+  id = add("/models/{model_id}/repairs", scene.repair("Repair {@new_number()}", parts))
+  @repairs[id] = Repair { id, model_id, parts: samples.parts(parts) }
+}
+
+fn Model.replace_repair(edit self, part: Int) {
+  (id, parts) = (@pick(@repairs.keys()), @parts_list_with(part))
+  expect admin().put("/repairs/{id}", scene.repair("Repair {@new_number()}", parts)).status() == 204
+  @repairs[id].parts = samples.parts(parts)
+}
+
+fn Model.remove_repair(edit self) {
+  if @repairs.size == 1 { return }
+  id = @pick(@repairs.keys())
+  expect admin().delete("/repairs/{id}").status() == 204
+  _ = @repairs.swap_remove(id)
+}
+
+fn Model.any_village(edit self) -> Village {
+  home = @pick(shops)
+  others = shops.filter(shop => shop != home and @one_in(2)).map(shop => (shop, @pick(times)))
+  Village { people: 50 * @rng.below(8), minutes_to: others + [(home, 30)] }
+}
+
+fn Model.add_village(edit self) {
+  village = @any_village()
+  id = add("/communities", scene.community("Village", village.people, village.minutes_to))
+  @villages[id] = village
+  for _ in 0..1 + @rng.below(2) {
+    model = @any_model()
+    @pumps[add("/pumps", scene.pump(id, model))] = Pump { village: id, model, is_retired: false }
+  }
+}
+
+fn Model.replace_village(edit self) {
+  (id, village) = (@pick(@villages.keys()), @any_village())
+  body = scene.community("Village", village.people, village.minutes_to)
+  expect admin().put("/communities/{id}", body).status() == 204
+  @villages[id] = village
+}
+
+fn Model.replace_pump(edit self) {
+  id = @pick(@pumps.keys())
+  pump = Pump { village: @pick(@villages.keys()), model: @any_model(), is_retired: @one_in(2) }
+  body = scene.pump(pump.village, pump.model, pump.is_retired)
+  expect admin().put("/pumps/{id}", body).status() == 204
+  @pumps[id] = pump
+}
