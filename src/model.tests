@@ -1,12 +1,14 @@
-// A plain model of a small district. Each of its methods makes a random change both here and on the
-// scene's server, and expects the reply that NOTES.md calls for.
-import json
+// A plain model of a small district. It makes each change both here and on the scene's server, and
+// expects the reply that NOTES.md calls for.
+import json { Json }
 import random { Rng }
 import ./network { Community, Network, Repair, Stock }
 import ./places { Minutes }
+import ./plan { Forecast }
 import ./samples { afridev, bearing, malda, rod, seal }
 import ./scene { add, admin, named }
 import ./shelf { Kind }
+import ./trips { Stop }
 
 const shops = [1, 2, 3, 4]
 const all_parts = [seal, rod, bearing]
@@ -23,6 +25,8 @@ pub type Model {
   villages: Map<Int, Village> = Map(),
   pumps: Map<Int, Pump> = Map(),
   reports: Map<Int, Report> = Map(),
+  left_by_trips: Map<(Int, Int), Int> = Map(),  // By (shop, part), less what they collected.
+  van: Map<Int, Int> = Map(),
   last_number: Int = 0,
 }
 
@@ -55,7 +59,7 @@ fn Model.new_number(edit self) -> Int {
 
 // By (shop, part), worked out from the start. A count is below zero if too much was taken.
 fn Model.counts(self) -> Map<(Int, Int), Int> {
-  var counts = Map<(Int, Int), Int>(), gone = Map<(Int, Int, Int), Int>()
+  var counts = copy @left_by_trips, gone = Map<(Int, Int, Int), Int>()
   for _, Report { kind, shop, number, part, quantity } in @reports {
     if kind == :delivery {
       counts.get_or_insert((shop, part), 0) += quantity
@@ -259,4 +263,41 @@ fn Model.replace_pump(edit self) {
   body = scene.pump(pump.village, pump.model, pump.is_retired)
   expect admin().put("/pumps/{id}", body).status() == 204
   @pumps[id] = pump
+}
+
+// ## Trips
+
+pub data Trip is Json { id: Int, forecast: Forecast, stops: List<Stop> }
+
+// The load is small, so that most trips have to collect.
+pub fn Model.plan_trip(edit self) -> Trip {
+  @van = Map.of(all_parts, part => (part, @pick([0, 0, 0, 1, 3])))
+  load = all_parts.filter(part => @van[part] > 0).map(part => (part, @van[part]))
+  json.decode<Trip>(scene.plan_trip(load).body)
+}
+
+// Makes a stop here, one part at a time, and expects the server to move as many.
+pub fn Model.make_stop(edit self, trip: Trip, stop: Stop) -> Stop {
+  var expected = copy stop
+  for edit line in expected.parts {
+    var moved = 0
+    while moved < line.planned and @move_one(stop, line.part_id) { moved += 1 }
+    line.moved = moved
+  }
+
+  made = json.decode<Stop>(admin().post("/trips/{trip.id}/stops/{stop.number}", "\{}").body)
+  expect made == expected
+  made
+}
+
+// Returns false if there's none to move, or if a pump would lose a repair by it.
+fn Model.move_one(edit self, stop: Stop, part: Int) -> Bool {
+  to_shop = if stop.action == :deliver { 1 } else { -1 }
+  var tried = copy self
+  tried.left_by_trips.get_or_insert((stop.shop_id, part), 0) += to_shop
+  tried.van[part] -= to_shop
+  if tried.van[part] < 0 or tried.is_overdrawn() { return false }
+  if not tried.covered().has_all(@covered()) { return false }
+  self = tried
+  true
 }

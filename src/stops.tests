@@ -1,6 +1,7 @@
 import keys
 import tasks
 import server/scenarios
+import ./model { Model, villages_of }
 import ./samples { bearing }
 import ./scene {
   add, add_district, add_mechanic, add_shopkeeper, admin, chisi, community, deliver, fit, stop_at,
@@ -207,5 +208,46 @@ test "whatever fails, stops that are sent again move their parts once" {
     simulate(() => for number in 1..=2 { _ = stop_at(admin(), number) })
     for number in 1..=2 { expect stop_at(admin(), number).int_at("parts.0.moved") == 2 }
     expect on_hand(tsoka, bearing) == 2 and on_hand(mpale, bearing) == 2
+  })
+}
+
+test "whatever changes on the way, a stop takes all that's still idle and no more" (seed: u32) {
+  set_time_limit(5m)
+  with_server(() => {
+    var district = Model.set_up(seed)
+    for _ in 0..2 {
+      trip = district.plan_trip()
+      for stop in trip.stops {
+        changes = if stop.action == :collect { 4 } else { 1 }
+        for _ in 0..changes { district.change(stop.parts[0].part_id) }
+        _ = district.make_stop(trip, stop)
+        if stop.action == :collect { district.check_coverage() }
+      }
+
+      expect admin().post("/trips/{trip.id}/close", "").status() == 200
+    }
+
+    district.check_stock()
+  })
+}
+
+test "if nothing else changes, each stop moves what was planned and the forecast comes true" (
+  seed: u32,
+) {
+  set_time_limit(5m)
+  with_server(() => {
+    var district = Model.set_up(seed)
+    had = district.covered()
+    trip = district.plan_trip()
+    for stop in trip.stops {
+      expect district.make_stop(trip, stop).parts.all(part => part.moved == part.planned)
+    }
+
+    district.check_coverage()
+    gaining = villages_of(district.covered().difference(had))
+    newcomers = gaining.filter(village => not villages_of(had).has(village))
+    expect trip.forecast.communities_gaining == gaining
+    expect trip.forecast.people_gaining == district.people_in(gaining)
+    expect trip.forecast.people_gaining_first_repair == district.people_in(newcomers)
   })
 }
