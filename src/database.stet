@@ -177,5 +177,23 @@ pub Migrations is db.Schema {
             where loaded.trip_id = trip.id and loaded.part_id = line.part_id))
         """,
     ),
+    // `stock_adds_up` is only checked for the rows of `stock`. These two steps make sure that every
+    // shelf with a report, or with a stop that has been made, has one.
+    db.step(
+      "reported_shelf_has_stock",
+      """
+        alter table report_line add constraint reported_shelf_has_stock
+          foreign key (shop_id, part_id) references stock deferrable initially deferred
+        """,
+    ),
+    db_rules.always(
+      "visited_shelf_has_stock",
+      "trip_line",
+      """
+        moved is null or exists (
+          select 1 from stock
+          where stock.shop_id = trip_line.shop_id and stock.part_id = trip_line.part_id)
+        """,
+    ),
   ]
 }
