@@ -115,6 +115,14 @@ test "a repair that a longer travel limit brought within reach stays covered" {
   })
 }
 
+test "a shop keeps its parts for a community that has just come within reach of it" {
+  with_backed_up_shop(() => {
+    _ = add("/pumps", pump(add("/communities", community("Hill", each(0, 9), [(chisi, 90)])), 1))
+    _ = admin().put("/travel-limit", `{"minutes":90}`)
+    expect stop_at(admin(), 1).int_at("parts.0.moved") == 0
+  })
+}
+
 test "a delivery waits for its collection, and a short shelf can be recorded" {
   with_trip(() => {
     expect stop_at(admin(), 2).text_at("code") == "collect_first"
