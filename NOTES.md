@@ -8,6 +8,8 @@ SPEC.md is silent on these. Each has the answer that the program gives today.
 - **How is a fitted part known to be a sold one?** By the shop and its receipt number, which the
   shopkeeper and the mechanic both report. A mistyped number takes the part twice until that report
   is withdrawn.
+- **Does punctuation between two digits count?** Yes, it separates two numbers, as of a book and its
+  page. So 1-23, 12-3 and 123 are three receipts, and "1 234" isn't 1234.
 - **What is an idle part?** One that can leave its shelf without any pump losing a repair. How fast
   it sells isn't considered, so a busy shop can be left with parts for just one repair.
 - **Who are "the most people"?** First, those with no complete repair nearby. Only then do further
@@ -37,7 +39,8 @@ SPEC.md is silent on these. Each has the answer that the program gives today.
 - One set of parts covers every pump that can reach it. Nothing is reserved for a pump.
 - A community has a repair if any of its pumps in use has one. With no pump in use it isn't counted,
   and a model with no parts lists has no repair.
-- Receipt and delivery numbers ignore case, punctuation and leading zeros, so "r 0042" is R-42.
+- Receipt and delivery numbers ignore case, punctuation and leading zeros, so "r 0042" is R-42 and
+  "M.G. 7" is MG-7. Punctuation means spaces and `- / . #`, and any other character is refused.
 - A shop's number is used for one sale and one delivery, ever, so a new receipt book needs a prefix.
   A fitting is known by its shop, receipt, pump and day.
 - The same report again gets its first id and `is_repeat`. With other parts it gets 409, and is

@@ -30,6 +30,10 @@ the first coordinator. In a shell with the same token:
     api /pumps/1/fittings '{"shop_id": 1, "receipt": "r17", "fitted_on": "2027-01-08", "parts": [{"part_id": 1, "quantity": 1}]}'
     api /shops/1/stock                                       # one seal is left
 
+Earlier builds took "M.G. 7" and "MG7" for two receipts. A migration joins them, and gives back any
+part that left twice. If the same report stands under both spellings, startup stops at the step
+`join_letters_in_references`. Withdraw one of the two with the earlier build, and start again.
+
 ## Routes
 Each needs a bearer token. A coordinator may call them all, and the last column says who else may.
 `parts`, `load` and `at_most` are lists of `{part_id, quantity}`. A list that replies with `items`

@@ -195,5 +195,33 @@ pub Migrations is db.Schema {
           where stock.shop_id = trip_line.shop_id and stock.part_id = trip_line.part_id)
         """,
     ),
+    // Punctuation between letters used to count, so a part that was sold under M-G-7 and fitted
+    // under MG-7 left twice. This gives those parts back. If one report stands under both
+    // spellings, the step fails and changes nothing, since only a person can say which to withdraw.
+    db.step(
+      "join_letters_in_references",
+      """
+        alter table report add constraint letters_are_joined
+          check (reference !~ '[A-Z]-[A-Z]') not valid;
+        update report set reference = regexp_replace(reference, '(?<=[A-Z])-(?=[A-Z])', '', 'g')
+          where reference ~ '[A-Z]-[A-Z]';
+        update stock set quantity = counted.quantity
+        from (
+          select shop_id, part_id, sum(net) as quantity from (
+            select line.shop_id, part_id,
+              sum(case when kind = 'delivery' then quantity else 0 end) - greatest(
+                sum(case when kind = 'sale' then quantity else 0 end),
+                sum(case when kind = 'fitting' then quantity else 0 end)) as net
+            from report join report_line line on line.report_id = report.id
+            where not is_withdrawn group by line.shop_id, part_id, reference
+            union all
+            select shop_id, part_id, case when action = 'deliver' then moved else -moved end
+            from trip_line where moved is not null) movement
+          group by shop_id, part_id) counted
+        where counted.shop_id = stock.shop_id and counted.part_id = stock.part_id
+          and counted.quantity <> stock.quantity
+        """,
+    ),
+    db.step("validate_references", "alter table report validate constraint letters_are_joined"),
   ]
 }

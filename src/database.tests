@@ -2,8 +2,11 @@ import keys
 import sql
 import server/scenarios
 import server/test_db
+import ./main
 import ./samples { bearing }
-import ./scene { add_district, admin, deliver, fit, plan_trip, sell, stop_at, tsoka, with_server }
+import ./scene {
+  add_district, admin, deliver, fit, on_hand, plan_trip, sell, stop_at, tsoka, with_server,
+}
 
 with scenarios, Keys, keys.KeyChecks = scene.fake_keys()
 
@@ -84,4 +87,59 @@ test "the database keeps the stock of a shelf that has reports or stops" {
     for number in 1..=2 { _ = stop_at(admin(), number) }
     expect is_refused(["delete from stock where shop_id = 1"])
   })
+}
+
+// The steps that had run while punctuation between letters still counted.
+const older_steps = 11
+
+// Of ten seals, two were sold and fitted under two spellings and so left twice, and a trip
+// collected one.
+const older_rows: List<Sql> = [
+  "insert into shop (name) values ('Mpale')",
+  "insert into part (name) values ('U-seal')",
+  "insert into model (name) values ('Afridev')",
+  "insert into community (name, people) values ('Mpale', 300)",
+  "insert into pump values (1, 'Borehole', 1, 1, false)",
+  """
+    insert into report (kind, shop_id, reference, pump_id, fitted_on, account_id) values
+      ('delivery', 1, 'D-N-O-1-23-A', null, null, 1),
+      ('sale', 1, 'M-G-42', null, null, 1),
+      ('fitting', 1, 'MG-42', 1, '2027-01-08', 1);
+    insert into report_line values (1, 1, 1, 10), (2, 1, 1, 2), (3, 1, 1, 2);
+    insert into trip values (1, now(), true, 0, 0, array[1]);
+    insert into trip_line values (1, 1, 1, 'collect', 1, 1, 1);
+    insert into stock values (1, 1, 5)
+    """,
+]
+
+test "an upgrade gives back the parts that two spellings of a receipt took twice" {
+  test_db.run(main.main, Migrations.steps[..older_steps], inserts: older_rows, () => {
+    expect on_hand(1, 1) == 7
+    expect admin().get("/reports/1").text_at("report.reference") == "DNO-1-23-A"
+    expect sell(admin(), 1, "M.G. 42", [(1, 2)]).body == `{"id":2,"is_repeat":true}`
+    expect admin().delete("/reports/2").status() == 204 and on_hand(1, 1) == 7
+
+    // An older build that's still serving can't store the old spelling.
+    expect is_refused(["update report set reference = 'D-N-1' where id = 1"])
+    expect not is_refused(["update report set reference = 'DN-1' where id = 1"])
+  })
+}
+
+test "an upgrade changes no report if one sale stands under two spellings" {
+  twin: Sql = """
+    insert into report (kind, shop_id, reference, account_id) values ('sale', 1, 'MG-42', 1);
+    insert into report_line values (4, 1, 1, 1)
+    """
+
+  test_db.run(
+    main.main,
+    Migrations.steps[..older_steps],
+    autostart: false,
+    inserts: older_rows + [twin],
+    () => {
+      ended = scenarios.run_command("")
+      expect ended.exit_code == 2 and ended.stderr.contains("join_letters_in_references")
+      expect test_db.rows("select reference from report where id = 2") == [["M-G-42"]]
+    },
+  )
 }

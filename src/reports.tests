@@ -43,6 +43,31 @@ test "a part that's sold and fitted leaves once, whichever is reported first" {
   })
 }
 
+test "a receipt is matched, and its repeats are noticed, however each person spells it" {
+  with_shop((keeper, mechanic) => {
+    for at, spelling in ["MG42", "M.G. 42", "mg-0042", "#m/g/42."] {
+      is_repeat = "{at > 0}"
+      expect deliver(keeper, shop, spelling, [(rod, 1)]).json_at("is_repeat") == is_repeat
+      expect sell(keeper, shop, spelling, [(seal, 2)]).json_at("is_repeat") == is_repeat
+    }
+
+    _ = fit(mechanic, borehole, shop, "m g 042", [(seal, 2)])
+    expect fit(mechanic, borehole, shop, "Mg 42", [(seal, 2)]).json_at("is_repeat") == "true"
+    expect on_hand(shop, seal) == 8 and on_hand(shop, rod) == 1
+    expect keeper.get("/reports?reference=m-g-42").int_at("items.size") == 3
+  })
+}
+
+test "receipts that only look alike are separate sales" {
+  with_shop((keeper, _) => {
+    for receipt in ["1-23", "12-3", "123", "1230", "A123", "123A"] {
+      expect sell(keeper, shop, receipt, [(seal, 1)]).json_at("is_repeat") == "false"
+    }
+
+    expect on_hand(shop, seal) == 4
+  })
+}
+
 test "one receipt's parts can go to several pumps, on several days" {
   with_shop((keeper, mechanic) => {
     _ = fit(mechanic, borehole, shop, "7", [(seal, 1)])
