@@ -1,30 +1,79 @@
 // Tests that find each route by themselves, and so also cover routes that are added later.
+import json
 import keys
+import sql
 import server/access_test { Customer }
 import server/request_search
-import server/scenarios
+import server/scenarios { TestClient }
 import server/test_db
 import ./scene {
-  add, add_mechanic, add_shopkeeper, admin, community, deliver, fit, named, plan_trip, pump, repair,
-  sell, with_server,
+  add, add_mechanic, add_shopkeeper, admin, community, deliver, fit, lines, named, plan_trip, pump,
+  repair, sell, with_server,
 }
 
 with scenarios, Keys, keys.KeyChecks = scene.fake_keys()
 
-// A village with its own shop, mechanic and pump, and a trip that has made a delivery there.
-fn set_up_village(name: Str) -> Customer {
-  (shop, part, model) =
-    (add("/shops", named(name)), add("/parts", named(name)), add("/models", named(name)))
-  _ = add("/models/{model}/repairs", repair(name, [(part, 2)]))
-  borehole = add("/pumps", pump(add("/communities", community(name, 300, [(shop, 10)])), model))
-  (keeper, mechanic) = (add_shopkeeper("{name} keeper", shop), add_mechanic("{name} mechanic"))
+// What only a coordinator may change. A trip's stops are made by shopkeepers too.
+const coordinators_rows: List<Sql> = [
+  "select id, name, role, shop_id, token_hash::text from account",
+  "select * from part",
+  "select * from model",
+  "select * from repair",
+  "select * from repair_part",
+  "select * from shop",
+  "select * from community",
+  "select * from travel_time",
+  "select * from travel_limit",
+  "select * from pump",
+  "select trip::text from trip",
+  "select * from trip_load",
+  "select trip_id, stop, shop_id, action, part_id, planned from trip_line",
+]
 
-  _ = deliver(keeper, shop, "1", [(part, 4)])
-  _ = sell(keeper, shop, "1", [(part, 1)])
-  _ = fit(mechanic, borehole, shop, "2", [(part, 2)])
-  trip = plan_trip([(part, 2)]).int_at("id")
-  _ = keeper.post("/trips/{trip}/stops/1", "\{}")
-  _ = admin().post("/trips/{trip}/close", "")
+fn read_second_page(client: TestClient, path: Str) {
+  next = client.get("{path}?limit=1").text_at("next")
+  expect client.get("{path}?limit=1&after={next}").int_at("items.size") == 1
+}
+
+// A village with its own shop, mechanic and pumps, and trips that have made deliveries there. It
+// has two of each thing, so that every list has a second page and a second line.
+fn set_up_village(name: Str) -> Customer {
+  names = ["{name} one", "{name} two"]
+  shops = names.map(each => add("/shops", named(each)))
+  parts = names.map(each => add("/parts", named(each)))
+  models = names.map(each => add("/models", named(each)))
+  (shop, kit) = (shops[0], parts.map(part => (part, 2)))
+
+  job = add("/models/{models[0]}/repairs", repair(name, kit))
+  _ = admin().put("/repairs/{job}", repair(name, kit))
+  village = community(name, 300, [(shop, 10), (shops[1], 90)])
+  homes = names.map(_ => add("/communities", village))
+  _ = admin().put("/communities/{homes[0]}", village)
+  pumps = models.map(model => add("/pumps", pump(homes[0], model)))
+
+  _ = add("/accounts", json.object().put("name", name).put("role", "coordinator").finish())
+  (keeper, mechanic) = (add_shopkeeper("{name} keeper", shop), add_mechanic("{name} mechanic"))
+  _ = deliver(keeper, shop, "1", parts.map(part => (part, 4)))
+  _ = sell(keeper, shop, "1", parts.map(part => (part, 1)))
+  for receipt in ["2", "3"] {
+    _ = fit(mechanic, pumps[0], shop, receipt, kit)
+    trip = plan_trip(kit).int_at("id")
+    expect keeper.post("/trips/{trip}/stops/1", "\{\"at_most\":{lines(kit)}}").status() == 200
+    _ = admin().post("/trips/{trip}/close", "")
+  }
+
+  for list in [
+    "parts",
+    "models",
+    "shops",
+    "communities",
+    "pumps",
+    "trips",
+    "reports",
+    "shops/{shop}/unmatched",
+  ] {
+    read_second_page(keeper, "/{list}")
+  }
 
   Customer {
     people: [keeper, mechanic],
@@ -40,7 +89,8 @@ fn set_up_village(name: Str) -> Customer {
     never_changes: [
       ([keeper], "select * from report where kind = 'fitting'"),
       ([mechanic], "select * from report where kind <> 'fitting'"),
-    ],
+      ([mechanic], "select * from trip_line"),
+    ] + coordinators_rows.map(query => ([keeper, mechanic], query)),
   }
 }
 
@@ -57,8 +107,21 @@ test "each route keeps to its roles, and keeps one shop's reports from another" 
     :shared("/travel-limit"),
     :shared_reply("GET /trips"),
     :shared("/trips/:id"),
+    // All shops share one catalog of parts.
     :shared_input("POST /shops/:id/deliveries", "part_id"),
+    :shared_input("POST /trips/:id/stops/:number", "part_id"),
   ])
+}
+
+// The test above can't try this against `never_changes`, since a second trip can't be opened.
+test "only a coordinator plans a trip" {
+  with_server(() => {
+    village = set_up_village("avocet")
+    before = coordinators_rows.map(query => test_db.rows(query))
+    for person in village.people { expect person.post("/trips", `{"load":[]}`).status() == 403 }
+    expect coordinators_rows.map(query => test_db.rows(query)) == before
+    expect plan_trip([]).status() == 201
+  })
 }
 
 test "no request breaks a rule of the database, or gets a 500" (seed: request_search.Seed) {
