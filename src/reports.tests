@@ -1,6 +1,7 @@
 import keys
 import tasks
 import server/scenarios { TestClient, day, wait }
+import server/two_worlds
 import ./scene {
   add, add_mechanic, add_shopkeeper, admin, community, deliver, fit, named, on_hand, pump, sell,
   with_server,
@@ -202,6 +203,42 @@ test "a report is seen by its shop and its mechanic, and withdrawn only by its o
       expect stranger.get("/shops/{shop}/unmatched").status() == 403
     }
   })
+}
+
+test "someone else's place in the list of reports shows none of theirs" {
+  with_shop((keeper, mechanic) => {
+    _ = sell(keeper, shop, "1", [(seal, 1)])
+    second_page = "/reports?after={keeper.get("/reports?limit=1").text_at("next")}"
+    expect keeper.get(second_page).text_at("items.0.kind") == "delivery"
+    for stranger in [mechanic, add_shopkeeper("cy", other_shop)] {
+      expect stranger.get(second_page).json_at("items") == "[]"
+    }
+  })
+}
+
+// Anyone can see that the stock fell. A mechanic can also try a number by reporting a fitting under
+// it, since that has to be matched with the shop's other reports.
+test "others can't tell what kind of report took a shop's parts, or under which number" {
+  set_time_limit(5m)
+  is_mechanic = each(false, true)
+  except: List<Str> = if is_mechanic { ["POST /pumps/:id/fittings"] } else { [] }
+  two_worlds.run(
+    steps => with_shop((_, _) => steps()),
+    worlds => {
+      outsider = if is_mechanic { add_mechanic("bo") } else { add_shopkeeper("cy", other_shop) }
+      _ = worlds.secretly_either(
+        owner: admin(),
+        outsiders: [outsider],
+        () => sell(admin(), shop, "4711", [(seal, 2)]),
+        () => fit(admin(), borehole, shop, "815", [(seal, 2)]),
+      )
+
+      _ = sell(outsider, shop, "4711", [(seal, 1)])
+      if not is_mechanic { _ = fit(outsider, borehole, shop, "815", [(seal, 1)]) }
+      worlds.also_get(["/reports?reference=4711", "/reports?shop_id={shop}", "/reports/2"])
+    },
+    except,
+  )
 }
 
 data Step { kind: Kind, receipt: Bool, at_well: Bool, extra: Bool, withdraws: Bool }
