@@ -180,6 +180,22 @@ test "a withdrawn sale leaves its fitted parts gone, and its number free" {
   })
 }
 
+test "a sale that's withdrawn twice while its fitting arrives gives back only what wasn't fitted" {
+  set_time_limit(3m)
+  with_shop((keeper, mechanic) => {
+    sale = sell(keeper, shop, "1", [(seal, 5)]).int_at("id")
+    statuses = simulate(only: [], () => tasks.map_index(3, i => {
+      if i == 1 {
+        return fit(mechanic, borehole, shop, "1", [(seal, 2)]).status()
+      }
+
+      keeper.delete("/reports/{sale}").status()
+    }))
+
+    expect statuses == [204, 201, 204] and on_hand(shop, seal) == 8
+  })
+}
+
 test "a delivery can't be withdrawn once its parts have gone" {
   with_shop((keeper, _) => {
     _ = sell(keeper, shop, "1", [(seal, 1)])
