@@ -224,9 +224,6 @@ proof fn same_shelves_same_forecast(
 
   idle.more_stock_keeps_coverage(district, one, other)
   idle.more_stock_keeps_coverage(district, other, one)
-  prove every community in district.communities {
-    gains(district, community, before, one) == gains(district, community, before, other)
-  }
 
   filter_same(
     district.communities,

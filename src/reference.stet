@@ -114,14 +114,8 @@ pub proof fn separators_are_ignored(left: [u8], separator: u8, right: [u8]) {
   require is_separator(separator) and not (ends_in_digit(left) and starts_with_digit(right))
   claim spelling_of(left + [separator] + right) == spelling_of(left + right)
 
-  prove (left + [separator])[..left.size] == left
-
   if right.first() is some(next) {
-    prove (left + [separator] + [next])[..left.size + 1] == left + [separator]
-    prove (left + [next])[..left.size] == left
     stay_alike(left + [separator] + [next], left + [next], right[1..])
-    prove left + [separator] + [next] + right[1..] == left + [separator] + right
-    prove left + [next] + right[1..] == left + right
   }
 }
 
@@ -136,13 +130,7 @@ pub proof fn leading_zeros_are_ignored(left: [u8], right: [u8]) {
   require not ends_in_digit(left) and starts_with_digit(right)
   claim spelling_of(left + ['0'] + right) == spelling_of(left + right)
 
-  prove (left + ['0'])[..left.size] == left
-  prove (left + ['0'] + [right[0]])[..left.size + 1] == left + ['0']
-  prove (left + [right[0]])[..left.size] == left
-
   stay_alike(left + ['0'] + [right[0]], left + [right[0]], right[1..])
-  prove left + ['0'] + [right[0]] + right[1..] == left + ['0'] + right
-  prove left + [right[0]] + right[1..] == left + right
 }
 
 spec fn letters_and_nonzero_digits(text: [u8]) -> [u8] {
@@ -164,9 +152,5 @@ proof fn stay_alike(one: [u8], other: [u8], rest: [u8]) {
   require are_alike(one, other)
   claim are_alike(one + rest, other + rest)
 
-  if rest.size > 0 {
-    stay_alike(one, other, rest[..rest.size - 1])
-    prove (one + rest)[..one.size + rest.size - 1] == one + rest[..rest.size - 1]
-    prove (other + rest)[..other.size + rest.size - 1] == other + rest[..rest.size - 1]
-  }
+  if rest.size > 0 { stay_alike(one, other, rest[..rest.size - 1]) }
 }

@@ -148,7 +148,6 @@ fn into_stops(trip_id: Int, planned: Plan) -> List<TripLine> {
   for at, move in planned.deliveries {
     invariant moves_in(lines, :collect) == planned.collections
       and moves_in(lines, :deliver) == planned.deliveries[..at]
-    invariant are_in_stops(lines)
 
     add_line(edit lines, trip_id, :deliver, move)
   }
