@@ -53,5 +53,7 @@ SPEC.md is silent on these. Each has the answer that the program gives today.
   those parts mustn't be reported as a delivery too.
 - A collection takes only what's still idle, and a delivery leaves only what the van has. One that
   would fall short is refused while a collection of that part is still to be made.
+- What's idle is judged by the records. `at_most` limits what a stop takes but doesn't correct them,
+  so parts that are missing from a shelf have to be reported before its collection.
 - What's in the van when a trip closes goes back to the charity's store, which isn't tracked.
 - A list has up to 500 parts, or 100 for a repair, and up to a million of each.

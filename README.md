@@ -64,28 +64,36 @@ takes `limit`, and `after` with the last page's `next`.
 | `POST /trips/:id/close` | Ends or abandons a trip | |
 
 ## How sure it is
-**Proved,** for all inputs to these calculations:
-- A repair counts as covered exactly when every part on its list is in stock within the travel limit,
-  in the number required.
-- Taking idle parts from a shop leaves every covered repair covered, among the communities that it's
-  given.
-- Under one receipt, the stock falls by the larger of what's sold and what's fitted, in either order,
-  and withdrawing a report undoes it.
-- A trip's two totals are exactly the people who gain a repair, and a first repair, between the stock
-  before and the stock after. No community is counted twice.
-- Leave to change a shop's stock goes only to a coordinator, its shopkeeper, or a mechanic who reports
-  a fitting.
+**Proved,** for all inputs to these calculations. No proof sees what a SQL statement reads or writes.
 
-**Checked as it runs:** each plan is rehearsed, and isn't saved if it collects a part that's not idle
-or delivers one that's not in the van. At each commit, the database checks that stock equals what its
-records add up to and isn't negative, and that a trip has delivered no more than it had.
+| What's proved | Where it stops |
+|-|-|
+| A repair counts as covered exactly when every part on its list is in stock within the travel limit, in the number required. | At the pumps, times and stock that it's given. |
+| The overview's three totals are exact, and it lists just the communities with no repair, largest first. A community is told exactly how many of each part a repair lacks. | The order of ties, and which pumps, repairs and shops a community's page lists, are only tested. |
+| What a stop collects leaves every covered repair covered, by what it has just read about that shop's communities. | Finding those communities, and that it takes all that's idle, are only tested. |
+| A forecast's two totals and its list are exactly those who gain when the plan's moves are made, and no community is counted twice. Those same moves are sent to the database as the trip's stops. | It's about the stock that was read for the plan. That a plan helps anyone, and saving its forecast, are only tested. |
+| Under one receipt, the stock falls by the larger of what's sold and what's fitted, in either order, and withdrawing a report undoes it. | Adding up a receipt's stored reports, and noticing repeats, are only tested. |
+| A receipt's number ignores case, leading zeros, which separator is used, and any separator that isn't between two digits. It keeps every letter and every digit from 1 to 9, in order. | That 10 and 100 are different receipts, as are 1-23 and 12-3, is only tested. |
+| Leave to change a shop's stock goes only to a coordinator, its shopkeeper, or a mechanic who reports a fitting. | Signing in, and who may call each route, are only tested. |
 
-**Only tested:** reading those calculations' inputs from the database and saving their answers,
-finding a shop's communities, matching receipts and noticing repeats, races and lost replies, the
-coverage pages' totals, and who may call each route.
+**Checked as it runs:**
+- Each plan is rehearsed, and isn't saved if it collects a part that's not idle or delivers one that's
+  not in the van. A plan that passes is proved to cost no pump a repair, whichever of its stops are made.
+- At each commit, the database checks that every shelf with a report or a finished stop has its stock
+  on record, that this equals what those add up to and isn't negative, and that a trip has delivered
+  no more than it had.
+
+**Only tested,** besides the table's last column:
+- Stock, coverage, stops and forecasts agree with a plain model on random districts, while reports,
+  parts lists, pumps, travel times and the limit change between a plan and its stops.
+- Reports, withdrawals and stops that come at the same moment, reports whose replies are lost, and
+  stops that are cut off by a crash.
+- A shop's reports are hidden from other shops' keepers, and from mechanics who didn't make them.
+  Anyone can see the stock change, and a mechanic can learn of a receipt by reporting a fitting under
+  its number.
 
 The planner is a search, and isn't certain to find the best trip. In 9,997 of 10,000 small random
 districts, it gave a first repair to at least as many people as the best sharing of the new stock.
 The tests keep 300 of those. With 400 shops and 20,000 communities (slow/country.sh), a plan takes
-1 to 10 seconds. With twice the travel limit and a repair of 100 parts it took 42, and one that takes
+1 to 15 seconds. With twice the travel limit and a repair of 100 parts it took 42, and one that takes
 over two minutes is stopped with 503.
