@@ -54,6 +54,13 @@ test "a shop that's only collected from counts toward the limit on shops" {
   expect plan_trip(district, stock, Map(), 2).forecast.people_gaining == 100
 }
 
+test "a kit is collected where it's whole, though another shop has more of one part" {
+  district = network_of([village(1, 230, [1])])
+  planned = plan_trip(district, stock_of([(2, seal, 9), (3, seal, 2), (3, rod, 1)]), Map(), 2)
+  expect planned.collections == moves([(3, seal, 2), (3, rod, 1)])
+  expect planned.forecast.people_gaining == 230
+}
+
 test "nothing is planned where there's nobody, or no shop in reach" {
   for communities in [List<Community>(), [village(1, 100, [])], [village(1, 0, [1])]] {
     expect plan_trip(network_of(communities), Stock(), load_of([(bearing, 2)]), 9).deliveries == []
