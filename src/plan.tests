@@ -155,3 +155,44 @@ test "small districts are served at least as well as by the best sharing of the 
 
   expect worse == []
 }
+
+// How many people get a first repair if all that's idle at one shop is taken to another.
+fn gain_from_haul(district: Network, before: Stock, from: Int, to: Int) -> Int {
+  had = covered(district, before)
+  var stock = copy before, van = List<Int>()
+  for part in [seal, rod, bearing] {
+    while on_shelf(stock, from, part) > 0 {
+      var less = copy stock
+      less[(from, part)] -= 1
+      if covered(district, less) != had { break }
+      stock = less
+      van.push(part)
+    }
+  }
+
+  for part in van { stock.get_or_insert((to, part), 0) += 1 }
+  people_in(district, covered(district, stock)) - people_in(district, had)
+}
+
+// Shops 4 to 6 are out of everyone's reach, so all that they hold is idle.
+test "a trip to two shops gives someone a first repair if any such haul would" {
+  set_time_limit(120s)
+  var missed = List<Int>()
+  for seed in 0..2000 {
+    var rng = random.new(seed)
+    (district, odds_and_ends) = random_district(edit rng, shops: 3)
+    var before = copy odds_and_ends
+    for shop in 4..=6 {
+      for part in [seal, rod, bearing] { before[(shop, part)] = max(rng.below(7) - 3, 0) }
+    }
+
+    if plan_trip(district, before, Map(), 2).forecast.people_gaining_first_repair > 0 { continue }
+    for from in 1..=6 {
+      for to in 1..=3 {
+        if gain_from_haul(district, before, from, to) > 0 { missed.push_unique(seed) }
+      }
+    }
+  }
+
+  expect missed == []
+}
