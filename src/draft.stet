@@ -216,9 +216,8 @@ fn Draft.gather(edit self, offer: Offer, off_limits: [Int]) -> List<Pickup>? {
   route.add(offer.shop)
 
   for line in offer.parts {
-    part = line.part_id
-    while (@van.get(part) else 0) < line.quantity {
-      pickup = @best_pickup(part, line.quantity - (@van.get(part) else 0), route, off_limits) else {
+    while @van_lacks(line) > 0 {
+      pickup = @best_pickup(line, offer, route, off_limits) else {
         for made in pickups { @collect(Pickup { ..made, count: -made.count }) }
         return none
       }
@@ -233,14 +232,25 @@ fn Draft.gather(edit self, offer: Offer, off_limits: [Int]) -> List<Pickup>? {
   pickups
 }
 
-// Prefers a shop that's already on the route, and then the one that has the most idle.
+fn Draft.van_lacks(self, line: Line) -> Int {
+  max(line.quantity - (@van.get(line.part_id) else 0), 0)
+}
+
+// How many of the parts that the van lacks for an offer are idle at this shop.
+fn Draft.could_fill(self, shop: Int, offer: Offer) -> Int {
+  offer.parts.sum(line => min(@van_lacks(line), @idle(shop, line.part_id)))
+}
+
+// Prefers a shop that's already on the route. Any other may be the last that the trip can visit, so
+// it's chosen by how much of the whole offer it can fill. Ties go to the one with the most idle.
 fn Draft.best_pickup(
   edit self,
-  part: Int,
-  wanted: Int,
+  line: Line,
+  offer: Offer,
   route: Set<Int>,
   off_limits: [Int],
 ) -> Pickup? {
+  part = line.part_id
   holders = try @holders.get(part)
   choices = holders.filter_map(shop => {
     if off_limits.has(shop) or (route.size >= @max_shops and not route.has(shop)) { return none }
@@ -249,8 +259,14 @@ fn Draft.best_pickup(
   })
 
   @work += 10 * holders.size
-  best = try choices.max_by(choice => (route.has(choice.shop), choice.count))
-  Pickup { ..best, count: min(best.count, wanted) }
+  var found = choices.filter(choice => route.has(choice.shop)).max_by(choice => choice.count)
+  if found is none {
+    @work += 10 * choices.size * offer.parts.size
+    found = choices.max_by(choice => (@could_fill(choice.shop, offer), choice.count))
+  }
+
+  best = try found
+  Pickup { ..best, count: min(best.count, @van_lacks(line)) }
 }
 
 // Moves parts from a shelf to the van, or back if the count is negative.
