@@ -4,63 +4,15 @@
 Coverage is worked out again here, from the shops' stock, and compared with what the server says.
 SHOPS and COMMUNITIES set the size.
 """
-import http.client
-import json
 import math
 import os
 import random
-import subprocess
-import threading
-import time
-from concurrent.futures import ThreadPoolExecutor
+
+from client import add, at_once, call, lines, running_server, timed
 
 SHOPS = int(os.environ.get("SHOPS", 40))
 COMMUNITIES = int(os.environ.get("COMMUNITIES", 1000))
-TOKEN = "a token for this script only"
 rng = random.Random(1)
-local = threading.local()
-
-
-def call(method, path, body=None):
-    if not hasattr(local, "connection"):
-        local.connection = http.client.HTTPConnection("127.0.0.1", int(os.environ["PORT"]))
-    headers = {"authorization": f"Bearer {TOKEN}", "content-type": "application/json"}
-    local.connection.request(method, path, None if body is None else json.dumps(body), headers)
-    reply = local.connection.getresponse()
-    text = reply.read()
-    assert reply.status < 300, (method, path, reply.status, text)
-    return json.loads(text) if text else None
-
-
-def add(path, **body):
-    return call("POST", path, body)["id"]
-
-
-def lines(counts):
-    return [{"part_id": part, "quantity": count} for part, count in counts.items()]
-
-
-def timed(label, work):
-    start = time.monotonic()
-    result = work()
-    print(f"{label}: {time.monotonic() - start:.2f} s", flush=True)
-    return result
-
-
-def at_once(work, items):
-    with ThreadPoolExecutor(4) as pool:
-        return list(pool.map(work, items))
-
-
-def wait_until_up(server):
-    for _ in range(600):
-        assert server.poll() is None, "the server stopped"
-        try:
-            return call("GET", "/me")
-        except OSError:
-            del local.connection
-            time.sleep(0.1)
-    raise AssertionError("the server didn't start")
 
 
 class District:
@@ -157,13 +109,8 @@ def make_trip(district, **request):
     call("POST", f"/trips/{trip['id']}/close")
 
 
-server = subprocess.Popen([os.environ["PROGRAM"]], env={**os.environ, "ADMIN_TOKEN": TOKEN})
-try:
-    wait_until_up(server)
+with running_server():
     district = timed("set up", District)
     timed("trade", lambda: trade(district))
     make_trip(district, load=lines({part: 10 for part in district.parts}), max_shops=12)
     make_trip(district, load=lines({part: 1_000_000 for part in district.parts}))
-finally:
-    server.terminate()
-    server.wait()
