@@ -1,0 +1,42 @@
+#!/usr/bin/env python3
+"""Makes a trip from a crowded town, where a stop has the most to check before it moves a part.
+
+Only the built program shows whether that fits in a request's limits.
+"""
+from client import add, at_once, call, lines, running_server, timed
+
+
+def add_village(model, shops):
+    times = [{"shop_id": shop, "minutes": 30} for shop in shops]
+    id = add("/communities", name="Village", people=100, travel_times=times)
+    add("/pumps", name="Borehole", community_id=id, model_id=model)
+
+
+def serve_outpost(parts, town, communities, shops, repairs, list_size):
+    """Each community of the town reaches all of its shops, which have plenty. An outpost has none."""
+    model = add("/models", name=town)
+    for n in range(repairs):
+        needed = {parts[(n + at) % len(parts)]: 1 for at in range(list_size)}
+        add(f"/models/{model}/repairs", name=f"Repair {n}", parts=lines(needed))
+
+    stocked = [add("/shops", name=f"{town} {n}") for n in range(shops)]
+    for shop in stocked:
+        add(f"/shops/{shop}/deliveries", note="1", parts=lines({part: 5 for part in parts}))
+    at_once(lambda _: add_village(model, stocked), range(communities))
+    add_village(model, [add("/shops", name=f"{town} outpost")])
+
+    trip = timed(f"{town}: plan", lambda: call("POST", "/trips", {"load": []}))
+    assert trip["forecast"]["people_gaining"] == 100
+    for stop in trip["stops"]:
+        path = f"/trips/{trip['id']}/stops/{stop['number']}"
+        made = timed(f"{town}: {stop['action']}", lambda: call("POST", path, {}))
+        assert [part["moved"] for part in made["parts"]] == [1] * len(parts)
+
+    overview = timed(f"{town}: coverage", lambda: call("GET", "/coverage"))
+    assert overview["people_with_every_repair"] == overview["people"]
+    call("POST", f"/trips/{trip['id']}/close")
+
+
+with running_server():
+    parts = [add("/parts", name=f"Part {n}") for n in range(100)]
+    serve_outpost(parts, "Long lists", communities=1000, shops=12, repairs=10, list_size=100)
