@@ -40,3 +40,5 @@ def serve_outpost(parts, town, communities, shops, repairs, list_size):
 with running_server():
     parts = [add("/parts", name=f"Part {n}") for n in range(100)]
     serve_outpost(parts, "Long lists", communities=1000, shops=12, repairs=10, list_size=100)
+    serve_outpost(parts, "Many repairs", communities=1000, shops=4, repairs=600, list_size=20)
+    serve_outpost(parts, "Many shops", communities=1500, shops=100, repairs=1, list_size=100)
