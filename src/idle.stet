@@ -43,9 +43,7 @@ pub fn take_from(edit stock: Stock, network: Network, shop: Int, part: Int, want
       can_spare(network, done, stock, shop, part, taken)
     }
 
-    if reaches(network, community, shop) {
-      taken = min(taken, surplus(network, community, stock, part))
-    }
+    if reaches(network, community, shop) { taken = surplus(network, community, stock, part, taken) }
   }
 
   spec before = stock
@@ -104,21 +102,21 @@ fn reaches(network: Network, community: Community, shop: Int) -> Bool {
   community.minutes_to.get(shop) is some(minutes) and minutes <= network.travel_limit
 }
 
-// How many of the part near a community are beyond what its covered repairs need.
-fn surplus(network: Network, community: Community, stock: Stock, part: Int) -> Size {
-  claim has_surplus(network, community, stock, part, result)
+// How many of the part near a community are beyond what its covered repairs need, up to `wanted`.
+fn surplus(network: Network, community: Community, stock: Stock, part: Int, wanted: Size) -> Size {
+  claim result <= wanted and has_surplus(network, community, stock, part, result)
 
   nearby = network.nearby(community, stock, part)
-  var needed = 0
+  var count = wanted
   for repair in network.repairs {
     for line in repair.parts {
-      if line.part_id == part and network.covers(community, stock, repair) {
-        needed = max(needed, line.quantity)
-      }
+      // `covers` is slow, so it's only asked about a repair that would be left short.
+      is_short = line.part_id == part and nearby - count < line.quantity
+      if is_short and network.covers(community, stock, repair) { count = nearby - line.quantity }
     }
   }
 
-  nearby - needed
+  count
 }
 
 // Taking parts lowers just one of a community's totals, and only if the shop is near it.

@@ -13,7 +13,10 @@ import ./survey { Survey }
 import ./trips { Stop, Trip, TripLine }
 
 pub fn add_routes(edit router: http.Router<Text>) {
-  router.change("POST /trips/:id/stops/:number", make_stop)
+  // A stop checks each community that reaches its shop, and has to do so in its transaction.
+  router.with(http.Options { cpu: 10s }, slow => {
+    slow.change("POST /trips/:id/stops/:number", make_stop)
+  })
 }
 
 // For when fewer are on the shelf or in the van than the records say.
