@@ -36,11 +36,21 @@ pub fn take_from(edit stock: Stock, network: Network, shop: Int, part: Int, want
     other == (shop, part) or stock.get(other) == (old stock).get(other)
   }
 
+  // It only stops short if some community can't spare one more.
+  claim result == min(wanted, on_shelf(old stock, shop, part))
+    or any community in network.communities {
+      not can_spare(network, community, old stock, shop, part, result + 1)
+    }
+
   on_hand = on_shelf(stock, shop, part)
   var taken: Size = min(wanted, on_hand)
   for at, community in network.communities {
     invariant every done in network.communities[..at] {
       can_spare(network, done, stock, shop, part, taken)
+    }
+
+    invariant taken == min(wanted, on_hand) or any done in network.communities {
+      not can_spare(network, done, stock, shop, part, taken + 1)
     }
 
     if reaches(network, community, shop) { taken = surplus(network, community, stock, part, taken) }
@@ -105,6 +115,7 @@ fn reaches(network: Network, community: Community, shop: Int) -> Bool {
 // How many of the part near a community are beyond what its covered repairs need, up to `wanted`.
 fn surplus(network: Network, community: Community, stock: Stock, part: Int, wanted: Size) -> Size {
   claim result <= wanted and has_surplus(network, community, stock, part, result)
+  claim result == wanted or not has_surplus(network, community, stock, part, result + 1)
 
   nearby = network.nearby(community, stock, part)
   var count = wanted
