@@ -133,6 +133,34 @@ test "a delivery waits for its collection, and a short shelf can be recorded" {
   })
 }
 
+// Mpale's pump becomes one that a single bearing mends, and Tsoka grows to 900 people.
+fn add_mixed_district() {
+  add_district()
+  model = add("/models", scene.named("Malda"))
+  _ = add("/models/{model}/repairs", repair("Handle", [(bearing, 1)]))
+  _ = admin().put("/pumps/{mpale}", pump(mpale, model))
+  _ = admin().put("/communities/{tsoka}", community("Tsoka", 900, [(tsoka, 20)]))
+}
+
+// Chisi's odd bearing is meant for Tsoka. With the one for Mpale, it would be a repair for Chisi.
+test "a delivery waits for a collection whose parts it would stop being idle" {
+  with_server(() => {
+    add_mixed_district()
+    for shop in [chisi, tsoka] { _ = deliver(admin(), shop, "1", [(bearing, 1)]) }
+    trip = plan_trip([(bearing, 1)])
+    expect trip.int_at("forecast.people_gaining") == 1200
+    expect List.filled_by(3, at => trip.int_at("stops.{at}.shop_id")) == [chisi, mpale, tsoka]
+
+    early = stop_at(admin(), 2)
+    expect early.status() == 409 and early.text_at("code") == "collect_first"
+    expect early.text_at("error") == "Collect part 3 at stop 1 first."
+    expect on_hand(mpale, bearing) == 0
+
+    for number in 1..=3 { expect stop_at(admin(), number).int_at("parts.0.moved") == 1 }
+    expect people_with_a_repair() == 1200
+  })
+}
+
 test "a closed trip makes no more stops, and says what it brought back" {
   with_trip(() => {
     _ = stop_at(admin(), 1)
