@@ -1,4 +1,5 @@
 import keys
+import random
 import tasks
 import server/scenarios
 import ./model { Model, villages_of }
@@ -136,9 +137,9 @@ test "a delivery waits for its collection, and a short shelf can be recorded" {
 // Mpale's pump becomes one that a single bearing mends, and Tsoka grows to 900 people.
 fn add_mixed_district() {
   add_district()
-  model = add("/models", scene.named("Malda"))
-  _ = add("/models/{model}/repairs", repair("Handle", [(bearing, 1)]))
-  _ = admin().put("/pumps/{mpale}", pump(mpale, model))
+  malda = add("/models", scene.named("Malda"))
+  _ = add("/models/{malda}/repairs", repair("Handle", [(bearing, 1)]))
+  _ = admin().put("/pumps/{mpale}", pump(mpale, malda))
   _ = admin().put("/communities/{tsoka}", community("Tsoka", 900, [(tsoka, 20)]))
 }
 
@@ -158,6 +159,49 @@ test "a delivery waits for a collection whose parts it would stop being idle" {
 
     for number in 1..=3 { expect stop_at(admin(), number).int_at("parts.0.moved") == 1 }
     expect people_with_a_repair() == 1200
+  })
+}
+
+// The driver makes the first stop in `order` that the server allows, until none is left.
+fn drive(take order: List<Stop>) {
+  var at = 0
+  while not order.is_empty() {
+    reply = stop_at(admin(), order[at].number)
+    if reply.status() == 409 and reply.text_at("code") == "collect_first" {
+      at += 1
+      continue
+    }
+
+    expect json.decode<Stop>(reply.body).parts.all(part => part.moved == part.planned)
+    _ = order.remove(at)
+    at = 0
+  }
+}
+
+test "a forecast comes true however early the deliveries are made" {
+  set_time_limit(5m)
+  with_server(() => {
+    add_mixed_district()
+    for shop in [mpale, chisi, tsoka] {
+      if each(false, true) { _ = deliver(admin(), shop, "1", [(bearing, 1)]) }
+    }
+
+    had = people_with_a_repair()
+    trip = json.decode<model.Trip>(plan_trip([(bearing, each(1, 2))]).body)
+    drive(trip.stops.sorted_by(stop => stop.action == :collect))
+    expect people_with_a_repair() == had + trip.forecast.people_gaining_first_repair
+  })
+}
+
+test "a forecast comes true in whatever order the stops are made" (seed: u32) {
+  set_time_limit(5m)
+  with_server(() => {
+    var district = Model.set_up(seed), rng = random.new(seed)
+    had = people_with_a_repair()
+    var trip = district.plan_trip()
+    rng.shuffle(edit trip.stops)
+    drive(trip.stops)
+    expect people_with_a_repair() == had + trip.forecast.people_gaining_first_repair
   })
 }
 
