@@ -28,8 +28,8 @@ SPEC.md is silent on these. Each has the answer that the program gives today.
    first and however often either is sent.
 4. No part appears from nowhere. A shop's stock is what came in less what went out, and is never
    below zero, and a trip delivers only what it loaded or collected.
-5. The number of people said to gain from a trip is true if the trip goes as planned, and counts
-   nobody twice.
+5. The number of people said to gain from a trip is true if nothing else changes and its stops are
+   made in full, in any order that's allowed. It counts nobody twice.
 6. A shopkeeper records only their own shop's deliveries and sales, and only the coordinator changes
    the pumps, the parts lists and the travel times, or plans a trip.
 
@@ -51,8 +51,9 @@ SPEC.md is silent on these. Each has the answer that the program gives today.
   stays in the van. Shops that it only collects from count toward `max_shops`.
 - A stop is recorded once, at the shop, before parts are taken. It changes the stock by itself, so
   those parts mustn't be reported as a delivery too.
-- A collection takes only what's still idle, and a delivery leaves only what the van has. One that
-  would fall short is refused while a collection of that part is still to be made.
+- A collection takes only what's still idle, and a delivery leaves only what the van has.
+- Stops can be made in any order. But a delivery is refused, and told which collection to make first,
+  if it would fall short without it, or would complete a repair with parts that it's to take.
 - What's idle is judged by the records. `at_most` limits what a stop takes but doesn't correct them,
   so parts that are missing from a shelf have to be reported before its collection.
 - What's in the van when a trip closes goes back to the charity's store, which isn't tracked.

@@ -71,6 +71,7 @@ takes `limit`, and `after` with the last page's `next`.
 | A repair counts as covered exactly when every part on its list is in stock within the travel limit, in the number required. | At the pumps, times and stock that it's given. |
 | The overview's three totals are exact, and it lists just the communities with no repair, largest first. A community is told exactly how many of each part a repair lacks. | The order of ties, and which pumps, repairs and shops a community's page lists, are only tested. |
 | What a stop collects leaves every covered repair covered, by what it has just read about that shop's communities. The count of a part stops short of what's asked for only if the shelf is empty or a covered repair needs the rest. | Finding those communities, and that the stop asks for all that was planned, are only tested. |
+| If the collections still to be made are idle, the check on an early delivery objects exactly when they would stop being so. | Working out the stock after that delivery and those collections, and refusing the stop, are only tested. |
 | A forecast's two totals and its list are exactly those who gain when the plan's moves are made, and no community is counted twice. Those same moves are sent to the database as the trip's stops. | It's about the stock that was read for the plan. That a plan helps anyone, and saving its forecast, are only tested. |
 | Under one receipt, the stock falls by the larger of what's sold and what's fitted, in either order, and withdrawing a report undoes it. | Adding up a receipt's stored reports, and noticing repeats, are only tested. |
 | A receipt's number ignores case, leading zeros, which separator is used, and any separator that isn't between two digits. It keeps every letter and every digit from 1 to 9, in order. | That 10 and 100 are different receipts, as are 1-23 and 12-3, is only tested. |
@@ -86,6 +87,7 @@ takes `limit`, and `after` with the last page's `next`.
 **Only tested,** besides the table's last column:
 - Stock, coverage, stops and forecasts agree with a plain model on random districts, while reports,
   parts lists, pumps, travel times and the limit change between a plan and its stops.
+- A forecast comes true in whatever order the stops are made.
 - Reports, withdrawals and stops that come at the same moment, reports whose replies are lost, and
   stops that are cut off by a crash.
 - A shop's reports are hidden from other shops' keepers, and from mechanics who didn't make them.

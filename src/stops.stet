@@ -101,7 +101,8 @@ fn collect(edit tx: Tx, permit: Permit, wanted: Map<Int, Size>) -> Map<Int, Size
   taken
 }
 
-// Leaves as many as the van has. It's refused if it would fall short only for being made too early.
+// Leaves as many as the van has. It's refused if making it this early would leave it short, or
+// would leave a collection short.
 fn unload(
   edit tx: Tx,
   permit: Permit,
@@ -110,24 +111,45 @@ fn unload(
   lines: [TripLine],
 ) -> Map<Int, Size> {
   van = trips.van(trips.load_of(edit tx, trip_id), lines)
+  waiting = lines.filter(line => line.action == :collect and line.moved is none)
   var left = Map<Int, Size>()
   for part, count in wanted {
     aboard = van.get(part) else 0
-    waiting = lines.first_where(
-      line => line.action == :collect and line.part_id == part and line.moved is none
-    )
-    if aboard < count and waiting is some(line) {
-      fail error.conflict("Collect part {part} at stop {line.stop} first.", code: "collect_first")
+    if aboard < count and waiting.first_where(line => line.part_id == part) is some(line) {
+      fail collect_first(line)
     }
 
     left[part] = min(count, aboard)
-    stock.set_on_hand(
-      edit tx,
-      permit,
-      part,
-      stock.on_hand(edit tx, permit.shop_id, part) + left[part],
-    )
+  }
+
+  check_still_idle(edit tx, waiting, permit.shop_id, left)
+  for part, count in left {
+    stock.set_on_hand(edit tx, permit, part, stock.on_hand(edit tx, permit.shop_id, part) + count)
   }
 
   left
+}
+
+// Fails if leaving these parts at the shop would make a pump rely on any that are `waiting` to be
+// collected. They'd have to stay, and the people that they were planned for would go without.
+fn check_still_idle(edit tx: Tx, waiting: [TripLine], shop: Int, parts: Map<Int, Size>) {
+  if waiting.is_empty() { return }
+
+  around = survey.around_shop(edit tx, shop)
+  var delivered = copy around.stock
+  for part, count in parts { delivered.get_or_insert((shop, part), 0) += count }
+
+  var collected = copy delivered
+  for line in waiting {
+    on_hand = network.on_shelf(delivered, line.shop_id, line.part_id)
+    collected[(line.shop_id, line.part_id)] = on_hand - min(line.planned, on_hand)
+  }
+
+  short = idle.find_shortage(around.network, around.stock, delivered, collected) else return
+  cause = waiting.first_where(line => line.part_id == short.part and short.shops.has(line.shop_id))
+  fail collect_first(cause else panic("only a collection lowers the stock"))
+}
+
+fn collect_first(line: TripLine) -> error.Error {
+  error.conflict("Collect part {line.part_id} at stop {line.stop} first.", code: "collect_first")
 }

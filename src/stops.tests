@@ -162,6 +162,16 @@ test "a delivery waits for a collection whose parts it would stop being idle" {
   })
 }
 
+test "a delivery needn't wait for a collection that it makes no difference to" {
+  with_server(() => {
+    add_district()
+    _ = deliver(admin(), tsoka, "1", [(bearing, 4)])
+    _ = admin().put("/communities/{chisi}", community("Chisi", 500, [(chisi, 5), (tsoka, 61)]))
+    expect plan_trip([(bearing, 2)]).int_at("stops.size") == 3
+    for number in [3, 1, 2] { expect stop_at(admin(), number).int_at("parts.0.moved") == 2 }
+  })
+}
+
 // The driver makes the first stop in `order` that the server allows, until none is left.
 fn drive(take order: List<Stop>) {
   var at = 0
