@@ -34,3 +34,13 @@ test "someone whose token was ended can't sign in" {
     expect mphatso.get("/me").status() == 401
   })
 }
+
+test "a coordinator isn't told that ADMIN_TOKEN has been ended or replaced" {
+  with_server(() => {
+    for reply in [admin().delete("/accounts/1/token"), admin().post("/accounts/1/token", "")] {
+      expect reply.status() == 409 and reply.text_at("code") == "token_is_a_setting"
+    }
+
+    expect admin().get("/me").int_at("id") == 1
+  })
+}
