@@ -1,5 +1,5 @@
 import keys
-import server/scenarios { anonymous }
+import server/scenarios { TestClient, anonymous }
 import ./scene { add, add_mechanic, add_shopkeeper, admin, named, with_server }
 
 with scenarios, Keys, keys.KeyChecks = scene.fake_keys()
@@ -42,5 +42,22 @@ test "a coordinator isn't told that ADMIN_TOKEN has been ended or replaced" {
     }
 
     expect admin().get("/me").int_at("id") == 1
+  })
+}
+
+fn add_person(role: Role) -> TestClient {
+  match role {
+    :mechanic => add_mechanic("mphatso")
+    :shopkeeper => add_shopkeeper("grace", add("/shops", named("Her shop")))
+    :coordinator => scene.add_coordinator("thoko")
+  }
+}
+
+test "anyone's token stops working exactly when a route says that it was ended or replaced" {
+  with_server(() => {
+    person = if each(false, true) { admin() } else { add_person(each(Role.all)) }
+    id = person.get("/me").int_at("id")
+    reply = admin().call(each("DELETE", "POST"), "/accounts/{id}/token", "")
+    expect person.get("/me").status() == if reply.status() < 300 { 401 } else { 200 }
   })
 }

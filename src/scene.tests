@@ -40,6 +40,11 @@ pub fn add_mechanic(name: Str) -> TestClient {
   sign_in(name, add("/accounts", json.object().put("name", name).put("role", "mechanic").finish()))
 }
 
+pub fn add_coordinator(name: Str) -> TestClient {
+  account = json.object().put("name", name).put("role", "coordinator")
+  sign_in(name, add("/accounts", account.finish()))
+}
+
 pub fn add_shopkeeper(name: Str, shop_id: Int) -> TestClient {
   account = json.object().put("name", name).put("role", "shopkeeper").put("shop_id", shop_id)
   sign_in(name, add("/accounts", account.finish()))
