@@ -13,7 +13,7 @@ http://127.0.0.1:8080 on a development database:
     kit/bin/with-database tmp/main
 
 In production, set `DATABASE_URL`, and `HOST`, `PORT` and `HOSTS` as needed. `ADMIN_TOKEN` signs in
-the first coordinator. In a shell with the same token:
+the first coordinator, and is ended only by changing it. In a shell with the same token:
 
     api() { curl -s -w '\n' -H "Authorization: Bearer $ADMIN_TOKEN" "127.0.0.1:8080$1" ${2:+--json "$2"}; }
     api /parts '{"name": "U-seal"}'

@@ -42,6 +42,7 @@ fn add_account(coordinator: Coordinator, edit tx: Tx, new: NewAccount) -> Create
 
 // The account's last token stops working. `must_change` fails with 404 if no row matches.
 fn replace_token(coordinator: Coordinator, edit tx: Tx, id: Int) -> http.Response {
+  check_not_admin(id)
   token = auth.new_token()
   tx.must_change(
     "update {access.accounts_for(coordinator)} set token_hash = {token.hash} where id = {id}"
@@ -50,5 +51,15 @@ fn replace_token(coordinator: Coordinator, edit tx: Tx, id: Int) -> http.Respons
 }
 
 fn end_token(coordinator: Coordinator, edit tx: Tx, id: Int) {
+  check_not_admin(id)
   tx.must_change("update {access.accounts_for(coordinator)} set token_hash = null where id = {id}")
+}
+
+fn check_not_admin(id: Int) {
+  if id == access.admin_id {
+    fail error.conflict(
+      "The admin's token is the setting ADMIN_TOKEN. Change that, and restart.",
+      code: "token_is_a_setting",
+    )
+  }
 }

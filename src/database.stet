@@ -223,5 +223,14 @@ pub Migrations is db.Schema {
         """,
     ),
     db.step("validate_references", "alter table report validate constraint letters_are_joined"),
+    // The admin signs in by ADMIN_TOKEN alone, so that changing it is enough to shut anyone out.
+    db.step(
+      "admin_has_no_stored_token",
+      """
+        update account set token_hash = null where id = 1;
+        alter table account add constraint admin_has_no_stored_token
+          check (id <> 1 or token_hash is null)
+        """,
+    ),
   ]
 }

@@ -143,3 +143,15 @@ test "an upgrade changes no report if one sale stands under two spellings" {
     },
   )
 }
+
+test "an upgrade ends a token that was issued for the admin, and no other" {
+  issued: List<Sql> = [
+    "update account set token_hash = 'one'",
+    "insert into account (name, role, token_hash) values ('thoko', 'coordinator', 'two')",
+  ]
+
+  test_db.run(main.main, Migrations.steps[..older_steps], inserts: issued, () => {
+    expect test_db.rows("select name from account where token_hash is not null") == [["thoko"]]
+    expect is_refused(["update account set token_hash = 'one' where id = 1"])
+  })
+}

@@ -75,9 +75,14 @@ pub fn take_from(edit stock: Stock, network: Network, shop: Int, part: Int, want
 // A community needs more of this part than will be left in the shops that it reaches.
 pub data Shortage { part: Int, shops: List<Int> }
 
-// Looks for a repair that a delivery would complete with parts that are still to be collected, which
-// would then no longer be idle. The stocks are as now, after the delivery, and after both.
-pub fn find_shortage(network: Network, now: Stock, delivered: Stock, collected: Stock) -> Shortage? {
+// Looks for a repair that a delivery would complete with parts that are still to be collected,
+// which would then no longer be idle. The stocks are as now, after the delivery, and after both.
+pub fn find_shortage(
+  network: Network,
+  now: Stock,
+  delivered: Stock,
+  collected: Stock,
+) -> Shortage? {
   // If the collections were idle, one is found exactly when they'd stop being so.
   claim if keeps_coverage(network, now, collected) {
     (result is none) == keeps_coverage(network, delivered, collected)
