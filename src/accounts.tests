@@ -1,5 +1,7 @@
 import keys
-import server/scenarios { TestClient, anonymous }
+import tasks
+import server/scenarios { Reply, TestClient, anonymous }
+import server/test_db
 import ./scene { add, add_mechanic, add_shopkeeper, admin, named, with_server }
 
 with scenarios, Keys, keys.KeyChecks = scene.fake_keys()
@@ -59,5 +61,29 @@ test "anyone's token stops working exactly when a route says that it was ended o
     id = person.get("/me").int_at("id")
     reply = admin().call(each("DELETE", "POST"), "/accounts/{id}/token", "")
     expect person.get("/me").status() == if reply.status() < 300 { 401 } else { 200 }
+  })
+}
+
+// Sends a request whose body takes a second to arrive, and has the admin act in the meantime.
+fn send_during(person: TestClient, path: Str, body: Str, meanwhile: fn()) -> Reply {
+  (reply, _) = tasks.all(
+    () => person.with_slow_body(1s).post(path, body),
+    () => {
+      _ = tasks.sleep(200ms)
+      meanwhile()
+    },
+  )
+
+  reply
+}
+
+test "a dismissed coordinator can't get a new token by a request that was on its way" {
+  with_server(() => {
+    reply = send_during(scene.add_coordinator("thoko"), "/accounts/2/token", `{"wait":1}`, () => {
+      expect admin().delete("/accounts/2/token").status() == 204
+    })
+
+    expect reply.status() == 401
+    expect test_db.rows("select name from account where token_hash is not null") == []
   })
 }
