@@ -87,3 +87,35 @@ test "a dismissed coordinator can't get a new token by a request that was on its
     expect test_db.rows("select name from account where token_hash is not null") == []
   })
 }
+
+test "nothing is saved under a token once it has been ended or replaced" {
+  set_time_limit(3m)
+  with_server(() => {
+    scene.add_district()
+    _ = scene.deliver(admin(), 1, "1", [(1, 5)])
+    parts = `"parts":[{"part_id":1,"quantity":1}]`
+    writes: List<(Role, Text, Text)> = [
+      (:coordinator, "/parts", named("Pipe")),
+      (:coordinator, "/trips", `{"load":[]}`),
+      (:shopkeeper, "/shops/4/deliveries", "\{\"note\":\"2\",{parts}}"),
+      (
+        :mechanic,
+        "/pumps/1/fittings",
+        "\{\"shop_id\":1,\"receipt\":\"2\",\"fitted_on\":\"2027-03-01\",{parts}}",
+      ),
+    ]
+
+    (role, path, body) = each(writes)
+    (method, account) = (each("DELETE", "POST"), each(2, 3))
+    (person, _) = (add_person(role), add_mechanic("someone else"))
+    reply = send_during(person, path, body, () => {
+      expect admin().call(method, "/accounts/{account}/token", "").status() < 300
+    })
+
+    is_saved = test_db.rows("""
+      select 1 from part where id > 3 union select 1 from trip union select 1 from report where id > 1
+      """).size
+      > 0
+    expect (reply.status(), is_saved) == if account == 2 { (401, false) } else { (201, true) }
+  })
+}
