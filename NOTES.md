@@ -32,6 +32,7 @@ SPEC.md is silent on these. Each has the answer that the program gives today.
    made in full, in any order that's allowed. It counts nobody twice.
 6. A shopkeeper records only their own shop's deliveries and sales, and only the coordinator changes
    the pumps, the parts lists and the travel times, or plans a trip.
+7. A token that has been ended or replaced saves nothing more, even by a request that was on its way.
 
 ## Other rules
 - The travel limit starts at 60 minutes, and a shop that's exactly at it is within reach. A shop with

@@ -75,7 +75,7 @@ takes `limit`, and `after` with the last page's `next`.
 | A forecast's two totals and its list are exactly those who gain when the plan's moves are made, and no community is counted twice. Those same moves are sent to the database as the trip's stops. | It's about the stock that was read for the plan. That a plan helps anyone, and saving its forecast, are only tested. |
 | Under one receipt, the stock falls by the larger of what's sold and what's fitted, in either order, and withdrawing a report undoes it. | Adding up a receipt's stored reports, and noticing repeats, are only tested. |
 | A receipt's number ignores case, leading zeros, which separator is used, and any separator that isn't between two digits. It keeps every letter and every digit from 1 to 9, in order. | That 10 and 100 are different receipts, as are 1-23 and 12-3, is only tested. |
-| Leave to change a shop's stock goes only to a coordinator, its shopkeeper, or a mechanic who reports a fitting. | Signing in, and who may call each route, are only tested. |
+| Leave to change a shop's stock goes only to a coordinator, its shopkeeper, or a mechanic who reports a fitting. | Signing in, ending a token, and who may call each route, are only tested. |
 
 **Checked as it runs:**
 - Each plan is rehearsed, and isn't saved if it collects a part that's not idle or delivers one that's

@@ -8,7 +8,6 @@ import sql { Row }
 import server/auth
 import server/db { Tx }
 import server/http { SignedIn, Staff }
-import server/row
 import server/tables
 import server/verbs
 import ./shelf { Kind }
@@ -20,7 +19,8 @@ pub type Role = mechanic | shopkeeper | coordinator
 pub Role is Json
 pub Role is Row
 
-pub type Coordinator = Staff<Text>
+// Whoever signed in, and by which stored token. The admin has none.
+pub type Bearer { account_id: Int, token_hash: List<u8>? }
 
 // The first migration adds this account, which is a coordinator.
 pub const admin_id = 1
@@ -28,33 +28,57 @@ pub const admin_id = 1
 data TokenOwner is Row { id: Int, role: Role }
 
 // The admin's token is a setting. Every other is stored, as its hash.
-pub fn sign_in(request: http.SignInRequest, admin_token: keys.Key) -> auth.SignIn<Text> {
+pub fn sign_in(request: http.SignInRequest, admin_token: keys.Key) -> auth.SignIn<Bearer> {
   proof = auth.verify_key("ADMIN_TOKEN", request.bearer(), admin_token) catch e {
     return auth.key_unavailable(e)
   }
 
   if proof is not none {
-    return auth.by_proof_lookup(proof, _ => :found("{admin_id}", Int(Role.coordinator)))
+    return auth.by_proof_lookup_with_id(
+      proof,
+      _ => :found(Bearer { account_id: admin_id, token_hash: none }, Int(Role.coordinator)),
+      bearer => "{bearer.account_id}",
+    )
   }
 
-  auth.by_hash(request.bearer(), hash => {
-    owner = Accounts.whole().find_by_token<TokenOwner>("token_hash", hash) else return :unknown
-    :found("{owner.id}", Int(owner.role))
-  })
+  auth.by_hash_with_id(request.bearer(), find_bearer, bearer => "{bearer.account_id}")
+}
+
+fn find_bearer(take hash: [u8; 32]) -> auth.LookupResult<Bearer> {
+  owner = Accounts.whole().find_by_token<TokenOwner>("token_hash", hash) else return :unknown
+  :found(Bearer { account_id: owner.id, token_hash: copy hash[..] }, Int(owner.role))
 }
 
 pub data Account is Json, Row { id: Int, name: Text, role: Role, shop_id: Int? }
 
+// A token can be ended while its request is on the way, so each transaction looks again.
+fn Bearer.account(self, edit tx: Tx, accounts: sql.Rows<Accounts>) -> Account {
+  tx.one<Account>("""
+    select * from {accounts}
+    where id = {@account_id} and token_hash is not distinct from {@token_hash}
+    """)
+    else fail error.new(401, code: "token_ended")
+}
+
 // Anyone who's signed in, for the routes where their role and their shop matter.
 pub check Person { pub account: Account }
 
-pub Person is verbs.Caller<Text> {
+pub Person is verbs.Caller<Bearer> {
   checks = ["account"]
 
-  fn admit(take by: SignedIn<Text>, _given: (), edit tx: Tx) -> Person {
-    Person {
-      account: row.required(tx.one<Account>("select * from {Accounts.readable(by.owner())}")),
-    }
+  fn admit(take by: SignedIn<Bearer>, _given: (), edit tx: Tx) -> Person {
+    Person { account: by.id.account(edit tx, Accounts.readable(by.owner())) }
+  }
+}
+
+pub check Coordinator { staff: Staff<Bearer> }
+
+pub Coordinator is verbs.Caller<Bearer> {
+  checks = ["account"]
+
+  fn admit(take by: Staff<Bearer>, _given: (), edit tx: Tx) -> Coordinator {
+    _ = by.id.account(edit tx, Accounts.whole().for_staff(by).read_only())
+    Coordinator { staff: by }
   }
 }
 
@@ -100,7 +124,7 @@ Accounts is tables.OfMember {
 }
 
 pub fn accounts_for(coordinator: Coordinator) -> sql.Writable<Accounts, sql.Everyone> {
-  Accounts.whole().for_staff(coordinator)
+  Accounts.whole().for_staff(coordinator.staff)
 }
 
 // ### The catalog and the map

@@ -6,11 +6,11 @@ import server/db { Page, Tx }
 import server/http { Created }
 import server/row
 import server/verbs { Verbs }
-import ./access { Account, Coordinator, Person, Role }
+import ./access { Account, Bearer, Coordinator, Person, Role }
 import ./api { Added, Name, Paging }
 import ./places
 
-pub fn add_routes(edit router: http.Router<Text>) {
+pub fn add_routes(edit router: http.Router<Bearer>) {
   router.query("GET /me", show_own_account)
   router.read("GET /accounts", list_accounts)
   router.change("POST /accounts", add_account)

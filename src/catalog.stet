@@ -5,10 +5,10 @@ import sql { Row }
 import server/db { Page, Tx }
 import server/http { Created, SignedIn }
 import server/verbs { Verbs }
-import ./access { Coordinator }
+import ./access { Bearer, Coordinator }
 import ./api { Added, Line, Name, Named, NewName, Paging, SomeLines }
 
-pub fn add_routes(edit router: http.Router<Text>) {
+pub fn add_routes(edit router: http.Router<Bearer>) {
   router.read("GET /parts", list_parts)
   router.change("POST /parts", add_part)
   router.read("GET /models", list_models)
@@ -19,7 +19,7 @@ pub fn add_routes(edit router: http.Router<Text>) {
   router.change("DELETE /repairs/:id", remove_repair)
 }
 
-fn list_parts(_: SignedIn<Text>, paging: Paging) -> Page<Named> {
+fn list_parts(_: SignedIn<Bearer>, paging: Paging) -> Page<Named> {
   db.page<Named>(access.parts(), "id", paging.page())
 }
 
@@ -32,7 +32,7 @@ fn add_part(coordinator: Coordinator, edit tx: Tx, new: NewName) -> Created<Adde
   Created(added else fail error.conflict(code: "name_taken"))
 }
 
-fn list_models(_: SignedIn<Text>, paging: Paging) -> Page<Named> {
+fn list_models(_: SignedIn<Bearer>, paging: Paging) -> Page<Named> {
   db.page<Named>(access.models(), "id", paging.page())
 }
 
@@ -48,7 +48,7 @@ fn add_model(coordinator: Coordinator, edit tx: Tx, new: NewName) -> Created<Add
 data RepairView is Json { id: Int, name: Text, parts: List<Line> }
 data ModelView is Json { id: Int, name: Text, repairs: List<RepairView> }
 
-fn show_model(_: SignedIn<Text>, edit tx: Tx, id: Int) -> ModelView {
+fn show_model(_: SignedIn<Bearer>, edit tx: Tx, id: Int) -> ModelView {
   model = error.found(tx.find<Named>(access.models(), id))
   found = tx.all<Named>("select * from {access.repairs()} where model_id = {id} order by id")
 

@@ -4,13 +4,13 @@ import json { Json }
 import server/db { Tx }
 import server/http { SignedIn }
 import server/verbs { Verbs }
-import ./access
+import ./access { Bearer }
 import ./api { Named }
 import ./network { Community, Repair, has_a_repair, has_every_repair, is_in_reach, stock_within }
 import ./places { Pump }
 import ./survey { Survey }
 
-pub fn add_routes(edit router: http.Router<Text>) {
+pub fn add_routes(edit router: http.Router<Bearer>) {
   router.read("GET /coverage", show_coverage)
   router.query("GET /communities/:id/coverage", show_community)
 }
@@ -24,7 +24,7 @@ data Overview is Json {
   communities_with_no_repair: List<places.Community> = [],  // The largest come first.
 }
 
-fn show_coverage(_: SignedIn<Text>, request: http.Request) -> Overview {
+fn show_coverage(_: SignedIn<Bearer>, request: http.Request) -> Overview {
   (found, named) = db.snapshot(tx => {
     (survey.everywhere(edit tx), tx.all<places.Community>("select * from {access.communities()}"))
   })
@@ -82,7 +82,7 @@ data RepairView is Json { id: Int, name: Text, is_covered: Bool, parts: List<Par
 data PumpView is Json { id: Int, name: Text, repairs: List<RepairView> }
 data CommunityView is Json { pumps: List<PumpView> }
 
-fn show_community(_: SignedIn<Text>, edit tx: Tx, id: Int) -> CommunityView {
+fn show_community(_: SignedIn<Bearer>, edit tx: Tx, id: Int) -> CommunityView {
   _ = error.found(tx.find<Named>(access.communities(), id))
   found = survey.of_community(edit tx, id)
   community = found.network.communities.first() else return CommunityView { pumps: [] }

@@ -6,10 +6,10 @@ import server/db { Page, Tx }
 import server/http { Created, SignedIn }
 import server/row
 import server/verbs { Verbs }
-import ./access { Coordinator }
+import ./access { Bearer, Coordinator }
 import ./api { Added, Name, Named, NewName, Paging }
 
-pub fn add_routes(edit router: http.Router<Text>) {
+pub fn add_routes(edit router: http.Router<Bearer>) {
   router.read("GET /shops", list_shops)
   router.change("POST /shops", add_shop)
   router.read("GET /communities", list_communities)
@@ -25,7 +25,7 @@ pub fn add_routes(edit router: http.Router<Text>) {
 
 // ## Shops
 
-fn list_shops(_: SignedIn<Text>, paging: Paging) -> Page<Named> {
+fn list_shops(_: SignedIn<Bearer>, paging: Paging) -> Page<Named> {
   db.page<Named>(access.shops(), "id", paging.page())
 }
 
@@ -60,7 +60,7 @@ data NewCommunity is Json { name: Name, people: People, travel_times: TravelTime
 pub data Community is Json, Row { id: Int, name: Text, people: People }
 data CommunityView is Json { id: Int, name: Text, people: People, travel_times: List<TravelTime> }
 
-fn list_communities(_: SignedIn<Text>, paging: Paging) -> Page<Community> {
+fn list_communities(_: SignedIn<Bearer>, paging: Paging) -> Page<Community> {
   db.page<Community>(access.communities(), "id", paging.page())
 }
 
@@ -74,7 +74,7 @@ fn add_community(coordinator: Coordinator, edit tx: Tx, new: NewCommunity) -> Cr
   Created(added)
 }
 
-fn show_community(_: SignedIn<Text>, edit tx: Tx, id: Int) -> CommunityView {
+fn show_community(_: SignedIn<Bearer>, edit tx: Tx, id: Int) -> CommunityView {
   found = error.found(tx.find<Community>(access.communities(), id))
   travel_times = tx.all<TravelTime>(
     "select * from {access.travel_times()} where community_id = {id} order by minutes, shop_id"
@@ -115,7 +115,7 @@ pub data Pump is Json, Row {
   is_retired: Bool,
 }
 
-fn list_pumps(_: SignedIn<Text>, paging: Paging) -> Page<Pump> {
+fn list_pumps(_: SignedIn<Bearer>, paging: Paging) -> Page<Pump> {
   db.page<Pump>(access.pumps(), "id", paging.page())
 }
 
@@ -155,7 +155,7 @@ pub fn travel_limit(edit tx: Tx) -> Minutes {
   row.required(tx.one<Minutes>("select minutes from {access.travel_limit()}"))
 }
 
-fn show_travel_limit(_: SignedIn<Text>, edit tx: Tx) -> Limit {
+fn show_travel_limit(_: SignedIn<Bearer>, edit tx: Tx) -> Limit {
   Limit { minutes: travel_limit(edit tx) }
 }
 

@@ -10,14 +10,14 @@ import server/db { Page, Tx }
 import server/http { Created }
 import server/row
 import server/verbs { Verbs }
-import ./access { Permit, Person }
+import ./access { Bearer, Permit, Person }
 import ./api { Line, Named, Paging, SomeLines }
 import ./places { Pump }
 import ./reference { Reference }
 import ./shelf { Kind, Shelf }
 import ./stock
 
-pub fn add_routes(edit router: http.Router<Text>) {
+pub fn add_routes(edit router: http.Router<Bearer>) {
   router.change("POST /shops/:id/deliveries", record_delivery)
   router.change("POST /shops/:id/sales", record_sale)
   router.change("POST /pumps/:id/fittings", record_fitting)

@@ -5,10 +5,10 @@ import sql { Row }
 import server/db { Tx }
 import server/http { SignedIn }
 import server/verbs { Verbs }
-import ./access { Permit }
+import ./access { Bearer, Permit }
 import ./api { Named }
 
-pub fn add_routes(edit router: http.Router<Text>) {
+pub fn add_routes(edit router: http.Router<Bearer>) {
   router.query("GET /shops/:id/stock", show_stock)
 }
 
@@ -29,7 +29,7 @@ pub fn set_on_hand(edit tx: Tx, permit: Permit, part_id: Int, quantity: Size) {
 data StockLine is Json, Row { part_id: Int, name: Text, quantity: Size }
 data StockView is Json { parts: List<StockLine> }
 
-fn show_stock(_: SignedIn<Text>, edit tx: Tx, id: Int) -> StockView {
+fn show_stock(_: SignedIn<Bearer>, edit tx: Tx, id: Int) -> StockView {
   shop = error.found(tx.find<Named>(access.shops(), id))
   parts = tx.all<StockLine>("""
     select part_id, name, quantity from {access.stock()} join {access.parts()} on part.id = part_id

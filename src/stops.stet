@@ -4,7 +4,7 @@ import json { Json }
 import server/db { Tx }
 import server/http
 import server/verbs { Verbs }
-import ./access { Permit, Person }
+import ./access { Bearer, Permit, Person }
 import ./api
 import ./idle
 import ./network { Stock }
@@ -12,7 +12,7 @@ import ./stock
 import ./survey { Survey }
 import ./trips { Stop, Trip, TripLine }
 
-pub fn add_routes(edit router: http.Router<Text>) {
+pub fn add_routes(edit router: http.Router<Bearer>) {
   // A stop checks each community that reaches its shop, and has to do so in its transaction.
   router.with(http.Options { cpu: 10s }, slow => {
     slow.change("POST /trips/:id/stops/:number", make_stop)

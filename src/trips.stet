@@ -6,12 +6,12 @@ import server/db { Page, Tx }
 import server/http { Created, SignedIn }
 import server/row
 import server/verbs { Verbs }
-import ./access { Coordinator }
+import ./access { Bearer, Coordinator }
 import ./api { Line, Lines, Paging }
 import ./plan { Forecast, Move, Plan }
 import ./survey
 
-pub fn add_routes(edit router: http.Router<Text>) {
+pub fn add_routes(edit router: http.Router<Bearer>) {
   router.read("GET /trips", list_trips)
   router.query("GET /trips/:id", show_trip)
   router.change("POST /trips/:id/close", close)
@@ -179,7 +179,7 @@ fn close(coordinator: Coordinator, edit tx: Tx, id: Int) -> TripView {
 
 pub data Trip is Json, Row { id: Int, planned_at: Moment, is_open: Bool, forecast: Forecast }
 
-fn list_trips(_: SignedIn<Text>, paging: Paging) -> Page<Trip> {
+fn list_trips(_: SignedIn<Bearer>, paging: Paging) -> Page<Trip> {
   db.page<Trip>(access.trips(), "id desc", paging.page())
 }
 
@@ -226,7 +226,7 @@ pub fn as_stop(lines: [TripLine]) -> Stop {
   Stop { number: lines[0].stop, shop_id: lines[0].shop_id, action: lines[0].action, parts }
 }
 
-fn show_trip(_: SignedIn<Text>, edit tx: Tx, id: Int) -> TripView { view(edit tx, id) }
+fn show_trip(_: SignedIn<Bearer>, edit tx: Tx, id: Int) -> TripView { view(edit tx, id) }
 
 fn view(edit tx: Tx, id: Int) -> TripView {
   trip = error.found(tx.find<Trip>(access.trips(), id))
