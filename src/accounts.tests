@@ -119,3 +119,13 @@ test "nothing is saved under a token once it has been ended or replaced" {
     expect (reply.status(), is_saved) == if account == 2 { (401, false) } else { (201, true) }
   })
 }
+
+test "a good token isn't called a bad one while the database is down" {
+  with_server(() => {
+    mphatso = add_mechanic("mphatso")
+    scenarios.set_peer("sql", :down)
+    expect mphatso.get("/me").status() == 503
+    scenarios.set_peer("sql", :ok)
+    expect scenarios.becomes_true(1m, () => mphatso.get("/me").status() == 200)
+  })
+}
