@@ -6,14 +6,29 @@ SPEC.md is silent on these. Each has the answer that the program gives today.
 - **Must one shop hold the whole repair?** No. The parts of all shops within the travel limit are
   added together.
 - **How is a fitted part known to be a sold one?** By the shop and its receipt number, which the
-  shopkeeper and the mechanic both report. A mistyped number takes the part twice until that report
-  is withdrawn.
+  shopkeeper and the mechanic both report. A mistyped number, even 17 for R-17, takes the part twice
+  until that report is withdrawn.
+- **Can more be fitted than a receipt sold?** Yes, and the larger number leaves. So one job that's
+  reported under two dates or two pumps takes its parts twice, and only shows as unmatched. The
+  alternative is to believe the sale, and refuse the extra fitting or let it take nothing.
+- **How far is a mechanic trusted?** Any mechanic's fitting, with any date, lowers any shop's stock at
+  once, even to nothing, and the shopkeeper can't withdraw it. The alternative is to let the
+  shopkeeper dispute it, or to wait for the sale.
+- **Should a shopkeeper report what a trip leaves?** No. The stop adds those parts, so a delivery note
+  for them adds them again, and nothing notices. The alternative is to match a note to its stop.
+- **Should a collection begin with a count of the shelf?** It doesn't, and judges what's idle by the
+  records. If they say 4, the shelf has 3 and a repair needs 2, it still takes 2, even with an
+  `at_most` of 3. Missing parts have to be reported first. The alternative is to ask for a count.
 - **Does punctuation between two digits count?** Yes, it separates two numbers, as of a book and its
   page. So 1-23, 12-3 and 123 are three receipts, and "1 234" isn't 1234.
 - **What is an idle part?** One that can leave its shelf without any pump losing a repair. How fast
   it sells isn't considered, so a busy shop can be left with parts for just one repair.
 - **Who are "the most people"?** First, those with no complete repair nearby. Only then do further
   repairs count, each by the people that it reaches.
+- **Does a trip have to be the very best?** It's the best that a limited search finds. That completes
+  each repair at one shop, so it can miss a trip that spreads a kit over several. A later placement
+  can also make an earlier one needless, as with up to 4% of the parts in made-up districts. The
+  alternative is an exact solver, which may not finish for a whole country.
 - **What if a report takes more than the shop has on record?** It's refused, and can be sent again
   once the missing delivery is recorded.
 - **Does a trip need a driving route?** Only times from communities to shops are known, so a trip
@@ -48,14 +63,12 @@ SPEC.md is silent on these. Each has the answer that the program gives today.
   corrected by withdrawing it first. A delivery can't be withdrawn if that leaves less than nothing.
 - There's no stock count. A lost part is recorded as a sale, and a found one as a delivery.
 - One trip is open at a time. Planning it moves and reserves nothing, and its forecast isn't updated.
-- A trip uses new stock before idle parts, and leaves only parts that help complete a repair. The rest
+- A trip uses new stock before idle parts, and places parts only to complete a repair. The rest
   stays in the van. Shops that it only collects from count toward `max_shops`.
-- A stop is recorded once, at the shop, before parts are taken. It changes the stock by itself, so
-  those parts mustn't be reported as a delivery too.
+- A stop is recorded once, at the shop, before parts are taken. It can't be withdrawn.
 - A collection takes only what's still idle, and a delivery leaves only what the van has.
 - Stops can be made in any order. But a delivery is refused, and told which collection to make first,
   if it would fall short without it, or would complete a repair with parts that it's to take.
-- What's idle is judged by the records. `at_most` limits what a stop takes but doesn't correct them,
-  so parts that are missing from a shelf have to be reported before its collection.
+- `at_most` limits what a stop moves, and doesn't correct the records.
 - What's in the van when a trip closes goes back to the charity's store, which isn't tracked.
 - A list has up to 500 parts, or 100 for a repair, and up to a million of each.

@@ -35,7 +35,7 @@ part that left twice. If the same report stands under both spellings, startup st
 `join_letters_in_references`. Withdraw one of the two with the earlier build, and start again.
 
 ## Routes
-Each needs a bearer token. A coordinator may call them all, and the last column says who else may.
+Each but `GET /healthz` needs a bearer token. A coordinator may call them all, and the last column says who else may.
 `parts`, `load` and `at_most` are lists of `{part_id, quantity}`. A list that replies with `items`
 takes `limit`, and `after` with the last page's `next`.
 
@@ -96,6 +96,11 @@ takes `limit`, and `after` with the last page's `next`.
 
 The planner is a search, and isn't certain to find the best trip. In 9,997 of 10,000 small random
 districts, it gave a first repair to at least as many people as the best sharing of the new stock.
-The tests keep 300 of those. With 400 shops and 20,000 communities (slow/country.sh), a plan takes
-1 to 15 seconds. With twice the travel limit and a repair of 100 parts it took 42, and one that takes
-over two minutes is stopped with 503.
+The tests keep 300 of those. In 2,000 more, a trip to two shops helps someone whenever moving one
+shop's idle parts to another would, though not always as many people.
+
+With 400 shops and 20,000 communities (slow/country.sh), a plan takes 1 to 15 seconds. One that takes
+over two minutes, as it can with dozens of long parts lists, is stopped with 503. At that size, the
+overview and a plan work with 60 shops in reach of each community, but with 100 they get 507 and 500
+until the travel limit is lowered. A stop takes about a second where 1,500 communities each reach
+100 shops (test/crowded.py), and is given up to ten.

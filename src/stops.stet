@@ -19,7 +19,7 @@ pub fn add_routes(edit router: http.Router<Bearer>) {
   })
 }
 
-// For when fewer are on the shelf or in the van than the records say.
+// The most to move. It isn't a count of the shelf, so what's idle still goes by the records.
 data Cap is Json { part_id: Int, quantity: Size }
 type Caps = List<Cap> where api.are_distinct(it.map(cap => cap.part_id)), "must list each part once"
 data Visit is Json { at_most: Caps = [] }
