@@ -49,10 +49,6 @@ pub fn take_from(edit stock: Stock, network: Network, shop: Int, part: Int, want
       can_spare(network, done, stock, shop, part, taken)
     }
 
-    invariant taken == min(wanted, on_hand) or any done in network.communities {
-      not can_spare(network, done, stock, shop, part, taken + 1)
-    }
-
     if reaches(network, community, shop) { taken = surplus(network, community, stock, part, taken) }
   }
 

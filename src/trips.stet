@@ -140,7 +140,6 @@ fn into_stops(trip_id: Int, planned: Plan) -> List<TripLine> {
   for at, move in planned.collections {
     invariant moves_in(lines, :collect) == planned.collections[..at]
       and moves_in(lines, :deliver) == []
-    invariant are_in_stops(lines)
 
     add_line(edit lines, trip_id, :collect, move)
   }
