@@ -3,8 +3,8 @@ import tasks
 import server/scenarios { TestClient, day, wait }
 import server/two_worlds
 import ./scene {
-  add, add_mechanic, add_shopkeeper, admin, community, deliver, fit, named, on_hand, pump, sell,
-  with_server,
+  add, add_mechanic, add_shopkeeper, admin, community, deliver, deliver_separately, fit, named,
+  on_hand, people_with_a_repair, plan_trip, pump, repair, sell, stop_at, with_server,
 }
 
 with scenarios, Keys, keys.KeyChecks = scene.fake_keys()
@@ -305,5 +305,60 @@ test "any mix of reports, repeats and withdrawals agrees with a model" (steps: [
 
       expect on_hand(shop, seal) == stock_in_model(standing)
     }
+  })
+}
+
+// ## Delivery notes for what a trip leaves
+
+// Like `with_shop`, but the shop is empty, and in reach of 300 people whose pump takes two seals.
+fn with_village(steps: fn(TestClient, TestClient)) {
+  with_server(() => {
+    for name in ["Mpale", "Chisi"] { _ = add("/shops", named(name)) }
+    for name in ["U-seal", "Rod"] { _ = add("/parts", named(name)) }
+    model = add("/models", named("Afridev"))
+    _ = add("/models/{model}/repairs", repair("New seals", [(seal, 2)]))
+    _ = add("/pumps", pump(add("/communities", community("Mpale", 300, [(shop, 25)])), model))
+    steps(add_shopkeeper("grace", shop), add_mechanic("mphatso"))
+  })
+}
+
+test "a note for what a closed trip left is refused, unless it's said to be separate" {
+  with_village((keeper, _) => {
+    _ = plan_trip([(seal, 10)])
+    _ = stop_at(keeper, 1)
+    _ = admin().post("/trips/1/close", "")
+    refused = deliver(keeper, shop, "D-9", [(seal, 2)])
+    expect refused.status() == 409 and refused.text_at("code") == "left_by_trip"
+    expect refused.text_at("error").contains("trip 1")
+      and refused.text_at("error").contains("stop 1")
+    expect refused.text_at("error").contains(`"is_separate": true`)
+    expect on_hand(shop, seal) == 2 and keeper.get("/reports").int_at("items.size") == 0
+
+    _ = sell(keeper, shop, "R-17", [(seal, 2)])
+    expect people_with_a_repair() == 0
+    expect deliver_separately(keeper, shop, "D-9", [(seal, 2)]).status() == 201
+    expect on_hand(shop, seal) == 2
+
+    expect deliver(keeper, shop, "D-9", [(seal, 2)]).json_at("is_repeat") == "true"
+    expect deliver_separately(keeper, shop, "D-9", [(seal, 2)]).json_at("is_repeat") == "true"
+    expect on_hand(shop, seal) == 2
+  })
+}
+
+test "a note is compared with a stop's plan until it's made, and then with what it left" {
+  with_village((keeper, _) => {
+    _ = plan_trip([(seal, 10)])
+    expect deliver(keeper, shop, "D-9", [(seal, 2)]).text_at("code") == "left_by_trip"
+    _ = stop_at(keeper, 1, at_most: [(seal, 1)])
+    expect deliver(keeper, shop, "D-10", [(seal, 1)]).text_at("code") == "left_by_trip"
+    expect deliver(keeper, shop, "D-11", [(seal, 2)]).status() == 201 and on_hand(shop, seal) == 3
+  })
+}
+
+test "a stop that its trip never made is no reason to refuse a note" {
+  with_village((keeper, _) => {
+    _ = plan_trip([(seal, 10)])
+    _ = admin().post("/trips/1/close", "")
+    expect deliver(keeper, shop, "D-9", [(seal, 2)]).status() == 201 and on_hand(shop, seal) == 2
   })
 }

@@ -80,6 +80,11 @@ pub fn deliver(client: TestClient, shop: Int, note: Str, parts: [(Int, Int)]) ->
   client.post("/shops/{shop}/deliveries", "\{\"note\":\"{note}\",\"parts\":{lines(parts)}}")
 }
 
+pub fn deliver_separately(client: TestClient, shop: Int, note: Str, parts: [(Int, Int)]) -> Reply {
+  heading = "\"note\":\"{note}\",\"is_separate\":true"
+  client.post("/shops/{shop}/deliveries", "\{{heading},\"parts\":{lines(parts)}}")
+}
+
 pub fn sell(client: TestClient, shop: Int, receipt: Str, parts: [(Int, Int)]) -> Reply {
   client.post("/shops/{shop}/sales", "\{\"receipt\":\"{receipt}\",\"parts\":{lines(parts)}}")
 }
