@@ -15,7 +15,10 @@ const all_parts = [seal, rod, bearing]
 
 data Village { people: Int, minutes_to: List<(Int, Int)> }
 data Pump { village: Int, model: Int, is_retired: Bool }
-data Report { kind: Kind, shop: Int, number: Int, part: Int, quantity: Int }
+data Report { kind: Kind, shop: Int, number: Int, parts: Map<Int, Int> }
+
+// What a stop left at a shop, or is to leave there.
+data Drop { trip: Int, stop: Int, parts: Map<Int, Int> }
 
 // Each map's keys are the server's ids.
 pub type Model {
@@ -26,6 +29,8 @@ pub type Model {
   pumps: Map<Int, Pump> = Map(),
   reports: Map<Int, Report> = Map(),
   left_by_trips: Map<(Int, Int), Int> = Map(),  // By (shop, part), less what they collected.
+  last_drops: Map<Int, Drop> = Map(),           // By shop.
+  coming_drops: Map<Int, Drop> = Map(),         // By shop.
   van: Map<Int, Int> = Map(),
   last_number: Int = 0,
 }
@@ -60,11 +65,13 @@ fn Model.new_number(edit self) -> Int {
 // By (shop, part), worked out from the start. A count is below zero if too much was taken.
 fn Model.counts(self) -> Map<(Int, Int), Int> {
   var counts = copy @left_by_trips, gone = Map<(Int, Int, Int), Int>()
-  for _, Report { kind, shop, number, part, quantity } in @reports {
-    if kind == :delivery {
-      counts.get_or_insert((shop, part), 0) += quantity
-    } else {
-      gone[(shop, part, number)] = max(gone.get((shop, part, number)) else 0, quantity)
+  for _, Report { kind, shop, number, parts } in @reports {
+    for part, quantity in parts {
+      if kind == :delivery {
+        counts.get_or_insert((shop, part), 0) += quantity
+      } else {
+        gone[(shop, part, number)] = max(gone.get((shop, part, number)) else 0, quantity)
+      }
     }
   }
 
@@ -158,13 +165,34 @@ pub fn Model.change(edit self, part: Int) {
 }
 
 fn Model.deliver(edit self, shop: Int, part: Int) {
-  @report(Report {
-    kind: :delivery,
-    shop,
-    number: @new_number(),
-    part,
-    quantity: 1 + @rng.below(6),
+  parts = Map.of_pairs([(part, 1 + @rng.below(6))])
+  @report(Report { kind: :delivery, shop, number: @new_number(), parts })
+}
+
+// Sends a delivery note for a stop's parts as they were planned or moved, or one that's a little
+// off.
+pub fn Model.send_note_like(edit self, stop: Stop) {
+  is_as_planned = @one_in(3)
+  var parts = Map.of(stop.parts, line => {
+    (line.part_id, Int(if is_as_planned { line.planned } else { line.moved else line.planned }))
   })
+
+  if @one_in(3) { parts[@pick(all_parts)] = @rng.below(3) }
+  parts.retain((_, quantity) => quantity > 0)
+  if parts.is_empty() { return }
+
+  shop = if @one_in(6) { @pick(shops) } else { stop.shop_id }
+  @report(Report { kind: :delivery, shop, number: @new_number(), parts }, is_separate: @one_in(6))
+}
+
+// Empties a shop, so that the next trip has a reason to go back.
+pub fn Model.sell_out(edit self, shop: Int) {
+  counts = @counts()
+  var parts = Map.of(all_parts, part => (part, counts.get((shop, part)) else 0))
+  parts.retain((_, quantity) => quantity > 0)
+  if not parts.is_empty() {
+    @report(Report { kind: :sale, shop, number: @new_number(), parts })
+  }
 }
 
 fn Model.sell_or_fit(edit self, shop: Int, part: Int) {
@@ -172,16 +200,29 @@ fn Model.sell_or_fit(edit self, shop: Int, part: Int) {
   @rng.shuffle(edit kinds)
   number = @new_number()
   for kind in kinds[..1 + @rng.below(2)] {
-    @report(Report { kind, shop, number, part, quantity: 1 + @rng.below(2) })
+    @report(Report { kind, shop, number, parts: Map.of_pairs([(part, 1 + @rng.below(2))]) })
   }
 }
 
-fn Model.report(edit self, report: Report) {
-  (number, parts) = ("{report.number}", [(report.part, report.quantity)])
+fn Model.report(edit self, report: Report, is_separate: Bool = false) {
+  number = "{report.number}"
+  var parts = report.parts.map((part, quantity) => (part, quantity))
+  @rng.shuffle(edit parts)
   reply = match report.kind {
+    :delivery if is_separate => scene.deliver_separately(admin(), report.shop, number, parts)
     :delivery => scene.deliver(admin(), report.shop, number, parts)
     :sale => scene.sell(admin(), report.shop, number, parts)
     :fitting => scene.fit(admin(), 1, report.shop, number, parts)
+  }
+
+  if report.kind == :delivery and not is_separate {
+    for drops in [@last_drops, @coming_drops] {
+      if drops.get(report.shop) is some(drop) and drop.parts == report.parts {
+        expect reply.status() == 409 and reply.text_at("code") == "left_by_trip"
+        expect reply.contains("stop {drop.stop} of trip {drop.trip}")
+        return
+      }
+    }
   }
 
   var tried = copy self
@@ -191,7 +232,7 @@ fn Model.report(edit self, report: Report) {
 }
 
 fn Model.withdraw(edit self, part: Int) {
-  ids = @reports.keys().filter(id => @reports[id].part == part)
+  ids = @reports.keys().filter(id => @reports[id].parts.has(part))
   if ids.is_empty() { return }
   id = @pick(ids)
 
@@ -273,19 +314,41 @@ pub data Trip is Json { id: Int, forecast: Forecast, stops: List<Stop> }
 pub fn Model.plan_trip(edit self) -> Trip {
   @van = Map.of(all_parts, part => (part, @pick([0, 0, 0, 1, 3])))
   load = all_parts.filter(part => @van[part] > 0).map(part => (part, @van[part]))
-  json.decode<Trip>(scene.plan_trip(load).body)
-}
-
-// Makes a stop here, one part at a time, and expects the server to move as many.
-pub fn Model.make_stop(edit self, trip: Trip, stop: Stop) -> Stop {
-  var expected = copy stop
-  for edit line in expected.parts {
-    var moved = 0
-    while moved < line.planned and @move_one(stop, line.part_id) { moved += 1 }
-    line.moved = moved
+  trip = json.decode<Trip>(scene.plan_trip(load).body)
+  for stop in trip.stops.filter(stop => stop.action == :deliver) {
+    parts = Map.of(stop.parts, line => (line.part_id, Int(line.planned)))
+    @coming_drops[stop.shop_id] = Drop { trip: trip.id, stop: stop.number, parts }
   }
 
-  made = json.decode<Stop>(admin().post("/trips/{trip.id}/stops/{stop.number}", "\{}").body)
+  trip
+}
+
+pub fn Model.close_trip(edit self, trip: Trip) {
+  expect admin().post("/trips/{trip.id}/close", "").status() == 200
+  @coming_drops.clear()
+}
+
+// Makes a stop here, one part at a time, and expects the server to move as many. `at_most` is by
+// part.
+pub fn Model.make_stop(edit self, trip: Trip, stop: Stop, at_most: [(Int, Int)] = []) -> Stop {
+  var expected = copy stop, parts = Map<Int, Int>()
+  for edit line in expected.parts {
+    most = min(line.planned, Map.of_pairs(at_most).get(line.part_id) else line.planned)
+    var moved = 0
+    while moved < most and @move_one(stop, line.part_id) { moved += 1 }
+    line.moved = moved
+    if moved > 0 { parts[line.part_id] = moved }
+  }
+
+  if stop.action == :deliver {
+    _ = @coming_drops.swap_remove(stop.shop_id)
+    if not parts.is_empty() {
+      @last_drops[stop.shop_id] = Drop { trip: trip.id, stop: stop.number, parts }
+    }
+  }
+
+  body = if at_most.is_empty() { "\{}" } else { "\{\"at_most\":{scene.lines(at_most)}}" }
+  made = json.decode<Stop>(admin().post("/trips/{trip.id}/stops/{stop.number}", body).body)
   expect made == expected
   made
 }

@@ -362,3 +362,31 @@ test "a stop that its trip never made is no reason to refuse a note" {
     expect deliver(keeper, shop, "D-9", [(seal, 2)]).status() == 201 and on_hand(shop, seal) == 2
   })
 }
+
+test "a note that stands is a repeat or a clash, whatever a trip is to leave" {
+  with_village((keeper, _) => {
+    _ = deliver(keeper, shop, "D-8", [(rod, 1)])
+    note = deliver(keeper, shop, "D-9", [(seal, 1)]).int_at("id")
+    expect plan_trip([(seal, 10)]).int_at("stops.0.parts.0.planned") == 1
+    expect deliver(keeper, shop, "D-9", [(seal, 1)]).json_at("is_repeat") == "true"
+    expect deliver(keeper, shop, "D-8", [(seal, 1)]).text_at("code") == "reported_differently"
+    expect deliver_separately(keeper, shop, "D-8", [(seal, 1)]).text_at("code")
+      == "reported_differently"
+
+    expect keeper.delete("/reports/{note}").status() == 204
+    expect deliver(keeper, shop, "D-9", [(seal, 1)]).text_at("code") == "left_by_trip"
+  })
+}
+
+test "a note that's sent as its stop is made adds nothing" {
+  set_time_limit(3m)
+  with_village((keeper, _) => {
+    _ = plan_trip([(seal, 10)])
+    statuses = simulate(only: [], () => tasks.map_index(2, i => {
+      if i == 0 { return stop_at(admin(), 1).status() }
+      deliver(keeper, shop, "D-9", [(seal, 2)]).status()
+    }))
+
+    expect statuses == [200, 409] and on_hand(shop, seal) == 2
+  })
+}

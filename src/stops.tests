@@ -314,7 +314,7 @@ test "whatever changes on the way, a stop takes all that's still idle and no mor
         if stop.action == :collect { district.check_coverage() }
       }
 
-      expect admin().post("/trips/{trip.id}/close", "").status() == 200
+      district.close_trip(trip)
     }
 
     district.check_stock()
@@ -339,5 +339,33 @@ test "if nothing else changes, each stop moves what was planned and the forecast
     expect trip.forecast.communities_gaining == gaining
     expect trip.forecast.people_gaining == district.people_in(gaining)
     expect trip.forecast.people_gaining_first_repair == district.people_in(newcomers)
+  })
+}
+
+test "a note is refused just if it lists what its shop was last left, or is about to be" (
+  seed: u32,
+) {
+  set_time_limit(5m)
+  with_server(() => {
+    var district = Model.set_up(seed), rng = random.new(seed), earlier = List<Stop>()
+    for _ in 0..3 {
+      var trip = district.plan_trip()
+      for at, planned in copy trip.stops {
+        district.send_note_like(planned)
+        if planned.action == :deliver and district.one_in(4) { continue }
+
+        caps = planned.parts.map(line => (line.part_id, rng.below(4)))
+        trip.stops[at] = district.make_stop(trip, planned, at_most: caps)
+        district.send_note_like(trip.stops[at])
+      }
+
+      for stop in earlier { district.send_note_like(stop) }
+      district.close_trip(trip)
+      for stop in trip.stops { district.send_note_like(stop) }
+      district.check_stock()
+
+      for stop in trip.stops { district.sell_out(stop.shop_id) }
+      earlier = trip.stops
+    }
   })
 }
