@@ -14,8 +14,6 @@ SPEC.md is silent on these. Each has the answer that the program gives today.
 - **How far is a mechanic trusted?** Any mechanic's fitting, with any date, lowers any shop's stock at
   once, even to nothing, and the shopkeeper can't withdraw it. The alternative is to let the
   shopkeeper dispute it, or to wait for the sale.
-- **Should a shopkeeper report what a trip leaves?** No. The stop adds those parts, so a delivery note
-  for them adds them again, and nothing notices. The alternative is to match a note to its stop.
 - **Should a collection begin with a count of the shelf?** It doesn't, and judges what's idle by the
   records. If they say 4, the shelf has 3 and a repair needs 2, it still takes 2, even with an
   `at_most` of 3. Missing parts have to be reported first. The alternative is to ask for a count.
@@ -62,6 +60,8 @@ SPEC.md is silent on these. Each has the answer that the program gives today.
 - The same report again gets its first id and `is_repeat`. With other parts it gets 409, and is
   corrected by withdrawing it first. A delivery can't be withdrawn if that leaves less than nothing.
 - There's no stock count. A lost part is recorded as a sale, and a found one as a delivery.
+- Only a new note can get `left_by_trip`, which includes one that was withdrawn and is sent again. The
+  last stop counts however long ago it was, and is the one named if the coming stop matches too.
 - One trip is open at a time. Planning it moves and reserves nothing, and its forecast isn't updated.
 - A trip uses new stock before idle parts, and places parts only to complete a repair. The rest
   stays in the van. Shops that it only collects from count toward `max_shops`.

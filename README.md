@@ -49,7 +49,7 @@ takes `limit`, and `after` with the last page's `next`.
 | `POST /pumps`, `PUT /pumps/:id` | `name`, `community_id`, `model_id`, optional `is_retired` | |
 | `PUT /travel-limit` | `minutes` | |
 | `GET /me`, `/parts`, `/models`, `/models/:id`, `/shops`, `/communities`, `/communities/:id`, `/pumps`, `/travel-limit` | What was set above | Everyone |
-| `POST /shops/:id/deliveries` | `note` (its number), `parts` | That shop's keeper |
+| `POST /shops/:id/deliveries` | `note` (its number), `parts`, optional `is_separate` | That shop's keeper |
 | `POST /shops/:id/sales` | `receipt`, `parts` | That shop's keeper |
 | `POST /pumps/:id/fittings` | `shop_id`, `receipt`, `fitted_on`, `parts` | Mechanics |
 | `GET /reports`, `/reports/:id` | Those three kinds, filtered by `shop_id` and `reference` | A keeper for their shop, a mechanic for their own |
@@ -62,6 +62,12 @@ takes `limit`, and `after` with the last page's `next`.
 | `GET /trips`, `/trips/:id` | The forecast, the stops and what's in the van | Everyone |
 | `POST /trips/:id/stops/:number` | Optional `at_most`. Replies with how many to take or leave | That shop's keeper |
 | `POST /trips/:id/close` | Ends or abandons a trip | |
+
+A stop adds what it leaves to the stock, so it needs no delivery note. A new note gets 409
+`left_by_trip` if its parts and quantities are exactly what the last stop to leave anything at that
+shop really left, or what the open trip still plans to leave there. If it's a different delivery, send
+it with `"is_separate": true`. A note with other parts or quantities isn't caught, nor is one for an
+earlier stop, and it adds the parts again until it's withdrawn.
 
 ## How sure it is
 **Proved,** for all inputs to these calculations. No proof sees what a SQL statement reads or writes.
@@ -87,6 +93,7 @@ takes `limit`, and `after` with the last page's `next`.
 **Only tested,** besides the table's last column:
 - Stock, coverage, stops and forecasts agree with a plain model on random districts, while reports,
   parts lists, pumps, travel times and the limit change between a plan and its stops.
+- Which delivery notes are refused as a trip's, by the same model.
 - A forecast comes true in whatever order the stops are made.
 - Reports, withdrawals and stops that come at the same moment, reports whose replies are lost, and
   stops that are cut off by a crash.

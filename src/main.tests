@@ -7,8 +7,8 @@ import server/request_search
 import server/scenarios { TestClient }
 import server/test_db
 import ./scene {
-  add, add_mechanic, add_shopkeeper, admin, community, deliver, fit, lines, named, plan_trip, pump,
-  repair, sell, with_server,
+  add, add_mechanic, add_shopkeeper, admin, community, deliver, deliver_separately, fit, lines,
+  named, plan_trip, pump, repair, sell, with_server,
 }
 
 with scenarios, Keys, keys.KeyChecks = scene.fake_keys()
@@ -53,7 +53,11 @@ fn set_up_village(name: Str) -> Customer {
 
   _ = add("/accounts", json.object().put("name", name).put("role", "coordinator").finish())
   (keeper, mechanic) = (add_shopkeeper("{name} keeper", shop), add_mechanic("{name} mechanic"))
-  _ = deliver(keeper, shop, "1", parts.map(part => (part, 4)))
+  _ = deliver(keeper, shop, "1", parts.map(part => (part, 2)))
+  for is_separate in [false, true] {
+    _ = deliver_separately(keeper, shop, "{is_separate}", parts.map(part => (part, 1)), is_separate)
+  }
+
   _ = sell(keeper, shop, "1", parts.map(part => (part, 1)))
   for receipt in ["2", "3"] {
     _ = fit(mechanic, pumps[0], shop, receipt, kit)

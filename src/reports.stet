@@ -16,6 +16,7 @@ import ./places { Pump }
 import ./reference { Reference }
 import ./shelf { Kind, Shelf }
 import ./stock
+import ./trips
 
 pub fn add_routes(edit router: http.Router<Bearer>) {
   router.change("POST /shops/:id/deliveries", record_delivery)
@@ -40,7 +41,7 @@ data Heading {
 
 data Recorded is Json { id: Int, is_repeat: Bool }
 
-data NewDelivery is Json { note: Reference, parts: SomeLines }
+data NewDelivery is Json { note: Reference, parts: SomeLines, is_separate: Bool = false }
 
 fn record_delivery(person: Person, edit tx: Tx, id: Int, new: NewDelivery) -> Created<Recorded> {
   shop = error.found(tx.find<Named>(access.shops(), id))
@@ -49,6 +50,7 @@ fn record_delivery(person: Person, edit tx: Tx, id: Int, new: NewDelivery) -> Cr
     edit tx,
     Heading { kind: :delivery, shop_id: shop.id, reference: new.note },
     new.parts,
+    may_be_from_trip: not new.is_separate,
   )
 }
 
@@ -82,7 +84,13 @@ fn record_fitting(person: Person, edit tx: Tx, id: Int, new: NewFitting) -> Crea
 
 data ReportLine is Row { report_id: Int, shop_id: Int, line: Line }
 
-fn record(person: Person, edit tx: Tx, heading: Heading, parts: [Line]) -> Created<Recorded> {
+fn record(
+  person: Person,
+  edit tx: Tx,
+  heading: Heading,
+  parts: [Line],
+  may_be_from_trip: Bool = false,
+) -> Created<Recorded> {
   permit = person.permit_to_report(heading.kind, heading.shop_id)
   api.check_parts(edit tx, parts)
 
@@ -97,6 +105,7 @@ fn record(person: Person, edit tx: Tx, heading: Heading, parts: [Line]) -> Creat
     return Created(Recorded { id, is_repeat: true })
   }
 
+  if may_be_from_trip { check_not_from_trip(edit tx, permit.shop_id, parts) }
   for line in parts {
     change_shelf(edit tx, permit, heading, line.part_id, line.quantity)
   }
@@ -120,6 +129,15 @@ fn find_earlier(edit tx: Tx, permit: Permit, heading: Heading) -> Int? {
       and pump_id is not distinct from {heading.pump_id}
       and fitted_on is not distinct from {heading.fitted_on}
     """)
+}
+
+// A stop adds its own parts to the stock, so a delivery note for them would add them again.
+fn check_not_from_trip(edit tx: Tx, shop_id: Int, parts: [Line]) {
+  stop = trips.find_stop_leaving(edit tx, shop_id, parts) else return
+  fail error.conflict(
+    "These parts are added by stop {stop.number} of trip {stop.trip_id}. A different delivery can be sent with \"is_separate\": true.",
+    code: "left_by_trip",
+  )
 }
 
 fn lines_of(edit tx: Tx, report_id: Int) -> List<Line> {
