@@ -363,6 +363,42 @@ test "a stop that its trip never made is no reason to refuse a note" {
   })
 }
 
+test "a shop's last stop gives way only to a later one that leaves something" {
+  set_time_limit(3m)
+  with_village((keeper, _) => {
+    kit = [(seal, 2), (rod, 1)]
+    _ = admin().put("/repairs/1", repair("Plunger", kit))
+    _ = plan_trip(kit)
+    _ = stop_at(keeper, 1, at_most: [(seal, 1)])
+    _ = admin().post("/trips/1/close", "")
+    _ = sell(keeper, shop, "1", [(seal, 1), (rod, 1)])
+
+    // Each pair is a count of seals and of rods.
+    (is_made, is_closed) = (each(false, true), each(false, true))
+    left = if is_made { each((0, 0), (2, 0), (2, 1)) } else { (0, 0) }
+    _ = plan_trip(kit)
+    at_most = scene.lines([(seal, left.0), (rod, left.1)])
+    if is_made {
+      _ = keeper.post("/trips/2/stops/1", "\{\"at_most\":{at_most}}")
+    }
+
+    if is_closed { _ = admin().post("/trips/2/close", "") }
+
+    var trip_of = Map.of_pairs([if left == (0, 0) { ((1, 1), 1) } else { (left, 2) }])
+    if not is_made and not is_closed { trip_of[(2, 1)] = 2 }
+    for at, (seals, rods) in [(0, 1), (1, 0), (1, 1), (1, 2), (2, 0), (2, 1)] {
+      parts = [(rod, rods), (seal, seals)].filter(((_, count)) => count > 0)
+      reply = deliver(keeper, shop, "{at}", parts)
+      match trip_of.get((seals, rods)) {
+        some(trip) => expect reply.status() == 409 and reply.contains("stop 1 of trip {trip}")
+        none => expect reply.status() == 201
+      }
+
+      expect deliver(admin(), other_shop, "{at}", parts).status() == 201
+    }
+  })
+}
+
 test "a note that stands is a repeat or a clash, whatever a trip is to leave" {
   with_village((keeper, _) => {
     _ = deliver(keeper, shop, "D-8", [(rod, 1)])

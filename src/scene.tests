@@ -80,7 +80,13 @@ pub fn deliver(client: TestClient, shop: Int, note: Str, parts: [(Int, Int)]) ->
   client.post("/shops/{shop}/deliveries", "\{\"note\":\"{note}\",\"parts\":{lines(parts)}}")
 }
 
-pub fn deliver_separately(client: TestClient, shop: Int, note: Str, parts: [(Int, Int)], is_separate: Bool = true) -> Reply {
+pub fn deliver_separately(
+  client: TestClient,
+  shop: Int,
+  note: Str,
+  parts: [(Int, Int)],
+  is_separate: Bool = true,
+) -> Reply {
   heading = "\"note\":\"{note}\",\"is_separate\":{is_separate}"
   client.post("/shops/{shop}/deliveries", "\{{heading},\"parts\":{lines(parts)}}")
 }
