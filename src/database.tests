@@ -155,3 +155,60 @@ test "an upgrade ends a token that was issued for the admin, and no other" {
     expect is_refused(["update account set token_hash = 'one' where id = 1"])
   })
 }
+
+// The steps that had run while a receipt took the larger of what was sold and what was fitted.
+const steps_before_believing_sales = 16
+
+// Mpale had four seals and a rod. R-17 sold two seals, and its job was reported under two dates.
+// Chisi had nine seals and two rods, and trips took two seals and left one. Its R-17 has a fitting
+// and a withdrawn sale, and its R-18 has a fitting of a rod that wasn't sold.
+const overfitted_rows: List<Sql> = [
+  """
+    insert into shop (name) values ('Mpale'), ('Chisi');
+    insert into part (name) values ('U-seal'), ('Rod');
+    insert into model (name) values ('Afridev');
+    insert into community (name, people) values ('Mpale', 300);
+    insert into pump values (1, 'Borehole', 1, 1, false);
+    insert into report (kind, shop_id, reference, pump_id, fitted_on, account_id, is_withdrawn) values
+      ('delivery', 1, 'D-1', null, null, 1, false),
+      ('sale', 1, 'R-17', null, null, 1, false),
+      ('fitting', 1, 'R-17', 1, '2027-01-05', 1, false),
+      ('fitting', 1, 'R-17', 1, '2027-01-06', 1, false),
+      ('delivery', 2, 'R-17', null, null, 1, false),
+      ('sale', 2, 'R-17', null, null, 1, true),
+      ('fitting', 2, 'R-17', 1, '2027-01-05', 1, false),
+      ('sale', 2, 'R-18', null, null, 1, false),
+      ('fitting', 2, 'R-18', 1, '2027-01-05', 1, false),
+      ('fitting', 2, 'R-18', 1, '2027-01-06', 1, true);
+    insert into trip values (1, now(), false, 0, 0, array[1]), (2, now(), false, 0, 0, array[1]);
+    insert into trip_load values (2, 1, 1);
+    with reported as (
+      insert into report_line values
+        (1, 1, 1, 4), (1, 1, 2, 1), (2, 1, 1, 2), (3, 1, 1, 2), (4, 1, 1, 2),
+        (5, 2, 1, 9), (5, 2, 2, 2), (6, 2, 1, 1), (7, 2, 1, 3),
+        (8, 2, 1, 2), (9, 2, 1, 1), (9, 2, 2, 1), (10, 2, 2, 1)
+    ), visited as (
+      insert into trip_line values (1, 1, 2, 'collect', 1, 2, 2), (2, 1, 2, 'deliver', 1, 1, 1)
+    )
+    insert into stock values (1, 1, 0), (1, 2, 1), (2, 1, 3), (2, 2, 1)
+    """,
+]
+
+test "an upgrade gives back what was fitted beyond what was sold, once, and changes no report" {
+  steps = Migrations.steps[..steps_before_believing_sales]
+  test_db.run(main.main, steps, autostart: false, inserts: overfitted_rows, () => {
+    reports: Sql = """
+      select report::text, line::text from report join report_line line on report_id = id
+      order by id, part_id
+      """
+
+    before = test_db.rows(reports)
+    for _ in 0..2 {
+      scenarios.start([])
+      expect scenarios.becomes_true(1m, () => admin().get("/healthz").end is :status(200))
+      expect [on_hand(1, 1), on_hand(1, 2), on_hand(2, 1), on_hand(2, 2)] == [2, 1, 3, 2]
+      expect test_db.rows(reports) == before
+      scenarios.kill()
+    }
+  })
+}

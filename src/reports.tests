@@ -32,6 +32,18 @@ fn with_shop(steps: fn(TestClient, TestClient)) {
   })
 }
 
+// Like `with_shop`, but the shop is empty, and in reach of 300 people whose pump takes two seals.
+fn with_village(steps: fn(TestClient, TestClient)) {
+  with_server(() => {
+    for name in ["Mpale", "Chisi"] { _ = add("/shops", named(name)) }
+    for name in ["U-seal", "Rod"] { _ = add("/parts", named(name)) }
+    model = add("/models", named("Afridev"))
+    _ = add("/models/{model}/repairs", repair("New seals", [(seal, 2)]))
+    _ = add("/pumps", pump(add("/communities", community("Mpale", 300, [(shop, 25)])), model))
+    steps(add_shopkeeper("grace", shop), add_mechanic("mphatso"))
+  })
+}
+
 test "a part that's sold and fitted leaves once, whichever is reported first" {
   with_shop((keeper, mechanic) => {
     expect sell(keeper, shop, "R-1", [(seal, 2)]).status() == 201 and on_hand(shop, seal) == 8
@@ -310,18 +322,6 @@ test "any mix of reports, repeats and withdrawals agrees with a model" (steps: [
 
 // ## Delivery notes for what a trip leaves
 
-// Like `with_shop`, but the shop is empty, and in reach of 300 people whose pump takes two seals.
-fn with_village(steps: fn(TestClient, TestClient)) {
-  with_server(() => {
-    for name in ["Mpale", "Chisi"] { _ = add("/shops", named(name)) }
-    for name in ["U-seal", "Rod"] { _ = add("/parts", named(name)) }
-    model = add("/models", named("Afridev"))
-    _ = add("/models/{model}/repairs", repair("New seals", [(seal, 2)]))
-    _ = add("/pumps", pump(add("/communities", community("Mpale", 300, [(shop, 25)])), model))
-    steps(add_shopkeeper("grace", shop), add_mechanic("mphatso"))
-  })
-}
-
 test "a note for what a closed trip left is refused, unless it's said to be separate" {
   with_village((keeper, _) => {
     _ = plan_trip([(seal, 10)])
@@ -424,5 +424,64 @@ test "a note that's sent as its stop is made adds nothing" {
     }))
 
     expect statuses == [200, 409] and on_hand(shop, seal) == 2
+  })
+}
+
+// ## Fittings that differ from their sale
+
+fn with_four_seals_and_a_rod(steps: fn(TestClient, TestClient)) {
+  with_village((keeper, mechanic) => {
+    _ = deliver(keeper, shop, "D-1", [(seal, 4), (rod, 1)])
+    steps(keeper, mechanic)
+  })
+}
+
+fn seals_and_rods() -> (Int, Int) { (on_hand(shop, seal), on_hand(shop, rod)) }
+
+test "a sold part leaves once, though its job is reported under two dates" {
+  with_four_seals_and_a_rod((keeper, mechanic) => {
+    _ = sell(keeper, shop, "R-17", [(seal, 2)])
+    for on in ["2027-01-05", "2027-01-06"] {
+      expect fit(mechanic, borehole, shop, "R-17", [(seal, 2)], on).status() == 201
+    }
+
+    expect seals_and_rods() == (2, 1) and people_with_a_repair() == 300
+    expect keeper.get("/shops/{shop}/unmatched").json_at("items")
+      == `[{"receipt":"R-17","part_id":1,"sold":2,"fitted":4}]`
+  })
+}
+
+test "a late sale gives back whatever it hadn't sold, until it's withdrawn" {
+  with_four_seals_and_a_rod((keeper, mechanic) => {
+    _ = fit(mechanic, borehole, shop, "R-17", [(seal, 2)], on: "2027-01-05")
+    _ = fit(mechanic, borehole, shop, "R-17", [(seal, 2), (rod, 1)], on: "2027-01-06")
+    expect seals_and_rods() == (0, 0)
+    sale = sell(keeper, shop, "R-17", [(seal, 2)]).int_at("id")
+    expect seals_and_rods() == (2, 1)
+    expect keeper.delete("/reports/{sale}").status() == 204 and seals_and_rods() == (0, 0)
+  })
+}
+
+test "a fitting of more than was sold is accepted, and can then keep its sale from being withdrawn" {
+  with_four_seals_and_a_rod((keeper, mechanic) => {
+    sale = "/reports/{sell(keeper, shop, "R-17", [(seal, 2)]).int_at("id")}"
+    fitting = fit(mechanic, borehole, shop, "R-17", [(seal, 20)])
+    expect fitting.status() == 201 and seals_and_rods() == (2, 1)
+
+    refused = keeper.delete(sale)
+    expect refused.status() == 409 and refused.text_at("code") == "not_in_stock"
+    expect seals_and_rods() == (2, 1) and keeper.get(sale).json_at("report.is_withdrawn") == "false"
+
+    expect mechanic.delete("/reports/{fitting.int_at("id")}").status() == 204
+    expect keeper.delete(sale).status() == 204 and seals_and_rods() == (4, 1)
+  })
+}
+
+test "a part that the shop never had or sold can be fitted under a sale" {
+  with_shop((keeper, mechanic) => {
+    sale = sell(keeper, shop, "1", [(seal, 2)]).int_at("id")
+    expect fit(mechanic, borehole, shop, "1", [(rod, 1)]).status() == 201
+    expect keeper.delete("/reports/{sale}").text_at("code") == "not_in_stock"
+    expect seals_and_rods() == (8, 0)
   })
 }
