@@ -64,18 +64,16 @@ fn Model.new_number(edit self) -> Int {
 
 // By (shop, part), worked out from the start. A count is below zero if too much was taken.
 fn Model.counts(self) -> Map<(Int, Int), Int> {
-  var counts = copy @left_by_trips, gone = Map<(Int, Int, Int), Int>()
+  var counts = copy @left_by_trips
   for _, Report { kind, shop, number, parts } in @reports {
+    is_sold = @reports.any((_, other) => other.kind == :sale and other.number == number)
+    if kind == :fitting and is_sold { continue }
+
     for part, quantity in parts {
-      if kind == :delivery {
-        counts.get_or_insert((shop, part), 0) += quantity
-      } else {
-        gone[(shop, part, number)] = max(gone.get((shop, part, number)) else 0, quantity)
-      }
+      counts.get_or_insert((shop, part), 0) += if kind == :delivery { quantity } else { -quantity }
     }
   }
 
-  for (shop, part, _), quantity in gone { counts.get_or_insert((shop, part), 0) -= quantity }
   counts
 }
 

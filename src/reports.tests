@@ -1,4 +1,5 @@
 import keys
+import random
 import tasks
 import server/scenarios { TestClient, day, wait }
 import server/two_worlds
@@ -272,10 +273,13 @@ test "others can't tell what kind of report took a shop's parts, or under which 
 data Step { kind: Kind, receipt: Bool, at_well: Bool, extra: Bool, withdraws: Bool }
 
 // The model gives each part a tag, made of its receipt and its place on it. The shop has lost one
-// part for each tag that any standing report names.
+// part for each tag that a standing sale names, or a fitting whose receipt has no sale.
 fn stock_in_model(standing: Map<Int, Step>) -> Int {
   var delivered = 10, tags = Set<(Bool, Int)>(), named_so_far = Map<(Kind, Bool), Int>()
   for _, step in standing {
+    is_sold = standing.any((_, other) => other.kind == :sale and other.receipt == step.receipt)
+    if step.kind == :fitting and is_sold { continue }
+
     for _ in 0..step.quantity() {
       named_so_far.increment((step.kind, step.receipt))
       if step.kind == :delivery {
@@ -483,5 +487,75 @@ test "a part that the shop never had or sold can be fitted under a sale" {
     expect fit(mechanic, borehole, shop, "1", [(rod, 1)]).status() == 201
     expect keeper.delete("/reports/{sale}").text_at("code") == "not_in_stock"
     expect seals_and_rods() == (8, 0)
+  })
+}
+
+// One of a receipt's reports. `id` is none unless it stands.
+data Paper { seals: Int, rods: Int, id: Int? = none }
+
+// What's left of four seals and a rod. The first paper is the sale, and the rest are fittings.
+fn left_by(papers: [Paper]) -> (Int, Int) {
+  counted = if papers[0].id is none {
+    papers.filter(paper => paper.id is not none)
+  } else {
+    copy papers[..1]
+  }
+
+  (4 - counted.sum(paper => paper.seals), 1 - counted.sum(paper => paper.rods))
+}
+
+test "just what was sold has left, whatever is reported or withdrawn around it" (seed: u32) {
+  set_time_limit(5m)
+  with_four_seals_and_a_rod((keeper, mechanic) => {
+    var rng = random.new(seed), choices = [(1, 0), (2, 0), (3, 0), (0, 1), (2, 1), (1, 2), (5, 0)]
+    rng.shuffle(edit choices)
+    var papers = choices[..4].map(((seals, rods)) => Paper { seals, rods })
+    for _ in 0..25 {
+      at = rng.below(papers.size)
+      Paper { seals, rods, id } = papers[at]
+      parts = [(seal, seals), (rod, rods)].filter(((_, count)) => count > 0)
+      reply = match id {
+        some(standing) => admin().delete("/reports/{standing}")
+        none if at == 0 => sell(keeper, shop, "R-17", parts)
+        none => fit(mechanic, borehole, shop, "R-17", parts, on: "2027-01-0{at}")
+      }
+
+      var tried = copy papers
+      tried[at].id = if id is none { 0 } else { none }
+      if left_by(tried).0 < 0 or left_by(tried).1 < 0 {
+        expect reply.status() == 409 and reply.text_at("code") == "not_in_stock"
+      } else {
+        expect reply.status() == if id is none { 201 } else { 204 }
+        papers[at].id = if id is none { reply.int_at("id") } else { none }
+      }
+
+      expect seals_and_rods() == left_by(papers)
+    }
+  })
+}
+
+test "a sale and a fitting of a part that wasn't sold can arrive at once" {
+  set_time_limit(3m)
+  with_four_seals_and_a_rod((keeper, mechanic) => {
+    statuses = simulate(only: [], () => tasks.map_index(2, i => {
+      if i == 0 { return sell(keeper, shop, "R-17", [(seal, 2)]).status() }
+      fit(mechanic, borehole, shop, "R-17", [(rod, 1)]).status()
+    }))
+
+    expect statuses == [201, 201] and seals_and_rods() == (2, 1)
+  })
+}
+
+test "a sale can't be withdrawn just as more is fitted under it than the shop could have sold" {
+  set_time_limit(3m)
+  with_four_seals_and_a_rod((keeper, mechanic) => {
+    sale = sell(keeper, shop, "R-17", [(seal, 2)]).int_at("id")
+    statuses = simulate(only: [], () => tasks.map_index(2, i => {
+      if i == 0 { return keeper.delete("/reports/{sale}").status() }
+      fit(mechanic, borehole, shop, "R-17", [(rod, 2)]).status()
+    }))
+
+    outcome = (statuses[0], statuses[1], seals_and_rods())
+    expect outcome == (204, 409, (4, 1)) or outcome == (409, 201, (2, 1))
   })
 }

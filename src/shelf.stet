@@ -47,9 +47,9 @@ pub proof fn sold_and_fitted_leave_once(on_hand: Size, quantity: Size) {
   claim start.after(:fitting, quantity) is some(half) and half.after(:sale, quantity) == end
 }
 
-// Fitting parts that were already sold under the receipt never changes the stock.
-pub proof fn fitting_what_was_sold_takes_nothing(shelf: Shelf, quantity: Size) {
-  require shelf.fitted + quantity <= shelf.sold
+// Once a receipt has a sale, no fitting under it changes the stock or is refused.
+pub proof fn fitting_under_a_sale_takes_nothing(shelf: Shelf, quantity: Size) {
+  require shelf.sold > 0
 
   claim shelf.after(:fitting, quantity) is some(next) and next.on_hand == shelf.on_hand
 }
