@@ -8,9 +8,6 @@ SPEC.md is silent on these. Each has the answer that the program gives today.
 - **How is a fitted part known to be a sold one?** By the shop and its receipt number, which the
   shopkeeper and the mechanic both report. A mistyped number, even 17 for R-17, takes the part twice
   until that report is withdrawn.
-- **Can more be fitted than a receipt sold?** Yes, and the larger number leaves. So one job that's
-  reported under two dates or two pumps takes its parts twice, and only shows as unmatched. The
-  alternative is to believe the sale, and refuse the extra fitting or let it take nothing.
 - **How far is a mechanic trusted?** Any mechanic's fitting, with any date, lowers any shop's stock at
   once, even to nothing, and the shopkeeper can't withdraw it. The alternative is to let the
   shopkeeper dispute it, or to wait for the sale.
@@ -37,8 +34,9 @@ SPEC.md is silent on these. Each has the answer that the program gives today.
    required, within the travel limit.
 2. Moving idle parts never removes a pump's coverage, even while they're in the van, and even if
    the stock has changed since the trip was planned.
-3. A part reported as both sold and fitted leaves the stock exactly once, whichever report comes
-   first and however often either is sent.
+3. A part reported as both sold and fitted leaves the stock exactly once. Under a receipt with a sale
+   standing, exactly the parts sold have left, whatever fittings are reported or withdrawn, in any
+   order and however often.
 4. No part appears from nowhere. A shop's stock is what came in less what went out, and is never
    below zero, and a trip delivers only what it loaded or collected.
 5. The number of people said to gain from a trip is true if nothing else changes and its stops are
@@ -46,6 +44,7 @@ SPEC.md is silent on these. Each has the answer that the program gives today.
 6. A shopkeeper records only their own shop's deliveries and sales, and only the coordinator changes
    the pumps, the parts lists and the travel times, or plans a trip.
 7. A token that has been ended or replaced saves nothing more, even by a request that was on its way.
+8. A refused report or withdrawal changes no stock.
 
 ## Other rules
 - The travel limit starts at 60 minutes, and a shop that's exactly at it is within reach. A shop with
@@ -59,6 +58,10 @@ SPEC.md is silent on these. Each has the answer that the program gives today.
   A fitting is known by its shop, receipt, pump and day.
 - The same report again gets its first id and `is_repeat`. With other parts it gets 409, and is
   corrected by withdrawing it first. A delivery can't be withdrawn if that leaves less than nothing.
+- A fitting under a standing sale is never refused for lack of stock, and takes nothing, even of a
+  part that the sale doesn't list. If that part really left, it stays on record until a sale lists it.
+- Withdrawing a sale makes its fittings count again. If that would put any part below zero, it gets
+  409 `not_in_stock`, so those fittings have to be withdrawn before the sale can be corrected.
 - There's no stock count. A lost part is recorded as a sale, and a found one as a delivery.
 - Only a new note can get `left_by_trip`, which includes one that was withdrawn and is sent again. The
   last stop counts however long ago it was, and is the one named if the coming stop matches too.

@@ -34,6 +34,10 @@ Earlier builds took "M.G. 7" and "MG7" for two receipts. A migration joins them,
 part that left twice. If the same report stands under both spellings, startup stops at the step
 `join_letters_in_references`. Withdraw one of the two with the earlier build, and start again.
 
+Earlier builds also took whatever was fitted beyond a receipt's sale. The step `believe_sales` gives
+those parts back at startup, and changes no report. Stop every older copy first, since one that's
+still serving gets 500 for such reports, and none will start afterward.
+
 ## Routes
 Each but `GET /healthz` needs a bearer token. A coordinator may call them all, and the last column says who else may.
 `parts`, `load` and `at_most` are lists of `{part_id, quantity}`. A list that replies with `items`
@@ -79,7 +83,7 @@ earlier stop, and it adds the parts again until it's withdrawn.
 | What a stop collects leaves every covered repair covered, by what it has just read about that shop's communities. The count of a part stops short of what's asked for only if the shelf is empty or a covered repair needs the rest. | Finding those communities, and that the stop asks for all that was planned, are only tested. |
 | If the collections still to be made are idle, the check on an early delivery objects exactly when they would stop being so. | Working out the stock after that delivery and those collections, and refusing the stop, are only tested. |
 | A forecast's two totals and its list are exactly those who gain when the plan's moves are made, and no community is counted twice. Those same moves are sent to the database as the trip's stops. | It's about the stock that was read for the plan. That a plan helps anyone, and saving its forecast, are only tested. |
-| Under one receipt, the stock falls by the larger of what's sold and what's fitted, in either order, and withdrawing a report undoes it. | Adding up a receipt's stored reports, and noticing repeats, are only tested. |
+| Under a receipt with a sale, a part's stock has fallen by exactly what was sold, after any order of reports and withdrawals, and no fitting is refused for lack of stock. With no sale, it has fallen by what was fitted. A change is refused exactly when a count would go below zero, and withdrawing a report undoes it. | It's about one part. Finding a receipt's sale and all of its parts, adding up its stored reports, noticing repeats, and that a refusal leaves the other parts alone, are only tested. |
 | A receipt's number ignores case, leading zeros, which separator is used, and any separator that isn't between two digits. It keeps every letter and every digit from 1 to 9, in order. | That 10 and 100 are different receipts, as are 1-23 and 12-3, is only tested. |
 | Leave to change a shop's stock goes only to a coordinator, its shopkeeper, or a mechanic who reports a fitting. | Signing in, ending a token, and who may call each route, are only tested. |
 
@@ -95,6 +99,7 @@ earlier stop, and it adds the parts again until it's withdrawn.
   parts lists, pumps, travel times and the limit change between a plan and its stops.
 - Which delivery notes are refused as a trip's, by the same model.
 - A forecast comes true in whatever order the stops are made.
+- The step `believe_sales` corrects the stock once, and leaves the reports as they are.
 - Reports, withdrawals and stops that come at the same moment, reports whose replies are lost, and
   stops that are cut off by a crash.
 - A shop's reports are hidden from other shops' keepers, and from mechanics who didn't make them.

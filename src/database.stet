@@ -232,5 +232,48 @@ pub Migrations is db.Schema {
           check (id <> 1 or token_hash is null)
         """,
     ),
+    // A receipt used to take the larger of what was sold and what was fitted. These four steps give
+    // back what was fitted beyond a sale, and replace the rule. No report can be saved in between,
+    // or an older build that's still serving could leave stock that the new rule refuses.
+    db_rules.drop("stock_adds_up"),
+    db.step(
+      "believe_sales",
+      """
+        alter table report add constraint reports_are_paused check (false) not valid;
+        update stock set quantity = stock.quantity + excess.quantity
+        from (
+          select shop_id, part_id, sum(unsold) as quantity from (
+            select line.shop_id, line.part_id,
+              sum(case when report.kind = 'fitting' then line.quantity else -line.quantity end) as unsold
+            from report sale
+              join report on report.shop_id = sale.shop_id and report.reference = sale.reference
+              join report_line line on line.report_id = report.id
+            where sale.kind = 'sale' and not sale.is_withdrawn
+              and report.kind <> 'delivery' and not report.is_withdrawn
+            group by sale.id, line.shop_id, line.part_id) receipt
+          where unsold > 0 group by shop_id, part_id) excess
+        where excess.shop_id = stock.shop_id and excess.part_id = stock.part_id
+        """,
+    ).block_rollback(),
+    db_rules.always(
+      "stock_follows_records",
+      "stock",
+      """
+        quantity = (
+          select coalesce(sum(case when report.kind = 'delivery' then line.quantity else -line.quantity end), 0)
+          from report join report_line line on line.report_id = report.id
+          where line.shop_id = stock.shop_id and line.part_id = stock.part_id
+            and not report.is_withdrawn
+            and (report.kind <> 'fitting' or not exists (
+              select 1 from report sale
+              where sale.shop_id = report.shop_id and sale.reference = report.reference
+                and sale.kind = 'sale' and not sale.is_withdrawn))
+        ) + (
+          select coalesce(sum(case when action = 'deliver' then moved else -moved end), 0)
+          from trip_line where trip_line.shop_id = stock.shop_id and trip_line.part_id = stock.part_id
+        )
+        """,
+    ),
+    db.step("resume_reports", "alter table report drop constraint reports_are_paused"),
   ]
 }

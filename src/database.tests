@@ -39,8 +39,25 @@ test "the database refuses stock that its records don't add up to" {
     expect not is_refused(["update stock set quantity = 4"])
     expect is_refused(["update stock set quantity = 2"])  // The sold and fitted parts, taken twice.
     expect is_refused(["update report set is_withdrawn = true where kind = 'delivery'"])
-    expect is_refused(["update report_line set quantity = 3 where report_id = 3"])
+    expect is_refused(["update report_line set quantity = 3 where report_id = 2"])
     expect is_refused(["update trip_line set moved = 2 where action = 'collect'"])
+  })
+}
+
+test "the database counts a fitting only while its receipt has no sale" {
+  with_records(() => {
+    overfitted: Sql = "update report_line set quantity = 3 where report_id = 3"
+    unsold: Sql = "update report set is_withdrawn = true where id = 2"
+    expect is_refused([overfitted, "update stock set quantity = 3"])
+    expect is_refused([overfitted, unsold])
+    expect not is_refused([overfitted])
+    expect not is_refused([unsold, "update stock set quantity = 3"])
+
+    // This sale has no line for the bearing's shelf.
+    sale: Sql =
+      "insert into report (kind, shop_id, reference, account_id) values ('sale', 3, '1', 1)"
+    expect is_refused([sale])
+    expect not is_refused([sale, "update stock set quantity = 6"])
   })
 }
 
@@ -194,6 +211,11 @@ const overfitted_rows: List<Sql> = [
     """,
 ]
 
+fn start_server() {
+  scenarios.start([])
+  expect scenarios.becomes_true(1m, () => admin().get("/healthz").end is :status(200))
+}
+
 test "an upgrade gives back what was fitted beyond what was sold, once, and changes no report" {
   steps = Migrations.steps[..steps_before_believing_sales]
   test_db.run(main.main, steps, autostart: false, inserts: overfitted_rows, () => {
@@ -204,11 +226,27 @@ test "an upgrade gives back what was fitted beyond what was sold, once, and chan
 
     before = test_db.rows(reports)
     for _ in 0..2 {
-      scenarios.start([])
-      expect scenarios.becomes_true(1m, () => admin().get("/healthz").end is :status(200))
+      start_server()
       expect [on_hand(1, 1), on_hand(1, 2), on_hand(2, 1), on_hand(2, 2)] == [2, 1, 3, 2]
       expect test_db.rows(reports) == before
       scenarios.kill()
     }
   })
+}
+
+test "no report is saved between correcting the stock and adding its new rule" {
+  steps = Migrations.steps[..steps_before_believing_sales + 2]
+  test_db.run(
+    main.main,
+    steps,
+    autostart: false,
+    inserts: ["insert into shop values (1, 'Mpale')"],
+    () => {
+      sale: Sql =
+        "insert into report (kind, shop_id, reference, account_id) values ('sale', 1, '1', 1)"
+      expect not is_refused(["update shop set name = 'Chisi'"]) and is_refused([sale])
+      start_server()
+      expect not is_refused([sale])
+    },
+  )
 }

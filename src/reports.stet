@@ -14,7 +14,7 @@ import ./access { Bearer, Permit, Person }
 import ./api { Line, Named, Paging, SomeLines }
 import ./places { Pump }
 import ./reference { Reference }
-import ./shelf { Kind, Shelf }
+import ./shelf { Change, Kind, Shelf }
 import ./stock
 import ./trips
 
@@ -106,9 +106,7 @@ fn record(
   }
 
   if may_be_from_trip { check_not_from_trip(edit tx, permit.shop_id, parts) }
-  for line in parts {
-    change_shelf(edit tx, permit, heading, line.part_id, line.quantity)
-  }
+  change_stock(edit tx, permit, heading, parts, is_withdrawal: false)
 
   id = row.required(tx.execute_one<Int>("""
     insert into {access.reports_at(permit)} (kind, shop_id, reference, pump_id, fitted_on, account_id)
@@ -146,25 +144,45 @@ fn lines_of(edit tx: Tx, report_id: Int) -> List<Line> {
   )
 }
 
-data Tally is Row { sold: Size, fitted: Size }
+data Tally is Row { part_id: Int, sold: Size, fitted: Size }
 
-// This adds up the stored reports, so call it before storing or withdrawing the one it's for.
-fn change_shelf(edit tx: Tx, permit: Permit, heading: Heading, part_id: Int, quantity: Int) {
-  on_hand = stock.on_hand(edit tx, permit.shop_id, part_id)
-  tally = row.required(tx.one<Tally>("""
-    select coalesce(sum(quantity) filter (where kind = 'sale'), 0)::bigint as sold,
+// By part, for each that's sold or fitted under this receipt.
+fn tallies_of(edit tx: Tx, permit: Permit, number: Reference) -> Map<Int, Tally> {
+  tallies = tx.all<Tally>("""
+    select part_id, coalesce(sum(quantity) filter (where kind = 'sale'), 0)::bigint as sold,
       coalesce(sum(quantity) filter (where kind = 'fitting'), 0)::bigint as fitted
     from {access.reports_at(permit)} join {access.report_lines()} on report_id = report.id
-    where reference = {heading.reference} and part_id = {part_id} and not is_withdrawn
-    """))
+    where reference = {number} and kind <> 'delivery' and not is_withdrawn
+    group by part_id order by part_id
+    """)
 
-  before = Shelf { on_hand, sold: tally.sold, fitted: tally.fitted }
-  after = before.after(heading.kind, quantity) else fail error.conflict(
-    "The shop has only {on_hand} of part {part_id} on record.",
-    code: "not_in_stock",
-  )
+  Map.of(tallies, tally => (tally.part_id, tally))
+}
 
-  stock.set_on_hand(edit tx, permit, part_id, after.on_hand)
+// This adds up the stored reports, so call it before storing or withdrawing the one it's for.
+fn change_stock(edit tx: Tx, permit: Permit, heading: Heading, parts: [Line], is_withdrawal: Bool) {
+  sale = Heading { kind: :sale, shop_id: heading.shop_id, reference: heading.reference }
+  has_sale = find_earlier(edit tx, permit, sale) is not none
+  tallies = tallies_of(edit tx, permit, heading.reference)
+
+  // A sale decides whether its fittings count, even for the parts that it doesn't list.
+  var quantities = Map.of(parts, line => (line.part_id, Size(line.quantity)))
+  if heading.kind == :sale {
+    for part_id, _ in tallies { _ = quantities.get_or_insert(part_id, 0) }
+  }
+
+  for part_id, quantity in quantities {
+    on_hand = stock.on_hand(edit tx, permit.shop_id, part_id)
+    tally = tallies.get(part_id) else Tally { part_id, sold: 0, fitted: 0 }
+    before = Shelf { on_hand, sold: if has_sale { tally.sold } else { none }, fitted: tally.fitted }
+    change = Change { kind: heading.kind, quantity, is_withdrawal }
+    after = before.after(change) else fail error.conflict(
+      "The shop has only {on_hand} of part {part_id} on record.",
+      code: "not_in_stock",
+    )
+
+    stock.set_on_hand(edit tx, permit, part_id, after.on_hand)
+  }
 }
 
 // ## Reviewing and correcting
@@ -204,17 +222,15 @@ fn withdraw(person: Person, edit tx: Tx, id: Int) {
   if report.is_withdrawn { return }
 
   heading = Heading { kind: report.kind, shop_id: report.shop_id, reference: report.reference }
-  for line in lines_of(edit tx, id) {
-    change_shelf(edit tx, permit, heading, line.part_id, -line.quantity)
-  }
-
+  parts = lines_of(edit tx, id)
+  change_stock(edit tx, permit, heading, parts, is_withdrawal: true)
   tx.must_change("update {access.reports_at(permit)} set is_withdrawn = true where id = {id}")
 }
 
 data Unmatched is Json, Row { receipt: Reference, part_id: Int, sold: Size, fitted: Size }
 
 // Lists the receipts under which more was fitted than sold. Each is a sale that's still to be
-// reported, or else a mistake that may have taken a part twice.
+// reported, or else a mistake in a receipt's number or parts.
 fn list_unmatched(person: Person, edit tx: Tx, id: Int, paging: Paging) -> Page<Unmatched> {
   shop = error.found(tx.find<Named>(access.shops(), id))
   permit = person.permit_to_report(:sale, shop.id)
