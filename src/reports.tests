@@ -476,8 +476,19 @@ test "a fitting of more than was sold is accepted, and can then keep its sale fr
     expect refused.status() == 409 and refused.text_at("code") == "not_in_stock"
     expect seals_and_rods() == (2, 1) and keeper.get(sale).json_at("report.is_withdrawn") == "false"
 
-    expect mechanic.delete("/reports/{fitting.int_at("id")}").status() == 204
+    expect keeper.delete("/reports/{fitting.int_at("id")}").status() == 204
     expect keeper.delete(sale).status() == 204 and seals_and_rods() == (4, 1)
+  })
+}
+
+test "a shopkeeper can withdraw a fitting that emptied their shop, but can't report one" {
+  with_four_seals_and_a_rod((keeper, mechanic) => {
+    _ = sell(keeper, shop, "R-17", [(seal, 2)])
+    mistake = "/reports/{fit(mechanic, borehole, shop, "17", [(seal, 2)]).int_at("id")}"
+    expect add_shopkeeper("cy", other_shop).delete(mistake).status() == 404
+    expect on_hand(shop, seal) == 0
+    expect keeper.delete(mistake).status() == 204 and on_hand(shop, seal) == 2
+    expect fit(keeper, borehole, shop, "R-17", [(seal, 2)]).status() == 403
   })
 }
 
