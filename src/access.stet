@@ -104,6 +104,19 @@ pub fn Person.permit_to_report(self, kind: Kind, shop_id: Int) -> Permit {
   Permit { account_id: @account.id, shop_id }
 }
 
+// This is for a report from `reports_seen_by`, which keeps a mechanic to their own.
+pub fn Person.permit_to_withdraw(self, kind: Kind, shop_id: Int) -> Permit {
+  claim succeeds == match @account.role {
+    :mechanic => kind == :fitting
+    :shopkeeper => @account.shop_id == shop_id
+    :coordinator => true
+  }
+
+  claim if succeeds { result.shop_id == shop_id }
+
+  @permit_to_report(kind, shop_id)
+}
+
 pub fn Person.permit_to_make_stop(self, shop_id: Int) -> Permit {
   claim succeeds
     == (@account.role == :coordinator

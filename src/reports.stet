@@ -218,7 +218,7 @@ fn show_report(person: Person, edit tx: Tx, id: Int) -> ReportView {
 // Undoes a mistaken report. It stays in the list, and its number can be reported again.
 fn withdraw(person: Person, edit tx: Tx, id: Int) {
   report = error.found(tx.find<Report>(access.reports_seen_by(person), id))
-  permit = person.permit_to_report(report.kind, report.shop_id)
+  permit = person.permit_to_withdraw(report.kind, report.shop_id)
   if report.is_withdrawn { return }
 
   heading = Heading { kind: report.kind, shop_id: report.shop_id, reference: report.reference }

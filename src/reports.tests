@@ -217,19 +217,44 @@ test "a delivery can't be withdrawn once its parts have gone" {
   })
 }
 
-test "a report is seen by its shop and its mechanic, and withdrawn only by its own side" {
+test "a report is seen by its shop and its mechanic, and nobody else can withdraw it" {
   with_shop((keeper, mechanic) => {
     fitting = "/reports/{fit(mechanic, borehole, shop, "1", [(seal, 1)]).int_at("id")}"
     expect keeper.get("/reports").int_at("items.size") == 2
     expect mechanic.get("/reports").int_at("items.size") == 1
     expect admin().get("/reports?shop_id={shop}&reference=01").int_at("items.size") == 2
-    expect keeper.delete(fitting).status() == 403
     expect mechanic.delete("/reports/1").status() == 404
 
     for stranger in [add_mechanic("bo"), add_shopkeeper("cy", other_shop)] {
       expect stranger.get("/reports").int_at("items.size") == 0
       expect stranger.get(fitting).status() == 404 and stranger.delete(fitting).status() == 404
       expect stranger.get("/shops/{shop}/unmatched").status() == 403
+    }
+  })
+}
+
+test "each kind of report can be withdrawn by its shop's keeper, its author or a coordinator" {
+  with_shop((keeper, mechanic) => {
+    kind = each(Kind.all)
+    people = [
+      (admin(), true),
+      (keeper, true),
+      (mechanic, kind == :fitting),
+      (add_mechanic("bo"), false),
+      (add_shopkeeper("cy", other_shop), false),
+    ]
+
+    for at, (person, may) in people {
+      before = on_hand(shop, seal)
+      report = match kind {
+        :delivery => deliver(keeper, shop, "N-{at}", [(seal, 1)])
+        :sale => sell(keeper, shop, "N-{at}", [(seal, 1)])
+        :fitting => fit(mechanic, borehole, shop, "N-{at}", [(seal, 1)])
+      }
+
+      after = on_hand(shop, seal)
+      status = person.delete("/reports/{report.int_at("id")}").status()
+      expect (status, on_hand(shop, seal)) == if may { (204, before) } else { (404, after) }
     }
   })
 }
