@@ -8,9 +8,8 @@ SPEC.md is silent on these. Each has the answer that the program gives today.
 - **How is a fitted part known to be a sold one?** By the shop and its receipt number, which the
   shopkeeper and the mechanic both report. A mistyped number, even 17 for R-17, takes the part twice
   until that report is withdrawn.
-- **How far is a mechanic trusted?** Any mechanic's fitting, with any date, lowers any shop's stock at
-  once, even to nothing, and the shopkeeper can't withdraw it. The alternative is to let the
-  shopkeeper dispute it, or to wait for the sale.
+- **How far is a mechanic trusted?** Any mechanic's fitting with no sale, with any date, lowers any
+  shop's stock at once, even to nothing. The alternative is to wait for the sale.
 - **Should a collection begin with a count of the shelf?** It doesn't, and judges what's idle by the
   records. If they say 4, the shelf has 3 and a repair needs 2, it still takes 2, even with an
   `at_most` of 3. Missing parts have to be reported first. The alternative is to ask for a count.
@@ -41,8 +40,8 @@ SPEC.md is silent on these. Each has the answer that the program gives today.
    below zero, and a trip delivers only what it loaded or collected.
 5. The number of people said to gain from a trip is true if nothing else changes and its stops are
    made in full, in any order that's allowed. It counts nobody twice.
-6. A shopkeeper records only their own shop's deliveries and sales, and only the coordinator changes
-   the pumps, the parts lists and the travel times, or plans a trip.
+6. A shopkeeper changes no other shop's stock, and never reports a fitting. Only the coordinator
+   changes the pumps, the parts lists and the travel times, or plans a trip.
 7. A token that has been ended or replaced saves nothing more, even by a request that was on its way.
 8. A refused report or withdrawal changes no stock.
 

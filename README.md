@@ -57,7 +57,7 @@ takes `limit`, and `after` with the last page's `next`.
 | `POST /shops/:id/sales` | `receipt`, `parts` | That shop's keeper |
 | `POST /pumps/:id/fittings` | `shop_id`, `receipt`, `fitted_on`, `parts` | Mechanics |
 | `GET /reports`, `/reports/:id` | Those three kinds, filtered by `shop_id` and `reference` | A keeper for their shop, a mechanic for their own |
-| `DELETE /reports/:id` | Withdraws a mistaken report | The same, for the kinds that they may report |
+| `DELETE /reports/:id` | Withdraws a mistaken report | The same, so a keeper can withdraw a fitting |
 | `GET /shops/:id/unmatched` | Receipts with more fitted than sold | That shop's keeper |
 | `GET /shops/:id/stock` | What's on the shelves | Everyone |
 | `GET /coverage` | People covered, and the communities with no repair | Everyone |
@@ -85,7 +85,7 @@ earlier stop, and it adds the parts again until it's withdrawn.
 | A forecast's two totals and its list are exactly those who gain when the plan's moves are made, and no community is counted twice. Those same moves are sent to the database as the trip's stops. | It's about the stock that was read for the plan. That a plan helps anyone, and saving its forecast, are only tested. |
 | Under a receipt with a sale, a part's stock has fallen by exactly what was sold, after any order of reports and withdrawals, and no fitting is refused for lack of stock. With no sale, it has fallen by what was fitted. A change is refused exactly when a count would go below zero, and withdrawing a report undoes it. | It's about one part. Finding a receipt's sale and all of its parts, adding up its stored reports, noticing repeats, and that a refusal leaves the other parts alone, are only tested. |
 | A receipt's number ignores case, leading zeros, which separator is used, and any separator that isn't between two digits. It keeps every letter and every digit from 1 to 9, in order. | That 10 and 100 are different receipts, as are 1-23 and 12-3, is only tested. |
-| Leave to change a shop's stock goes only to a coordinator, its shopkeeper, or a mechanic who reports a fitting. | Signing in, ending a token, and who may call each route, are only tested. |
+| Leave to change a shop's stock goes only to a coordinator, its shopkeeper, or a mechanic who reports or withdraws a fitting. A shopkeeper gets leave to withdraw any of their own shop's reports, and never to report a fitting. | Signing in, ending a token, that each route asks for the right leave, and that a mechanic withdraws only their own, are only tested. |
 
 **Checked as it runs:**
 - Each plan is rehearsed, and isn't saved if it collects a part that's not idle or delivers one that's

@@ -114,7 +114,9 @@ pub fn Person.permit_to_withdraw(self, kind: Kind, shop_id: Int) -> Permit {
 
   claim if succeeds { result.shop_id == shop_id }
 
-  @permit_to_report(kind, shop_id)
+  is_allowed = @account.runs(shop_id) or (@account.role == :mechanic and kind == :fitting)
+  if not is_allowed { fail error.forbidden() }
+  Permit { account_id: @account.id, shop_id }
 }
 
 pub fn Person.permit_to_make_stop(self, shop_id: Int) -> Permit {

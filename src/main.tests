@@ -30,6 +30,17 @@ const coordinators_rows: List<Sql> = [
   "select trip_id, stop, shop_id, action, part_id, planned from trip_line",
 ]
 
+// All but `is_withdrawn`, which a keeper may set for their own shop.
+const fittings_as_reported: Sql = """
+  select id, shop_id, reference, pump_id, fitted_on, account_id, reported_at from report
+  where kind = 'fitting'
+  """
+
+const shelves_with_no_keeper: Sql = """
+  select stock::text, report::text from stock join report using (shop_id)
+  where not exists (select 1 from account where account.shop_id = stock.shop_id) order by 1, 2
+  """
+
 fn read_second_page(client: TestClient, path: Str) {
   next = client.get("{path}?limit=1").text_at("next")
   expect client.get("{path}?limit=1&after={next}").int_at("items.size") == 1
@@ -66,6 +77,9 @@ fn set_up_village(name: Str) -> Customer {
     _ = admin().post("/trips/{trip}/close", "")
   }
 
+  _ = deliver(admin(), shops[1], "1", kit)
+  _ = fit(mechanic, pumps[0], shops[1], "1", kit)
+
   for list in [
     "parts",
     "models",
@@ -91,7 +105,8 @@ fn set_up_village(name: Str) -> Customer {
       (mechanic, "POST PUT DELETE /* except /pumps/:id/fittings /reports/*"),
     ],
     never_changes: [
-      ([keeper], "select * from report where kind = 'fitting'"),
+      ([keeper], fittings_as_reported),
+      ([keeper], shelves_with_no_keeper),
       ([mechanic], "select * from report where kind <> 'fitting'"),
       ([mechanic], "select * from trip_line"),
     ] + coordinators_rows.map(query => ([keeper, mechanic], query)),
