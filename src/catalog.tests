@@ -51,3 +51,21 @@ test "a repair needs known parts, each listed once, and at least one" {
     expect admin().get(model).int_at("repairs.size") == 0
   })
 }
+
+test "a repair can't be renamed to a name that its model has" {
+  with_server(() => {
+    (seal, rod) = (add("/parts", named("U-seal")), add("/parts", named("Rod")))
+    model = "/models/{add("/models", named("Afridev"))}"
+    _ = add("{model}/repairs", repair("New seals", [(seal, 2)]))
+    second = "/repairs/{add("{model}/repairs", repair("New rod", [(rod, 1)]))}"
+    before = admin().get(model).body
+
+    refused = admin().put(second, repair("New seals", [(seal, 3)]))
+    expect refused.status() == 409 and refused.text_at("code") == "name_taken"
+    expect admin().get(model).body == before
+    expect admin().put(second, repair("New rod", [(rod, 2)])).status() == 204
+
+    _ = add("/models/{add("/models", named("Malda"))}/repairs", repair("Valve", [(seal, 1)]))
+    expect admin().put(second, repair("Valve", [(rod, 2)])).status() == 204
+  })
+}
