@@ -1,4 +1,5 @@
 import keys
+import tasks
 import server/scenarios
 import ./scene { add, add_mechanic, admin, lines, named, repair, with_server }
 
@@ -67,5 +68,35 @@ test "a repair can't be renamed to a name that its model has" {
 
     _ = add("/models/{add("/models", named("Malda"))}/repairs", repair("Valve", [(seal, 1)]))
     expect admin().put(second, repair("Valve", [(rod, 2)])).status() == 204
+  })
+}
+
+test "of any two requests for one name, even at once, the loser is told that it's taken" {
+  set_time_limit(3m)
+  with_server(() => {
+    kit = [(add("/parts", named("U-seal")), 1)]
+    repairs = "/models/{add("/models", named("Afridev"))}/repairs"
+    for name in ["One", "Two"] { _ = add(repairs, repair(name, kit)) }
+
+    paths = each(
+      ["/parts", "/parts"],
+      ["/models", "/models"],
+      ["/shops", "/shops"],
+      ["/models/1/repairs", "/models/1/repairs"],
+      ["/models/1/repairs", "/repairs/1"],
+      ["/repairs/1", "/repairs/2"],
+    )
+
+    replies = simulate(only: [], () => tasks.map_index(2, i => {
+      body = if paths[i].contains("repairs") { repair("Same", kit) } else { named("Same") }
+      if paths[i].starts_with("/repairs") {
+        admin().put(paths[i], body)
+      } else {
+        admin().post(paths[i], body)
+      }
+    }))
+
+    refused = replies.filter(reply => reply.status() >= 300)
+    expect refused.map(reply => (reply.status(), reply.text_at("code"))) == [(409, "name_taken")]
   })
 }
