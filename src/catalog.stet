@@ -81,7 +81,13 @@ fn add_repair(coordinator: Coordinator, edit tx: Tx, id: Int, new: NewRepair) ->
 }
 
 fn replace_repair(coordinator: Coordinator, edit tx: Tx, id: Int, new: NewRepair) {
-  tx.must_change("update {access.repairs_for(coordinator)} set name = {new.name} where id = {id}")
+  rows = access.repairs_for(coordinator)
+  renamed = tx.try_execute("update {rows} set name = {new.name} where id = {id}") catch e {
+    if e.cause is :duplicate(_) { fail error.conflict(code: "name_taken") }
+    fail e
+  }
+
+  if renamed == 0 { fail error.not_found() }
   set_parts(coordinator, edit tx, id, new.parts)
 }
 
