@@ -1,32 +1,7 @@
 # Notes
 
 ## Open questions
-SPEC.md is silent on these. Each has the answer that the program gives today.
-
-- **Must one shop hold the whole repair?** No. The parts of all shops within the travel limit are
-  added together.
-- **How is a fitted part known to be a sold one?** By the shop and its receipt number, which the
-  shopkeeper and the mechanic both report. A mistyped number, even 17 for R-17, takes the part twice
-  until that report is withdrawn.
-- **How far is a mechanic trusted?** Any mechanic's fitting with no sale, with any date, lowers any
-  shop's stock at once, even to nothing. The alternative is to wait for the sale.
-- **Should a collection begin with a count of the shelf?** It doesn't, and judges what's idle by the
-  records. If they say 4, the shelf has 3 and a repair needs 2, it still takes 2, even with an
-  `at_most` of 3. Missing parts have to be reported first. The alternative is to ask for a count.
-- **Does punctuation between two digits count?** Yes, it separates two numbers, as of a book and its
-  page. So 1-23, 12-3 and 123 are three receipts, and "1 234" isn't 1234.
-- **What is an idle part?** One that can leave its shelf without any pump losing a repair. How fast
-  it sells isn't considered, so a busy shop can be left with parts for just one repair.
-- **Who are "the most people"?** First, those with no complete repair nearby. Only then do further
-  repairs count, each by the people that it reaches.
-- **Does a trip have to be the very best?** It's the best that a limited search finds. That completes
-  each repair at one shop, so it can miss a trip that spreads a kit over several. A later placement
-  can also make an earlier one needless, as with up to 4% of the parts in made-up districts. The
-  alternative is an exact solver, which may not finish for a whole country.
-- **What if a report takes more than the shop has on record?** It's refused, and can be sent again
-  once the missing delivery is recorded.
-- **Does a trip need a driving route?** Only times from communities to shops are known, so a trip
-  lists its collections and then its deliveries, and the driver picks the roads.
+None.
 
 ## Rules that must always hold
 1. A pump counts as covered for a repair only when every required part is in stock, in the number
@@ -48,26 +23,44 @@ SPEC.md is silent on these. Each has the answer that the program gives today.
 ## Other rules
 - The travel limit starts at 60 minutes, and a shop that's exactly at it is within reach. A shop with
   no travel time is out of reach. All of a community's pumps share its travel times.
+- The parts of all shops within reach are added together, so no one shop has to hold a whole repair.
 - One set of parts covers every pump that can reach it. Nothing is reserved for a pump.
 - A community has a repair if any of its pumps in use has one. With no pump in use it isn't counted,
   and a model with no parts lists has no repair.
+- A fitting is matched to its sale by the shop and the receipt's number. A mistyped number, even 17
+  for R-17, takes the parts twice until the fitting is withdrawn, which that shop's keeper may do.
+- A fitting with no sale takes its parts at once, whichever mechanic reports it and whatever its date.
 - Receipt and delivery numbers ignore case, punctuation and leading zeros, so "r 0042" is R-42 and
   "M.G. 7" is MG-7. Punctuation means spaces and `- / . #`, and any other character is refused.
+- Punctuation between two digits counts, as between a book and its page. So 1-23, 12-3 and 123 are
+  three receipts, and "1 234" isn't 1234.
 - A shop's number is used for one sale and one delivery, ever, so a new receipt book needs a prefix.
   A fitting is known by its shop, receipt, pump and day.
 - The same report again gets its first id and `is_repeat`. With other parts it gets 409, and is
   corrected by withdrawing it first. A delivery can't be withdrawn if that leaves less than nothing.
+- A report that would take more than the shop has on record is refused, and can be sent again once
+  the missing delivery is recorded.
 - A fitting under a standing sale is never refused for lack of stock, and takes nothing, even of a
   part that the sale doesn't list. If that part really left, it stays on record until a sale lists it.
 - Withdrawing a sale makes its fittings count again. If that would put any part below zero, it gets
   409 `not_in_stock`, so those fittings have to be withdrawn before the sale can be corrected.
 - There's no stock count. A lost part is recorded as a sale, and a found one as a delivery.
-- Only a new note can get `left_by_trip`, which includes one that was withdrawn and is sent again. The
-  last stop counts however long ago it was, and is the one named if the coming stop matches too.
+- A note for what a trip leaves gets `left_by_trip` (README.md) only if it's new, as one that was
+  withdrawn is. The last stop counts however long ago it was, and is named if the coming one matches too.
 - One trip is open at a time. Planning it moves and reserves nothing, and its forecast isn't updated.
+- First repairs come first: a trip serves those with no complete repair nearby, and only then do
+  further repairs count, each by the people that it reaches.
+- A trip is the best that a limited search finds. That completes each repair at one shop, so it can
+  miss a trip that spreads a kit over several. A later placement can also make an earlier one
+  needless, as with up to 4% of the parts in made-up districts.
+- A trip has no driving route. It lists its collections and then its deliveries.
 - A trip uses new stock before idle parts, and places parts only to complete a repair. The rest
   stays in the van. Shops that it only collects from count toward `max_shops`.
 - A stop is recorded once, at the shop, before parts are taken. It can't be withdrawn.
+- A part is idle if it can leave its shelf without any pump losing a repair. How fast it sells isn't
+  considered, so a busy shop can be left with parts for just one repair.
+- What's idle goes by the records. If they say 4, the shelf has 3 and a repair needs 2, a collection
+  still takes 2, even with an `at_most` of 3. Missing parts have to be reported first.
 - A collection takes only what's still idle, and a delivery leaves only what the van has.
 - Stops can be made in any order. But a delivery is refused, and told which collection to make first,
   if it would fall short without it, or would complete a repair with parts that it's to take.

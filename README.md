@@ -2,7 +2,7 @@
 
 An HTTP service on Postgres that tracks hand pump parts in village shops. It finds the communities
 with no complete repair nearby, plans the next restocking trip, including moving idle parts between
-shops, and says how many people gain. NOTES.md has the rules, and the questions left for the owner.
+shops, and says how many people gain. NOTES.md has the rules.
 
 ## Running it
 Postgres 14 or later has to be installed. This builds the program, and serves it at
@@ -97,7 +97,7 @@ earlier stop, and it adds the parts again until it's withdrawn.
 **Only tested,** besides the table's last column:
 - Stock, coverage, stops and forecasts agree with a plain model on random districts, while reports,
   parts lists, pumps, travel times and the limit change between a plan and its stops.
-- Which delivery notes are refused as a trip's, by the same model.
+- A delivery note is refused as a trip's just when that model says so.
 - A forecast comes true in whatever order the stops are made.
 - The step `believe_sales` corrects the stock once, and leaves the reports as they are.
 - Reports, withdrawals and stops that come at the same moment, reports whose replies are lost, and
@@ -115,4 +115,5 @@ With 400 shops and 20,000 communities (slow/country.sh), a plan takes 1 to 15 se
 over two minutes, as it can with dozens of long parts lists, is stopped with 503. At that size, the
 overview and a plan work with 60 shops in reach of each community, but with 100 they get 507 and 500
 until the travel limit is lowered. A stop takes about a second where 1,500 communities each reach
-100 shops (test/crowded.py), and is given up to ten.
+100 shops (test/crowded.py), and is given up to ten. A sale whose fittings list 5,000 different parts
+takes about a second (test/paperwork.py).
