@@ -19,6 +19,11 @@ None.
    changes the pumps, the parts lists and the travel times, or plans a trip.
 7. A token that has been ended or replaced saves nothing more, even by a request that was on its way.
 8. A refused report or withdrawal changes no stock.
+9. A trip with `days` never takes a shop below its target, even if things have changed since it was
+   planned.
+10. Top-ups never cost a pump a repair that it has or that the trip promises it.
+11. A trip's `still_short` comes true if nothing else changes and its stops are made in full, in any
+    order that's allowed.
 
 ## Other rules
 - The travel limit starts at 60 minutes, and a shop that's exactly at it is within reach. A shop with
@@ -54,11 +59,12 @@ None.
   miss a trip that spreads a kit over several. A later placement can also make an earlier one
   needless, as with up to 4% of the parts in made-up districts.
 - A trip has no driving route. It lists its collections and then its deliveries.
-- A trip uses new stock before idle parts, and places parts only to complete a repair. The rest
-  stays in the van. Shops that it only collects from count toward `max_shops`.
+- A trip uses new stock before idle parts. It places parts to complete repairs and then, if it has
+  `days`, to top shops up to their targets. The rest stays in the van, and it collects only what it
+  plans to leave. Shops that it only collects from or tops up count toward `max_shops`.
 - A stop is recorded once, at the shop, before parts are taken. It can't be withdrawn.
-- A part is idle if it can leave its shelf without any pump losing a repair. How fast it sells isn't
-  considered, so a busy shop can be left with parts for just one repair.
+- A part is idle if it can leave its shelf without any pump losing a repair. On a trip with `days` it
+  also has to be above its shop's target. One without can leave a busy shop parts for just one repair.
 - What's idle goes by the records. If they say 4, the shelf has 3 and a repair needs 2, a collection
   still takes 2, even with an `at_most` of 3. Missing parts have to be reported first.
 - A collection takes only what's still idle, and a delivery leaves only what the van has.
@@ -67,3 +73,13 @@ None.
 - `at_most` limits what a stop moves, and doesn't correct the records.
 - What's in the van when a trip closes goes back to the charity's store, which isn't tracked.
 - A list has up to 500 parts, or 100 for a repair, and up to a million of each.
+- A repair's `per_100_pumps` starts at 0, and a change that leaves it out, or sends null, keeps it.
+- A community's own shop is its nearest within the travel limit, with ties to the lower id. A shop's
+  targets come from its own communities' pumps in use, even where nobody is counted as living.
+- `load` and `still_short` are true totals, even past a list's limits. A trip refuses such a load, so
+  it has to be split over several.
+- Without `max_shops`, loading a part's whole shortfall brings every shop to its target for that part.
+- A scarce part's top-ups go as if one at a time, each to the shop that then has the smallest fraction
+  of its target, with ties to the lower id.
+- When `max_shops` forces a choice, top-ups go to shops already on the trip, and then to those that
+  could be given the most parts.
