@@ -45,19 +45,28 @@ fn add_model(coordinator: Coordinator, edit tx: Tx, new: NewName) -> Created<Add
   Created(added else fail error.conflict(code: "name_taken"))
 }
 
-data RepairView is Json { id: Int, name: Text, parts: List<Line> }
+// How many times a year 100 pumps need a repair.
+pub type Rate = Int where 0 <= it <= 10_000
+
+data RepairRow is Row { id: Int, name: Text, per_100_pumps: Rate }
+data RepairView is Json { id: Int, name: Text, per_100_pumps: Rate, parts: List<Line> }
 data ModelView is Json { id: Int, name: Text, repairs: List<RepairView> }
 
 fn show_model(_: SignedIn<Bearer>, edit tx: Tx, id: Int) -> ModelView {
   model = error.found(tx.find<Named>(access.models(), id))
-  found = tx.all<Named>("select * from {access.repairs()} where model_id = {id} order by id")
+  found = tx.all<RepairRow>("select * from {access.repairs()} where model_id = {id} order by id")
 
   var repairs = List<RepairView>()
   for repair in found {
     parts = tx.all<Line>(
       "select * from {access.repair_parts()} where repair_id = {repair.id} order by part_id"
     )
-    repairs.push(RepairView { id: repair.id, name: repair.name, parts })
+    repairs.push(RepairView {
+      id: repair.id,
+      name: repair.name,
+      per_100_pumps: repair.per_100_pumps,
+      parts,
+    })
   }
 
   ModelView { id, name: model.name, repairs }
@@ -66,12 +75,13 @@ fn show_model(_: SignedIn<Bearer>, edit tx: Tx, id: Int) -> ModelView {
 // A repair has to need a part, or it would count as covered everywhere. Planning slows as
 // the lists grow.
 type PartsList = SomeLines where it.size <= 100, "must have up to 100 parts"
-data NewRepair is Json { name: Name, parts: PartsList }
+data NewRepair is Json { name: Name, parts: PartsList, per_100_pumps: Rate? }
 
 fn add_repair(coordinator: Coordinator, edit tx: Tx, id: Int, new: NewRepair) -> Created<Added> {
   model = error.found(tx.find<Named>(access.models(), id))
   added = tx.execute_one<Added>("""
-    insert into {access.repairs_for(coordinator)} (model_id, name) values ({model.id}, {new.name})
+    insert into {access.repairs_for(coordinator)} (model_id, name, per_100_pumps)
+    values ({model.id}, {new.name}, {new.per_100_pumps else 0})
     on conflict (model_id, name) do nothing returning id
     """)
     else fail error.conflict(code: "name_taken")
@@ -82,7 +92,11 @@ fn add_repair(coordinator: Coordinator, edit tx: Tx, id: Int, new: NewRepair) ->
 
 fn replace_repair(coordinator: Coordinator, edit tx: Tx, id: Int, new: NewRepair) {
   rows = access.repairs_for(coordinator)
-  renamed = tx.try_execute("update {rows} set name = {new.name} where id = {id}") catch e {
+  renamed = tx.try_execute("""
+    update {rows}
+    set name = {new.name}, per_100_pumps = coalesce({new.per_100_pumps}, per_100_pumps)
+    where id = {id}
+    """) catch e {
     if e.cause is :duplicate(_) { fail error.conflict(code: "name_taken") }
     fail e
   }

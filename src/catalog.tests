@@ -1,7 +1,7 @@
 import keys
 import tasks
 import server/scenarios
-import ./scene { add, add_mechanic, admin, lines, named, repair, with_server }
+import ./scene { add, add_mechanic, admin, lines, named, rated_repair, repair, with_server }
 
 with scenarios, Keys, keys.KeyChecks = scene.fake_keys()
 
@@ -28,6 +28,37 @@ test "a repair's parts list can be read, replaced and removed" {
     expect admin().delete("/repairs/{id}").status() == 204
     expect admin().get(model).int_at("repairs.size") == 0
     expect admin().put("/repairs/{id}", repair("Seals", [(seal, 3)])).status() == 404
+  })
+}
+
+test "a repair's rate starts at 0, and is kept until another is given" {
+  with_server(() => {
+    kit = [(add("/parts", named("U-seal")), 2)]
+    model = "/models/{add("/models", named("Afridev"))}"
+    path = "/repairs/{add("{model}/repairs", rated_repair("New seals", kit, 100))}"
+    _ = add("{model}/repairs", repair("Overhaul", kit))
+    expect admin().put(path, repair("Seals", kit)).status() == 204
+    expect admin().get(model).int_at("repairs.0.per_100_pumps") == 100
+
+    for rate in [0, 10_000] {
+      expect admin().put(path, rated_repair("Seals", kit, rate)).status() == 204
+      expect admin().get(model).int_at("repairs.0.per_100_pumps") == rate
+    }
+
+    expect admin().get(model).int_at("repairs.1.per_100_pumps") == 0
+  })
+}
+
+test "a rate is a whole number from 0 to 10,000" {
+  with_server(() => {
+    kit = [(add("/parts", named("U-seal")), 2)]
+    repairs = "/models/{add("/models", named("Afridev"))}/repairs"
+    id = add(repairs, repair("New seals", kit))
+    for rate in ["-1", "10001", "1.5"] {
+      body = rated_repair("Seals", kit, 77).replace("77", rate)
+      expect admin().post(repairs, body).status() == 400
+      expect admin().put("/repairs/{id}", body).status() == 400
+    }
   })
 }
 

@@ -275,5 +275,12 @@ pub Migrations is db.Schema {
         """,
     ),
     db.step("resume_reports", "alter table report drop constraint reports_are_paused"),
+    db.step(
+      "add_repair_rates",
+      """
+        alter table repair add column per_100_pumps bigint not null default 0
+          check (per_100_pumps between 0 and 10000)
+        """,
+    ),
   ]
 }

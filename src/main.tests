@@ -8,7 +8,7 @@ import server/scenarios { TestClient }
 import server/test_db
 import ./scene {
   add, add_mechanic, add_shopkeeper, admin, community, deliver, deliver_separately, fit, lines,
-  named, plan_trip, pump, repair, sell, with_server,
+  named, plan_trip, pump, rated_repair, sell, with_server,
 }
 
 with scenarios, Keys, keys.KeyChecks = scene.fake_keys()
@@ -55,8 +55,8 @@ fn set_up_village(name: Str) -> Customer {
   models = names.map(each => add("/models", named(each)))
   (shop, kit) = (shops[0], parts.map(part => (part, 2)))
 
-  job = add("/models/{models[0]}/repairs", repair(name, kit))
-  _ = admin().put("/repairs/{job}", repair(name, kit))
+  job = add("/models/{models[0]}/repairs", rated_repair(name, kit, 50))
+  _ = admin().put("/repairs/{job}", rated_repair(name, kit, 100))
   village = community(name, 300, [(shop, 10), (shops[1], 90)])
   homes = names.map(_ => add("/communities", village))
   _ = admin().put("/communities/{homes[0]}", village)

@@ -61,6 +61,10 @@ pub fn repair(name: Str, parts: [(Int, Int)]) -> Text {
   "\{\"name\":{json.quote(name)},\"parts\":{lines(parts)}}"
 }
 
+pub fn rated_repair(name: Str, parts: [(Int, Int)], rate: Int) -> Text {
+  "\{\"name\":{json.quote(name)},\"parts\":{lines(parts)},\"per_100_pumps\":{rate}}"
+}
+
 // The JSON for a community, whose travel times are (shop, minutes).
 pub fn community(name: Str, people: Int, travel_times: [(Int, Int)]) -> Text {
   times = travel_times.map(((shop, minutes)) => "\{\"shop_id\":{shop},\"minutes\":{minutes}}")
