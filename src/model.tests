@@ -95,9 +95,9 @@ pub fn Model.covered(self) -> Set<(Int, Int)> {
   )
 }
 
-fn Model.models_at(self, village: Int) -> Set<Int> {
+fn Model.models_at(self, village: Int) -> Map<Int, Size> {
   in_use = @pumps.values().filter(pump => pump.village == village and not pump.is_retired)
-  Set.of(in_use.map(pump => pump.model))
+  Map.of(in_use, pump => (pump.model, Size(in_use.count(other => other.model == pump.model))))
 }
 
 pub fn Model.people_in(self, villages: [Int]) -> Int { villages.sum(id => @villages[id].people) }

@@ -1,13 +1,14 @@
 // What decides coverage, as plain values, and the rule for when a repair is covered.
 import ./api { Line }
+import ./catalog { Rate }
 import ./places { Minutes, People }
 
-pub data Repair { id: Int, model_id: Int, parts: List<Line> }
+pub data Repair { id: Int, model_id: Int, parts: List<Line>, per_100_pumps: Rate = 0 }
 
 pub data Community {
   id: Int,
   people: People,
-  models: Set<Int>,               // Those of its pumps that are in use.
+  models: Map<Int, Size>,         // Those of its pumps that are in use, and how many of each.
   minutes_to: Map<Int, Minutes>,  // By shop. A shop that isn't here is out of reach.
 }
 

@@ -20,11 +20,17 @@ pub const handle = Repair { id: 2, model_id: afridev, parts: parts([(bearing, 2)
 pub const foot_valve = Repair { id: 3, model_id: malda, parts: parts([(seal, 1)]) }
 
 // A community that's half an hour from each of `shops`.
-pub fn village(id: Int, people: People, shops: [Int], model: Int = afridev) -> Community {
+pub fn village(
+  id: Int,
+  people: People,
+  shops: [Int],
+  model: Int = afridev,
+  pumps: Size = 1,
+) -> Community {
   Community {
     id,
     people,
-    models: Set.of([model]),
+    models: Map.of_pairs([(model, pumps)]),
     minutes_to: Map.of(shops, shop => (shop, Minutes(30))),
   }
 }
@@ -35,6 +41,12 @@ pub fn network_of(communities: [Community]) -> Network {
     repairs: [plunger, handle, foot_valve],
     communities: copy communities,
   }
+}
+
+// Its one repair takes two seals, and each pump needs that once a year.
+pub fn seals_only(communities: [Community]) -> Network {
+  new_seals = Repair { id: 1, model_id: afridev, parts: parts([(seal, 2)]), per_100_pumps: 100 }
+  Network { ..network_of(communities), repairs: [new_seals] }
 }
 
 // Each is (shop, part, quantity).
@@ -53,7 +65,7 @@ pub fn random_district(edit rng: random.Rng, shops: Int) -> (Network, Stock) {
   for id in 1..=2 + rng.below(6) {
     var community =
       village(id, 10 * rng.below(50), [], if rng.below(4) == 0 { malda } else { afridev })
-    if rng.below(4) == 0 { community.models.add(malda) }
+    if rng.below(4) == 0 { community.models[malda] = 1 }
     for shop in 1..=shops { community.minutes_to[shop] = 30 + 30 * rng.below(5) }
     communities.push(community)
   }

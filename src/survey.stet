@@ -3,6 +3,7 @@ import sql { Row }
 import server/db { Tx }
 import ./access
 import ./api { Line }
+import ./catalog { Rate }
 import ./network { Community, Network, Repair, Stock }
 import ./places { Journey, People }
 
@@ -24,14 +25,14 @@ pub fn around_shop(edit tx: Tx, id: Int) -> Survey {
   )
 }
 
-data Populated is Row { id: Int, people: People, models: Set<Int> }
+data Populated is Row { id: Int, people: People, models: List<Int> }  // A model for each pump.
 data Shelved is Row { shop_id: Int, part_id: Int, quantity: Size }
 
 // A community with no pump in use is left out, since it has nothing to repair.
 fn load(edit tx: Tx, chosen: sql.Rows<access.Communities>) -> Survey {
   travel_limit = places.travel_limit(edit tx)
   populated = tx.all<Populated>("""
-    select community.id, people, array_agg(distinct model_id) as models
+    select community.id, people, array_agg(model_id order by model_id) as models
     from {chosen} join {access.pumps()} on pump.community_id = community.id
     where not is_retired group by community.id, people order by community.id
     """)
@@ -44,10 +45,9 @@ fn load(edit tx: Tx, chosen: sql.Rows<access.Communities>) -> Survey {
     """)
 
   var communities = Map.of(populated, found => {
-    (
-      found.id,
-      Community { id: found.id, people: found.people, models: found.models, minutes_to: Map() },
-    )
+    var models = Map<Int, Size>()
+    for model in found.models { models.get_or_insert(model, 0) += 1 }
+    (found.id, Community { id: found.id, people: found.people, models, minutes_to: Map() })
   })
 
   for journey in journeys {
@@ -67,18 +67,19 @@ fn load(edit tx: Tx, chosen: sql.Rows<access.Communities>) -> Survey {
   }
 }
 
-data Required is Row { repair_id: Int, model_id: Int, line: Line }
+data Required is Row { repair_id: Int, model_id: Int, per_100_pumps: Rate, line: Line }
 
 fn load_repairs(edit tx: Tx) -> List<Repair> {
   rows = tx.all<Required>("""
-    select repair_id, model_id, part_id, quantity
+    select repair_id, model_id, per_100_pumps, part_id, quantity
     from {access.repairs()} join {access.repair_parts()} on repair_id = repair.id
     order by repair_id, part_id
     """)
 
   var repairs = Map<Int, Repair>()
-  for Required { repair_id, model_id, line } in rows {
-    repairs.get_or_insert(repair_id, Repair { id: repair_id, model_id, parts: [] }).parts.push(line)
+  for Required { repair_id, model_id, per_100_pumps, line } in rows {
+    empty = Repair { id: repair_id, model_id, parts: [], per_100_pumps }
+    repairs.get_or_insert(repair_id, empty).parts.push(line)
   }
 
   repairs.values()
