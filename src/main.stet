@@ -13,6 +13,7 @@ import ./accounts
 import ./catalog
 import ./coverage
 import ./database
+import ./needs
 import ./places
 import ./reports
 import ./stock
@@ -26,6 +27,7 @@ fn add_routes(edit router: http.Router<Bearer>) {
   reports.add_routes(edit router)
   stock.add_routes(edit router)
   coverage.add_routes(edit router)
+  needs.add_routes(edit router)
   trips.add_routes(edit router)
   stops.add_routes(edit router)
   router.health("/healthz", () => true)

@@ -79,6 +79,7 @@ fn set_up_village(name: Str) -> Customer {
 
   _ = deliver(admin(), shops[1], "1", kit)
   _ = fit(mechanic, pumps[0], shops[1], "1", kit)
+  expect mechanic.get("/needs?days=90").status() == 200
 
   for list in [
     "parts",
@@ -123,6 +124,7 @@ test "each route keeps to its roles, and keeps one shop's reports from another" 
     :shared("/communities/*"),
     :shared("/pumps/*"),
     :shared("/coverage"),
+    :shared("/needs"),
     :shared("/travel-limit"),
     :shared_reply("GET /trips"),
     :shared("/trips/:id"),

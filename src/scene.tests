@@ -154,3 +154,30 @@ pub fn plan_trip(load: [(Int, Int)]) -> Reply {
 pub fn stop_at(client: TestClient, number: Int, at_most: [(Int, Int)] = []) -> Reply {
   client.post("/trips/1/stops/{number}", "\{\"at_most\":{lines(at_most)}}")
 }
+
+// ## A district with rates
+// Its one repair takes two seals, and each pump needs that once a year. Mpale has 300 people and
+// four pumps near shop A, and Chiwe has 500 people and two pumps near shop B.
+
+pub const shop_a = 1
+pub const shop_b = 2
+pub const shop_c = 3
+pub const chiwe = 2
+
+pub fn add_seals_district() {
+  for name in ["A", "B", "C"] { _ = add("/shops", named(name)) }
+  for name in ["Seal", "Rod"] { _ = add("/parts", named(name)) }
+  model = add("/models", named("Afridev"))
+  _ = add("/models/{model}/repairs", rated_repair("New seals", [(seal, 2)], 100))
+  _ = add("/communities", community("Mpale", 300, [(shop_a, 20)]))
+  _ = add("/communities", community("Chiwe", 500, [(shop_b, 20)]))
+  for home in [mpale, mpale, mpale, mpale, chiwe, chiwe] { _ = add("/pumps", pump(home, model)) }
+}
+
+pub fn move_mpale(times: [(Int, Int)]) {
+  expect admin().put("/communities/{mpale}", community("Mpale", 300, times)).status() == 204
+}
+
+pub fn move_chiwe(times: [(Int, Int)]) {
+  expect admin().put("/communities/{chiwe}", community("Chiwe", 500, times)).status() == 204
+}
