@@ -282,5 +282,13 @@ pub Migrations is db.Schema {
           check (per_100_pumps between 0 and 10000)
         """,
     ),
+    db.step(
+      "add_trip_days",
+      """
+        alter table trip
+          add column days bigint check (days between 1 and 365),
+          add column still_short jsonb
+        """,
+    ),
   ]
 }

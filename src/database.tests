@@ -250,3 +250,36 @@ test "no report is saved between correcting the stock and adding its new rule" {
     },
   )
 }
+
+const steps_before_rates = 20
+
+// Shop A's four seals are its target for two repairs, and an open trip is to take two of them to B.
+const rows_before_rates: List<Sql> = [
+  """
+    insert into shop (name) values ('A'), ('B');
+    insert into part (name) values ('Seal');
+    insert into model (name) values ('Afridev');
+    insert into repair (model_id, name) values (1, 'New seals'), (1, 'Valve');
+    insert into repair_part values (1, 1, 2), (2, 1, 2);
+    insert into community (name, people) values ('Mpale', 300), ('Chiwe', 500);
+    insert into travel_time values (1, 1, 20), (2, 2, 20);
+    insert into pump values (1, 'Borehole', 1, 1, false), (2, 'Borehole', 2, 1, false);
+    insert into report (kind, shop_id, reference, account_id) values ('delivery', 1, '1', 1);
+    with reported as (insert into report_line values (1, 1, 1, 4))
+    insert into stock values (1, 1, 4);
+    insert into trip values (1, now(), true, 500, 500, array[2]);
+    insert into trip_line values (1, 1, 1, 'collect', 1, 2, null), (1, 2, 2, 'deliver', 1, 2, null)
+    """,
+]
+
+test "an upgrade starts every rate at 0, and its open trip is finished as before" {
+  test_db.run(main.main, Migrations.steps[..steps_before_rates], inserts: rows_before_rates, () => {
+    for at in 0..2 {
+      expect admin().get("/models/1").int_at("repairs.{at}.per_100_pumps") == 0
+    }
+
+    for number in 1..=2 { expect stop_at(admin(), number).int_at("parts.0.moved") == 2 }
+    expect admin().post("/trips/1/close", "").json_at("forecast")
+      == `{"people_gaining":500,"people_gaining_first_repair":500,"communities_gaining":[2]}`
+  })
+}

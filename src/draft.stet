@@ -4,6 +4,7 @@
 // against the rules themselves.
 import ./api { Line }
 import ./network { Network, Stock }
+import ./targets
 
 // What a placement achieves. A first repair for someone outranks any number of further ones.
 pub data Gain {
@@ -27,6 +28,7 @@ type Area {
 // add to `spare`, so coverage holds while the parts are in the van.
 type Level { nearby: Int, spare: Int }
 
+// `shelf` has only what's above the shop's targets, by part.
 type Shop { areas: List<Size> = [], shelf: Map<Int, Int> = Map() }
 
 pub type Draft {
@@ -42,15 +44,22 @@ pub type Draft {
   pub readonly work: Int = 0,  // Roughly how many steps it has taken.
 }
 
-pub fn Draft.new(district: Network, stock: Stock, load: Map<Int, Size>, max_shops: Int) -> Draft {
+// `wanted` has the shops' targets.
+pub fn Draft.new(
+  district: Network,
+  stock: Stock,
+  load: Map<Int, Size>,
+  max_shops: Int,
+  wanted: Stock = Stock(),
+) -> Draft {
   var draft = Draft {
     repairs: district.repairs.map(repair => repair.parts.sorted_by(line => line.part_id)),
     van: Map.of(load.entry_list(), entry => (entry.key, Int(entry.value))),
     max_shops,
   }
 
-  for (shop, part), quantity in stock {
-    draft.shops.get_or_insert(shop, Shop {}).shelf[part] = quantity
+  for (shop, part), _ in stock {
+    draft.shops.get_or_insert(shop, Shop {}).shelf[part] = targets.excess(wanted, stock, shop, part)
     draft.holders.get_or_insert(part, []).push(shop)
   }
 

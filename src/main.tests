@@ -72,7 +72,7 @@ fn set_up_village(name: Str) -> Customer {
   _ = sell(keeper, shop, "1", parts.map(part => (part, 1)))
   for receipt in ["2", "3"] {
     _ = fit(mechanic, pumps[0], shop, receipt, kit)
-    trip = plan_trip(kit).int_at("id")
+    trip = scene.plan_to_last(90, kit).int_at("id")
     expect keeper.post("/trips/{trip}/stops/1", "\{\"at_most\":{lines(kit)}}").status() == 200
     _ = admin().post("/trips/{trip}/close", "")
   }

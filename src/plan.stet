@@ -5,6 +5,7 @@ import ./draft { Draft }
 import ./idle { keeps_coverage }
 import ./network { Community, Network, Stock, has_a_repair, is_in_reach, on_shelf }
 import ./search
+import ./targets { Days, Shortfall }
 
 pub data Move { shop_id: Int, part_id: Int, quantity: Size }
 
@@ -12,6 +13,7 @@ pub data Forecast is Json, Row {
   people_gaining: Int = 0,
   people_gaining_first_repair: Int = 0,
   communities_gaining: List<Int> = [],
+  still_short: json.AsText<List<Shortfall>>? = none,  // Only for a trip with `days`.
 }
 
 // Both lists are in order of shop and part. A trip makes all of its collections first.
@@ -59,11 +61,25 @@ spec fn are_in_van(load: Map<Int, Size>, collections: [Move], deliveries: [Move]
 }
 
 // `load` is the new stock in the van, by part.
-pub fn plan_trip(district: Network, stock: Stock, load: Map<Int, Size>, max_shops: Int) -> Plan {
+pub fn plan_trip(
+  district: Network,
+  stock: Stock,
+  load: Map<Int, Size>,
+  max_shops: Int,
+  days: Days? = none,
+) -> Plan {
   // The forecast is true of the stock that the plan's own moves lead to.
   claim every after: Stock {
     if leads_to(stock, result.collections, result.deliveries, after) {
       is_true(result.forecast, district, stock, after)
+    }
+  }
+
+  claim if days is some(count) {
+    result.forecast.still_short is some(listed) and every after: Stock {
+      if leads_to(stock, result.collections, result.deliveries, after) {
+        targets.is_shortfall(listed.value, targets.to_last(district, count), after)
+      }
     }
   }
 
@@ -77,7 +93,8 @@ pub fn plan_trip(district: Network, stock: Stock, load: Map<Int, Size>, max_shop
   claim are_in_van(load, result.collections, result.deliveries)
 
   parts = Set.of(district.repairs.flat_map(repair => repair.parts.map(line => line.part_id)))
-  best = search.best_draft(Draft(district, stock, load, max_shops), parts)
+  wanted = targets.for_trip(district, days)
+  best = search.best_draft(Draft(district, stock, load, max_shops, wanted), parts)
 
   var collections = List<Move>(), deliveries = List<Move>()
   for entry in best.changes.entry_list().sorted_by(entry => entry.key) {
@@ -92,7 +109,11 @@ pub fn plan_trip(district: Network, stock: Stock, load: Map<Int, Size>, max_shop
   }
 
   rehearsed = rehearse(district, stock, load, collections, deliveries)
-  expected = forecast(district, stock, rehearsed)
+  var expected = forecast(district, stock, rehearsed)
+  if days is not none {
+    expected.still_short = json.AsText(targets.shortfall(wanted, rehearsed))
+  }
+
   prove every after: Stock {
     if leads_to(stock, collections, deliveries, after) { is_true(expected, district, stock, after) }
   } by {

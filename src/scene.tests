@@ -151,6 +151,10 @@ pub fn plan_trip(load: [(Int, Int)]) -> Reply {
   admin().post("/trips", "\{\"load\":{lines(load)}}")
 }
 
+pub fn plan_to_last(days: Int, load: [(Int, Int)]) -> Reply {
+  admin().post("/trips", "\{\"load\":{lines(load)},\"days\":{days}}")
+}
+
 pub fn stop_at(client: TestClient, number: Int, at_most: [(Int, Int)] = []) -> Reply {
   client.post("/trips/1/stops/{number}", "\{\"at_most\":{lines(at_most)}}")
 }

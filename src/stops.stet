@@ -10,6 +10,7 @@ import ./idle
 import ./network { Stock }
 import ./stock
 import ./survey { Survey }
+import ./targets { Days }
 import ./trips { Stop, Trip, TripLine }
 
 pub fn add_routes(edit router: http.Router<Bearer>) {
@@ -45,7 +46,7 @@ fn make_stop(person: Person, edit tx: Tx, id: Int, number: Int, visit: Visit) ->
   }
 
   moved = match first.action {
-    :collect => collect(edit tx, permit, wanted)
+    :collect => collect(edit tx, permit, wanted, trip.days)
     :deliver => unload(edit tx, permit, wanted, id, all_lines)
   }
 
@@ -77,24 +78,40 @@ spec fn is_left_by(before: Stock, shop: Int, taken: Map<Int, Size>, after: Stock
   }
 }
 
+// The shop still has its target of each part that's taken.
+spec fn keeps_targets(found: Survey, days: Int, shop: Int, taken: Map<Int, Size>) -> Bool {
+  every part, count in taken {
+    count == 0
+      or network.on_shelf(found.stock, shop, part) - count
+        >= targets.target(found.network, days, shop, part)
+  }
+}
+
 // Takes only what's idle now. Since the trip was planned, a sale or a new pump may have made these
-// the parts that someone relies on.
-fn collect(edit tx: Tx, permit: Permit, wanted: Map<Int, Size>) -> Map<Int, Size> {
+// the parts that someone relies on, or that the shop needs for its target.
+fn collect(edit tx: Tx, permit: Permit, wanted: Map<Int, Size>, days: Days?) -> Map<Int, Size> {
   claim if succeeds {
     any survey.around_shop(_, shop) returned found {
-      shop == permit.shop_id and can_give_up(found, shop, result)
+      shop == permit.shop_id
+        and can_give_up(found, shop, result)
+        and if days is some(count) { keeps_targets(found, count, shop, result) }
     }
   }
 
   var around = survey.around_shop(edit tx, permit.shop_id), taken = Map<Int, Size>()
+  kept = targets.for_trip(around.network, days)
   spec start = around
   for part, count in wanted {
     invariant identical(around.network, start.network)
     invariant every done: Int { not (taken.has(done) and _rest.has(done)) }
     invariant is_left_by(start.stock, permit.shop_id, taken, around.stock)
     invariant idle.keeps_coverage(start.network, start.stock, around.stock)
+    invariant every done: Int {
+      (taken.get(done) else 0) <= targets.excess(kept, start.stock, permit.shop_id, done)
+    }
 
-    taken[part] = idle.take_from(edit around.stock, around.network, permit.shop_id, part, count)
+    most = min(count, targets.excess(kept, around.stock, permit.shop_id, part))
+    taken[part] = idle.take_from(edit around.stock, around.network, permit.shop_id, part, most)
     stock.set_on_hand(edit tx, permit, part, network.on_shelf(around.stock, permit.shop_id, part))
   }
 

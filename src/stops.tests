@@ -3,10 +3,10 @@ import random
 import tasks
 import server/scenarios
 import ./model { Model, villages_of }
-import ./samples { bearing }
+import ./samples { afridev, bearing, seal }
 import ./scene {
   add, add_district, add_mechanic, add_shopkeeper, admin, chisi, community, deliver, fit, stop_at,
-  mpale, on_hand, people_with_a_repair, plan_trip, pump, repair, sell, tsoka, with_server,
+  mpale, on_hand, people_with_a_repair, plan_trip, pump, repair, sell, shop_a, tsoka, with_server,
 }
 
 with scenarios, Keys, keys.KeyChecks = scene.fake_keys()
@@ -121,6 +121,55 @@ test "a shop keeps its parts for a community that has just come within reach of 
     _ = add("/pumps", pump(add("/communities", community("Hill", each(0, 9), [(chisi, 90)])), 1))
     _ = admin().put("/travel-limit", `{"minutes":90}`)
     expect stop_at(admin(), 1).int_at("parts.0.moved") == 0
+  })
+}
+
+test "only a trip without days plans to take a shop below its target" {
+  with_server(() => {
+    scene.add_seals_district()
+    _ = deliver(admin(), shop_a, "1", [(seal, 8)])
+    expect scene.plan_to_last(365, []).int_at("stops.size") == 0
+    _ = admin().post("/trips/1/close", "")
+    expect plan_trip([]).json_at("stops.1")
+      == `{"number":2,"shop_id":2,"action":"deliver","parts":[{"part_id":1,"planned":2}]}`
+  })
+}
+
+// Shop A has two seals more than its target of eight, and stop 1 is to collect them.
+fn with_surplus(steps: fn()) {
+  with_server(() => {
+    scene.add_seals_district()
+    _ = deliver(admin(), shop_a, "1", [(seal, 10)])
+    expect scene.plan_to_last(365, []).int_at("stops.0.parts.0.planned") == 2
+    steps()
+  })
+}
+
+test "a collection goes by the stock and the target as they are at the stop" {
+  with_surplus(() => {
+    (reply, left) = match each(0..6) {
+      0 => (sell(admin(), shop_a, "1", [(seal, 1)]), 8)
+      1 => (sell(admin(), shop_a, "1", [(seal, 5)]), 5)
+      2 => (admin().post("/pumps", pump(mpale, afridev)), 10)
+      3 => (admin().post("/models/1/repairs", repair("Valve", [(seal, 1)])), 9)
+      4 => (admin().put("/repairs/1", scene.rated_repair("New seals", [(seal, 2)], 101)), 10)
+      else => (admin().put("/communities/2", community("Chiwe", 500, [(shop_a, 60)])), 10)
+    }
+
+    expect reply.status() < 300 and stop_at(admin(), 1).status() == 200
+    expect on_hand(shop_a, seal) == left
+  })
+}
+
+test "a collection that races a sale takes only what's above the target when its turn comes" {
+  set_time_limit(3m)
+  with_surplus(() => {
+    replies = simulate(only: [], () => tasks.map_index(2, i => {
+      if i == 0 { sell(admin(), shop_a, "1", [(seal, 1)]) } else { stop_at(admin(), 1) }
+    }))
+
+    outcome = (replies[1].int_at("parts.0.moved"), on_hand(shop_a, seal))
+    expect outcome == (1, 8) or outcome == (2, 7)
   })
 }
 

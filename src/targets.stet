@@ -143,6 +143,16 @@ fn add_jobs(edit wanted: Stock, shop: Int, jobs: Int, lines: [Line]) {
   }
 }
 
+// A trip without `days` has no targets.
+pub fn for_trip(district: Network, days: Days?) -> Stock {
+  if days is some(count) { to_last(district, count) } else { Stock() }
+}
+
+// How many of a part a shop has beyond its target.
+pub fn excess(wanted: Stock, stock: Stock, shop: Int, part: Int) -> Size {
+  max(on_shelf(stock, shop, part) - on_shelf(wanted, shop, part), 0)
+}
+
 // This has the form of an `api.Line`, but it can be more than a trip may load.
 pub data Shortfall is Json { part_id: Int, quantity: Size }
 

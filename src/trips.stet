@@ -10,6 +10,7 @@ import ./access { Bearer, Coordinator }
 import ./api { Line, Lines, Paging }
 import ./plan { Forecast, Move, Plan }
 import ./survey
+import ./targets { Days }
 
 pub fn add_routes(edit router: http.Router<Bearer>) {
   router.read("GET /trips", list_trips)
@@ -40,8 +41,8 @@ pub data TripLine is Row {
 // ## Planning
 
 type ShopCount = Int where 1 <= it <= 100_000
-data NewTrip is Json { load: Lines, max_shops: ShopCount = 100_000 }
-data Proposal { load: List<Line>, plan: Plan }
+data NewTrip is Json { load: Lines, max_shops: ShopCount = 100_000, days: Days? }
+data Proposal { load: List<Line>, days: Days?, plan: Plan }
 
 // This can take seconds, so it runs before the transaction. The stock may have changed by the time
 // it's saved, as it may before the van arrives, and so each collection is checked when it's made.
@@ -53,10 +54,11 @@ fn work_out(
 ) -> Proposal {
   claim if succeeds {
     any survey.everywhere(_) returned found {
-      any plan.plan_trip(district, stock, _, _) returned planned {
+      any plan.plan_trip(district, stock, _, _, days) returned planned {
         identical(district, found.network)
           and identical(stock, found.stock)
           and result.plan == planned
+          and result.days == days
       }
     }
   }
@@ -68,8 +70,9 @@ fn work_out(
   })
 
   load = Map.of(new.load, line => (line.part_id, Size(line.quantity)))
-  planned = request.compute(() => plan.plan_trip(found.network, found.stock, load, new.max_shops))
-  Proposal { load: new.load, plan: planned }
+  planned =
+    request.compute(() => plan.plan_trip(found.network, found.stock, load, new.max_shops, new.days))
+  Proposal { load: new.load, days: new.days, plan: planned }
 }
 
 fn check_none_open(edit tx: Tx) {
@@ -94,9 +97,9 @@ fn save(coordinator: Coordinator, edit tx: Tx, proposal: Proposal) -> Created<Tr
   forecast = proposal.plan.forecast
   trip_id = row.required(tx.execute_one<Int>("""
     insert into {access.trips_for(coordinator)}
-      (people_gaining, people_gaining_first_repair, communities_gaining)
+      (people_gaining, people_gaining_first_repair, communities_gaining, still_short, days)
     values ({forecast.people_gaining}, {forecast.people_gaining_first_repair},
-      {forecast.communities_gaining}::bigint[])
+      {forecast.communities_gaining}::bigint[], {forecast.still_short}, {proposal.days})
     returning id
     """))
 
@@ -176,7 +179,13 @@ fn close(coordinator: Coordinator, edit tx: Tx, id: Int) -> TripView {
 
 // ## Showing
 
-pub data Trip is Json, Row { id: Int, planned_at: Moment, is_open: Bool, forecast: Forecast }
+pub data Trip is Json, Row {
+  id: Int,
+  planned_at: Moment,
+  is_open: Bool,
+  days: Days?,
+  forecast: Forecast,
+}
 
 fn list_trips(_: SignedIn<Bearer>, paging: Paging) -> Page<Trip> {
   db.page<Trip>(access.trips(), "id desc", paging.page())
@@ -189,6 +198,7 @@ pub data Stop is Json { number: Int, shop_id: Int, action: Action, parts: List<S
 data TripView is Json {
   id: Int,
   is_open: Bool,
+  days: Days?,
   forecast: Forecast,
   load: List<Line>,
   stops: List<Stop>,
@@ -235,7 +245,15 @@ fn view(edit tx: Tx, id: Int) -> TripView {
     if quantity > 0 { InVan { part_id, quantity } } else { none }
   })
 
-  TripView { id, is_open: trip.is_open, forecast: trip.forecast, load, stops, in_van }
+  TripView {
+    id,
+    is_open: trip.is_open,
+    days: trip.days,
+    forecast: trip.forecast,
+    load,
+    stops,
+    in_van,
+  }
 }
 
 // ## Recognizing what a trip leaves

@@ -32,6 +32,30 @@ test "a trip can be limited to a few shops" {
   })
 }
 
+test "a trip shows its days and what will still be short, but only if it was given days" {
+  with_server(() => {
+    scene.add_seals_district()
+    for days in [0, 366] { expect scene.plan_to_last(days, []).status() == 400 }
+
+    trip = scene.plan_to_last(365, [(seal, 2)])
+    expect trip.int_at("days") == 365
+    expect trip.json_at("forecast.still_short") == scene.lines([(seal, 10)])
+    expect admin().get("/trips/1").body == trip.body
+    listed = admin().get("/trips")
+    expect listed.int_at("items.0.days") == 365
+    expect listed.json_at("items.0.forecast") == trip.json_at("forecast")
+
+    // The needs go by the stock as it stands.
+    expect admin().get("/needs?days=365").json_at("load") == scene.lines([(seal, 12)])
+
+    _ = admin().post("/trips/1/close", "")
+    plain = plan_trip([(seal, 2)])
+    expect plain.status() == 201
+      and not plain.contains("days")
+      and not plain.contains("still_short")
+  })
+}
+
 test "only one trip is open, even if two are planned at once" {
   with_server(() => {
     add_district()
