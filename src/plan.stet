@@ -1,10 +1,9 @@
-// Plans a restocking trip. The search proposes it, and the rules themselves then check it.
+// Plans a restocking trip. restock.stet proposes it, and the rules themselves then check it.
 import json { Json }
 import sql { Row }
-import ./draft { Draft }
 import ./idle { keeps_coverage }
 import ./network { Community, Network, Stock, has_a_repair, is_in_reach, on_shelf }
-import ./search
+import ./restock
 import ./targets { Days, Shortfall }
 
 pub data Move { shop_id: Int, part_id: Int, quantity: Size }
@@ -92,12 +91,11 @@ pub fn plan_trip(
   claim are_idle(district, stock, result.collections)
   claim are_in_van(load, result.collections, result.deliveries)
 
-  parts = Set.of(district.repairs.flat_map(repair => repair.parts.map(line => line.part_id)))
   wanted = targets.for_trip(district, days)
-  best = search.best_draft(Draft(district, stock, load, max_shops, wanted), parts)
+  changes = restock.propose(district, stock, wanted, load, max_shops)
 
   var collections = List<Move>(), deliveries = List<Move>()
-  for entry in best.changes.entry_list().sorted_by(entry => entry.key) {
+  for entry in changes.entry_list().sorted_by(entry => entry.key) {
     (shop_id, part_id) = entry.key
     if entry.value < 0 {
       collections.push(Move { shop_id, part_id, quantity: -entry.value })

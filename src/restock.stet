@@ -1,0 +1,38 @@
+// Proposes a trip's moves, which complete repairs first and then top shops up to their targets.
+// Nothing here is trusted, since plan.stet checks the outcome against the rules themselves.
+import ./draft { Draft }
+import ./network { Network, Stock }
+import ./search
+import ./supply { Changes, Supply }
+
+// `wanted` has the shops' targets, and `load` is by part.
+pub fn propose(
+  district: Network,
+  stock: Stock,
+  wanted: Stock,
+  load: Map<Int, Size>,
+  max_shops: Int,
+) -> Changes {
+  parts = Set.of(district.repairs.flat_map(repair => repair.parts.map(line => line.part_id)))
+  placed = search.best_draft(Draft(district, stock, load, max_shops, wanted), parts).changes
+  supplies = supply.by_part(stock, wanted, load, placed)
+  everywhere = Set.of((stock.keys() + wanted.keys()).map(((shop, _)) => shop))
+  unlimited = top_up(placed, supplies, everywhere)
+  if shops_in(unlimited).size <= max_shops { return unlimited }
+
+  top_up(placed, supplies, shops_in(placed))
+}
+
+fn top_up(take changes: Changes, supplies: Map<Int, Supply>, shops: Set<Int>) -> Changes {
+  for part, available in supplies {
+    for shop, change in available.share_along(shops) {
+      changes.get_or_insert((shop, part), 0) += change
+    }
+  }
+
+  changes
+}
+
+fn shops_in(changes: Changes) -> Set<Int> {
+  Set.of(changes.filter_map(((shop, _), change) => if change != 0 { some(shop) } else { none }))
+}

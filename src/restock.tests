@@ -1,0 +1,70 @@
+import json
+import keys
+import server/scenarios
+import ./api
+import ./model { Trip }
+import ./samples { seal }
+import ./scene {
+  add_seals_district, admin, deliver, on_hand, plan_to_last, shop_a, shop_b, shop_c, stop_at,
+  with_server,
+}
+
+with scenarios, Keys, keys.KeyChecks = scene.fake_keys()
+
+fn seals_held() -> List<Int> { [shop_a, shop_b, shop_c].map(shop => on_hand(shop, seal)) }
+
+// Makes every stop of a trip with 365 days. Returns how many people gain a first repair, and how
+// many parts are still short.
+fn make(planned: scenarios.Reply) -> (Int, Int) {
+  trip = json.decode<Trip>(planned.body)
+  for stop in trip.stops {
+    expect stop_at(admin(), stop.number).int_at("parts.0.moved") == stop.parts[0].planned
+  }
+
+  load = admin().get("/needs?days=365").json_at("load")
+  expect planned.json_at("forecast.still_short") == load
+  expect trip.forecast.people_gaining == trip.forecast.people_gaining_first_repair
+  (trip.forecast.people_gaining, json.decode<List<api.Line>>(load).sum(line => line.quantity))
+}
+
+fn plan_for_shops(max_shops: Int, seals: Int) -> scenarios.Reply {
+  load = scene.lines([(seal, seals)])
+  admin().post("/trips", "\{\"load\":{load},\"days\":365,\"max_shops\":{max_shops}}")
+}
+
+test "a trip tops each shop up in one stop, which needs no note, and keeps the rest" {
+  with_server(() => {
+    add_seals_district()
+    trip = plan_to_last(365, [(seal, 20)])
+    expect trip.int_at("stops.size") == 2
+    expect make(trip) == (800, 0) and seals_held() == [8, 4, 0]
+    expect admin().get("/trips/1").json_at("in_van") == scene.lines([(seal, 8)])
+
+    note = deliver(admin(), shop_a, "1", [(seal, 8)])
+    expect note.status() == 409 and note.text_at("code") == "left_by_trip"
+  })
+}
+
+test "a trip without days tops nobody up" {
+  with_server(() => {
+    add_seals_district()
+    expect scene.plan_trip([(seal, 20)]).int_at("stops.size") == 2
+    for number in 1..=2 { _ = stop_at(admin(), number) }
+    expect seals_held() == [2, 2, 0]
+  })
+}
+
+test "a scarce load completes repairs, and the rest is shared" {
+  with_server(() => {
+    add_seals_district()
+    (load, held, people) = each((7, [5, 2, 0], 800), (9, [6, 3, 0], 800), (2, [0, 2, 0], 500))
+    expect make(plan_to_last(365, [(seal, load)])) == (people, 12 - load) and seals_held() == held
+  })
+}
+
+test "top-ups count toward the limit on shops" {
+  with_server(() => {
+    add_seals_district()
+    expect make(plan_for_shops(1, seals: 20)) == (500, 8) and seals_held() == [0, 4, 0]
+  })
+}
