@@ -3,7 +3,7 @@
 import ./draft { Draft }
 import ./network { Network, Stock }
 import ./search
-import ./supply { Changes, Supply }
+import ./supply { Changes, Supply, shops_in }
 
 // `wanted` has the shops' targets, and `load` is by part.
 pub fn propose(
@@ -15,7 +15,9 @@ pub fn propose(
 ) -> Changes {
   parts = Set.of(district.repairs.flat_map(repair => repair.parts.map(line => line.part_id)))
   placed = search.best_draft(Draft(district, stock, load, max_shops, wanted), parts).changes
-  supplies = supply.by_part(stock, wanted, load, placed)
+  if wanted.is_empty() { return placed }
+
+  supplies = supply.by_part(district, stock, wanted, load, placed)
   everywhere = Set.of((stock.keys() + wanted.keys()).map(((shop, _)) => shop))
   unlimited = top_up(placed, supplies, everywhere)
   if shops_in(unlimited).size <= max_shops { return unlimited }
@@ -31,8 +33,4 @@ fn top_up(take changes: Changes, supplies: Map<Int, Supply>, shops: Set<Int>) ->
   }
 
   changes
-}
-
-fn shops_in(changes: Changes) -> Set<Int> {
-  Set.of(changes.filter_map(((shop, _), change) => if change != 0 { some(shop) } else { none }))
 }

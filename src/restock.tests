@@ -5,8 +5,8 @@ import ./api
 import ./model { Trip }
 import ./samples { seal }
 import ./scene {
-  add_seals_district, admin, deliver, on_hand, plan_to_last, shop_a, shop_b, shop_c, stop_at,
-  with_server,
+  add_seals_district, admin, deliver, move_chiwe, on_hand, plan_to_last, shop_a, shop_b, shop_c,
+  stop_at, with_server,
 }
 
 with scenarios, Keys, keys.KeyChecks = scene.fake_keys()
@@ -66,5 +66,38 @@ test "top-ups count toward the limit on shops" {
   with_server(() => {
     add_seals_district()
     expect make(plan_for_shops(1, seals: 20)) == (500, 8) and seals_held() == [0, 4, 0]
+  })
+}
+
+test "a shop's surplus completes a repair elsewhere, and tops that shop up" {
+  with_server(() => {
+    add_seals_district()
+    _ = deliver(admin(), shop_a, "1", [(seal, 11)])
+    expect make(plan_to_last(365, [])) == (500, 1) and seals_held() == [8, 3, 0]
+  })
+}
+
+test "a top-up is only what's left of a surplus after a sale or a new pump" {
+  with_server(() => {
+    add_seals_district()
+    _ = deliver(admin(), shop_a, "1", [(seal, 11)])
+    _ = plan_to_last(365, [])
+    _ = if each(false, true) {
+      scene.sell(admin(), shop_a, "1", [(seal, 2)])
+    } else {
+      admin().post("/pumps", scene.pump(scene.mpale, samples.afridev))
+    }
+
+    for number in 1..=2 { expect stop_at(admin(), number).int_at("parts.0.moved") == 1 }
+  })
+}
+
+test "a shop with no target keeps the parts that a community relies on" {
+  with_server(() => {
+    add_seals_district()
+    move_chiwe([(shop_b, 20), (shop_c, 40)])
+    _ = deliver(admin(), shop_a, "1", [(seal, 2)])
+    _ = deliver(admin(), shop_c, "1", [(seal, 5)])
+    expect make(plan_to_last(365, [])) == (0, 7) and seals_held() == [3, 2, 2]
   })
 }

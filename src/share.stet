@@ -4,10 +4,12 @@ pub data Gap { shop: Int, held: Int, target: Int } where 0 <= held <= target and
 
 pub fn Gap.short(self) -> Int { @target - @held }
 
+pub fn total_short(gaps: [Gap]) -> Int { gaps.sum(gap => gap.short()) }
+
 // Shares up to `count` as if one at a time, each to the shop that then has the smallest fraction of
 // its target, with ties to the lower id. Returns how many go to each gap.
 pub fn evenly(gaps: [Gap], count: Size) -> List<Int> {
-  if count >= gaps.sum(gap => gap.short()) { return gaps.map(gap => gap.short()) }
+  if count >= total_short(gaps) { return gaps.map(gap => gap.short()) }
 
   // There may be millions, so this searches for the highest level that all can be brought up to.
   levels = gaps.map(gap => gap.target).max() else panic("some shop is short")
