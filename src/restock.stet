@@ -2,6 +2,7 @@
 // Nothing here is trusted, since plan.stet checks the outcome against the rules themselves.
 import ./draft { Draft }
 import ./network { Network, Stock }
+import ./route
 import ./search
 import ./supply { Changes, Supply, shops_in }
 
@@ -22,7 +23,16 @@ pub fn propose(
   unlimited = top_up(placed, supplies, everywhere)
   if shops_in(unlimited).size <= max_shops { return unlimited }
 
-  top_up(placed, supplies, shops_in(placed))
+  // A shop that's chosen may end up with nothing to move, which leaves room for another.
+  takers = route.list_takers(supplies, placed, unlimited)
+  var changes = top_up(placed, supplies, shops_in(placed)), tried = shops_in(placed)
+  loop {
+    visited = shops_in(changes)
+    added = route.more_shops(supplies, takers, visited, tried, max_shops - visited.size)
+    if added.is_empty() { return changes }
+    tried.add_all(added)
+    changes = top_up(placed, supplies, visited.union(added))
+  }
 }
 
 fn top_up(take changes: Changes, supplies: Map<Int, Supply>, shops: Set<Int>) -> Changes {

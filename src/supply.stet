@@ -18,9 +18,9 @@ fn changed(take stock: Stock, changes: Changes) -> Stock {
 pub type Supply {
   pub readonly in_van: Int,
   pub readonly gaps: List<Gap> = [],
-  sources: Map<Int, Int> = Map(),     // What's above each shop's target, in the order to take it.
-  margins: Map<Int, Margin> = Map(),  // By community, for those whose repairs rely on the part.
-  near: Frozen<Map<Int, List<Int>>>,  // The communities that reach each shop.
+  pub readonly sources: Map<Int, Int> = Map(),  // Each shop's excess, in the order to take it.
+  margins: Map<Int, Margin> = Map(),            // By community, for those that rely on the part.
+  near: Frozen<Map<Int, List<Int>>>,            // The communities that reach each shop.
 }
 
 // How many of a part a community can do without.

@@ -1,0 +1,140 @@
+// Chooses the shops for top-ups, when a trip can't visit all that it has a use for.
+import ./supply { Changes, Limits, Supply }
+
+// By part.
+type Counts = Map<Int, Int>
+
+// How many of the parts that are wanted could be had from those on offer.
+fn overlap(wanted: Counts, offered: Counts) -> Int {
+  wanted.map((part, count) => min(count, offered.get(part) else 0)).sum()
+}
+
+// What `counts` has beyond `others`.
+fn beyond(counts: Counts, others: Counts) -> Counts {
+  Map.of_pairs(counts.map((part, count) => (part, max(count - (others.get(part) else 0), 0))))
+}
+
+// A shop that's short. It's due if it would be topped up, were there no limit on shops.
+pub data Taker { shop: Int, short: Counts = Map(), is_due: Bool = false }
+
+// Lists them in the order that settles ties, which is by how much they could be given with no
+// limit.
+pub fn list_takers(supplies: Map<Int, Supply>, placed: Changes, unlimited: Changes) -> List<Taker> {
+  var takers = Map<Int, Taker>(), shared_out = Counts()
+  for part, supply in supplies {
+    for gap in supply.gaps {
+      given = (unlimited.get((gap.shop, part)) else 0) - (placed.get((gap.shop, part)) else 0)
+      shared_out.get_or_insert(part, 0) += given
+      edit taker = takers.get_or_insert(gap.shop, Taker { shop: gap.shop })
+      taker.short[part] = gap.short()
+      if given > 0 { taker.is_due = true }
+    }
+  }
+
+  takers.values()
+    .sorted_by(taker => (not taker.is_due, -overlap(taker.short, shared_out), taker.shop))
+}
+
+// Returns up to `room` shops to add to those that are `visited`, and none of those in `tried`.
+pub fn more_shops(
+  supplies: Map<Int, Supply>,
+  takers: [Taker],
+  visited: Set<Int>,
+  take tried: Set<Int>,
+  room: Int,
+) -> Set<Int> {
+  var route = Route(supplies), added = Set<Int>()
+  for shop in visited { route.add(shop, supplies) }
+  while added.size < room {
+    shop = route.best_addition(supplies, takers, tried, room - added.size) else break
+    route.add(shop, supplies)
+    added.add(shop)
+    tried.add(shop)
+  }
+
+  added
+}
+
+// The totals for the shops that have been chosen so far.
+type Route {
+  available: Counts,  // In the van, or idle at those shops.
+  short: Counts = Map(),
+  limits: Map<Int, Limits>,  // By part.
+}
+
+fn Route.new(supplies: Map<Int, Supply>) -> Route {
+  Route {
+    available: Map.of_pairs(supplies.map((part, supply) => (part, supply.in_van))),
+    limits: Map.of_pairs(supplies.map((part, supply) => (part, supply.safe_limits()))),
+  }
+}
+
+fn Route.add(edit self, shop: Int, supplies: Map<Int, Supply>) {
+  for part, supply in supplies {
+    count = supply.idle_at(shop, @limits[part])
+    if count > 0 { supply.collect(shop, count, edit @limits[part]) }
+    @available[part] += count
+    if supply.gaps.first_where(gap => gap.shop == shop) is some(gap) {
+      @short.get_or_insert(part, 0) += gap.short()
+    }
+  }
+}
+
+fn Route.best_addition(
+  self,
+  supplies: Map<Int, Supply>,
+  takers: [Taker],
+  tried: Set<Int>,
+  room: Int,
+) -> Int? {
+  // Parts that would otherwise be left over come first.
+  left_over = beyond(@available, @short)
+  if best_taker(takers, tried, taker => overlap(taker.short, left_over)) is some(shop) {
+    return shop
+  }
+
+  // Then idle parts, for the shops that have been chosen.
+  (offers, unmet) = (@idle_elsewhere(supplies, tried), beyond(@short, @available))
+  giver = offers.max_by(offer => (overlap(offer.parts, unmet), offer.parts.values().sum()))
+  if giver is some(offer) and overlap(offer.parts, unmet) > 0 { return offer.shop }
+
+  // Then a shop that another could supply, if there's room for both.
+  if room >= 2 {
+    found = best_taker(takers, tried, taker => {
+      offers.map(offer => overlap(offer.parts, taker.short)).max() else 0
+    })
+
+    if found is not none { return found }
+  }
+
+  // The chosen shops could take all that there is, but a scarce part is still to be shared.
+  best_taker(takers, tried, taker => if taker.is_due {
+    overlap(taker.short, @available)
+  } else {
+    0
+  })
+}
+
+// The first of those that could be given the most, if that's anything.
+fn best_taker(takers: [Taker], tried: Set<Int>, could_get: fn(Taker) -> Int) -> Int? {
+  counts = takers.map(taker => if tried.has(taker.shop) { 0 } else { could_get(taker) })
+  at = try counts.find_max_by(count => count)
+  if counts[at] > 0 { takers[at].shop } else { none }
+}
+
+data Offer { shop: Int, parts: Counts = Map() }
+
+fn Route.idle_elsewhere(self, supplies: Map<Int, Supply>, tried: Set<Int>) -> List<Offer> {
+  var offers = Map<Int, Offer>()
+  for part, supply in supplies {
+    for shop, _ in supply.sources {
+      if tried.has(shop) { continue }
+      count = supply.idle_at(shop, @limits[part])
+      if count > 0 {
+        offers.get_or_insert(shop, Offer { shop }).parts[part] = count
+      }
+    }
+  }
+
+  offers.values()
+}
