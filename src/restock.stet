@@ -5,6 +5,7 @@ import ./network { Network, Stock }
 import ./route
 import ./search
 import ./supply { Changes, Supply, shops_in }
+import ./targets
 
 // `wanted` has the shops' targets, and `load` is by part.
 pub fn propose(
@@ -14,8 +15,8 @@ pub fn propose(
   load: Map<Int, Size>,
   max_shops: Int,
 ) -> Changes {
-  parts = Set.of(district.repairs.flat_map(repair => repair.parts.map(line => line.part_id)))
-  placed = search.best_draft(Draft(district, stock, load, max_shops, wanted), parts).changes
+  placed = fill_and_place(district, stock, wanted, load, max_shops)
+    else place_repairs(district, stock, wanted, load, max_shops)
   if wanted.is_empty() { return placed }
 
   supplies = supply.by_part(district, stock, wanted, load, placed)
@@ -33,6 +34,56 @@ pub fn propose(
     tried.add_all(added)
     changes = top_up(placed, supplies, visited.union(added))
   }
+}
+
+fn place_repairs(
+  district: Network,
+  stock: Stock,
+  wanted: Stock,
+  load: Map<Int, Size>,
+  max_shops: Int,
+) -> Changes {
+  parts = Set.of(district.repairs.flat_map(repair => repair.parts.map(line => line.part_id)))
+  search.best_draft(Draft(district, stock, load, max_shops, wanted), parts).changes
+}
+
+// Brings every shop to its target for each part whose whole shortfall is loaded, and completes
+// repairs with the other parts. Returns none if there's no such part, or that takes too many shops.
+//
+// A shop at its target has enough of a part for any repair in its own communities. So the search
+// may place as many of those parts as it likes, and wherever it puts them, they aren't needed.
+fn fill_and_place(
+  district: Network,
+  stock: Stock,
+  wanted: Stock,
+  load: Map<Int, Size>,
+  max_shops: Int,
+) -> Changes? {
+  in_full = Set.of(targets.shortfall(wanted, stock).filter_map(short => {
+    if (load.get(short.part_id) else 0) >= short.quantity { some(short.part_id) } else { none }
+  }))
+
+  var changes = Changes()
+  for (shop, part), target in wanted {
+    short = target - network.on_shelf(stock, shop, part)
+    if short > 0 and in_full.has(part) { changes[(shop, part)] = short }
+  }
+
+  if changes.is_empty() or shops_in(changes).size > max_shops { return none }
+
+  // This is enough for each community to be left its own, for each repair.
+  var plenty = copy load
+  for line in district.repairs.flat_map(repair => repair.parts) {
+    if in_full.has(line.part_id) {
+      plenty[line.part_id] += line.quantity * district.communities.size
+    }
+  }
+
+  for (shop, part), change in place_repairs(district, stock, wanted, plenty, max_shops) {
+    if not in_full.has(part) { changes[(shop, part)] = change }
+  }
+
+  if shops_in(changes).size <= max_shops { changes } else { none }
 }
 
 fn top_up(take changes: Changes, supplies: Map<Int, Supply>, shops: Set<Int>) -> Changes {

@@ -3,7 +3,7 @@ import keys
 import server/scenarios
 import ./api
 import ./model { Trip }
-import ./samples { seal }
+import ./samples { afridev, bearing, load_of, network_of, rod, seal, stock_of, village }
 import ./scene {
   add_seals_district, admin, deliver, move_chiwe, on_hand, plan_to_last, shop_a, shop_b, shop_c,
   stop_at, with_server,
@@ -85,7 +85,7 @@ test "a top-up is only what's left of a surplus after a sale or a new pump" {
     _ = if each(false, true) {
       scene.sell(admin(), shop_a, "1", [(seal, 2)])
     } else {
-      admin().post("/pumps", scene.pump(scene.mpale, samples.afridev))
+      admin().post("/pumps", scene.pump(scene.mpale, afridev))
     }
 
     for number in 1..=2 { expect stop_at(admin(), number).int_at("parts.0.moved") == 1 }
@@ -100,4 +100,52 @@ test "a shop with no target keeps the parts that a community relies on" {
     _ = deliver(admin(), shop_c, "1", [(seal, 5)])
     expect make(plan_to_last(365, [])) == (0, 7) and seals_held() == [3, 2, 2]
   })
+}
+
+fn add_district_around_c() {
+  add_seals_district()
+  scene.move_mpale([(shop_a, 20), (shop_c, 40)])
+  move_chiwe([(shop_b, 20), (shop_c, 40)])
+}
+
+test "the whole shortfall fills every target, though one shop could serve everyone" {
+  with_server(() => {
+    add_district_around_c()
+    trip = if each(false, true) {
+      plan_for_shops(2, seals: 12)
+    } else {
+      plan_to_last(365, [(seal, 12)])
+    }
+
+    expect make(trip) == (800, 0) and seals_held() == [8, 4, 0]
+  })
+}
+
+test "with one kit or one stop, the shop that serves everyone gets it, though it has no target" {
+  with_server(() => {
+    add_district_around_c()
+    trip = if each(false, true) {
+      plan_for_shops(1, seals: 12)
+    } else {
+      plan_to_last(365, [(seal, 2)])
+    }
+
+    expect make(trip) == (800, 12) and seals_held() == [0, 0, 2]
+  })
+}
+
+// Shop 1's seals would make a second repair of the rod at shop 3.
+test "filling a target doesn't tie up an idle part that's someone's first repair" {
+  district = network_of([village(1, 5000, [1, 3]), village(2, 40, [2])])
+  stock = stock_of([(1, bearing, 2), (3, rod, 1)])
+  expect propose(district, stock, targets.to_last(district, 90), load_of([(seal, 4)]), 9)
+    == Map.of_pairs([((1, seal), 2), ((2, seal), 2), ((3, rod), -1), ((2, rod), 1)])
+}
+
+// Shop 1 is to have the seals, and the one rod does most good at shop 2.
+test "repairs come before targets if there isn't room for both" {
+  district = network_of([village(1, 300, [1, 2]), village(2, 200, [2])])
+  stock = stock_of([(2, seal, 2)])
+  (wanted, load) = (targets.to_last(district, 90), load_of([(seal, 2), (rod, 1)]))
+  expect propose(district, stock, wanted, load, 1) == Map.of_pairs([((2, rod), 1)])
 }
