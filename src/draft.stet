@@ -36,6 +36,7 @@ pub type Draft {
   areas: List<Area> = [],
   shops: Map<Int, Shop> = Map(),
   van: Map<Int, Int>,
+  short: Frozen<Map<(Int, Int), Int>>,   // By (shop, part), its target less its stock at the start.
   holders: Map<Int, List<Int>> = Map(),  // By part, the shops that may still have some idle.
   pub readonly max_shops: Int,
   pub readonly visited: Set<Int> = Set(),
@@ -52,9 +53,11 @@ pub fn Draft.new(
   max_shops: Int,
   wanted: Stock = Stock(),
 ) -> Draft {
+  short = wanted.map((shelf, target) => (shelf, target - (stock.get(shelf) else 0)))
   var draft = Draft {
     repairs: district.repairs.map(repair => repair.parts.sorted_by(line => line.part_id)),
     van: Map.of(load.entry_list(), entry => (entry.key, Int(entry.value))),
+    short: Frozen.of(Map.of_pairs(short)),
     max_shops,
   }
 
@@ -143,6 +146,15 @@ fn Draft.idle(self, shop: Int, part: Int) -> Int {
   }
 
   count
+}
+
+// How many of an offer's parts its shop still lacks for its targets.
+pub fn Draft.toward_targets(self, offer: Offer) -> Int {
+  offer.parts.sum(line => {
+    shelf = (offer.shop, line.part_id)
+    short = @short.get(shelf) else return 0
+    min(line.quantity, max(short - (@changes.get(shelf) else 0), 0))
+  })
 }
 
 fn Draft.may_find(self, line: Line) -> Bool {

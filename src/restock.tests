@@ -149,3 +149,12 @@ test "repairs come before targets if there isn't room for both" {
   (wanted, load) = (targets.to_last(district, 90), load_of([(seal, 2), (rod, 1)]))
   expect propose(district, stock, wanted, load, 1) == Map.of_pairs([((2, rod), 1)])
 }
+
+test "of shops that serve the same people, a kit goes to the one with the target" {
+  var home = village(1, 300, [1, 2, 3], pumps: 4)
+  own = each(1, 2, 3)
+  home.minutes_to[own] = 10
+  district = samples.seals_only([home])
+  expect propose(district, Stock(), targets.to_last(district, 365), load_of([(seal, 7)]), 9)
+    == Map.of_pairs([((own, seal), 7)])
+}

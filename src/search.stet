@@ -26,8 +26,10 @@ pub fn best_draft(take start: Draft, parts: Set<Int>) -> Draft {
   }
 }
 
-// `value` is the gain for each share of the trip's means that's used up.
-type Choice { offer: Offer, value: (F64, F64) }
+// The gain for each share of the trip's means that's used up. Ties go to a shop that would have to
+// be topped up anyway.
+type Value = (F64, F64, Int)
+type Choice { offer: Offer, value: Value }
 
 type Search {
   draft: Draft,
@@ -54,10 +56,14 @@ fn Search.review(edit self, shop: Int) {
 }
 
 // A scarce part costs more than a plentiful one, and one more shop to visit has a cost too.
-fn Search.value_of(self, offer: Offer) -> (F64, F64) {
+fn Search.value_of(self, offer: Offer) -> Value {
   var cost = if @draft.visited.has(offer.shop) { 0.0 } else { 1.0 / F64(@draft.max_shops) }
   for line in offer.parts { cost += F64(line.quantity) / F64(@supply[line.part_id]) }
-  (F64(offer.gain.first_repairs) / cost, F64(offer.gain.repairs) / cost)
+  (
+    F64(offer.gain.first_repairs) / cost,
+    F64(offer.gain.repairs) / cost,
+    @draft.toward_targets(offer),
+  )
 }
 
 // Every choice, with the best first.
@@ -84,7 +90,7 @@ fn Search.finished(self) -> Search {
 }
 
 fn Search.pop_best(edit self) -> Choice? {
-  var best: (Int, (F64, F64))? = none
+  var best: (Int, Value)? = none
   for shop, choices in @choices_at {
     choice = choices.last() else continue
     if not @draft.may_visit(shop) { continue }
