@@ -29,9 +29,8 @@ pub fn propose(
   var changes = top_up(placed, supplies, shops_in(placed)), tried = shops_in(placed)
   loop {
     visited = shops_in(changes)
-    added = route.more_shops(supplies, takers, visited, tried, max_shops - visited.size)
+    added = route.more_shops(supplies, takers, visited, edit tried, max_shops - visited.size)
     if added.is_empty() { return changes }
-    tried.add_all(added)
     changes = top_up(placed, supplies, visited.union(added))
   }
 }

@@ -1,9 +1,12 @@
 import json
 import keys
+import random
 import server/scenarios
 import ./api
 import ./model { Trip }
-import ./samples { afridev, bearing, load_of, network_of, rod, seal, stock_of, village }
+import ./network { on_shelf }
+import ./plan
+import ./samples { afridev, bearing, covered, load_of, network_of, rod, seal, stock_of, village }
 import ./scene {
   add_seals_district, admin, deliver, move_chiwe, on_hand, plan_to_last, shop_a, shop_b, shop_c,
   stop_at, with_server,
@@ -157,4 +160,128 @@ test "of shops that serve the same people, a kit goes to the one with the target
   district = samples.seals_only([home])
   expect propose(district, Stock(), targets.to_last(district, 365), load_of([(seal, 7)]), 9)
     == Map.of_pairs([((own, seal), 7)])
+}
+
+// ## Random trips
+
+data Outing {
+  district: Network,
+  before: Stock,
+  wanted: Stock,
+  load: Map<Int, Size>,
+  max_shops: Int,
+  changes: Changes,
+}
+
+const no_limit = 100_000
+
+fn random_outing(seed: Int) -> Outing {
+  var rng = random.new(seed)
+  (sample, odds_and_ends) = samples.random_district(edit rng, shops: 5)
+  var district = copy sample, before = copy odds_and_ends
+  for edit repair in district.repairs { repair.per_100_pumps = 100 * rng.below(4) }
+  before[(1 + rng.below(6), 1 + rng.below(3))] = rng.below(20)
+
+  load = load_of([seal, rod, bearing].map(part => (part, rng.below(3) * rng.below(8))))
+  (days, max_shops) =
+    (1 + rng.below(365), if rng.below(2) == 0 { no_limit } else { 1 + rng.below(4) })
+  planned = plan.plan_trip(district, before, load, max_shops, days)
+  var changes = Changes()
+  for move in planned.collections { changes[(move.shop_id, move.part_id)] = -move.quantity }
+  for move in planned.deliveries { changes[(move.shop_id, move.part_id)] = move.quantity }
+  expect changes.size == planned.collections.size + planned.deliveries.size
+
+  Outing { district, before, wanted: samples.targets_of(district, days), load, max_shops, changes }
+}
+
+fn Outing.stock_after(self, changes: Changes) -> Stock {
+  var stock = copy @before
+  for shelf, change in changes { stock.get_or_insert(shelf, 0) += change }
+  stock
+}
+
+fn Outing.check_coverage(self) {
+  collected = @stock_after(@changes.filter((_, change) => change < 0))
+  expect covered(@district, collected) == covered(@district, @before)
+  expect covered(@district, @stock_after(@changes))
+    .has_all(covered(@district, @stock_after(@placed())))
+}
+
+// The moves before the top-ups are shared.
+fn Outing.placed(self) -> Changes {
+  fill_and_place(@district, @before, @wanted, @load, @max_shops)
+    else place_repairs(@district, @before, @wanted, @load, @max_shops)
+}
+
+fn Outing.check_part(self, part: Int) {
+  (placed, after, visited) = (@stock_after(@placed()), @stock_after(@changes), shops_in(@changes))
+  left_over = @load[part] - @changes.filter((shelf, _) => shelf.1 == part).values().sum()
+  shortfall = Map.of_pairs(samples.load_for(@wanted, @before)).get(part) else 0
+  for shop in 1..=6 {
+    (held, target) = (on_shelf(after, shop, part), on_shelf(@wanted, shop, part))
+    if held < on_shelf(@before, shop, part) { expect held >= target and left_over == 0 }
+    if held > on_shelf(placed, shop, part) { expect held <= target }
+    if held >= target or (visited.size == @max_shops and not visited.has(shop)) { continue }
+
+    // This shop is still short, and the limit on shops isn't why.
+    expect left_over == 0 and (@load[part] < shortfall or @max_shops != no_limit)
+    for other in 1..=6 {
+      last = on_shelf(after, other, part) - 1
+      if last >= on_shelf(placed, other, part) {
+        expect (last * target, other) < (held * @wanted[(other, part)], shop)
+      }
+    }
+  }
+}
+
+test "top-ups keep every repair and limit, and share all that the van has by the rule" {
+  set_time_limit(120s)
+  for seed in 0..5000 {
+    outing = random_outing(seed)
+    expect shops_in(outing.changes).size <= outing.max_shops
+    outing.check_coverage()
+    for part in [seal, rod, bearing] { outing.check_part(part) }
+  }
+}
+
+// Whether the trip passes up a part that's still short, and that no repair before or after it
+// needs.
+fn Outing.leaves_idle(self) -> Bool {
+  (collected, after) =
+    (@stock_after(@changes.filter((_, change) => change < 0)), @stock_after(@changes))
+  short = Map.of_pairs(samples.load_for(@wanted, after))
+  collected.any((shelf, held) => {
+    short.has(shelf.1)
+      and held == after[shelf]
+      and held > (@wanted.get(shelf) else 0)
+      and [collected, after].all(stock => {
+        var less = copy stock
+        less[shelf] -= 1
+        covered(@district, less) == covered(@district, stock)
+      })
+  })
+}
+
+fn Outing.people_served_by(self, changes: Changes) -> Int {
+  served = model.villages_of(covered(@district, @stock_after(changes)))
+  @district.communities.sum(community => if served.has(community.id) {
+    community.people
+  } else {
+    0
+  })
+}
+
+// The search isn't exact, so this holds it to fixed districts.
+test "a trip uses every idle part that's short, and serves as many as it would with no top-ups" {
+  set_time_limit(120s)
+  var wasteful = List<Int>(), worse = List<Int>()
+  for seed in 0..5000 {
+    outing = random_outing(seed)
+    if outing.max_shops == no_limit and outing.leaves_idle() { wasteful.push(seed) }
+    Outing { district, before, wanted, load, max_shops, changes } = outing
+    plain = place_repairs(district, before, wanted, load, max_shops)
+    if outing.people_served_by(changes) < outing.people_served_by(plain) { worse.push(seed) }
+  }
+
+  expect (wasteful, worse) == ([], [])
 }

@@ -35,12 +35,13 @@ pub fn list_takers(supplies: Map<Int, Supply>, placed: Changes, unlimited: Chang
     .sorted_by(taker => (not taker.is_due, -overlap(taker.short, shared_out), taker.shop))
 }
 
-// Returns up to `room` shops to add to those that are `visited`, and none of those in `tried`.
+// Returns up to `room` shops to add to those that are `visited`. It passes over any that were
+// `tried` before, and adds these to them.
 pub fn more_shops(
   supplies: Map<Int, Supply>,
   takers: [Taker],
   visited: Set<Int>,
-  take tried: Set<Int>,
+  edit tried: Set<Int>,
   room: Int,
 ) -> Set<Int> {
   var route = Route(supplies), added = Set<Int>()

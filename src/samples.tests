@@ -100,3 +100,36 @@ pub fn covered(district: Network, stock: Stock) -> Set<(Int, Int)> {
 
   found
 }
+
+// A plain model of targets.
+pub fn targets_of(district: Network, days: Int) -> Stock {
+  var wanted = Stock()
+  for repair in district.repairs {
+    var pumps_at = Map<Int, Int>()
+    for community in district.communities {
+      (minutes, shop) = community.minutes_to.map((id, time) => (time, id)).min() else continue
+      pumps = community.models.get(repair.model_id) else continue
+      if minutes <= district.travel_limit { pumps_at.get_or_insert(shop, 0) += pumps }
+    }
+
+    for shop, pumps in pumps_at {
+      var jobs = 1
+      while jobs * 36_500 < pumps * repair.per_100_pumps * days { jobs += 1 }
+      for line in repair.parts {
+        wanted.get_or_insert((shop, line.part_id), 0) += jobs * line.quantity
+      }
+    }
+  }
+
+  wanted
+}
+
+// Each (part, quantity) that would bring every shop to its targets.
+pub fn load_for(wanted: Stock, stock: Stock) -> List<(Int, Int)> {
+  totals = [seal, rod, bearing].map(part => {
+    shelves = wanted.keys().filter(shelf => shelf.1 == part)
+    (part, shelves.sum(shelf => max(wanted[shelf] - (stock.get(shelf) else 0), 0)))
+  })
+
+  totals.filter(total => total.1 > 0)
+}
