@@ -2,6 +2,7 @@
 // expects the reply that NOTES.md calls for.
 import json { Json }
 import random { Rng }
+import ./needs { Needs }
 import ./network { Community, Network, Repair, Stock }
 import ./places { Minutes }
 import ./plan { Forecast }
@@ -79,8 +80,7 @@ fn Model.counts(self) -> Map<(Int, Int), Int> {
 
 fn Model.is_overdrawn(self) -> Bool { @counts().any((_, count) => count < 0) }
 
-// Each (community, repair) that's covered.
-pub fn Model.covered(self) -> Set<(Int, Int)> {
+fn Model.network(self) -> Network {
   communities = @villages.map((id, village) => Community {
     id,
     people: village.people,
@@ -88,12 +88,15 @@ pub fn Model.covered(self) -> Set<(Int, Int)> {
     minutes_to: Map.of(village.minutes_to, ((shop, minutes)) => (shop, Minutes(minutes))),
   })
 
-  stock: Stock = Map.of(@counts().entry_list(), entry => (entry.key, Size(entry.value)))
-  samples.covered(
-    Network { travel_limit: @travel_limit, repairs: @repairs.values(), communities },
-    stock,
-  )
+  Network { travel_limit: @travel_limit, repairs: @repairs.values(), communities }
 }
+
+fn Model.stock(self) -> Stock {
+  Map.of(@counts().entry_list(), entry => (entry.key, Size(entry.value)))
+}
+
+// Each (community, repair) that's covered.
+pub fn Model.covered(self) -> Set<(Int, Int)> { samples.covered(@network(), @stock()) }
 
 fn Model.models_at(self, village: Int) -> Map<Int, Size> {
   in_use = @pumps.values().filter(pump => pump.village == village and not pump.is_retired)
@@ -143,6 +146,26 @@ pub fn Model.check_coverage(self) {
     == with_none.sorted_by(id => -@villages[id].people)
 }
 
+pub fn Model.check_needs(self, days: Int) {
+  (wanted, stock) = (samples.targets_of(@network(), days), @stock())
+  reply = admin().get("/needs?days={days}")
+  shown = json.decode<Needs>(reply.body).shops.flat_map(shop => shop.parts.map(part => {
+    ((shop.shop_id, part.part_id), Int(part.target), Int(part.in_stock), Int(part.short))
+  }))
+
+  expect shown == wanted.keys().sorted().map(shelf => {
+    (target, held) = (Int(wanted[shelf]), Int(stock.get(shelf) else 0))
+    (shelf, target, held, max(target - held, 0))
+  })
+
+  expect reply.json_at("load") == scene.lines(samples.load_for(wanted, stock))
+  cut_off = @villages.filter((id, village) => {
+    not @models_at(id).is_empty() and village.minutes_to.all(way => way.1 > @travel_limit)
+  })
+
+  expect reply.int_at("people_with_no_shop") == @people_in(cut_off.keys())
+}
+
 // ## Changes
 
 // Changes something that coverage depends on. A change to stock or a parts list involves `part`.
@@ -181,6 +204,12 @@ pub fn Model.send_note_like(edit self, stop: Stop) {
 
   shop = if @one_in(6) { @pick(shops) } else { stop.shop_id }
   @report(Report { kind: :delivery, shop, number: @new_number(), parts }, is_separate: @one_in(6))
+}
+
+// Gives a shop enough that some of it is likely to be above its targets.
+pub fn Model.overstock(edit self) {
+  parts = Map.of(all_parts, part => (part, 1 + @rng.below(20)))
+  @report(Report { kind: :delivery, shop: @pick(shops), number: @new_number(), parts })
 }
 
 // Empties a shop, so that the next trip has a reason to go back.
@@ -254,10 +283,13 @@ fn Model.parts_list_with(edit self, part: Int) -> List<(Int, Int)> {
 
 fn Model.any_model(edit self) -> Int { @pick([afridev, afridev, afridev, malda]) }
 
+const rates = [0, 50, 100, 200]
+
 fn Model.add_repair(edit self) {
   (model_id, parts) = (@any_model(), @parts_list_with(@pick(all_parts)))
-  id = add("/models/{model_id}/repairs", scene.repair("Repair {@new_number()}", parts))
-  @repairs[id] = Repair { id, model_id, parts: samples.parts(parts) }
+  rate = @pick(rates)
+  id = add("/models/{model_id}/repairs", scene.rated_repair("Repair {@new_number()}", parts, rate))
+  @repairs[id] = Repair { id, model_id, parts: samples.parts(parts), per_100_pumps: rate }
 }
 
 fn Model.replace_repair(edit self, part: Int) {
@@ -306,13 +338,14 @@ fn Model.replace_pump(edit self) {
 
 // ## Trips
 
-pub data Trip is Json { id: Int, forecast: Forecast, stops: List<Stop> }
+pub data Trip is Json { id: Int, days: Int?, forecast: Forecast, stops: List<Stop> }
 
 // The load is small, so that most trips have to collect.
-pub fn Model.plan_trip(edit self) -> Trip {
+pub fn Model.plan_trip(edit self, days: Int? = none) -> Trip {
   @van = Map.of(all_parts, part => (part, @pick([0, 0, 0, 1, 3])))
   load = all_parts.filter(part => @van[part] > 0).map(part => (part, @van[part]))
-  trip = json.decode<Trip>(scene.plan_trip(load).body)
+  reply = if days is some(count) { scene.plan_to_last(count, load) } else { scene.plan_trip(load) }
+  trip = json.decode<Trip>(reply.body)
   for stop in trip.stops.filter(stop => stop.action == :deliver) {
     parts = Map.of(stop.parts, line => (line.part_id, Int(line.planned)))
     @coming_drops[stop.shop_id] = Drop { trip: trip.id, stop: stop.number, parts }
@@ -333,7 +366,7 @@ pub fn Model.make_stop(edit self, trip: Trip, stop: Stop, at_most: [(Int, Int)] 
   for edit line in expected.parts {
     most = min(line.planned, Map.of_pairs(at_most).get(line.part_id) else line.planned)
     var moved = 0
-    while moved < most and @move_one(stop, line.part_id) { moved += 1 }
+    while moved < most and @move_one(stop, line.part_id, trip.days) { moved += 1 }
     line.moved = moved
     if moved > 0 { parts[line.part_id] = moved }
   }
@@ -351,8 +384,14 @@ pub fn Model.make_stop(edit self, trip: Trip, stop: Stop, at_most: [(Int, Int)] 
   made
 }
 
-// Returns false if there's none to move, or if a pump would lose a repair by it.
-fn Model.move_one(edit self, stop: Stop, part: Int) -> Bool {
+// Returns false if there's none to move, if a pump would lose a repair by it, or if the shop needs
+// it for its target.
+fn Model.move_one(edit self, stop: Stop, part: Int, days: Int?) -> Bool {
+  if stop.action == :collect and days is some(count) {
+    target = network.on_shelf(samples.targets_of(@network(), count), stop.shop_id, part)
+    if network.on_shelf(@stock(), stop.shop_id, part) <= target { return false }
+  }
+
   to_shop = if stop.action == :deliver { 1 } else { -1 }
   var tried = copy self
   tried.left_by_trips.get_or_insert((stop.shop_id, part), 0) += to_shop

@@ -264,6 +264,21 @@ test "a forecast comes true in whatever order the stops are made" (seed: u32) {
   })
 }
 
+test "what's still short comes true in whatever order the stops are made" (seed: u32) {
+  set_time_limit(5m)
+  with_server(() => {
+    var district = Model.set_up(seed), rng = random.new(seed)
+    district.overstock()
+    (had, days) = (people_with_a_repair(), 1 + rng.below(365))
+    var trip = district.plan_trip(days)
+    rng.shuffle(edit trip.stops)
+    drive(trip.stops)
+    expect people_with_a_repair() == had + trip.forecast.people_gaining_first_repair
+    expect admin().get("/needs?days={days}").json_at("load")
+      == admin().get("/trips/1").json_at("forecast.still_short")
+  })
+}
+
 test "a closed trip makes no more stops, and says what it brought back" {
   with_trip(() => {
     _ = stop_at(admin(), 1)
@@ -367,6 +382,23 @@ test "whatever changes on the way, a stop takes all that's still idle and no mor
     }
 
     district.check_stock()
+  })
+}
+
+test "whatever changes on the way, a trip with days takes just what's idle and above the target" (
+  seed: u32,
+) {
+  set_time_limit(5m)
+  with_server(() => {
+    var district = Model.set_up(seed), rng = random.new(seed)
+    district.overstock()
+    days = 1 + rng.below(365)
+    trip = district.plan_trip(days)
+    for stop in trip.stops {
+      for _ in 0..3 { district.change(stop.parts[0].part_id) }
+      _ = district.make_stop(trip, stop)
+      district.check_needs(days)
+    }
   })
 }
 
