@@ -34,6 +34,8 @@ type Names = Map<Int, Text>
 fn by_id(rows: [Named]) -> Names { Map.of(rows, row => (row.id, row.name)) }
 
 fn describe(found: Survey, days: Days, shop_names: Names, part_names: Names) -> Needs {
+  claim targets.is_shortfall(result.load, targets.to_last(found.network, days), found.stock)
+
   wanted = targets.to_last(found.network, days)
   var parts_at = Map<Int, List<PartNeed>>()
   for (shop, part_id) in wanted.keys().sorted() {

@@ -109,7 +109,16 @@ pub fn plan_trip(
   rehearsed = rehearse(district, stock, load, collections, deliveries)
   var expected = forecast(district, stock, rehearsed)
   if days is not none {
-    expected.still_short = json.AsText(targets.shortfall(wanted, rehearsed))
+    short = targets.shortfall(wanted, rehearsed)
+    prove every after: Stock {
+      if leads_to(stock, collections, deliveries, after) {
+        targets.is_shortfall(short, wanted, after)
+      }
+    } by {
+      targets.same_shelves_same_shortfall(short, wanted, rehearsed, after)
+    }
+
+    expected.still_short = json.AsText(short)
   }
 
   prove every after: Stock {

@@ -74,6 +74,11 @@ fn expected_jobs(pumps: Size, rate: Rate, days: Days) -> Int {
 }
 
 spec fn needed_for(jobs: Int, lines: [Line], part: Int) -> Int {
+  claim if jobs >= 0 { result >= 0 }
+  claim every line in lines {
+    if jobs > 0 and line.part_id == part { result >= line.quantity }
+  }
+
   lines.sum(line => if line.part_id == part { jobs * line.quantity } else { 0 })
 }
 
@@ -143,6 +148,25 @@ fn add_jobs(edit wanted: Stock, shop: Int, jobs: Int, lines: [Line]) {
   }
 }
 
+// However low the rates or few the days, a shop at its targets has any repair for its own
+// communities.
+pub proof fn target_is_enough(
+  district: Network,
+  days: Days,
+  shop: Int,
+  community: Community,
+  repair: Repair,
+) {
+  require (any each in district.communities { identical(each, community) })
+    and district.repairs.has(repair)
+  require is_own_shop(district.travel_limit, community, shop)
+  require (community.models.get(repair.model_id) else 0) > 0
+  claim every line in repair.parts { target(district, days, shop, line.part_id) >= line.quantity }
+
+  spec pumps = pumps_served(district.travel_limit, district.communities, shop, repair.model_id)
+  prove pumps > 0
+}
+
 // A trip without `days` has no targets.
 pub fn for_trip(district: Network, days: Days?) -> Stock {
   if days is some(count) { to_last(district, count) } else { Stock() }
@@ -197,4 +221,21 @@ fn add_up_shortages(wanted: Stock, stock: Stock) -> Map<Int, Size> {
   }
 
   totals
+}
+
+pub proof fn same_shelves_same_shortfall(
+  listed: [Shortfall],
+  wanted: Stock,
+  one: Stock,
+  other: Stock,
+) {
+  require network.has_at_least(one, other) and network.has_at_least(other, one)
+  require is_shortfall(listed, wanted, one)
+  claim is_shortfall(listed, wanted, other)
+
+  prove every key: (Int, Int) { (one.get(key) else 0) == (other.get(key) else 0) } by {
+    prove on_shelf(one, key.0, key.1) == on_shelf(other, key.0, key.1)
+  }
+
+  prove every part: Int { lacking(wanted, one, part) == lacking(wanted, other, part) }
 }
