@@ -15,6 +15,14 @@ pub spec fn keeps_coverage(network: Network, before: Stock, after: Stock) -> Boo
   }
 }
 
+pub fn costs_no_repair(network: Network, before: Stock, after: Stock) -> Bool {
+  claim result == keeps_coverage(network, before, after)
+
+  network.communities.all(community => network.repairs.all(repair => {
+    not network.covers(community, before, repair) or network.covers(community, after, repair)
+  }))
+}
+
 // A delivery never costs a pump a repair.
 pub proof fn more_stock_keeps_coverage(network: Network, less: Stock, more: Stock) {
   require has_at_least(more, less)

@@ -145,14 +145,19 @@ fn rehearse(
   var after = copy stock, van = copy load
   for at, move in collections {
     invariant leads_to(stock, collections[..at], [], after)
-    invariant keeps_coverage(district, stock, after)
     invariant every part: Int {
       (van.get(part) else 0) == (load.get(part) else 0) + moved_in_all(collections[..at], part)
     }
 
-    taken = idle.take_from(edit after, district, move.shop_id, move.part_id, move.quantity)
-    if taken < move.quantity { panic("a plan collects only idle parts") }
-    van.get_or_insert(move.part_id, 0) += taken
+    edit on_hand = after.get_or_insert((move.shop_id, move.part_id), 0)
+    if on_hand < move.quantity { panic("a plan collects only what's on the shelf") }
+    on_hand -= move.quantity
+    van.get_or_insert(move.part_id, 0) += move.quantity
+  }
+
+  // Top-ups can collect from thousands of shelves, so they're all checked together.
+  if not collections.is_empty() and not idle.costs_no_repair(district, stock, after) {
+    panic("a plan collects only idle parts")
   }
 
   prove every partway: Stock {
