@@ -1,5 +1,5 @@
 #!/bin/sh
-# Runs test/district.py at the size of a country, which takes about a minute. It needs the built
+# Runs test/district.py at the size of a country, which takes about two minutes. It needs the built
 # program in PROGRAM, a free port in PORT and an empty database in DATABASE_URL.
 set -e
 SHOPS=400 COMMUNITIES=20000 exec "$(dirname "$0")/../test/district.py"

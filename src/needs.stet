@@ -9,7 +9,10 @@ import ./network
 import ./survey { Survey }
 import ./targets { Days, Shortfall }
 
-pub fn add_routes(edit router: http.Router<Bearer>) { router.read("GET /needs", show_needs) }
+pub fn add_routes(edit router: http.Router<Bearer>) {
+  // Reading a country's travel times can take more than the usual limit.
+  router.with(http.Options { cpu: 10s }, slow => { slow.read("GET /needs", show_needs) })
+}
 
 data Period is http.Query { days: Days }
 

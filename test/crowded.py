@@ -42,3 +42,10 @@ with running_server():
     serve_outpost(parts, "Long lists", communities=1000, shops=12, repairs=10, list_size=100)
     serve_outpost(parts, "Many repairs", communities=1000, shops=4, repairs=600, list_size=20)
     serve_outpost(parts, "Many shops", communities=1500, shops=100, repairs=1, list_size=100)
+
+    # Each town's first shop has all of its targets, so the others' parts are to top that one up.
+    trip = timed("Top-ups: plan", lambda: call("POST", "/trips", {"load": [], "days": 365}))
+    last = [stop for stop in trip["stops"] if stop["action"] == "collect"][-1]
+    path = f"/trips/{trip['id']}/stops/{last['number']}"
+    made = timed("Top-ups: collect", lambda: call("POST", path, {}))
+    assert all(part["moved"] == part["planned"] for part in made["parts"])

@@ -1,17 +1,19 @@
 #!/usr/bin/env python3
-"""Runs the built program on a made-up district, from empty shelves through two restocking trips.
+"""Runs the built program on a made-up district, from empty shelves until every shop has its targets.
 
-Coverage is worked out again here, from the shops' stock, and compared with what the server says.
+Coverage and needs are worked out again here, from the shops' stock, and compared with the server's.
 SHOPS and COMMUNITIES set the size.
 """
 import math
 import os
 import random
+from collections import Counter
 
 from client import add, at_once, call, lines, running_server, timed
 
 SHOPS = int(os.environ.get("SHOPS", 40))
 COMMUNITIES = int(os.environ.get("COMMUNITIES", 1000))
+RATES = range(0, 100, 10)  # For each model's ten repairs.
 rng = random.Random(1)
 
 
@@ -23,7 +25,8 @@ class District:
             model = add("/models", name=f"Model {n}")
             self.repairs[model] = [self.some_parts(rng.randint(1, 4), 4) for _ in range(10)]
             for number, parts in enumerate(self.repairs[model]):
-                add(f"/models/{model}/repairs", name=f"Repair {number}", parts=lines(parts))
+                repair = {"parts": lines(parts), "per_100_pumps": RATES[number]}
+                add(f"/models/{model}/repairs", name=f"Repair {number}", **repair)
 
         # Distances are in minutes. A community has about two shops within the hour.
         side = 75 * math.sqrt(SHOPS)
@@ -66,6 +69,19 @@ class District:
             })
         return found
 
+    def shortfall(self, days):
+        pumps, targets, short = Counter(), Counter(), Counter()
+        for community in self.communities:
+            near = [(m, shop) for shop, m in community["minutes"].items() if m <= 60]
+            pumps.update((min(near)[1], model) for model in community["models"] if near)
+        for (shop, model), count in pumps.items():
+            for rate, parts in zip(RATES, self.repairs[model]):
+                jobs = max(math.ceil(count * rate * days / 36_500), 1)
+                targets.update({(shop, part): jobs * n for part, n in parts.items()})
+        for (_, part), count in (targets - Counter(self.stock())).items():
+            short[part] += count
+        return lines(dict(sorted(short.items())))
+
     def people(self, flags):
         return sum(each["people"] for each, flag in zip(self.communities, flags) if flag)
 
@@ -100,17 +116,32 @@ def make_trip(district, **request):
 
     forecast = trip["forecast"]
     gaining = district.people(has > had for had, has in zip(before, after))
-    assert forecast["people_gaining"] == gaining > 0
+    assert forecast["people_gaining"] == gaining
     first = district.people(after) - district.people(before)
     assert forecast["people_gaining_first_repair"] == first
     overview = timed("coverage", lambda: call("GET", "/coverage"))
     assert overview["people_with_a_repair"] == district.people(after)
+    if "days" in request:
+        assert forecast["still_short"] == district.shortfall(request["days"])
     print(f"{gaining} of {overview['people']} people gained, {first} of them a first repair")
     call("POST", f"/trips/{trip['id']}/close")
+    return trip
 
 
 with running_server():
     district = timed("set up", District)
     timed("trade", lambda: trade(district))
-    make_trip(district, load=lines({part: 10 for part in district.parts}), max_shops=12)
-    make_trip(district, load=lines({part: 1_000_000 for part in district.parts}))
+    each_part = lambda count: lines({part: count for part in district.parts})
+    assert make_trip(district, load=each_part(10), max_shops=12)["forecast"]["people_gaining"] > 0
+    assert make_trip(district, load=each_part(1_000_000))["forecast"]["people_gaining"] > 0
+
+    # Some shops are overstocked, so that top-ups have idle parts to move.
+    for shop in list(district.shops)[::4]:
+        add(f"/shops/{shop}/deliveries", note="2", parts=lines(district.some_parts(20, 200)))
+    limited = make_trip(district, load=each_part(10), days=90, max_shops=SHOPS // 2)
+    assert len({stop["shop_id"] for stop in limited["stops"]}) == SHOPS // 2
+    assert make_trip(district, load=each_part(10), days=90)["stops"]
+
+    load = timed("needs", lambda: call("GET", "/needs?days=365"))["load"]
+    assert load == district.shortfall(365) != []
+    assert make_trip(district, load=load, days=365)["forecast"]["still_short"] == []
