@@ -79,7 +79,12 @@ None.
 - `load` and `still_short` are true totals, even past a list's limits. A trip refuses such a load, so
   it has to be split over several.
 - Without `max_shops`, loading a part's whole shortfall brings every shop to its target for that part.
+  So it does with `max_shops`, if the repairs leave room. With any less, repairs go where they serve the
+  most people, which may be a shop with no target, so `still_short` can be more than was left out.
 - A scarce part's top-ups go as if one at a time, each to the shop that then has the smallest fraction
   of its target, with ties to the lower id.
-- When `max_shops` forces a choice, top-ups go to shops already on the trip, and then to those that
-  could be given the most parts.
+- When `max_shops` forces a choice, shops already on the trip come first. Next is the shop that could
+  be given the most of what those can't use, then one with idle parts that they lack, then a pair to
+  move idle parts between. Any room that's left goes to shops that are due a share of a scarce part.
+- A top-up takes idle parts that a promised repair relies on only as far as other top-ups replace them,
+  and never from a shop that's being left the same part. So it can pass up a few idle parts.

@@ -2,7 +2,8 @@
 
 An HTTP service on Postgres that tracks hand pump parts in village shops. It finds the communities
 with no complete repair nearby, plans the next restocking trip, including moving idle parts between
-shops, and says how many people gain. NOTES.md has the rules.
+shops, and says how many people gain. It also says what to load so that each shop's stock lasts until
+the next trip. NOTES.md has the rules.
 
 ## Running it
 Postgres 14 or later has to be installed. This builds the program, and serves it at
@@ -18,7 +19,7 @@ the first coordinator, and is ended only by changing it. In a shell with the sam
     api() { curl -s -w '\n' -H "Authorization: Bearer $ADMIN_TOKEN" "127.0.0.1:8080$1" ${2:+--json "$2"}; }
     api /parts '{"name": "U-seal"}'
     api /models '{"name": "Afridev"}'
-    api /models/1/repairs '{"name": "New seals", "parts": [{"part_id": 1, "quantity": 2}]}'
+    api /models/1/repairs '{"name": "New seals", "per_100_pumps": 500, "parts": [{"part_id": 1, "quantity": 2}]}'
     api /shops '{"name": "Mpale Grocery"}'
     api /communities '{"name": "Mpale", "people": 300, "travel_times": [{"shop_id": 1, "minutes": 25}]}'
     api /pumps '{"name": "School borehole", "community_id": 1, "model_id": 1}'
@@ -29,6 +30,22 @@ the first coordinator, and is ended only by changing it. In a shell with the sam
     api /shops/1/sales '{"receipt": "R-17", "parts": [{"part_id": 1, "quantity": 1}]}'
     api /pumps/1/fittings '{"shop_id": 1, "receipt": "r17", "fitted_on": "2027-01-08", "parts": [{"part_id": 1, "quantity": 1}]}'
     api /shops/1/stock                                       # one seal is left
+
+To stock each shop until the next trip, ask what to load, and plan with that load and the same `days`:
+
+    api '/needs?days=90'    # the target is 4 seals, so "load" is [{"part_id":1,"quantity":3}]
+    api /trips '{"days": 90, "load": [{"part_id": 1, "quantity": 3}]}'  # "still_short" is []
+    api /trips/2/stops/1 '{}'                                           # three seals are delivered
+    api /trips/2/close '{}'
+
+A community's own shop is its nearest within the travel limit. For each repair that its own
+communities' pumps can need, a shop expects pumps × `per_100_pumps` × `days` ÷ 36,500 jobs, rounded up
+and at least one. Its target for a part is what all those jobs need. Targets are averages from the
+rates, so a shop can still run out. Asking for more `days` than there are between trips gives a margin.
+
+A trip with `days` completes repairs first, and then tops shops up from the rest of its load and from
+idle parts. It never takes a shop below its target. Earlier builds know nothing of targets, so don't
+let one serve while such a trip is open.
 
 Earlier builds took "M.G. 7" and "MG7" for two receipts. A migration joins them, and gives back any
 part that left twice. If the same report stands under both spellings, startup stops at the step
@@ -48,7 +65,7 @@ takes `limit`, and `after` with the last page's `next`.
 | `POST /accounts` | `name`, `role` (`coordinator`, `shopkeeper` or `mechanic`), and a shopkeeper's `shop_id` | |
 | `GET /accounts`; `POST`, `DELETE /accounts/:id/token` | Lists accounts; issues or ends a token | |
 | `POST /parts`, `/models`, `/shops` | `name` | |
-| `POST /models/:id/repairs`; `PUT`, `DELETE /repairs/:id` | `name`, `parts` | |
+| `POST /models/:id/repairs`; `PUT`, `DELETE /repairs/:id` | `name`, `parts`, optional `per_100_pumps` (jobs a year, 0 to 10,000) | |
 | `POST /communities`, `PUT /communities/:id` | `name`, `people`, `travel_times` of `{shop_id, minutes}` | |
 | `POST /pumps`, `PUT /pumps/:id` | `name`, `community_id`, `model_id`, optional `is_retired` | |
 | `PUT /travel-limit` | `minutes` | |
@@ -62,7 +79,8 @@ takes `limit`, and `after` with the last page's `next`.
 | `GET /shops/:id/stock` | What's on the shelves | Everyone |
 | `GET /coverage` | People covered, and the communities with no repair | Everyone |
 | `GET /communities/:id/coverage` | Each pump's repairs, where the parts are and what's missing | Everyone |
-| `POST /trips` | `load`, optional `max_shops`. Replies with the stops and who gains | |
+| `GET /needs?days=90` | Each shop's targets, stock and shortfall, the `load` to make that up, and `people_with_no_shop` | Everyone |
+| `POST /trips` | `load`, optional `max_shops` and `days` (1 to 365). Replies with the stops, who gains and, with `days`, what's `still_short` | |
 | `GET /trips`, `/trips/:id` | The forecast, the stops and what's in the van | Everyone |
 | `POST /trips/:id/stops/:number` | Optional `at_most`. Replies with how many to take or leave | That shop's keeper |
 | `POST /trips/:id/close` | Ends or abandons a trip | |
@@ -83,6 +101,9 @@ earlier stop, and it adds the parts again until it's withdrawn.
 | What a stop collects leaves every covered repair covered, by what it has just read about that shop's communities. The count of a part stops short of what's asked for only if the shelf is empty or a covered repair needs the rest. | Finding those communities, and that the stop asks for all that was planned, are only tested. |
 | If the collections still to be made are idle, the check on an early delivery objects exactly when they would stop being so. | Working out the stock after that delivery and those collections, and refusing the stop, are only tested. |
 | A forecast's two totals and its list are exactly those who gain when the plan's moves are made, and no community is counted twice. Those same moves are sent to the database as the trip's stops. | It's about the stock that was read for the plan. That a plan helps anyone, and saving its forecast, are only tested. |
+| Targets are exactly as described above, and a shop's targets hold enough for any one repair in its own communities. The `load` in `/needs` is exactly what the shops lack of them, in order and without zeros. | Reading the pumps and rates, and the rest of what `/needs` shows, are only tested. |
+| A collection that's given `days` takes no part below the shop's target, by what it has just read. | That the stop passes it the trip's `days`, and finding the shop's communities, are only tested. |
+| `still_short` is exactly what the shops lack of their targets when the plan's moves are made. | Saving it, and that the stops can make those moves in full, are only tested. |
 | Under a receipt with a sale, a part's stock has fallen by exactly what was sold, after any order of reports and withdrawals, and no fitting is refused for lack of stock. With no sale, it has fallen by what was fitted. A change is refused exactly when a count would go below zero, and withdrawing a report undoes it. | It's about one part. Finding a receipt's sale and all of its parts, adding up its stored reports, noticing repeats, and that a refusal leaves the other parts alone, are only tested. |
 | A receipt's number ignores case, leading zeros, which separator is used, and any separator that isn't between two digits. It keeps every letter and every digit from 1 to 9, in order. | That 10 and 100 are different receipts, as are 1-23 and 12-3, is only tested. |
 | Leave to change a shop's stock goes only to a coordinator, its shopkeeper, or a mechanic who reports or withdraws a fitting. A shopkeeper gets leave to withdraw any of their own shop's reports, and never to report a fitting. | Signing in, ending a token, that each route asks for the right leave, and that a mechanic withdraws only their own, are only tested. |
@@ -95,10 +116,12 @@ earlier stop, and it adds the parts again until it's withdrawn.
   no more than it had.
 
 **Only tested,** besides the table's last column:
-- Stock, coverage, stops and forecasts agree with a plain model on random districts, while reports,
+- Stock, coverage, needs, stops and forecasts agree with a plain model on random districts, while reports,
   parts lists, pumps, travel times and the limit change between a plan and its stops.
 - A delivery note is refused as a trip's just when that model says so.
-- A forecast comes true in whatever order the stops are made.
+- A forecast, with its `still_short`, comes true in whatever order the stops are made.
+- Top-ups undo no repair that the trip placed, pass no target, are shared as if one at a time, and keep
+  to `max_shops`. Loading a part's whole shortfall fills its targets.
 - The step `believe_sales` corrects the stock once, and leaves the reports as they are.
 - Reports, withdrawals and stops that come at the same moment, reports whose replies are lost, and
   stops that are cut off by a crash.
@@ -113,7 +136,9 @@ shop's idle parts to another would, though not always as many people.
 
 With 400 shops and 20,000 communities (slow/country.sh), a plan takes 1 to 15 seconds. One that takes
 over two minutes, as it can with dozens of long parts lists, is stopped with 503. At that size, the
-overview and a plan work with 60 shops in reach of each community, but with 100 they get 507 and 500
+overview and a plan work with 60 shops in reach of each community, though now and then the overview gets
+500 for its CPU time. With 100 they get 507 and 500
 until the travel limit is lowered. A stop takes about a second where 1,500 communities each reach
 100 shops (test/crowded.py), and is given up to ten. A sale whose fittings list 5,000 different parts
-takes about a second (test/paperwork.py).
+takes about a second (test/paperwork.py). Topping up 500 parts at each of 400 shops takes about 25
+seconds to plan and save (test/full_van.py with `SHOPS=400`).

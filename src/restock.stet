@@ -1,5 +1,5 @@
 // Proposes a trip's moves, which complete repairs first and then top shops up to their targets.
-// Nothing here is trusted, since plan.stet checks the outcome against the rules themselves.
+// plan.stet checks that they cost no pump a repair, and each stop checks its shop's targets.
 import ./draft { Draft }
 import ./network { Network, Stock }
 import ./route
