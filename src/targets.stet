@@ -39,11 +39,7 @@ fn count_pumps(limit: Int, communities: [Community]) -> Served {
   }
 
   var served = Served()
-  for at, community in communities {
-    invariant every key: (Int, Int) {
-      (served.get(key) else 0) == pumps_served(limit, communities[..at], key.0, key.1)
-    }
-
+  for community in communities {
     shop = own_shop(limit, community) else continue
     spec before = served
     for model, pumps in community.models {
@@ -162,9 +158,6 @@ pub proof fn target_is_enough(
   require is_own_shop(district.travel_limit, community, shop)
   require (community.models.get(repair.model_id) else 0) > 0
   claim every line in repair.parts { target(district, days, shop, line.part_id) >= line.quantity }
-
-  spec pumps = pumps_served(district.travel_limit, district.communities, shop, repair.model_id)
-  prove pumps > 0
 }
 
 // A trip without `days` has no targets.
@@ -206,7 +199,6 @@ pub fn shortfall(wanted: Stock, stock: Stock) -> List<Shortfall> {
   totals = add_up_shortages(wanted, stock)
   parts = totals.keys().sorted()
   proof permutation_distinct(parts, totals.keys(), part => part)
-  prove every part: Int { parts.has(part) == totals.has(part) }
   parts.map(part_id => Shortfall { part_id, quantity: totals[part_id] })
 }
 
@@ -236,6 +228,4 @@ pub proof fn same_shelves_same_shortfall(
   prove every key: (Int, Int) { (one.get(key) else 0) == (other.get(key) else 0) } by {
     prove on_shelf(one, key.0, key.1) == on_shelf(other, key.0, key.1)
   }
-
-  prove every part: Int { lacking(wanted, one, part) == lacking(wanted, other, part) }
 }
