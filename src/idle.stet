@@ -156,6 +156,7 @@ fn surplus(network: Network, community: Community, stock: Stock, part: Int, want
   nearby = network.nearby(community, stock, part)
   var count = wanted
   for repair in network.repairs {
+    if not community.models.has(repair.model_id) { continue }
     for line in repair.parts {
       // `covers` is slow, so it's only asked about a repair that would be left short.
       is_short = line.part_id == part and nearby - count < line.quantity

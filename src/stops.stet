@@ -112,7 +112,10 @@ fn collect(edit tx: Tx, permit: Permit, wanted: Map<Int, Size>, days: Days?) -> 
 
     most = min(count, targets.excess(kept, around.stock, permit.shop_id, part))
     taken[part] = idle.take_from(edit around.stock, around.network, permit.shop_id, part, most)
-    stock.set_on_hand(edit tx, permit, part, network.on_shelf(around.stock, permit.shop_id, part))
+
+    // Writes wait for the next read, and Postgres ends a transaction that's silent for 3 seconds.
+    on_hand = stock.on_hand(edit tx, permit.shop_id, part)
+    stock.set_on_hand(edit tx, permit, part, on_hand - taken[part])
   }
 
   taken
