@@ -1,7 +1,8 @@
 # Notes
 
 ## Open questions
-None.
+- Should a stop be withdrawable when a later stop was only allowed because of it? The ticket doesn't
+  say, and it would let a trip break rules 2, 5, 10 and 11. So it gets `withdraw_first` (below).
 
 ## Rules that must always hold
 1. A pump counts as covered for a repair only when every required part is in stock, in the number
@@ -18,12 +19,15 @@ None.
 6. A shopkeeper changes no other shop's stock, and never reports a fitting. Only the coordinator
    changes the pumps, the parts lists and the travel times, or plans a trip.
 7. A token that has been ended or replaced saves nothing more, even by a request that was on its way.
-8. A refused report or withdrawal changes no stock.
+8. A refused report changes no stock, and a refused withdrawal changes nothing.
 9. A trip with `days` never takes a shop below its target, even if things have changed since it was
    planned.
 10. Top-ups never cost a pump a repair that it has or that the trip promises it.
 11. A trip's `still_short` comes true if nothing else changes and its stops are made in full, in any
     order that's allowed.
+12. Withdrawing a stop straight after making it leaves the stock, the van and the trip just as they were
+    before it.
+13. A stop's parts go back once, however often its withdrawal is sent.
 
 ## Other rules
 - The travel limit starts at 60 minutes, and a shop that's exactly at it is within reach. A shop with
@@ -62,7 +66,15 @@ None.
 - A trip uses new stock before idle parts. It places parts to complete repairs and then, if it has
   `days`, to top shops up to their targets. The rest stays in the van, and it collects only what it
   plans to leave. Shops that it only collects from or tops up count toward `max_shops`.
-- A stop is recorded once, at the shop, before parts are taken. It can't be withdrawn.
+- A stop is recorded at the shop, before parts are taken. It's corrected by withdrawing it while its trip
+  is open, and then counts as still to be made, for `left_by_trip` too. No record of the mistake is kept.
+- Withdrawing a delivery can end the coverage that it gave, and leave its shop below its target.
+- A stop is withdrawn whole or not at all. If the shop no longer has all that a delivery left, it gets 409
+  `not_in_stock`. If the van no longer has all that a collection took, it gets 409 `not_in_van`.
+- A withdrawal gets 409 `withdraw_first`, which names a stop made since, if that one relies on it. A
+  collection relies on a delivery without which it would have cost a pump a repair. A delivery relies on
+  a stop without which it would have completed a repair with parts that were still to be collected.
+  Both are judged by the reports, pumps and travel times as they are now.
 - A part is idle if it can leave its shelf without any pump losing a repair. On a trip with `days` it
   also has to be above its shop's target. One without can leave a busy shop parts for just one repair.
 - What's idle goes by the records. If they say 4, the shelf has 3 and a repair needs 2, a collection
