@@ -73,6 +73,8 @@ fn set_up_village(name: Str) -> Customer {
   for receipt in ["2", "3"] {
     _ = fit(mechanic, pumps[0], shop, receipt, kit)
     trip = scene.plan_to_last(90, kit).int_at("id")
+    expect keeper.post("/trips/{trip}/stops/1", `{}`).status() == 200
+    expect keeper.delete("/trips/{trip}/stops/1").status() == 204
     expect keeper.post("/trips/{trip}/stops/1", "\{\"at_most\":{lines(kit)}}").status() == 200
     _ = admin().post("/trips/{trip}/close", "")
   }
@@ -142,6 +144,22 @@ test "only a coordinator plans a trip" {
     for person in village.people { expect person.post("/trips", `{"load":[]}`).status() == 403 }
     expect coordinators_rows.map(query => test_db.rows(query)) == before
     expect plan_trip([]).status() == 201
+  })
+}
+
+// Nor can it try this, since the set-up closes its trips.
+test "another village can't withdraw a stop, and its keeper's withdrawal changes nothing else" {
+  with_server(() => {
+    (ours, theirs) = (set_up_village("avocet"), set_up_village("bittern"))
+    expect sell(admin(), 1, "4", [(1, 2)]).status() == 201
+    path = "/trips/{plan_trip([(1, 2)]).int_at("id")}/stops/1"
+    queries = coordinators_rows + [fittings_as_reported, shelves_with_no_keeper]
+    expect admin().post(path, `{}`).status() == 200
+
+    before = queries.map(query => test_db.rows(query))
+    for person in theirs.people { expect person.delete(path).status() == 403 }
+    expect ours.people[0].delete(path).status() == 204
+    expect queries.map(query => test_db.rows(query)) == before
   })
 }
 

@@ -159,6 +159,17 @@ pub fn stop_at(client: TestClient, number: Int, at_most: [(Int, Int)] = []) -> R
   client.post("/trips/1/stops/{number}", "\{\"at_most\":{lines(at_most)}}")
 }
 
+pub fn withdraw_at(client: TestClient, number: Int) -> Reply {
+  client.delete("/trips/1/stops/{number}")
+}
+
+pub fn in_van(part: Int) -> Int {
+  trip = json.parse(admin().get("/trips/1").body)
+  trip.at("in_van").items().list().sum(line => {
+    if line.at("part_id").int() == part { line.at("quantity").int() } else { 0 }
+  })
+}
+
 // ## A district with rates
 // Its one repair takes two seals, and each pump needs that once a year. Mpale has 300 people and
 // four pumps near shop A, and Chiwe has 500 people and two pumps near shop B.

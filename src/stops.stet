@@ -1,4 +1,5 @@
-// Making a trip's stops, which is when its parts leave and reach the shops' stock.
+// Making a trip's stops, which is when its parts leave and reach the shops' stock, and withdrawing
+// those that were made by mistake.
 import error
 import json { Json }
 import server/db { Tx }
@@ -17,6 +18,7 @@ pub fn add_routes(edit router: http.Router<Bearer>) {
   // A stop checks each community that reaches its shop, and has to do so in its transaction.
   router.with(http.Options { cpu: 10s }, slow => {
     slow.change("POST /trips/:id/stops/:number", make_stop)
+    slow.change("DELETE /trips/:id/stops/:number", withdraw_stop)
   })
 }
 
@@ -33,9 +35,7 @@ fn make_stop(person: Person, edit tx: Tx, id: Int, number: Int, visit: Visit) ->
   first = copy error.found(lines.first())
   permit = person.permit_to_make_stop(first.shop_id)
   if first.moved is not none { return trips.as_stop(lines) }
-  if not trip.is_open {
-    fail error.conflict("This trip is closed.", code: "trip_closed")
-  }
+  check_open(trip)
 
   var wanted = Map.of(lines, line => (line.part_id, line.planned))
   for cap in visit.at_most {
@@ -59,6 +59,12 @@ fn make_stop(person: Person, edit tx: Tx, id: Int, number: Int, visit: Visit) ->
   }
 
   trips.as_stop(lines)
+}
+
+fn check_open(trip: Trip) {
+  if not trip.is_open {
+    fail error.conflict("This trip is closed.", code: "trip_closed")
+  }
 }
 
 // The shop can give up all of `taken`, which is by part, and no pump loses a repair.
@@ -172,4 +178,45 @@ fn check_still_idle(edit tx: Tx, waiting: [TripLine], shop: Int, parts: Map<Int,
 
 fn collect_first(line: TripLine) -> error.Error {
   error.conflict("Collect part {line.part_id} at stop {line.stop} first.", code: "collect_first")
+}
+
+// ## Withdrawing
+
+// Puts back what a stop moved, and leaves it still to be made.
+fn withdraw_stop(person: Person, edit tx: Tx, id: Int, number: Int) {
+  trip = error.found(tx.find<Trip>(access.trips(), id))
+  all_lines = trips.lines_of(edit tx, id)
+  lines = all_lines.filter(line => line.stop == number)
+  first = error.found(lines.first())
+  permit = person.permit_to_make_stop(first.shop_id)
+  check_open(trip)
+  if first.moved is none { return }
+
+  van = trips.van(trips.load_of(edit tx, id), all_lines)
+  for line in lines {
+    on_hand = stock.on_hand(edit tx, permit.shop_id, line.part_id)
+    corrected = shelf_without(line, on_hand, van[line.part_id])
+    stock.set_on_hand(edit tx, permit, line.part_id, corrected)
+  }
+
+  tx.must_change("""
+    update {access.trip_lines_at(permit)} set moved = null where trip_id = {id} and stop = {number}
+    """)
+}
+
+// How many of a part the shop has once the line's move is undone. `aboard` is what the van has.
+fn shelf_without(line: TripLine, on_hand: Size, aboard: Int) -> Size {
+  moved = line.moved else return on_hand
+  match line.action {
+    :collect if aboard < moved => fail error.conflict(
+      "The van has only {aboard} of part {line.part_id}, and this stop took {moved}. The rest have been delivered.",
+      code: "not_in_van",
+    )
+    :deliver if on_hand < moved => fail error.conflict(
+      "The shop has only {on_hand} of part {line.part_id} on record, and this stop left {moved}.",
+      code: "not_in_stock",
+    )
+    :collect => on_hand + moved
+    :deliver => on_hand - moved
+  }
 }

@@ -3,10 +3,11 @@ import random
 import tasks
 import server/scenarios
 import ./model { Model, villages_of }
-import ./samples { afridev, bearing, seal }
+import ./samples { afridev, bearing, rod, seal }
 import ./scene {
   add, add_district, add_mechanic, add_shopkeeper, admin, chisi, community, deliver, fit, stop_at,
-  mpale, on_hand, people_with_a_repair, plan_trip, pump, repair, sell, shop_a, tsoka, with_server,
+  mpale, on_hand, people_with_a_repair, plan_trip, pump, repair, sell, shop_a, shop_b, tsoka,
+  in_van, with_server, withdraw_at,
 }
 
 with scenarios, Keys, keys.KeyChecks = scene.fake_keys()
@@ -448,5 +449,162 @@ test "a note is refused just if it lists what its shop was last left, or is abou
       for stop in trip.stops { district.sell_out(stop.shop_id) }
       earlier = trip.stops
     }
+  })
+}
+
+// ## Withdrawing
+
+// The van has 20 seals. Stop 1 is to leave eight at shop A, and stop 2 four at B.
+fn with_top_ups(steps: fn()) {
+  with_server(() => {
+    scene.add_seals_district()
+    expect scene.plan_to_last(365, [(seal, 20)]).int_at("stops.size") == 2
+    steps()
+  })
+}
+
+// The seals at shop A, at shop B and in the van.
+fn seals() -> (Int, Int, Int) { (on_hand(shop_a, seal), on_hand(shop_b, seal), in_van(seal)) }
+
+// The trip, the reports and each shop's stock.
+fn records() -> List<Text> {
+  ["/trips/1", "/reports", "/shops/1/stock", "/shops/2/stock", "/shops/3/stock"].map(
+    path => admin().get(path).body
+  )
+}
+
+fn make_all(numbers: [Int]) {
+  for number in numbers { expect stop_at(admin(), number).status() == 200 }
+}
+
+fn withdraw_all(numbers: [Int]) {
+  for number in numbers { expect withdraw_at(admin(), number).status() == 204 }
+}
+
+// Expects a withdrawal to be refused and to change nothing, and returns the message.
+fn refusal(number: Int, code: Str) -> Text {
+  before = records()
+  reply = withdraw_at(admin(), number)
+  expect reply.status() == 409 and reply.text_at("code") == code
+  expect records() == before
+  reply.text_at("error")
+}
+
+test "a withdrawn delivery goes back to the van, once, and coverage and needs follow" {
+  with_top_ups(() => {
+    planned = records()
+    make_all([1])
+    expect seals() == (8, 0, 12) and people_with_a_repair() == 300
+
+    for number in [1, 1, 2] {
+      withdraw_all([number])
+      expect seals() == (0, 0, 20) and people_with_a_repair() == 0
+      expect admin().get("/needs?days=365").json_at("load") == scene.lines([(seal, 12)])
+      expect records() == planned
+    }
+  })
+}
+
+test "a withdrawn stop can be made again with any limit, and withdrawn again" {
+  with_top_ups(() => {
+    make_all([1])
+    withdraw_all([1])
+    for most in [5, 0] {
+      expect stop_at(admin(), 1, at_most: [(seal, most)]).int_at("parts.0.moved") == most
+      expect seals() == (most, 0, 20 - most)
+      withdraw_all([1])
+      expect seals() == (0, 0, 20)
+    }
+
+    make_all([1])
+    expect seals() == (8, 0, 12)
+  })
+}
+
+test "ten withdrawals at once put an earlier stop's parts back once, and leave the other stop" {
+  with_top_ups(() => {
+    make_all([1, 2])
+    expect tasks.map_index(10, _ => withdraw_at(admin(), 1).status()).all(status => status == 204)
+    expect seals() == (0, 4, 16)
+    expect admin().get("/trips/1").int_at("stops.1.parts.0.moved") == 4
+  })
+}
+
+test "a withdrawn collection goes back to its shop, and is made again by the stock as it is then" {
+  with_server(() => {
+    scene.add_seals_district()
+    _ = deliver(admin(), shop_a, "1", [(seal, 11)])
+    _ = scene.plan_to_last(365, [])
+    make_all([1])
+    expect seals() == (8, 0, 3)
+    withdraw_all([1])
+    expect seals() == (11, 0, 0) and stop_at(admin(), 2).text_at("code") == "collect_first"
+
+    _ = sell(admin(), shop_a, "1", [(seal, 2)])
+    make_all([1, 2])
+    expect seals() == (8, 1, 0)
+  })
+}
+
+test "a note is compared with what a withdrawn stop plans to leave, and not with what it left" {
+  with_top_ups(() => {
+    _ = stop_at(admin(), 1, at_most: [(seal, 5)])
+    expect deliver(admin(), shop_a, "5", [(seal, 5)]).text_at("code") == "left_by_trip"
+    withdraw_all([1])
+    expect deliver(admin(), shop_a, "8", [(seal, 8)]).text_at("code") == "left_by_trip"
+    expect deliver(admin(), shop_a, "5", [(seal, 5)]).status() == 201
+
+    _ = admin().post("/trips/1/close", "")
+    expect deliver(admin(), shop_a, "8", [(seal, 8)]).status() == 201
+    expect on_hand(shop_a, seal) == 13
+  })
+}
+
+test "a stop is withdrawn only by those who may make it, and only while its trip is open" {
+  with_top_ups(() => {
+    make_all([1])
+    others = [add_shopkeeper("yamikani", shop_b), add_mechanic("mphatso")]
+    for other in others { expect withdraw_at(other, 1).status() == 403 }
+    expect seals() == (8, 0, 12)
+    expect withdraw_at(add_shopkeeper("grace", shop_a), 1).status() == 204
+    for other in others { expect withdraw_at(other, 1).status() == 403 }
+    expect withdraw_at(admin(), 9).status() == 404
+    expect admin().delete("/trips/99/stops/1").status() == 404
+
+    make_all([1])
+    _ = admin().post("/trips/1/close", "")
+    for number in 1..=2 {
+      expect refusal(number, "trip_closed") == "This trip is closed."
+    }
+
+    expect on_hand(shop_a, seal) == 8
+  })
+}
+
+test "no part of a delivery goes back while the shop lacks any of it" {
+  with_server(() => {
+    add_district()
+    _ = plan_trip([(seal, 2), (rod, 1)])
+    make_all([1])
+    _ = sell(admin(), mpale, "1", [(rod, 1)])
+    expect refusal(1, "not_in_stock")
+      == "The shop has only 0 of part 2 on record, and this stop left 1."
+
+    _ = admin().delete("/reports/1")
+    withdraw_all([1])
+    expect in_van(seal) == 2 and in_van(rod) == 1
+  })
+}
+
+test "a collection can't go back while its parts are at another shop" {
+  with_trip(() => {
+    planned = records()
+    make_all([1])
+    _ = stop_at(admin(), 2, at_most: [(bearing, 1)])
+    expect refusal(1, "not_in_van")
+      == "The van has only 1 of part 3, and this stop took 2. The rest have been delivered."
+
+    withdraw_all([2, 1])
+    expect records() == planned
   })
 }
