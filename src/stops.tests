@@ -1,7 +1,7 @@
 import keys
 import random
 import tasks
-import server/scenarios
+import server/scenarios { Reply }
 import ./model { Model, villages_of }
 import ./samples { afridev, bearing, rod, seal }
 import ./scene {
@@ -606,5 +606,58 @@ test "a collection can't go back while its parts are at another shop" {
 
     withdraw_all([2, 1])
     expect records() == planned
+  })
+}
+
+// Returns the statuses of a withdrawal of stop 1 and of another request that's sent with it.
+fn race_withdrawal(other: fn() -> Reply) -> List<Int> {
+  simulate(only: [], () => tasks.map_index(2, i => {
+    if i == 0 { withdraw_at(admin(), 1).status() } else { other().status() }
+  }))
+}
+
+test "a stop's parts can't be both sold and put back in the van" {
+  set_time_limit(3m)
+  with_top_ups(() => {
+    make_all([1])
+    statuses = race_withdrawal(() => sell(admin(), shop_a, "1", [(seal, 1)]))
+    expect (statuses == [204, 409] and seals() == (0, 0, 20))
+      or (statuses == [409, 201] and seals() == (7, 0, 12))
+  })
+}
+
+test "collected parts can't be both delivered and put back in their shop" {
+  set_time_limit(3m)
+  with_trip(() => {
+    make_all([1])
+    statuses = race_withdrawal(() => stop_at(admin(), 2))
+    bearings = (on_hand(tsoka, bearing), on_hand(mpale, bearing))
+    expect (statuses == [204, 409] and bearings == (4, 0))
+      or (statuses == [409, 200] and bearings == (2, 2))
+  })
+}
+
+test "a trip that's closed during a withdrawal stays as its closing showed it" {
+  set_time_limit(3m)
+  with_top_ups(() => {
+    make_all([1])
+    replies = simulate(only: [], () => tasks.map_index(2, i => {
+      if i == 0 { withdraw_at(admin(), 1) } else { admin().post("/trips/1/close", "") }
+    }))
+
+    outcome = (replies[0].status(), seals())
+    expect outcome == (204, (0, 0, 20)) or outcome == (409, (8, 0, 12))
+    expect replies[1].body == admin().get("/trips/1").body
+  })
+}
+
+test "whatever fails, a withdrawal that's sent again puts the parts back once" {
+  set_time_limit(5m)
+  with_top_ups(() => {
+    make_all([1])
+    _ = deliver(admin(), shop_a, "1", [(seal, 10)])  // So that there's enough to go back twice.
+    simulate(() => { _ = withdraw_at(admin(), 1) })
+    withdraw_all([1])
+    expect seals() == (10, 0, 20)
   })
 }
