@@ -290,5 +290,9 @@ pub Migrations is db.Schema {
           add column still_short jsonb
         """,
     ),
+    db.step(
+      "add_stop_turns",
+      "alter table trip_line add column turn bigint not null default 0 check (turn >= 0)",
+    ),
   ]
 }

@@ -283,3 +283,40 @@ test "an upgrade starts every rate at 0, and its open trip is finished as before
       == `{"people_gaining":500,"people_gaining_first_repair":500,"communities_gaining":[2]}`
   })
 }
+
+const steps_before_turns = 22
+
+// An open trip has left eight of its 20 seals at shop A, and is to leave four at B.
+const rows_before_turns: List<Sql> = [
+  """
+    insert into shop (name) values ('A'), ('B');
+    insert into part (name) values ('Seal');
+    insert into model (name) values ('Afridev');
+    insert into repair (model_id, name, per_100_pumps) values (1, 'New seals', 100);
+    insert into repair_part values (1, 1, 2);
+    insert into community (name, people) values ('Mpale', 300), ('Chiwe', 500);
+    insert into travel_time values (1, 1, 20), (2, 2, 20);
+    insert into pump (name, community_id, model_id, is_retired)
+      select 'Borehole', unnest(array[1, 1, 1, 1, 2, 2]), 1, false;
+    insert into trip values (1, now(), true, 800, 800, array[1, 2], 365, '[]');
+    insert into trip_load values (1, 1, 20);
+    with visited as (
+      insert into trip_line values (1, 1, 1, 'deliver', 1, 8, 8), (1, 2, 2, 'deliver', 1, 4, null)
+    )
+    insert into stock values (1, 1, 8)
+    """,
+]
+
+test "a stop that was made before an upgrade can be withdrawn" {
+  test_db.run(main.main, Migrations.steps[..steps_before_turns], inserts: rows_before_turns, () => {
+    made = admin().get("/trips/1").body
+    expect on_hand(1, 1) == 8 and scene.people_with_a_repair() == 300
+    for number in [1, 1, 2] {
+      expect scene.withdraw_at(admin(), number).status() == 204
+      expect on_hand(1, 1) == 0 and scene.people_with_a_repair() == 0
+      expect admin().get("/needs?days=365").json_at("load") == scene.lines([(1, 12)])
+      expect admin().get("/trips/1").body
+        == made.replace(`,"moved":8`, "").replace(`"quantity":12`, `"quantity":20`)
+    }
+  })
+}

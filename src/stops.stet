@@ -50,10 +50,11 @@ fn make_stop(person: Person, edit tx: Tx, id: Int, number: Int, visit: Visit) ->
     :deliver => unload(edit tx, permit, wanted, id, all_lines)
   }
 
+  turn = 1 + (all_lines.map(line => line.turn).max() else 0)
   for edit line in lines {
     line.moved = moved[line.part_id]
     tx.must_change("""
-      update {access.trip_lines_at(permit)} set moved = {line.moved}
+      update {access.trip_lines_at(permit)} set moved = {line.moved}, turn = {turn}
       where trip_id = {id} and stop = {number} and part_id = {line.part_id}
       """)
   }
@@ -200,7 +201,8 @@ fn withdraw_stop(person: Person, edit tx: Tx, id: Int, number: Int) {
   }
 
   tx.must_change("""
-    update {access.trip_lines_at(permit)} set moved = null where trip_id = {id} and stop = {number}
+    update {access.trip_lines_at(permit)} set moved = null, turn = 0
+    where trip_id = {id} and stop = {number}
     """)
 }
 

@@ -1,7 +1,9 @@
 import keys
 import random
+import sql
 import tasks
 import server/scenarios { Reply }
+import server/test_db
 import ./model { Model, villages_of }
 import ./samples { afridev, bearing, rod, seal }
 import ./scene {
@@ -606,6 +608,20 @@ test "a collection can't go back while its parts are at another shop" {
 
     withdraw_all([2, 1])
     expect records() == planned
+  })
+}
+
+test "a stop that's made again comes after the others, and a repeat keeps its place" {
+  with_top_ups(() => {
+    order: Sql = "select stop from trip_line where turn > 0 order by turn, stop"
+    make_all([2, 1, 2])
+    expect test_db.rows(order) == [["2"], ["1"]]
+    withdraw_all([2])
+    expect test_db.rows(order) == [["1"]]
+    make_all([2])
+    withdraw_all([1])
+    make_all([1])
+    expect test_db.rows(order) == [["2"], ["1"]]
   })
 }
 

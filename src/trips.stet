@@ -36,6 +36,10 @@ pub data TripLine is Row {
   part_id: Int,
   planned: Size,
   moved: Size? = none,
+
+  // Stops that were made later have higher turns. It's 0 for a stop that's still to be made, or
+  // that an earlier build made.
+  turn: Size = 0,
 }
 
 // ## Planning
