@@ -144,7 +144,7 @@ spec fn is_near(limit: Int, community: Community, shop: Int) -> Bool {
   community.minutes_to.get(shop) is some(minutes) and minutes <= limit
 }
 
-fn reaches(network: Network, community: Community, shop: Int) -> Bool {
+pub fn reaches(network: Network, community: Community, shop: Int) -> Bool {
   community.minutes_to.get(shop) is some(minutes) and minutes <= network.travel_limit
 }
 

@@ -9,6 +9,7 @@ import ./access { Bearer, Permit, Person }
 import ./api
 import ./idle
 import ./network { Stock }
+import ./reliance
 import ./stock
 import ./survey { Survey }
 import ./targets { Days }
@@ -166,12 +167,7 @@ fn check_still_idle(edit tx: Tx, waiting: [TripLine], shop: Int, parts: Map<Int,
   var delivered = copy around.stock
   for part, count in parts { delivered.get_or_insert((shop, part), 0) += count }
 
-  var collected = copy delivered
-  for line in waiting {
-    on_hand = network.on_shelf(delivered, line.shop_id, line.part_id)
-    collected[(line.shop_id, line.part_id)] = on_hand - min(line.planned, on_hand)
-  }
-
+  collected = trips.after_collections(delivered, waiting)
   short = idle.find_shortage(around.network, around.stock, delivered, collected) else return
   cause = waiting.first_where(line => line.part_id == short.part and short.shops.has(line.shop_id))
   fail collect_first(cause else panic("only a collection lowers the stock"))
@@ -194,12 +190,13 @@ fn withdraw_stop(person: Person, edit tx: Tx, id: Int, number: Int) {
   if first.moved is none { return }
 
   van = trips.van(trips.load_of(edit tx, id), all_lines)
-  for line in lines {
+  corrected = Map.of(lines, line => {
     on_hand = stock.on_hand(edit tx, permit.shop_id, line.part_id)
-    corrected = shelf_without(line, on_hand, van[line.part_id])
-    stock.set_on_hand(edit tx, permit, line.part_id, corrected)
-  }
+    (line.part_id, shelf_without(line, on_hand, van[line.part_id]))
+  })
 
+  check_not_relied_on(edit tx, all_lines, lines)
+  for part, count in corrected { stock.set_on_hand(edit tx, permit, part, count) }
   tx.must_change("""
     update {access.trip_lines_at(permit)} set moved = null, turn = 0
     where trip_id = {id} and stop = {number}
@@ -221,4 +218,15 @@ fn shelf_without(line: TripLine, on_hand: Size, aboard: Int) -> Size {
     :collect => on_hand + moved
     :deliver => on_hand - moved
   }
+}
+
+fn check_not_relied_on(edit tx: Tx, all_lines: [TripLine], lines: [TripLine]) {
+  if reliance.made_since(all_lines, lines[0]).is_empty() { return }
+
+  around = survey.around_shop(edit tx, lines[0].shop_id)
+  later = reliance.find_reliant_stop(around.network, around.stock, all_lines, lines) else return
+  fail error.conflict(
+    "Withdraw stop {later} first. With that stop and without this one, the trip's collections take parts that a pump needs for a repair.",
+    code: "withdraw_first",
+  )
 }

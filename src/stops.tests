@@ -677,3 +677,73 @@ test "whatever fails, a withdrawal that's sent again puts the parts back once" {
     expect seals() == (10, 0, 20)
   })
 }
+
+// ## Withdrawing a stop that another relies on
+
+// Stop 1 is to collect two seals at shop A, and stop 2 to leave four at B. But Mpale has since come
+// nearer to B, and A's two are its last.
+fn with_last_seals(steps: fn()) {
+  with_server(() => {
+    scene.add_seals_district()
+    _ = deliver(admin(), shop_a, "1", [(seal, 10)])
+    expect scene.plan_to_last(365, [(seal, 2)]).int_at("stops.size") == 2
+    scene.move_mpale([(shop_a, 20), (shop_b, 10)])
+    _ = sell(admin(), shop_a, "1", [(seal, 8)])
+    steps()
+  })
+}
+
+test "a delivery stays while a collection has taken the parts that it made idle" {
+  with_last_seals(() => {
+    _ = stop_at(admin(), 2, at_most: [(seal, 2)])
+    make_all([1])
+    expect seals() == (0, 2, 2)
+    expect refusal(2, "withdraw_first").starts_with("Withdraw stop 1 first.")
+
+    if each(false, true) {
+      withdraw_all([1])
+    } else {
+      _ = deliver(admin(), shop_a, "2", [(seal, 2)])
+    }
+
+    withdraw_all([2])
+    expect people_with_a_repair() == 300
+  })
+}
+
+test "a collection that came first doesn't hold a delivery back, whatever has been sold" {
+  with_last_seals(() => {
+    _ = deliver(admin(), shop_a, "2", [(seal, 2)])
+    make_all([1, 2])
+    _ = sell(admin(), shop_a, "2", [(seal, 2)])
+    withdraw_all([2])
+    expect seals() == (0, 0, 4)
+  })
+}
+
+test "a collection that races the withdrawal of a delivery leaves a pump its repair" {
+  set_time_limit(3m)
+  with_last_seals(() => {
+    _ = stop_at(admin(), 2, at_most: [(seal, 2)])
+    statuses = simulate(only: [], () => tasks.map_index(2, i => {
+      if i == 0 { withdraw_at(admin(), 2).status() } else { stop_at(admin(), 1).status() }
+    }))
+
+    expect (statuses == [204, 200] and seals() == (2, 0, 2))
+      or (statuses == [409, 200] and seals() == (0, 2, 2))
+  })
+}
+
+test "a collection stays while a delivery that had to wait for it stands" {
+  with_server(() => {
+    add_mixed_district()
+    for shop in [chisi, tsoka] { _ = deliver(admin(), shop, "1", [(bearing, 1)]) }
+    expect plan_trip([(bearing, 1)]).int_at("forecast.people_gaining") == 1200
+    make_all([1, 2])
+    expect refusal(1, "withdraw_first").starts_with("Withdraw stop 2 first.")
+
+    withdraw_all([2, 1])
+    make_all([1, 2, 3])
+    expect people_with_a_repair() == 1200
+  })
+}

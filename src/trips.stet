@@ -8,6 +8,7 @@ import server/row
 import server/verbs { Verbs }
 import ./access { Bearer, Coordinator }
 import ./api { Line, Lines, Paging }
+import ./network { Stock }
 import ./plan { Forecast, Move, Plan }
 import ./survey
 import ./targets { Days }
@@ -228,6 +229,18 @@ pub fn van(load: [Line], lines: [TripLine]) -> Map<Int, Int> {
   }
 
   aboard
+}
+
+// The stock once the collections among these lines have taken all that was planned, or all there
+// is.
+pub fn after_collections(stock: Stock, lines: [TripLine]) -> Stock {
+  var left = copy stock
+  for line in lines.filter(each => each.action == :collect) {
+    edit on_hand = left.get_or_insert((line.shop_id, line.part_id), 0)
+    on_hand -= min(line.planned - (line.moved else 0), on_hand)
+  }
+
+  left
 }
 
 // Shows the lines of one stop.
