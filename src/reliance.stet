@@ -69,6 +69,12 @@ fn Step.undo(self, edit stock: Stock) {
   for part, count in @added { stock.get_or_insert((@shop, part), 0) -= count }
 }
 
+fn Step.undo_in_totals(self, edit counts: Map<Int, Int>) {
+  for part, count in @added {
+    if edit counts.get(part) is some(total) { total -= count }
+  }
+}
+
 // The stock after the steps, and what stays of it if their collections and those that are still to
 // be made take all that was planned.
 data Shelves { now: Stock, staying: Stock }
@@ -86,12 +92,7 @@ fn faults(district: Network, community: Community, shelves: Shelves, steps: [Ste
     if not idle.reaches(district, community, step.shop) { continue }
 
     after = copy nearby
-    for part, count in step.added {
-      if not nearby.has(part) { continue }
-      nearby[part] -= count
-      if step.action == :deliver { staying[part] -= count }
-    }
-
+    step.undo_in_totals(edit nearby)
     for repair in district.repairs {
       is_fault = community.models.has(repair.model_id) and match step.action {
         :collect => not is_complete(repair, after) and is_complete(repair, nearby)
@@ -104,6 +105,8 @@ fn faults(district: Network, community: Community, shelves: Shelves, steps: [Ste
         found.add(Fault { stop: step.stop, action: step.action, repair: repair.id })
       }
     }
+
+    if step.action == :deliver { step.undo_in_totals(edit staying) }
   }
 
   found

@@ -1,0 +1,139 @@
+import random { Rng }
+import ./samples { bearing, covered, network_of, rod, seal, stock_of, village }
+
+// A stop at the shop with its own number, which added bearings or, if that's negative, took them.
+fn made(stop: Int, added: Int, turn: Size) -> TripLine {
+  action: Action = if added < 0 { :collect } else { :deliver }
+  planned = Size(added.abs())
+  TripLine {
+    trip_id: 1,
+    stop,
+    shop_id: stop,
+    action,
+    part_id: bearing,
+    planned,
+    moved: planned,
+    turn,
+  }
+}
+
+// One village reaches shops 1 to 3, and needs two bearings. `held` is what each shop has now.
+fn reliant(lines: [TripLine], held: [Int], withdrawn: Int) -> Int? {
+  stock = stock_of(List.filled_by(3, at => (at + 1, bearing, held[at])))
+  district = network_of([village(1, 300, [1, 2, 3])])
+  find_reliant_stop(district, stock, lines, lines.filter(line => line.stop == withdrawn))
+}
+
+test "of two deliveries that back a collection up, either can be withdrawn, but not both" {
+  lines = [made(1, -2, turn: 3), made(2, 2, turn: 1), made(3, 2, turn: 2)]
+  expect reliant(lines, held: [0, 2, 2], withdrawn: each(2, 3)) is none
+  expect reliant(lines[..2], held: [0, 2, 0], withdrawn: 2) == 1
+}
+
+test "a delivery that came after a collection doesn't back it up, sold or not" {
+  lines = [made(1, -2, turn: 2), made(2, 2, turn: 1), made(3, 2, turn: 3)]
+  expect reliant(lines, held: [0, 2, each(0, 2)], withdrawn: 2) == 1
+}
+
+test "a collection by an earlier build may have come after that build's deliveries, and no others" {
+  expect reliant([made(1, -2, turn: 0), made(2, 2, turn: 0)], held: [0, 2, 0], withdrawn: 2) == 1
+  expect reliant([made(1, -2, turn: 0), made(2, 2, turn: 0)], held: [2, 2, 0], withdrawn: 2) is none
+  expect reliant([made(1, -2, turn: 0), made(2, 2, turn: 1)], held: [0, 2, 0], withdrawn: 2) is none
+}
+
+test "a collection relies on no other collection, nor on a delivery that makes no difference" {
+  expect reliant([made(1, -1, turn: 1), made(2, -1, turn: 2)], held: [0, 0, 0], withdrawn: 1)
+    is none
+  expect reliant([made(1, -2, turn: 2), made(2, 1, turn: 1)], held: [0, 1, 0], withdrawn: 2) is none
+}
+
+// ## A plain model of a trip, whose van is never short
+
+type Tour { district: Network, stock: Stock, lines: List<TripLine>, order: List<Int> = [] }
+
+// Its stops are arbitrary, as they are once the stock has changed since the planning.
+fn Tour.random(edit rng: Rng) -> Tour {
+  (district, stock) = samples.random_district(edit rng, shops: 4)
+  var lines = List<TripLine>()
+  for shop_id in 1..=4 {
+    for part_id in [seal, rod, bearing] {
+      if rng.below(2) == 0 { continue }
+      held = on_shelf(stock, shop_id, part_id)
+      (stop, action) = if held > 0 {
+        (shop_id, Action.collect)
+      } else {
+        (4 + shop_id, Action.deliver)
+      }
+
+      planned = 1 + rng.below(if held > 0 { held } else { 2 })
+      lines.push(TripLine { trip_id: 1, stop, shop_id, action, part_id, planned })
+    }
+  }
+
+  Tour { district, stock, lines: lines.sorted_by(line => line.stop) }
+}
+
+fn Tour.covered(self) -> Set<(Int, Int)> { covered(@district, @stock) }
+
+// The repairs that are covered without the parts that are still to be collected.
+fn Tour.secure(self) -> Set<(Int, Int)> {
+  var left = copy @stock
+  for line in @lines {
+    if line.action == :collect and line.moved is none {
+      left[(line.shop_id, line.part_id)] -= line.planned
+    }
+  }
+
+  covered(@district, left)
+}
+
+// Makes these stops in full. It's none if one would cost a repair, or would have to wait.
+fn Tour.after(self, order: [Int]) -> Tour? {
+  var tour = copy self
+  for stop in order {
+    had = tour.covered()
+    tour.order.push(stop)
+    for edit line in tour.lines {
+      if line.stop != stop { continue }
+      (line.moved, line.turn) = (line.planned, tour.order.size)
+      tour.stock.get_or_insert((line.shop_id, line.part_id), 0) += if line.action == :collect {
+        -line.planned
+      } else {
+        line.planned
+      }
+    }
+
+    has = tour.covered()
+    if not has.has_all(had) or not tour.secure().has_all(has.difference(had)) { return none }
+  }
+
+  tour
+}
+
+fn Tour.reliant(self, stop: Int) -> Int? {
+  find_reliant_stop(@district, @stock, @lines, @lines.filter(line => line.stop == stop))
+}
+
+test "a stop can be withdrawn just if the others could have been made without it" {
+  set_time_limit(2m)
+  var refusals = Map<(Bool, Bool), Int>()
+  for seed in 0..20_000 {
+    var rng = random.new(seed)
+    start = Tour.random(edit rng)
+    var stops = Set.of(start.lines.map(line => line.stop)).keys(), tour = copy start
+    rng.shuffle(edit stops)
+    for stop in stops { tour = tour.after([stop]) else continue }
+
+    for stop in tour.order {
+      later = tour.reliant(stop)
+      expect (later is none) == (start.after(tour.order.filter(other => other != stop)) is not none)
+      if later is some(number) {
+        expect tour.order.find(number) is some(at) and tour.order[..at].has(stop)
+        refusals.increment((stop > 4, number > 4))
+      }
+    }
+  }
+
+  // Each pair of actions came up, apart from a collection that relies on another.
+  expect refusals.size == 3 and refusals.all((_, count) => count >= 20)
+}
