@@ -2,6 +2,7 @@
 // expects the reply that NOTES.md calls for.
 import json { Json }
 import random { Rng }
+import ./api
 import ./needs { Needs }
 import ./network { Community, Network, Repair, Stock }
 import ./places { Minutes }
@@ -9,7 +10,7 @@ import ./plan { Forecast }
 import ./samples { afridev, bearing, malda, rod, seal }
 import ./scene { add, admin, named }
 import ./shelf { Kind }
-import ./trips { Stop }
+import ./trips { Action, Stop, StopPart }
 
 const shops = [1, 2, 3, 4]
 const all_parts = [seal, rod, bearing]
@@ -30,9 +31,10 @@ pub type Model {
   pumps: Map<Int, Pump> = Map(),
   reports: Map<Int, Report> = Map(),
   left_by_trips: Map<(Int, Int), Int> = Map(),  // By (shop, part), less what they collected.
-  last_drops: Map<Int, Drop> = Map(),           // By shop.
+  past_drops: Map<Int, List<Drop>> = Map(),     // By shop.
   coming_drops: Map<Int, Drop> = Map(),         // By shop.
   van: Map<Int, Int> = Map(),
+  made: List<Stop> = [],  // The open trip's, in the order that they were made.
   last_number: Int = 0,
 }
 
@@ -243,8 +245,8 @@ fn Model.report(edit self, report: Report, is_separate: Bool = false) {
   }
 
   if report.kind == :delivery and not is_separate {
-    for drops in [@last_drops, @coming_drops] {
-      if drops.get(report.shop) is some(drop) and drop.parts == report.parts {
+    for candidate in [@past_drops.get(report.shop)?.last(), @coming_drops.get(report.shop)] {
+      if candidate is some(drop) and drop.parts == report.parts {
         expect reply.status() == 409 and reply.text_at("code") == "left_by_trip"
         expect reply.contains("stop {drop.stop} of trip {drop.trip}")
         return
@@ -346,17 +348,20 @@ pub fn Model.plan_trip(edit self, days: Int? = none) -> Trip {
   load = all_parts.filter(part => @van[part] > 0).map(part => (part, @van[part]))
   reply = if days is some(count) { scene.plan_to_last(count, load) } else { scene.plan_trip(load) }
   trip = json.decode<Trip>(reply.body)
-  for stop in trip.stops.filter(stop => stop.action == :deliver) {
-    parts = Map.of(stop.parts, line => (line.part_id, Int(line.planned)))
-    @coming_drops[stop.shop_id] = Drop { trip: trip.id, stop: stop.number, parts }
-  }
-
+  for stop in trip.stops { @expect_drop(trip, stop) }
   trip
+}
+
+fn Model.expect_drop(edit self, trip: Trip, stop: Stop) {
+  if stop.action == :collect { return }
+  parts = Map.of(stop.parts, line => (line.part_id, Int(line.planned)))
+  @coming_drops[stop.shop_id] = Drop { trip: trip.id, stop: stop.number, parts }
 }
 
 pub fn Model.close_trip(edit self, trip: Trip) {
   expect admin().post("/trips/{trip.id}/close", "").status() == 200
   @coming_drops.clear()
+  @made.clear()
 }
 
 // Makes a stop here, one part at a time, and expects the server to move as many. `at_most` is by
@@ -374,13 +379,15 @@ pub fn Model.make_stop(edit self, trip: Trip, stop: Stop, at_most: [(Int, Int)] 
   if stop.action == :deliver {
     _ = @coming_drops.swap_remove(stop.shop_id)
     if not parts.is_empty() {
-      @last_drops[stop.shop_id] = Drop { trip: trip.id, stop: stop.number, parts }
+      drop = Drop { trip: trip.id, stop: stop.number, parts }
+      @past_drops.get_or_insert(stop.shop_id, []).push(drop)
     }
   }
 
   body = if at_most.is_empty() { "\{}" } else { "\{\"at_most\":{scene.lines(at_most)}}" }
   made = json.decode<Stop>(admin().post("/trips/{trip.id}/stops/{stop.number}", body).body)
   expect made == expected
+  @made.push(made)
   made
 }
 
@@ -400,4 +407,94 @@ fn Model.move_one(edit self, stop: Stop, part: Int, days: Int?) -> Bool {
   if not tried.covered().has_all(@covered()) { return false }
   self = tried
   true
+}
+
+// ## Withdrawing stops
+
+pub fn Model.has_made(self, stop: Stop) -> Bool { @made.any(made => made.number == stop.number) }
+
+pub fn Model.withdraw_stop(edit self, trip: Trip, number: Int) {
+  reply = admin().delete("/trips/{trip.id}/stops/{number}")
+  var tried = copy self
+  if tried.undo_stop(trip, number) is some(code) {
+    expect reply.status() == 409 and reply.text_at("code") == code
+  } else {
+    expect reply.status() == 204
+    self = tried
+  }
+
+  shown = admin().get("/trips/{trip.id}")
+  expect json.decode<Trip>(shown.body).stops == trip.stops.map(
+    stop => copy (@made.first_where(made => made.number == stop.number) else stop)
+  )
+
+  aboard = json.decode<List<api.Line>>(shown.json_at("in_van"))
+  expect aboard.map(line => (line.part_id, Int(line.quantity))).sorted()
+    == all_parts.filter(part => @van[part] > 0).map(part => (part, @van[part]))
+}
+
+// Returns the code that the server should refuse it with, if any.
+fn Model.undo_stop(edit self, trip: Trip, number: Int) -> Text? {
+  at = try @made.find_where(made => made.number == number)
+  had = @faults(trip, @made[at + 1..])
+  stop = @made.remove(at)
+  for line in stop.parts {
+    @left_by_trips.get_or_insert((stop.shop_id, line.part_id), 0) -= added_by(stop, line)
+    @van[line.part_id] += added_by(stop, line)
+  }
+
+  @past_drops.get_or_insert(stop.shop_id, [])
+    .retain(drop => (drop.trip, drop.stop) != (trip.id, number))
+  @expect_drop(trip, stop)
+
+  if @is_overdrawn() { return "not_in_stock" }
+  if @van.any((_, count) => count < 0) { return "not_in_van" }
+  caused = @faults(trip, @made[at..]).filter(fault => not had.has(fault))
+  if caused.any(fault => [stop.action, fault.action].has(:deliver)) {
+    "withdraw_first"
+  } else {
+    none
+  }
+}
+
+fn added_by(stop: Stop, line: StopPart) -> Int {
+  (line.moved else 0) * if stop.action == :deliver { 1 } else { -1 }
+}
+
+data Fault { stop: Int, action: Action, village: Int, repair: Int }
+
+// Goes back through the latest stops, and lists the repairs that a collection ended, or that a
+// delivery completed with parts that were still to be collected.
+fn Model.faults(self, trip: Trip, latest: [Stop]) -> List<Fault> {
+  var stock = @stock(), found = List<Fault>()
+  var waiting = trip.stops.filter(stop => not @has_made(stop))
+  for stop in reverse latest {
+    var left = copy stock
+    for other in waiting.filter(each => each.action == :collect) {
+      for line in other.parts { lower(edit left, other.shop_id, line.part_id, line.planned) }
+    }
+
+    after = samples.covered(@network(), stock)
+    for line in stop.parts {
+      lower(edit stock, stop.shop_id, line.part_id, added_by(stop, line))
+    }
+
+    before = samples.covered(@network(), stock)
+    repairs = match stop.action {
+      :collect => before.difference(after)
+      :deliver => after.difference(before).difference(samples.covered(@network(), left))
+    }
+
+    for (village, repair) in repairs {
+      found.push(Fault { stop: stop.number, action: stop.action, village, repair })
+    }
+
+    waiting.push(stop)
+  }
+
+  found
+}
+
+fn lower(edit stock: Stock, shop: Int, part: Int, count: Int) {
+  stock[(shop, part)] = max(network.on_shelf(stock, shop, part) - count, 0)
 }

@@ -747,3 +747,84 @@ test "a collection stays while a delivery that had to wait for it stands" {
     expect people_with_a_repair() == 1200
   })
 }
+
+// ## Withdrawing on random districts
+
+test "whatever changes on the way, stops are withdrawn and made again as the model says" (
+  seed: u32,
+) {
+  set_time_limit(5m)
+  with_server(() => {
+    var district = Model.set_up(seed), rng = random.new(seed)
+    district.overstock()
+    for days in [none, some(90)] {
+      trip = district.plan_trip(days)
+      for _ in 0..3 * trip.stops.size {
+        stop = trip.stops[rng.below(trip.stops.size)]
+        for next in trip.stops {
+          if district.has_made(next) or (next.action == :deliver and district.one_in(2)) {
+            continue
+          }
+
+          caps = next.parts.map(line => (line.part_id, rng.below(5)))
+          _ = district.make_stop(trip, next, at_most: caps)
+        }
+
+        district.change(stop.parts[0].part_id)
+        if district.one_in(8) { district.sell_out(stop.shop_id) }
+        district.withdraw_stop(trip, stop.number)
+        district.send_note_like(stop)
+      }
+
+      district.check_stock()
+      district.check_coverage()
+      district.check_needs(90)
+      district.close_trip(trip)
+    }
+  })
+}
+
+test "whatever came before, a stop that's withdrawn straight away leaves no trace" (seed: u32) {
+  set_time_limit(5m)
+  with_server(() => {
+    var district = Model.set_up(seed), rng = random.new(seed)
+    district.overstock()
+    var trip = district.plan_trip(if district.one_in(2) { 90 } else { none })
+    rng.shuffle(edit trip.stops)
+    for stop in trip.stops {
+      district.change(stop.parts[0].part_id)
+      before = records()
+      reply = stop_at(admin(), stop.number)
+      if reply.status() == 409 and reply.text_at("code") == "collect_first" { continue }
+
+      withdraw_all([stop.number])
+      expect records() == before
+      district.check_stock()
+      expect district.make_stop(trip, stop) == json.decode<Stop>(reply.body)
+    }
+  })
+}
+
+test "a forecast comes true whichever stops are withdrawn and made again" (seed: u32) {
+  set_time_limit(5m)
+  with_server(() => {
+    var district = Model.set_up(seed), rng = random.new(seed)
+    district.overstock()
+    had = people_with_a_repair()
+    var trip = district.plan_trip(90)
+    for _ in 0..2 {
+      rng.shuffle(edit trip.stops)
+      drive(trip.stops)
+      rng.shuffle(edit trip.stops)
+      for stop in trip.stops {
+        _ = withdraw_at(admin(), stop.number)
+        expect people_with_a_repair() >= had
+      }
+    }
+
+    drive(trip.stops)
+    expect people_with_a_repair() == had + trip.forecast.people_gaining_first_repair
+    expect admin().get("/needs?days=90").json_at("load")
+      == admin().get("/trips/1").json_at("forecast.still_short")
+  })
+}
