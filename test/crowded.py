@@ -1,9 +1,14 @@
 #!/usr/bin/env python3
 """Makes a trip from a crowded town, where a stop has the most to check before it moves a part.
 
-Only the built program shows whether that fits in a request's limits.
+Only the built program shows whether that fits in a request's limits. COLLECTIONS sets how many of
+the last trip's collections are made and withdrawn.
 """
+import os
+
 from client import add, at_once, call, lines, running_server, timed
+
+COLLECTIONS = int(os.environ.get("COLLECTIONS", 3))
 
 
 def add_village(model, shops):
@@ -45,7 +50,13 @@ with running_server():
 
     # Each town's first shop has all of its targets, so the others' parts are to top that one up.
     trip = timed("Top-ups: plan", lambda: call("POST", "/trips", {"load": [], "days": 365}))
-    last = [stop for stop in trip["stops"] if stop["action"] == "collect"][-1]
-    path = f"/trips/{trip['id']}/stops/{last['number']}"
-    made = timed("Top-ups: collect", lambda: call("POST", path, {}))
-    assert all(part["moved"] == part["planned"] for part in made["parts"])
+    last = [stop for stop in trip["stops"] if stop["action"] == "collect"][-COLLECTIONS:]
+    paths = [f"/trips/{trip['id']}/stops/{stop['number']}" for stop in last]
+    for path in paths:
+        made = timed("Top-ups: collect", lambda: call("POST", path, {}))
+        assert all(part["moved"] == part["planned"] for part in made["parts"])
+
+    # The earliest goes first, since it's checked against all the others.
+    for path in paths:
+        timed("Top-ups: withdraw", lambda: call("DELETE", path))
+    assert call("GET", f"/trips/{trip['id']}") == trip

@@ -5,7 +5,7 @@ Only the built program shows whether that fits in a request's limits. SHOPS sets
 """
 import os
 
-from client import add, call, lines, running_server, timed
+from client import add, at_once, call, lines, running_server, timed
 
 SHOPS = int(os.environ.get("SHOPS", 40))
 MOST = 1_000_000
@@ -32,6 +32,14 @@ with running_server():
     assert len(trip["stops"]) == SHOPS
     assert timed("show", lambda: call("GET", f"/trips/{trip['id']}")) == trip
 
-    made = timed("stop", lambda: call("POST", f"/trips/{trip['id']}/stops/{SHOPS}", {}))
+    stops = f"/trips/{trip['id']}/stops"
+    made = timed("stop", lambda: call("POST", f"{stops}/{SHOPS}", {}))
     assert [part["moved"] for part in made["parts"]] == [MOST // SHOPS] * 500
+
+    before = call("GET", f"/trips/{trip['id']}")
+    for number in [1, 2]:
+        call("POST", f"{stops}/{number}", {})
+    timed("withdrawal", lambda: call("DELETE", f"{stops}/1"))
+    timed("ten withdrawals", lambda: at_once(lambda _: call("DELETE", f"{stops}/2"), range(10)))
+    assert call("GET", f"/trips/{trip['id']}") == before
     timed("close", lambda: call("POST", f"/trips/{trip['id']}/close"))
