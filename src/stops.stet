@@ -204,7 +204,13 @@ fn withdraw_stop(person: Person, edit tx: Tx, id: Int, number: Int) {
 }
 
 // How many of a part the shop has once the line's move is undone. `aboard` is what the van has.
-fn shelf_without(line: TripLine, on_hand: Size, aboard: Int) -> Size {
+fn shelf_without(line: TripLine, on_hand: Size, aboard: Size) -> Size {
+  spec added = if line.action == :deliver { line.moved else 0 } else { -(line.moved else 0) }
+  claim if succeeds { result + added == on_hand }
+
+  // It's refused just if the shelf or the van would be left with less than nothing.
+  claim fails == (on_hand - added < 0 or aboard + added < 0)
+
   moved = line.moved else return on_hand
   match line.action {
     :collect if aboard < moved => fail error.conflict(
