@@ -83,6 +83,7 @@ takes `limit`, and `after` with the last page's `next`.
 | `POST /trips` | `load`, optional `max_shops` and `days` (1 to 365). Replies with the stops, who gains and, with `days`, what's `still_short` | |
 | `GET /trips`, `/trips/:id` | The forecast, the stops and what's in the van | Everyone |
 | `POST /trips/:id/stops/:number` | Optional `at_most`. Replies with how many to take or leave | That shop's keeper |
+| `DELETE /trips/:id/stops/:number` | Withdraws a mistaken stop of the open trip | That shop's keeper |
 | `POST /trips/:id/close` | Ends or abandons a trip | |
 
 A stop adds what it leaves to the stock, so it needs no delivery note. A new note gets 409
@@ -90,6 +91,20 @@ A stop adds what it leaves to the stock, so it needs no delivery note. A new not
 shop really left, or what the open trip still plans to leave there. If it's a different delivery, send
 it with `"is_separate": true`. A note with other parts or quantities isn't caught, nor is one for an
 earlier stop, and it adds the parts again until it's withdrawn.
+
+Withdrawing a stop puts what it moved back in the van or the shop, and it can then be made again. The
+other stops, the forecast and the reports stay as they are. A stop that isn't made gets 204 too. A
+refusal gets 409, and changes nothing:
+
+| Code | Why | What to do |
+|-|-|-|
+| `trip_closed` | The trip is closed. | |
+| `not_in_stock` | The shop no longer has all that the stop left. | Withdraw the sale or fitting that took them, correct the stop, and report it again. |
+| `not_in_van` | Some of what the stop collected has been delivered. | Withdraw those deliveries first. |
+| `withdraw_first` | A later stop relies on this one, as when a collection took parts that were only idle thanks to this delivery. | Withdraw the stop that it names first. |
+
+Earlier builds don't record the order of stops. Any two that they made are checked as if either might
+have come first, and they all count as made before this build's, so don't let both record a trip's stops.
 
 ## How sure it is
 **Proved,** for all inputs to these calculations. No proof sees what a SQL statement reads or writes.
@@ -104,6 +119,7 @@ earlier stop, and it adds the parts again until it's withdrawn.
 | Targets are exactly as described above, and a shop's targets hold enough for any one repair in its own communities. The `load` in `/needs` is exactly what the shops lack of them, in order and without zeros. | Reading the pumps and rates, and the rest of what `/needs` shows, are only tested. |
 | A collection that's given `days` takes no part below the shop's target, by what it has just read. | That the stop passes it the trip's `days`, and finding the shop's communities, are only tested. |
 | `still_short` is exactly what the shops lack of their targets when the plan's moves are made. | Saving it, and that the stops can make those moves in full, are only tested. |
+| Undoing a stop's move changes the shelf by exactly what was moved, and is refused for lack of parts exactly when the shelf or the van would go below zero. | It's about one part. Reading the stock and the van, saving the result, and the other refusals are only tested. |
 | Under a receipt with a sale, a part's stock has fallen by exactly what was sold, after any order of reports and withdrawals, and no fitting is refused for lack of stock. With no sale, it has fallen by what was fitted. A change is refused exactly when a count would go below zero, and withdrawing a report undoes it. | It's about one part. Finding a receipt's sale and all of its parts, adding up its stored reports, noticing repeats, and that a refusal leaves the other parts alone, are only tested. |
 | A receipt's number ignores case, leading zeros, which separator is used, and any separator that isn't between two digits. It keeps every letter and every digit from 1 to 9, in order. | That 10 and 100 are different receipts, as are 1-23 and 12-3, is only tested. |
 | Leave to change a shop's stock goes only to a coordinator, its shopkeeper, or a mechanic who reports or withdraws a fitting. A shopkeeper gets leave to withdraw any of their own shop's reports, and never to report a fitting. | Signing in, ending a token, that each route asks for the right leave, and that a mechanic withdraws only their own, are only tested. |
@@ -119,12 +135,14 @@ earlier stop, and it adds the parts again until it's withdrawn.
 - Stock, coverage, needs, stops and forecasts agree with a plain model on random districts, while reports,
   parts lists, pumps, travel times and the limit change between a plan and its stops.
 - A delivery note is refused as a trip's just when that model says so.
-- A forecast, with its `still_short`, comes true in whatever order the stops are made.
+- A forecast, with its `still_short`, comes true in whatever order the stops are made, withdrawn and made again.
+- Withdrawals of stops agree with that model. One straight after its stop leaves no trace, and the parts go
+  back once. If nothing else changes, a stop is relied on just if the others couldn't have been made without it.
 - Top-ups undo no repair that the trip placed, pass no target, are shared as if one at a time, and keep
   to `max_shops`. Loading a part's whole shortfall fills its targets.
 - The step `believe_sales` corrects the stock once, and leaves the reports as they are.
 - Reports, withdrawals and stops that come at the same moment, reports whose replies are lost, and
-  stops that are cut off by a crash.
+  stops and their withdrawals that are cut off by a crash.
 - A shop's reports are hidden from other shops' keepers, and from mechanics who didn't make them.
   Anyone can see the stock change, and a mechanic can learn of a receipt by reporting a fitting under
   its number.
@@ -142,3 +160,6 @@ until the travel limit is lowered. A stop takes about a second where 1,500 commu
 100 shops (test/crowded.py), and is given up to ten. A sale whose fittings list 5,000 different parts
 takes about a second (test/paperwork.py). Topping up 500 parts at each of 400 shops takes about 25
 seconds to plan and save (test/full_van.py with `SHOPS=400`).
+
+Withdrawing a stop of that trip takes about half a second. It takes about a second in that town, with up
+to 98 later stops to check. It gets 503 if that check alone takes over three.
