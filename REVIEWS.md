@@ -1,0 +1,71 @@
+# Reviews
+
+## 2027-01-08, at 311c01f
+Three bugs were found, and each is a request that's wrongly refused. None loses or makes up a part.
+
+### What was tried
+All of it was on the built program, with Postgres.
+- About 3,400 random districts against a separate model, with stops made, limited, withdrawn and made
+  again in any order, with and without sales. Stock, the van, coverage, targets and forecasts held.
+- Strangers and other roles, odd names, dates, numbers and `at_most`, paging, and repeats.
+- Up to 40 callers making and withdrawing stops at once, and a kill and restart in the middle of that.
+- An open trip from the real build before the ticket (f5170e7).
+- 400 shops with 20,000 communities, the largest load, crowded towns, and 4,000 reports at one shop.
+
+### Bugs
+In 1 and 2 there's one repair, which needs 2 seals and has `per_100_pumps` 100.
+
+**1. After the upgrade, a trip that was made in its listed order can have no stop that can be withdrawn.**
+- Input: Mpale (300 people, 4 pumps) is 20 minutes from A, and 40 from B and C. Chiwe (500 people, 2
+  pumps) is 20 from B, and 40 from A and C. C has 1 seal. On the build before the ticket, plan a trip with
+  1 seal and `days` 365. Stop 1 collects 1 at C, stop 2 leaves 1 at A, and stop 3 leaves 1 at B. Make 1, 2
+  and 3. Start today's build, and send `DELETE /trips/1/stops/3`.
+- Right answer: 204, with B empty and 1 seal in the van. It's the last stop made and nothing has changed
+  since, so rule 12 applies, and the ticket's case 7 says that an older database's stops can be withdrawn.
+  That's the answer if today's build makes the same stops.
+- What it did: stops 3 and 2 each get 409 `withdraw_first`, "Withdraw stop 1 first". Stop 1 gets 409
+  `not_in_van`, for which README.md says to withdraw the deliveries first. README.md warns that older
+  stops are checked in either order, but not that each remedy can lead back to the other.
+
+**2. Today's build alone can also leave two stops that each have to be withdrawn before the other.**
+- Input: Mpale (300 people) is 20 minutes from B and 40 from C. Chiwe (500) is 20 from C, and a third
+  village (200) is 20 from D. Each has one pump. A has 2 seals, and B has 4. Plan a trip with an empty
+  load. Stops 1 and 2 collect 2 each at A and B, and stops 3 and 4 leave 2 each at C and D. Make 1, 3 and
+  2, in that order, and withdraw 1, which gets 204. A sells 2 seals, and B sells 1. Withdraw 3, and then 2.
+- Right answer: both can be withdrawn, in some order, as README.md's remedies promise. C still has both
+  seals. They'd end up at B, which would have 3, so Mpale would keep its repair.
+- What it did: stop 3 gets 409 `withdraw_first`, "Withdraw stop 2 first", though stop 2 was harmless
+  without it when it was made. Stop 2 gets 409 `not_in_van`. Making stop 1 again moves nothing, and both
+  are still refused.
+
+**3. In a very crowded town, an early delivery gets 503 well within its ten seconds.**
+- Input: 1,500 communities each reach the same 100 shops, which have 5 each of 100 parts. An outpost
+  reaches only its own empty shop. Each has one pump, whose model has 20 repairs that each need 1 of every
+  part, with `per_100_pumps` 100. Plan with 1 of each part and `days` 365. Before any collection, make
+  stop 100, the delivery in the town, with an `at_most` of 1 of each part.
+- Right answer: 200. The van has the parts, and README.md says that a stop is given up to ten seconds. It
+  gives a limit of three only for withdrawals.
+- What it did: 503 "it can't be done now" after 5.1 seconds, on both tries. The stop works once the
+  collections are made. Few real districts would be this dense.
+
+### Gaps for the owner to decide
+Each was tried, and each looks deliberate.
+- **A keeper can erase a real delivery without a trace.** A's keeper withdrew the coordinator's stop of 8
+  seals. They were then on record in the van, and nothing showed that the stop was ever made or who withdrew it.
+- **A late repeat undoes a correction.** A stop is withdrawn and made again with `at_most` 5. If the
+  withdrawal then arrives again, the 5 go back too. If the stop's first request arrives again just after a
+  withdrawal, it records all 8, and the one with `at_most` 5 gets 200 and changes nothing. An
+  `Idempotency-Key` header prevents both, but README.md doesn't mention it.
+- **`withdraw_first` makes the driver withdraw a collection that really happened.** Made again without
+  the mistaken delivery, it takes 0. So 2 seals are on record at the shop while they're in the van, and
+  nothing says to take them back.
+- **A sale can lift `withdraw_first`.** Mpale needs 2 seals, and has 1 at A and 1 at C. The trip leaves 2
+  at B by mistake, collects A's, and leaves 1 at C. Withdrawing B's stop is refused, until C sells 1. Then it
+  gets 204, and Mpale has no repair, though it would have one had the collection been withdrawn first.
+- **One sale blocks the correction of a forgotten `at_most`.** With 8 recorded, 5 left, and 2 sold and
+  fitted, both reports have to be withdrawn first. The keeper can do that, but can't report the fitting again.
+- **A note sent during a correction counts twice.** With a stop of 8 withdrawn, a note for the real 5 is
+  accepted, as the ticket's case 5 asks. Making the stop with `at_most` 5 then puts 10 on record.
+- Earlier tickets settled these, and they still hold. A note for a stop's parts and one more adds them
+  again. A fitting under 17 for R-17 takes its parts twice. Any mechanic can empty any shop's record
+  with a fitting that has no sale.
