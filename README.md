@@ -107,26 +107,29 @@ Earlier builds don't record the order of stops. Any two that they made are check
 have come first, and they all count as made before this build's, so don't let both record a trip's stops.
 
 ## How sure it is
-**Proved,** for all inputs to these calculations. No proof sees what a SQL statement reads or writes.
+**Proved,** for all inputs to these calculations. Each goes by the pumps, travel times, stock and reports
+that it's given, at that moment. Reading the right ones from the database, and saving the answer, are only
+tested.
 
-| What's proved | Where it stops |
+| What's proved | What's only tested |
 |-|-|
-| A repair counts as covered exactly when every part on its list is in stock within the travel limit, in the number required. | At the pumps, times and stock that it's given. |
-| The overview's three totals are exact, and it lists just the communities with no repair, largest first. A community is told exactly how many of each part a repair lacks. | The order of ties, and which pumps, repairs and shops a community's page lists, are only tested. |
-| What a stop collects leaves every covered repair covered, by what it has just read about that shop's communities. The count of a part stops short of what's asked for only if the shelf is empty or a covered repair needs the rest. | Finding those communities, and that the stop asks for all that was planned, are only tested. |
-| If the collections still to be made are idle, the check on an early delivery objects exactly when they would stop being so. | Working out the stock after that delivery and those collections, and refusing the stop, are only tested. |
-| A forecast's two totals and its list are exactly those who gain when the plan's moves are made, and no community is counted twice. Those same moves are sent to the database as the trip's stops. | It's about the stock that was read for the plan. That a plan helps anyone, and saving its forecast, are only tested. |
-| Targets are exactly as described above, and a shop's targets hold enough for any one repair in its own communities. The `load` in `/needs` is exactly what the shops lack of them, in order and without zeros. | Reading the pumps and rates, and the rest of what `/needs` shows, are only tested. |
-| A collection that's given `days` takes no part below the shop's target, by what it has just read. | That the stop passes it the trip's `days`, and finding the shop's communities, are only tested. |
-| `still_short` is exactly what the shops lack of their targets when the plan's moves are made. | Saving it, and that the stops can make those moves in full, are only tested. |
-| Undoing a stop's move changes the shelf by exactly what was moved, and is refused for lack of parts exactly when the shelf or the van would go below zero. | It's about one part. Reading the stock and the van, saving the result, and the other refusals are only tested. |
-| Under a receipt with a sale, a part's stock has fallen by exactly what was sold, after any order of reports and withdrawals, and no fitting is refused for lack of stock. With no sale, it has fallen by what was fitted. A change is refused exactly when a count would go below zero, and withdrawing a report undoes it. | It's about one part. Finding a receipt's sale and all of its parts, adding up its stored reports, noticing repeats, and that a refusal leaves the other parts alone, are only tested. |
-| A receipt's number ignores case, leading zeros, which separator is used, and any separator that isn't between two digits. It keeps every letter and every digit from 1 to 9, in order. | That 10 and 100 are different receipts, as are 1-23 and 12-3, is only tested. |
-| Leave to change a shop's stock goes only to a coordinator, its shopkeeper, or a mechanic who reports or withdraws a fitting. A shopkeeper gets leave to withdraw any of their own shop's reports, and never to report a fitting. | Signing in, ending a token, that each route asks for the right leave, and that a mechanic withdraws only their own, are only tested. |
+| A repair counts as covered exactly when the shops within the travel limit have, between them, enough of every part on its list. | |
+| The three totals in `/coverage` are exact, and it lists just the communities with no repair, largest first. A community's page says exactly how many of each part a repair lacks. | The order of ties, and which pumps, repairs and shops that page lists. |
+| When a collection is made, what it takes costs no pump a repair. | That it takes all the planned parts that are still idle. The `withdraw_first` check, which guards this rule when a delivery is withdrawn later. |
+| A collection takes no part below its shop's target for a given number of days. | That the stop uses its trip's `days`. |
+| While the collections still to be made are of idle parts, the check on an early delivery objects exactly when it would make a pump rely on those parts. | Working out the stock that the delivery and collections would leave, and refusing the stop. |
+| A forecast's two totals and its list are exactly those who gain if the planned moves are made in full, with no community counted twice. Its `still_short` is exactly what the shops would then lack of their targets. The trip's stops have those same moves. | That the plan helps anyone, and that its stops can be made in full. |
+| Targets are worked out exactly as described above, and are enough for any one repair in a shop's own communities. The `load` in `/needs` is exactly what the shops lack of them. | The rest of `/needs`, including the figures that it shows for each shop. |
+| For each part, withdrawing a stop changes the shop's count by exactly what was moved. It's refused for lack of that part exactly when the shop or the van would go below zero. | Counting what's in the van, the other refusals, and that all of a stop's parts go back together and only once. |
+| For each part, a receipt with a sale takes exactly what was sold, after any order of reports and withdrawals, and none of its fittings is refused for lack of stock. With no sale, it takes what was fitted. | Finding a receipt's sale and all of its parts, adding up its reports, and noticing repeats. |
+| For each part, a report or its withdrawal is refused for lack of stock exactly when the count would go below zero. Withdrawing a report straight away restores the count. | That a refusal leaves the report's other parts alone. |
+| A receipt's number ignores case, leading zeros, which separator is used, and any separator that isn't between two digits. It keeps every letter and every digit from 1 to 9, in order. | That 10 and 100 are different receipts, as are 1-23 and 12-3. |
+| The check on roles allows a coordinator any change to a shop's stock. It allows a shopkeeper any at their own shop, except reporting a fitting. It allows a mechanic only to report and withdraw fittings, at any shop. | Signing in, ending a token, that each route makes the right check, and that a mechanic withdraws only their own fittings. |
 
 **Checked as it runs:**
-- Each plan is rehearsed, and isn't saved if it collects a part that's not idle or delivers one that's
-  not in the van. A plan that passes is proved to cost no pump a repair, whichever of its stops are made.
+- Each plan is rehearsed, and isn't saved if it collects a part that a pump's repair relies on, or delivers
+  one that's not in the van. If nothing else changes, a plan that passes is proved to cost no pump a
+  repair, whichever of its stops are made.
 - At each commit, the database checks that every shelf with a report or a finished stop has its stock
   on record, that this equals what those add up to and isn't negative, and that a trip has delivered
   no more than it had.
