@@ -14,6 +14,18 @@ test "only a coordinator adds a part, and its name is its own" {
   })
 }
 
+test "a part can't be added again in another case, or with spaces at its ends" {
+  with_server(() => {
+    _ = add("/parts", named("seal"))
+    for name in ["Seal", "seal ", " SEAL"] {
+      reply = admin().post("/parts", named(name))
+      expect reply.status() == 409 and reply.text_at("code") == "name_taken"
+    }
+
+    expect add("/parts", named("seals")) > 1
+  })
+}
+
 test "a repair's parts list can be read, replaced and removed" {
   with_server(() => {
     (seal, rod) = (add("/parts", named("U-seal")), add("/parts", named("Rod")))

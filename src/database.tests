@@ -320,3 +320,35 @@ test "a stop that was made before an upgrade can be withdrawn" {
     }
   })
 }
+
+const steps_before_slips = 23
+
+// Shop A had ten seals, and one was fitted.
+const rows_with_slips: List<Sql> = [
+  """
+    insert into shop (name) values ('A');
+    insert into part (name) values ('seal'), ('Seal'), (' Rod ');
+    insert into model (name) values ('Afridev');
+    insert into community (name, people) values ('Mpale', 300);
+    insert into pump values (1, 'Borehole', 1, 1, false);
+    insert into report (kind, shop_id, reference, pump_id, fitted_on, account_id) values
+      ('delivery', 1, '1', null, null, 1), ('fitting', 1, '7', 1, '9999-12-31', 1);
+    with reported as (insert into report_line values (1, 1, 1, 10), (2, 1, 1, 1))
+    insert into stock values (1, 1, 9)
+    """,
+]
+
+test "slips of typing that were saved before an upgrade stay, and can't be made again" {
+  test_db.run(main.main, Migrations.steps[..steps_before_slips], inserts: rows_with_slips, () => {
+    for name in ["SEAL", "rod"] {
+      expect admin().post("/parts", scene.named(name)).status() == 409
+    }
+
+    expect test_db.rows("select name from part order by id") == [["seal"], ["Seal"], [" Rod "]]
+
+    expect fit(admin(), 1, 1, "7", [(1, 1)], on: "9999-12-31").body == `{"id":2,"is_repeat":true}`
+    expect on_hand(1, 1) == 9 and admin().delete("/reports/2").status() == 204
+    expect fit(admin(), 1, 1, "7", [(1, 1)], on: "9999-12-31").status() == 400
+    expect on_hand(1, 1) == 10
+  })
+}

@@ -595,3 +595,22 @@ test "a sale can't be withdrawn just as more is fitted under it than the shop co
     expect outcome == (204, 409, (4, 1)) or outcome == (409, 201, (2, 1))
   })
 }
+
+// ## A fitting's date
+// A scene begins on 2027-03-01.
+
+test "a new fitting is dated from 2000 until tomorrow" {
+  with_shop((_, mechanic) => {
+    for on in ["9999-12-31", "2072-03-01", "2027-03-03", "1999-12-31", "0001-01-01"] {
+      reply = fit(mechanic, borehole, shop, on, [(seal, 1)], on)
+      expect reply.status() == 400 and reply.text_at("field") == "fitted_on"
+    }
+
+    expect on_hand(shop, seal) == 10
+    for on in ["2027-03-02", "2000-01-01"] {
+      expect fit(mechanic, borehole, shop, on, [(seal, 1)], on).status() == 201
+    }
+
+    expect on_hand(shop, seal) == 8
+  })
+}
