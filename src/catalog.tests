@@ -1,4 +1,5 @@
 import keys
+import random
 import tasks
 import server/scenarios
 import ./scene { add, add_mechanic, admin, lines, named, rated_repair, repair, with_server }
@@ -23,6 +24,26 @@ test "a part can't be added again in another case, or with spaces at its ends" {
     }
 
     expect add("/parts", named("seals")) > 1
+  })
+}
+
+test "of a name's spellings that are sent at once, just one becomes a part" (seed: u32) {
+  with_server(() => {
+    var rng = random.new(seed)
+    names = ["u seal", "u  seal", "useal", "u seal\t", "u séal", "u sÉal", "u_seal", "u%"]
+    for name in names {
+      spellings = List.filled_by(3, _ => {
+        var spelling = " ".repeat(rng.below(3))
+        for letter in name.chars {
+          spelling += if rng.below(2) == 0 { "{letter}".upper_ascii() } else { "{letter}" }
+        }
+
+        spelling + " ".repeat(rng.below(3))
+      })
+
+      statuses = tasks.map_index(3, at => admin().post("/parts", named(spellings[at])).status())
+      expect statuses.sorted() == [201, 409, 409]
+    }
   })
 }
 

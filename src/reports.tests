@@ -614,3 +614,24 @@ test "a new fitting is dated from 2000 until tomorrow" {
     expect on_hand(shop, seal) == 8
   })
 }
+
+test "at any hour of any day, a fitting is saved just if its date could be true" (seed: u32) {
+  with_shop((_, mechanic) => {
+    var rng = random.new(seed), saved = 0
+    (start, earliest) =
+      (Date { year: 2027, month: 3, day: 1 }, Date { year: 2000, month: 1, day: 1 })
+    hours = rng.below(24 * 800)
+    scenarios.move_clock(1h * hours)
+    today = start.day_number() + (9 + hours) / 24
+    for receipt in 1..=10 {
+      near = if rng.below(3) == 0 { earliest.day_number() } else { today }
+      on = near + (rng.below(7) - 3) * if rng.below(4) == 0 { rng.below(100_000) } else { 1 }
+      could_be_true = earliest.day_number() <= on <= today + 1
+      reply = fit(mechanic, borehole, shop, "{receipt}", [(seal, 1)], "{Date.from_day_number(on)}")
+      expect reply.status() == if could_be_true { 201 } else { 400 }
+      if could_be_true { saved += 1 }
+    }
+
+    expect on_hand(shop, seal) == 10 - saved
+  })
+}
