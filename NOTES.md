@@ -38,7 +38,11 @@
   and a model with no parts lists has no repair.
 - A fitting is matched to its sale by the shop and the receipt's number. A mistyped number, even 17
   for R-17, takes the parts twice until the fitting is withdrawn, which that shop's keeper may do.
-- A fitting with no sale takes its parts at once, whichever mechanic reports it and whatever its date.
+- A fitting with no sale takes its parts at once, whichever mechanic reports it.
+- A new fitting is dated from 2000-01-01 until tomorrow, by UTC, or gets 400. One that's already saved
+  stands whatever its date, and can be repeated, until it's withdrawn.
+- A new part gets 409 `name_taken` if its name differs from another's only in the case of A to Z, or in
+  spaces at its ends. A name is saved as it's sent, and parts that were already alike stay apart.
 - Receipt and delivery numbers ignore case, punctuation and leading zeros, so "r 0042" is R-42 and
   "M.G. 7" is MG-7. Punctuation means spaces and `- / . #`, and any other character is refused.
 - Punctuation between two digits counts, as between a book and its page. So 1-23, 12-3 and 123 are

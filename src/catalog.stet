@@ -23,7 +23,14 @@ fn list_parts(_: SignedIn<Bearer>, paging: Paging) -> Page<Named> {
   db.page<Named>(access.parts(), "id", paging.page())
 }
 
+// Under the collation "C", `lower` changes just A to Z, whatever the database's language.
 fn add_part(coordinator: Coordinator, edit tx: Tx, new: NewName) -> Created<Added> {
+  alike = tx.one<Int>("""
+    select id from {access.parts()}
+    where lower(btrim(name) collate "C") = lower(btrim({new.name}) collate "C") limit 1
+    """)
+
+  if alike is not none { fail error.conflict(code: "name_taken") }
   added = tx.execute_one<Added>("""
     insert into {access.parts_for(coordinator)} (name) values ({new.name})
     on conflict (name) do nothing returning id

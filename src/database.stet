@@ -294,5 +294,13 @@ pub Migrations is db.Schema {
       "add_stop_turns",
       "alter table trip_line add column turn bigint not null default 0 check (turn >= 0)",
     ),
+    // It isn't unique, since earlier builds saved names that are alike.
+    db.step(
+      "index_part_names",
+      """
+        create index concurrently if not exists part_by_plain_name
+          on part (lower(btrim(name) collate "C"))
+        """,
+    ),
   ]
 }

@@ -105,6 +105,7 @@ fn record(
     return Created(Recorded { id, is_repeat: true })
   }
 
+  if heading.fitted_on is some(date) { check_date(date) }
   if may_be_from_trip { check_not_from_trip(edit tx, permit.shop_id, parts) }
   change_stock(edit tx, permit, heading, parts, is_withdrawal: false)
 
@@ -127,6 +128,15 @@ fn find_earlier(edit tx: Tx, permit: Permit, heading: Heading) -> Int? {
       and pump_id is not distinct from {heading.pump_id}
       and fitted_on is not distinct from {heading.fitted_on}
     """)
+}
+
+const earliest_fitting = Date { year: 2000, month: 1, day: 1 }
+
+// Tomorrow is allowed, since Malawi's day begins before UTC's.
+fn check_date(fitted_on: Date) {
+  if fitted_on < earliest_fitting or fitted_on > time.date(Clock.now() + 24h) {
+    fail error.with_field(error.bad_request("must be from 2000-01-01 until tomorrow"), "fitted_on")
+  }
 }
 
 // A stop adds its own parts to the stock, so a delivery note for them would add them again.

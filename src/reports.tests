@@ -88,7 +88,7 @@ test "one receipt's parts can go to several pumps, on several days" {
     _ = fit(mechanic, well, shop, "7", [(seal, 1)])
     expect on_hand(shop, seal) == 8
     _ = sell(keeper, shop, "7", [(seal, 3)])
-    expect fit(mechanic, well, shop, "7", [(seal, 1)], on: "2027-03-09").json_at("is_repeat")
+    expect fit(mechanic, well, shop, "7", [(seal, 1)], on: "2027-03-02").json_at("is_repeat")
       == "false"
     expect on_hand(shop, seal) == 7
   })

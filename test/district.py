@@ -95,7 +95,7 @@ def trade(district):
         expected.update({(shop, part): count for part, count in parts.items()})
         for part in list(parts)[:2]:
             sale = {"receipt": str(part), "parts": lines({part: 1})}
-            fitting = {**sale, "shop_id": shop, "fitted_on": "2027-01-08"}
+            fitting = {**sale, "shop_id": shop, "fitted_on": "2020-01-08"}
             reports += [(f"/shops/{shop}/sales", sale), (f"/pumps/{pump}/fittings", fitting)] * 2
             expected[shop, part] -= 1
 

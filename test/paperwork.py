@@ -20,7 +20,7 @@ with running_server():
 
     for day, parts in enumerate(lists, 10):
         add(f"/shops/{shop}/deliveries", note=str(day), parts=lines(parts))
-        job = {"shop_id": shop, "receipt": "R-17", "fitted_on": f"2027-01-{day}"}
+        job = {"shop_id": shop, "receipt": "R-17", "fitted_on": f"2020-01-{day}"}
         add(f"/pumps/{pump}/fittings", **job, parts=lines(parts))
     assert stock(shop) == {}
 
