@@ -28,6 +28,8 @@
 12. Withdrawing a stop straight after making it leaves the stock, the van and the trip just as they were
     before it.
 13. A stop's parts go back once, however often its withdrawal is sent.
+14. The order of a list's lines makes no difference to any report, stop or withdrawal, whatever is sent at
+    the same moment.
 
 ## Other rules
 - The travel limit starts at 60 minutes, and a shop that's exactly at it is within reach. A shop with

@@ -30,7 +30,7 @@ pub fn are_distinct(ids: [Int]) -> Bool { Set.of(ids).size == ids.size }
 pub fn check_parts(edit tx: Tx, lines: [Line]) {
   ids = lines.map(line => line.part_id)
   known = Set.of(tx.all<Int>("select id from {access.parts()} where id = any({ids})"))
-  if ids.first_where(id => not known.has(id)) is some(id) {
+  if ids.filter(id => not known.has(id)).min() is some(id) {
     fail error.bad_request("There is no part {id}.", code: "unknown_part")
   }
 }

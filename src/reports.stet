@@ -181,18 +181,21 @@ fn change_stock(edit tx: Tx, permit: Permit, heading: Heading, parts: [Line], is
     for part_id, _ in tallies { _ = quantities.get_or_insert(part_id, 0) }
   }
 
-  for part_id, quantity in quantities {
+  var counts = Map<Int, Size>()
+  for part_id in quantities.keys().sorted() {
     on_hand = stock.on_hand(edit tx, permit.shop_id, part_id)
     tally = tallies.get(part_id) else Tally { part_id, sold: 0, fitted: 0 }
     before = Shelf { on_hand, sold: if has_sale { tally.sold } else { none }, fitted: tally.fitted }
-    change = Change { kind: heading.kind, quantity, is_withdrawal }
+    change = Change { kind: heading.kind, quantity: quantities[part_id], is_withdrawal }
     after = before.after(change) else fail error.conflict(
       "The shop has only {on_hand} of part {part_id} on record.",
       code: "not_in_stock",
     )
 
-    stock.set_on_hand(edit tx, permit, part_id, after.on_hand)
+    counts[part_id] = after.on_hand
   }
+
+  stock.set_on_hand(edit tx, permit, counts)
 }
 
 // ## Reviewing and correcting

@@ -18,12 +18,16 @@ pub fn on_hand(edit tx: Tx, shop_id: Int, part_id: Int) -> Size {
   ) else 0
 }
 
-pub fn set_on_hand(edit tx: Tx, permit: Permit, part_id: Int, quantity: Size) {
-  tx.execute("""
-    insert into {access.stock_at(permit)} (shop_id, part_id, quantity)
-    values ({permit.shop_id}, {part_id}, {quantity})
-    on conflict (shop_id, part_id) do update set quantity = excluded.quantity
-    """)
+// Takes all of a transaction's new counts at once, by part. Each write locks its shelf until the
+// commit, so two transactions that wrote in different orders could each wait for the other.
+pub fn set_on_hand(edit tx: Tx, permit: Permit, counts: Map<Int, Size>) {
+  for part_id in counts.keys().sorted() {
+    tx.execute("""
+      insert into {access.stock_at(permit)} (shop_id, part_id, quantity)
+      values ({permit.shop_id}, {part_id}, {counts[part_id]})
+      on conflict (shop_id, part_id) do update set quantity = excluded.quantity
+      """)
+  }
 }
 
 data StockLine is Json, Row { part_id: Int, name: Text, quantity: Size }

@@ -39,7 +39,7 @@ fn make_stop(person: Person, edit tx: Tx, id: Int, number: Int, visit: Visit) ->
   check_open(trip)
 
   var wanted = Map.of(lines, line => (line.part_id, line.planned))
-  for cap in visit.at_most {
+  for cap in visit.at_most.sorted_by(each => each.part_id) {
     edit count = wanted.get(cap.part_id)
       else fail error.bad_request("This stop has no part {cap.part_id}.", code: "unknown_part")
 
@@ -107,6 +107,7 @@ fn collect(edit tx: Tx, permit: Permit, wanted: Map<Int, Size>, days: Days?) -> 
   }
 
   var around = survey.around_shop(edit tx, permit.shop_id), taken = Map<Int, Size>()
+  var counts = Map<Int, Size>()
   kept = targets.for_trip(around.network, days)
   spec start = around
   for part, count in wanted {
@@ -121,11 +122,11 @@ fn collect(edit tx: Tx, permit: Permit, wanted: Map<Int, Size>, days: Days?) -> 
     most = min(count, targets.excess(kept, around.stock, permit.shop_id, part))
     taken[part] = idle.take_from(edit around.stock, around.network, permit.shop_id, part, most)
 
-    // Writes wait for the next read, and Postgres ends a transaction that's silent for 3 seconds.
-    on_hand = stock.on_hand(edit tx, permit.shop_id, part)
-    stock.set_on_hand(edit tx, permit, part, on_hand - taken[part])
+    // This is read for each part, since Postgres ends a transaction that's silent for 3 seconds.
+    counts[part] = stock.on_hand(edit tx, permit.shop_id, part) - taken[part]
   }
 
+  stock.set_on_hand(edit tx, permit, counts)
   taken
 }
 
@@ -151,10 +152,9 @@ fn unload(
   }
 
   check_still_idle(edit tx, waiting, permit.shop_id, left)
-  for part, count in left {
-    stock.set_on_hand(edit tx, permit, part, stock.on_hand(edit tx, permit.shop_id, part) + count)
-  }
-
+  var counts = copy left
+  for part, edit count in counts { count += stock.on_hand(edit tx, permit.shop_id, part) }
+  stock.set_on_hand(edit tx, permit, counts)
   left
 }
 
@@ -196,7 +196,7 @@ fn withdraw_stop(person: Person, edit tx: Tx, id: Int, number: Int) {
   })
 
   check_not_relied_on(edit tx, all_lines, lines)
-  for part, count in corrected { stock.set_on_hand(edit tx, permit, part, count) }
+  stock.set_on_hand(edit tx, permit, corrected)
   tx.must_change("""
     update {access.trip_lines_at(permit)} set moved = null, turn = 0
     where trip_id = {id} and stop = {number}
