@@ -321,6 +321,41 @@ test "a stop that was made before an upgrade can be withdrawn" {
   })
 }
 
+// A trip with one seal collected another at shop C, and then left one at A and one at B. Both
+// villages reach all three.
+const rows_of_a_finished_trip: List<Sql> = [
+  """
+    insert into shop (name) values ('A'), ('B'), ('C');
+    insert into part (name) values ('Seal');
+    insert into model (name) values ('Afridev');
+    insert into repair (model_id, name, per_100_pumps) values (1, 'New seals', 100);
+    insert into repair_part values (1, 1, 2);
+    insert into community (name, people) values ('Mpale', 300), ('Chiwe', 500);
+    insert into travel_time values (1, 1, 20), (1, 2, 40), (1, 3, 40), (2, 1, 40), (2, 2, 20), (2, 3, 40);
+    insert into pump (name, community_id, model_id, is_retired)
+      select 'Borehole', unnest(array[1, 1, 1, 1, 2, 2]), 1, false;
+    insert into report (kind, shop_id, reference, account_id) values ('delivery', 3, '1', 1);
+    insert into trip values (1, now(), true, 800, 800, array[1, 2], 365, '[]');
+    insert into trip_load values (1, 1, 1);
+    with reported as (insert into report_line values (1, 3, 1, 1)), visited as (
+      insert into trip_line values
+        (1, 1, 3, 'collect', 1, 1, 1), (1, 2, 1, 'deliver', 1, 1, 1), (1, 3, 2, 'deliver', 1, 1, 1)
+    )
+    insert into stock values (1, 1, 1), (2, 1, 1), (3, 1, 0)
+    """,
+]
+
+test "all the stops that were made before an upgrade can be withdrawn" {
+  steps = Migrations.steps[..steps_before_turns]
+  test_db.run(main.main, steps, inserts: rows_of_a_finished_trip, () => {
+    expect scene.withdraw_at(admin(), 3).status() == 204
+    expect on_hand(2, 1) == 0 and scene.in_van(1) == 1
+    for number in each([1, 2], [2, 1]) { expect scene.withdraw_at(admin(), number).status() == 204 }
+
+    expect [on_hand(1, 1), on_hand(2, 1), on_hand(3, 1), scene.in_van(1)] == [0, 0, 1, 1]
+  })
+}
+
 const steps_before_slips = 23
 
 // Shop A had ten seals, and one was fitted.

@@ -177,6 +177,7 @@ pub fn in_van(part: Int) -> Int {
 pub const shop_a = 1
 pub const shop_b = 2
 pub const shop_c = 3
+pub const shop_d = 4
 pub const chiwe = 2
 
 pub fn add_seals_district() {
@@ -187,6 +188,19 @@ pub fn add_seals_district() {
   _ = add("/communities", community("Mpale", 300, [(shop_a, 20)]))
   _ = add("/communities", community("Chiwe", 500, [(shop_b, 20)]))
   for home in [mpale, mpale, mpale, mpale, chiwe, chiwe] { _ = add("/pumps", pump(home, model)) }
+}
+
+// The same repair, with four shops and no communities yet.
+pub fn add_seals_catalog() {
+  for name in ["A", "B", "C", "D"] { _ = add("/shops", named(name)) }
+  _ = add("/parts", named("Seal"))
+  model = add("/models", named("Afridev"))
+  _ = add("/models/{model}/repairs", rated_repair("New seals", [(seal, 2)], 100))
+}
+
+pub fn add_village(name: Str, people: Int, times: [(Int, Int)], pumps: Int) {
+  home = add("/communities", community(name, people, times))
+  for _ in 0..pumps { _ = add("/pumps", pump(home, samples.afridev)) }
 }
 
 pub fn move_mpale(times: [(Int, Int)]) {

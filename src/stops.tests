@@ -9,7 +9,7 @@ import ./samples { afridev, bearing, rod, seal }
 import ./scene {
   add, add_district, add_mechanic, add_shopkeeper, admin, chisi, community, deliver, fit, stop_at,
   mpale, on_hand, people_with_a_repair, plan_trip, pump, repair, sell, shop_a, shop_b, tsoka,
-  in_van, with_server, withdraw_at,
+  shop_c, shop_d, in_van, with_server, withdraw_at,
 }
 
 with scenarios, Keys, keys.KeyChecks = scene.fake_keys()
@@ -745,6 +745,47 @@ test "a collection stays while a delivery that had to wait for it stands" {
     withdraw_all([2, 1])
     make_all([1, 2, 3])
     expect people_with_a_repair() == 1200
+  })
+}
+
+// Stops 1 and 2 are to collect two seals each at shops A and B, and stops 3 and 4 to leave them at
+// C and D. Mpale reaches B and C.
+fn with_two_hauls(steps: fn()) {
+  with_server(() => {
+    scene.add_seals_catalog()
+    scene.add_village("Mpale", 300, [(shop_b, 20), (shop_c, 40)], pumps: 1)
+    scene.add_village("Chiwe", 500, [(shop_c, 20)], pumps: 1)
+    scene.add_village("Tsoka", 200, [(shop_d, 20)], pumps: 1)
+    for (shop, count) in [(shop_a, 2), (shop_b, 4)] {
+      _ = deliver(admin(), shop, "1", [(seal, count)])
+    }
+
+    expect planned_seals(plan_trip([])) == [(shop_a, -2), (shop_b, -2), (shop_c, 2), (shop_d, 2)]
+    steps()
+  })
+}
+
+// Each stop's shop, and how many it's to leave there. That's negative to collect.
+fn planned_seals(trip: Reply) -> List<(Int, Int)> {
+  json.decode<model.Trip>(trip.body).stops.map(stop => {
+    (stop.shop_id, stop.parts[0].planned * if stop.action == :collect { -1 } else { 1 })
+  })
+}
+
+fn seals_in_shops() -> List<Int> { List.filled_by(4, at => on_hand(at + 1, seal)) }
+
+test "a delivery isn't held back by the collection whose parts it left" {
+  with_two_hauls(() => {
+    make_all([1, 3, 2])
+    withdraw_all([1])
+    for (shop, count) in [(shop_a, 2), (shop_b, 1)] {
+      expect sell(admin(), shop, "1", [(seal, count)]).status() == 201
+    }
+
+    _ = refusal(2, "not_in_van")
+    withdraw_all([3, 2])
+    expect seals_in_shops() == [0, 3, 0, 0] and in_van(seal) == 0
+    expect people_with_a_repair() == 300
   })
 }
 
