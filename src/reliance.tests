@@ -1,4 +1,5 @@
 import random { Rng }
+import ./api { Line }
 import ./samples { bearing, covered, network_of, rod, seal, stock_of, village }
 
 // A stop at the shop with its own number, which added bearings or, if that's negative, took them.
@@ -47,9 +48,18 @@ test "a collection relies on no other collection, nor on a delivery that makes n
   expect reliant([made(1, -2, turn: 2), made(2, 1, turn: 1)], held: [0, 1, 0], withdrawn: 2) is none
 }
 
-// ## A plain model of a trip, whose van is never short
+// ## A plain model of a trip
 
-type Tour { district: Network, stock: Stock, lines: List<TripLine>, order: List<Int> = [] }
+const plenty = samples.parts([(seal, 99), (rod, 99), (bearing, 99)])
+
+type Tour {
+  district: Network,
+  stock: Stock,
+  lines: List<TripLine>,
+  load: List<Line> = plenty,
+  order: List<Int> = [],
+  turns: Size = 0,
+}
 
 // Its stops are arbitrary, as they are once the stock has changed since the planning.
 fn Tour.random(edit rng: Rng) -> Tour {
@@ -87,15 +97,18 @@ fn Tour.secure(self) -> Set<(Int, Int)> {
   covered(@district, left)
 }
 
+fn Tour.is_overdrawn(self) -> Bool { trips.van(@load, @lines).any((_, count) => count < 0) }
+
 // Makes these stops in full. It's none if one would cost a repair, or would have to wait.
 fn Tour.after(self, order: [Int]) -> Tour? {
   var tour = copy self
   for stop in order {
     had = tour.covered()
     tour.order.push(stop)
+    tour.turns += 1
     for edit line in tour.lines {
       if line.stop != stop { continue }
-      (line.moved, line.turn) = (line.planned, tour.order.size)
+      (line.moved, line.turn) = (line.planned, tour.turns)
       tour.stock.get_or_insert((line.shop_id, line.part_id), 0) += if line.action == :collect {
         -line.planned
       } else {
@@ -103,6 +116,7 @@ fn Tour.after(self, order: [Int]) -> Tour? {
       }
     }
 
+    if tour.is_overdrawn() { return none }
     has = tour.covered()
     if not has.has_all(had) or not tour.secure().has_all(has.difference(had)) { return none }
   }
@@ -136,4 +150,91 @@ test "a stop can be withdrawn just if the others could have been made without it
 
   // Each pair of actions came up, apart from a collection that relies on another.
   expect refusals.size == 3 and refusals.all((_, count) => count >= 20)
+}
+
+// ## Trips whose van has little to spare
+
+// Stops 1 to 3 collect bearings at the shops with those numbers, and stops 4 to 6 leave them.
+fn Tour.haul(edit rng: Rng) -> Tour {
+  villages = List.filled_by(3, at => {
+    village(at + 1, 100, [1, 2, 3, 4, 5, 6].filter(_ => rng.below(3) == 0))
+  })
+
+  var stock = Stock()
+  lines = List.filled_by(6, at => {
+    count = 1 + rng.below(2)
+    if at < 3 { stock[(at + 1, bearing)] = count + rng.below(3) }
+    TripLine { ..made(at + 1, if at < 3 { -count } else { count }, turn: 0), moved: none }
+  })
+
+  load = if rng.below(2) == 0 { [] } else { samples.parts([(bearing, 1 + rng.below(2))]) }
+  Tour { district: network_of(villages), stock, lines, load }
+}
+
+fn Tour.undone(self, stop: Int) -> Tour {
+  var tour = copy self
+  tour.order.retain(other => other != stop)
+  edit line = tour.lines[stop - 1]
+  tour.stock[(stop, bearing)] += if line.action == :collect { line.planned } else { -line.planned }
+  (line.moved, line.turn) = (none, 0)
+  tour
+}
+
+// It's none if the withdrawal is refused.
+fn Tour.without(self, stop: Int) -> Tour? {
+  rest = @undone(stop)
+  if rest.is_overdrawn() or @reliant(stop) is not none { none } else { rest }
+}
+
+// Whether some withdrawals that leave the stop `kept` alone end with this one's.
+fn Tour.can_reach(self, stop: Int, kept: Int = 0) -> Bool {
+  @order.any(next => {
+    next != kept and @without(next) is some(rest) and (next == stop or rest.can_reach(stop, kept))
+  })
+}
+
+// Makes a stop or withdraws it, if that's allowed.
+fn Tour.step(edit self, edit rng: Rng) {
+  stop = 1 + rng.below(6)
+  self = (if @order.has(stop) { @without(stop) } else { @after([stop]) }) else return
+}
+
+test "whatever has happened, the advice of refusals comes to an end" {
+  set_time_limit(3m)
+  var refusals = 0
+  for seed in 0..5000 {
+    var rng = random.new(seed), tour = Tour.haul(edit rng)
+    for _ in 0..rng.below(30) { tour.step(edit rng) }
+    for shop in 1..=3 {
+      tour.stock[(shop, bearing)] = rng.below(tour.stock[(shop, bearing)] + 1)
+    }
+
+    // An earlier build made the first few.
+    for stop in tour.order.first_items(rng.below(2) * rng.below(7)) {
+      tour.lines[stop - 1].turn = 0
+    }
+
+    for stop in tour.order {
+      expect tour.can_reach(stop)
+      if tour.undone(stop).is_overdrawn() { continue }
+      named = tour.reliant(stop) else continue
+      expect tour.can_reach(named, kept: stop)
+      refusals += 1
+    }
+  }
+
+  expect refusals >= 200
+}
+
+// A circle mustn't be broken at a pump's expense.
+test "making and withdrawing stops never costs a pump a repair that it had before the trip" {
+  set_time_limit(3m)
+  for seed in 0..5000 {
+    var rng = random.new(seed), tour = Tour.haul(edit rng)
+    had = tour.covered()
+    for _ in 0..60 {
+      tour.step(edit rng)
+      expect tour.covered().has_all(had)
+    }
+  }
 }
