@@ -1,8 +1,9 @@
 # Notes
 
 ## Open questions
-- Should a stop be withdrawable when a later stop was only allowed because of it? The ticket doesn't
-  say, and it would let a trip break rules 2, 5, 10 and 11. So it gets `withdraw_first` (below).
+- May `withdraw_first` also refuse a withdrawal that would set up a circle? If a collection relied on a
+  delivery, and the collection that supplied that delivery could be withdrawn, the only way out would
+  leave a pump without its repair. Rule 2 comes first, so that withdrawal is refused.
 
 ## Rules that must always hold
 1. A pump counts as covered for a repair only when every required part is in stock, in the number
@@ -30,6 +31,8 @@
 13. A stop's parts go back once, however often its withdrawal is sent.
 14. The order of a list's lines makes no difference to any report, stop or withdrawal, whatever is sent at
     the same moment.
+15. While an open trip has stops made, one of them can be withdrawn, unless a shop no longer has what a
+    stop left. `withdraw_first` never names a stop that is in turn waiting for this one.
 
 ## Other rules
 - The travel limit starts at 60 minutes, and a shop that's exactly at it is within reach. A shop with
@@ -81,6 +84,8 @@
   collection relies on a delivery without which it would have cost a pump a repair. A delivery relies on
   a stop without which it would have completed a repair with parts that were still to be collected.
   Both are judged by the reports, pumps and travel times as they are now.
+- A delivery counts as made only once the van had its parts. So withdrawing the collection that supplied
+  it moves it after the one that now does. That's refused if a stop in between relies on the delivery.
 - A part is idle if it can leave its shelf without any pump losing a repair. On a trip with `days` it
   also has to be above its shop's target. One without can leave a busy shop parts for just one repair.
 - What's idle goes by the records. If they say 4, the shelf has 3 and a repair needs 2, a collection

@@ -100,11 +100,18 @@ refusal gets 409, and changes nothing:
 |-|-|-|
 | `trip_closed` | The trip is closed. | |
 | `not_in_stock` | The shop no longer has all that the stop left. | Withdraw the sale or fitting that took them, correct the stop, and report it again. |
-| `not_in_van` | Some of what the stop collected has been delivered. | Withdraw those deliveries first. |
+| `not_in_van` | Some of what the stop collected has been delivered. | Withdraw those deliveries first, starting with the latest. |
 | `withdraw_first` | A later stop relies on this one, as when a collection took parts that were only idle thanks to this delivery. | Withdraw the stop that it names first. |
 
-Earlier builds don't record the order of stops. Any two that they made are checked as if either might
-have come first, and they all count as made before this build's, so don't let both record a trip's stops.
+Following that advice comes to an end, since a refusal only sends you to a later stop, and nothing but
+`not_in_stock` holds the last one back. A delivery counts as later than any collection that it can't have
+been made without, as when the one that first supplied it has been withdrawn.
+
+Earlier builds don't record the order of stops. Theirs count as made before this build's, so don't let both
+record a trip's stops. Among them, each delivery counts as made as early as the van had its parts, and
+otherwise they go by number. Where the real order was different, `withdraw_first` can name a stop needlessly,
+or miss one that did rely on this one. A pump can then lack a repair, or the forecast fail, until that stop
+is withdrawn too.
 
 ## How sure it is
 **Proved,** for all inputs to these calculations. Each goes by the pumps, travel times, stock and reports

@@ -33,6 +33,7 @@ pub type Model {
   left_by_trips: Map<(Int, Int), Int> = Map(),  // By (shop, part), less what they collected.
   past_drops: Map<Int, List<Drop>> = Map(),     // By shop.
   coming_drops: Map<Int, Drop> = Map(),         // By shop.
+  load: Map<Int, Int> = Map(),
   van: Map<Int, Int> = Map(),
   made: List<Stop> = [],  // The open trip's, in the order that they were made.
   last_number: Int = 0,
@@ -345,6 +346,7 @@ pub data Trip is Json { id: Int, days: Int?, forecast: Forecast, stops: List<Sto
 // The load is small, so that most trips have to collect.
 pub fn Model.plan_trip(edit self, days: Int? = none) -> Trip {
   @van = Map.of(all_parts, part => (part, @pick([0, 0, 0, 1, 3])))
+  @load = @van
   load = all_parts.filter(part => @van[part] > 0).map(part => (part, @van[part]))
   reply = if days is some(count) { scene.plan_to_last(count, load) } else { scene.plan_trip(load) }
   trip = json.decode<Trip>(reply.body)
@@ -435,9 +437,8 @@ pub fn Model.withdraw_stop(edit self, trip: Trip, number: Int) {
 
 // Returns the code that the server should refuse it with, if any.
 fn Model.undo_stop(edit self, trip: Trip, number: Int) -> Text? {
-  at = try @made.find_where(made => made.number == number)
-  had = @faults(trip, @made[at + 1..])
-  stop = @made.remove(at)
+  before = copy self
+  stop = @made.remove(try @made.find_where(made => made.number == number))
   for line in stop.parts {
     @left_by_trips.get_or_insert((stop.shop_id, line.part_id), 0) -= added_by(stop, line)
     @van[line.part_id] += added_by(stop, line)
@@ -449,12 +450,35 @@ fn Model.undo_stop(edit self, trip: Trip, number: Int) -> Text? {
 
   if @is_overdrawn() { return "not_in_stock" }
   if @van.any((_, count) => count < 0) { return "not_in_van" }
-  caused = @faults(trip, @made[at..]).filter(fault => not had.has(fault))
-  if caused.any(fault => [stop.action, fault.action].has(:deliver)) {
-    "withdraw_first"
-  } else {
-    none
+  order = before.in_order()
+  at = try order.find_where(made => made.number == number)
+  had = before.faults(trip, order[at + 1..])
+  harmless = @faults(trip, order[at + 1..])
+    .filter(fault => { stop.action == :collect and fault.action == :collect })
+
+  caused = @faults(trip, @in_order()[at..]).filter(fault => not (had + harmless).has(fault))
+  if caused.is_empty() { none } else { "withdraw_first" }
+}
+
+// The stops that have been made, with each put off until the van could have made it.
+fn Model.in_order(self) -> List<Stop> {
+  var order = List<Stop>()
+  while @made.first_where(stop => not order.has(stop) and @could_follow(order, stop))
+      is some(next) {
+    order.push(copy next)
   }
+
+  order
+}
+
+fn Model.could_follow(self, earlier: [Stop], stop: Stop) -> Bool {
+  stop.parts.all(line => {
+    used = earlier.sum(other => {
+      other.parts.sum(each => if each.part_id == line.part_id { added_by(other, each) } else { 0 })
+    })
+
+    added_by(stop, line) <= @load[line.part_id] - used
+  })
 }
 
 fn added_by(stop: Stop, line: StopPart) -> Int {

@@ -1,49 +1,105 @@
 // Whether a stop was only allowed because of an earlier one. Withdrawing the earlier one would then
 // get around the checks that stops.stet made on the later one.
+import ./api { Line }
 import ./idle
 import ./network { Community, Network, Repair, Stock, on_shelf }
 import ./trips { Action, TripLine }
 
-// The lines of the stops that were made after this line's, the latest first. Earlier builds kept no
-// order, so any of their stops may have followed another, and their collections count as the last.
-pub fn made_since(lines: [TripLine], made: TripLine) -> List<TripLine> {
-  lines
-    .filter(line => line.moved is not none and line.stop != made.stop and line.turn >= made.turn)
-    .sorted_by(line => (-line.turn, line.stop))
+// The lines of one stop.
+type Made = List<TripLine>
+
+// The stops that have been made, in the order that they count as made. That's by their turns,
+// except that a delivery comes only once the van had its parts. So nothing holds the last one back,
+// and a refusal that names a later stop can't lead round in a circle.
+//
+// Earlier builds kept no turns, so their deliveries count as made as early as they could have been.
+fn in_order(load: [Line], lines: [TripLine]) -> List<Made> {
+  var waiting: List<Made> = lines
+    .filter(line => line.moved is not none)
+    .sorted_by(line => (line.turn, line.action == :collect, line.stop))
+    .chunks_by(line => line.stop)
+    .map(stop => copy stop)
+
+  var van = trips.van(load, []), order = List<Made>()
+  while waiting.find_where(stop => stop.all(line => can_move(van, line))) is some(at) {
+    stop = waiting.remove(at)
+    for part, count in trips.van([], stop) { van.get_or_insert(part, 0) += count }
+    order.push(stop)
+  }
+
+  order
 }
 
-// Returns a later stop that has a fault without the `withdrawn` one, and not with it. The shop has
-// to have the parts that are to go back.
-pub fn find_reliant_stop(
-  district: Network,
-  stock: Stock,
-  lines: [TripLine],
-  withdrawn: [TripLine],
-) -> Int? {
-  require not withdrawn.is_empty()
+fn can_move(van: Map<Int, Int>, line: TripLine) -> Bool {
+  line.action == :collect or (line.moved else 0) <= (van.get(line.part_id) else 0)
+}
 
-  mistake = as_step(stock, withdrawn)
-  since = made_since(lines, withdrawn[0])
-  steps = since.chunks_by(line => line.stop).map(stop => as_step(stock, stop))
-  waiting = lines.filter(line => line.moved is none) + since
+// A stop that's to be withdrawn, and those that were made after it.
+pub type Sequel {
+  withdrawn: Made,
+  recorded: List<Made>,
+  // The same stops, in the order that they'd have without the withdrawn one.
+  corrected: List<Made>,
+  unmade: List<TripLine>,
+}
+
+// It's none if the stop is the last. The van has to have any parts that are to go back.
+pub fn Sequel.of(load: [Line], lines: [TripLine], number: Int) -> Sequel? {
+  order = in_order(load, lines)
+  at = order.find_where(stop => stop[0].stop == number) else panic("the stop has been made")
+  if at == order.size - 1 { return none }
+
+  Sequel {
+    withdrawn: order[at],
+    recorded: copy order[at + 1..],
+    corrected: copy in_order(load, lines.filter(line => line.stop != number))[at..],
+    unmade: lines.filter(line => line.moved is none),
+  }
+}
+
+// The shops that would have had other stock at some point. Besides the stop's own, they're those of
+// any stops that would change places.
+pub fn Sequel.shops(self) -> List<Int> {
+  shifted = List.filled_by(@recorded.size, at => @recorded[at][0].stop != @corrected[at][0].stop)
+  var shops: List<Int> = [@withdrawn[0].shop_id]
+  if shifted.find(true) is some(first) and shifted.find_last_where(it => it) is some(last) {
+    for stop in @recorded[first..=last] { shops.push_unique(stop[0].shop_id) }
+  }
+
+  shops
+}
+
+// Returns a later stop that has a fault without the withdrawn one, and not with it. The shop has to
+// have the parts that are to go back.
+pub fn Sequel.find_reliant_stop(self, district: Network, stock: Stock) -> Int? {
+  mistake = as_step(stock, @withdrawn)
+  steps = @recorded.reversed().map(stop => as_step(stock, stop))
+  reordered = @corrected.reversed().map(stop => as_step(stock, stop))
+  waiting = @unmade + @recorded.flat_map(stop => stop)
   recorded = Shelves { now: stock, staying: trips.after_collections(stock, waiting) }
 
   var corrected = Shelves {
     now: stock,
-    staying: trips.after_collections(recorded.staying, withdrawn),
+    staying: trips.after_collections(recorded.staying, @withdrawn),
   }
 
   mistake.undo(edit corrected.now)
   if mistake.action == :deliver { mistake.undo(edit corrected.staying) }
 
+  shops = @shops()
   for community in district.communities {
-    if not idle.reaches(district, community, mistake.shop) { continue }
-    found = faults(district, community, corrected, steps)
+    if not shops.any(shop => idle.reaches(district, community, shop)) { continue }
+    found = faults(district, community, corrected, reordered)
     if found.is_empty() { continue }
 
     for fault in found.difference(faults(district, community, recorded, steps)) {
-      // Putting collected parts back can't leave a pump with less than another collection did.
       if mistake.action == :deliver or fault.action == :deliver { return fault.stop }
+
+      // Putting collected parts back can't leave a pump with less than another collection did. But
+      // that one may have relied on a delivery which, without those parts, has to come after it.
+      if shops.size > 1 and not faults(district, community, corrected, steps).has(fault) {
+        return fault.stop
+      }
     }
   }
 

@@ -2,6 +2,8 @@ import random { Rng }
 import ./api { Line }
 import ./samples { bearing, covered, network_of, rod, seal, stock_of, village }
 
+const plenty = samples.parts([(seal, 99), (rod, 99), (bearing, 99)])
+
 // A stop at the shop with its own number, which added bearings or, if that's negative, took them.
 fn made(stop: Int, added: Int, turn: Size) -> TripLine {
   action: Action = if added < 0 { :collect } else { :deliver }
@@ -22,7 +24,7 @@ fn made(stop: Int, added: Int, turn: Size) -> TripLine {
 fn reliant(lines: [TripLine], held: [Int], withdrawn: Int) -> Int? {
   stock = stock_of(List.filled_by(3, at => (at + 1, bearing, held[at])))
   district = network_of([village(1, 300, [1, 2, 3])])
-  find_reliant_stop(district, stock, lines, lines.filter(line => line.stop == withdrawn))
+  Sequel.of(plenty, lines, withdrawn)?.find_reliant_stop(district, stock)
 }
 
 test "of two deliveries that back a collection up, either can be withdrawn, but not both" {
@@ -49,8 +51,6 @@ test "a collection relies on no other collection, nor on a delivery that makes n
 }
 
 // ## A plain model of a trip
-
-const plenty = samples.parts([(seal, 99), (rod, 99), (bearing, 99)])
 
 type Tour {
   district: Network,
@@ -125,7 +125,7 @@ fn Tour.after(self, order: [Int]) -> Tour? {
 }
 
 fn Tour.reliant(self, stop: Int) -> Int? {
-  find_reliant_stop(@district, @stock, @lines, @lines.filter(line => line.stop == stop))
+  Sequel.of(@load, @lines, stop)?.find_reliant_stop(@district, @stock)
 }
 
 test "a stop can be withdrawn just if the others could have been made without it" {

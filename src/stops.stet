@@ -9,7 +9,7 @@ import ./access { Bearer, Permit, Person }
 import ./api
 import ./idle
 import ./network { Stock }
-import ./reliance
+import ./reliance { Sequel }
 import ./stock
 import ./survey { Survey }
 import ./targets { Days }
@@ -189,13 +189,14 @@ fn withdraw_stop(person: Person, edit tx: Tx, id: Int, number: Int) {
   check_open(trip)
   if first.moved is none { return }
 
-  van = trips.van(trips.load_of(edit tx, id), all_lines)
+  load = trips.load_of(edit tx, id)
+  van = trips.van(load, all_lines)
   corrected = Map.of(lines, line => {
     on_hand = stock.on_hand(edit tx, permit.shop_id, line.part_id)
     (line.part_id, shelf_without(line, on_hand, van[line.part_id]))
   })
 
-  check_not_relied_on(edit tx, all_lines, lines)
+  if Sequel.of(load, all_lines, number) is some(sequel) { check_not_relied_on(edit tx, sequel) }
   stock.set_on_hand(edit tx, permit, corrected)
   tx.must_change("""
     update {access.trip_lines_at(permit)} set moved = null, turn = 0
@@ -226,11 +227,9 @@ fn shelf_without(line: TripLine, on_hand: Size, aboard: Size) -> Size {
   }
 }
 
-fn check_not_relied_on(edit tx: Tx, all_lines: [TripLine], lines: [TripLine]) {
-  if reliance.made_since(all_lines, lines[0]).is_empty() { return }
-
-  around = survey.around_shop(edit tx, lines[0].shop_id)
-  later = reliance.find_reliant_stop(around.network, around.stock, all_lines, lines) else return
+fn check_not_relied_on(edit tx: Tx, sequel: Sequel) {
+  around = survey.around_shops(edit tx, sequel.shops())
+  later = sequel.find_reliant_stop(around.network, around.stock) else return
   fail error.conflict(
     "Withdraw stop {later} first. With that stop and without this one, the trip's collections take parts that a pump needs for a repair.",
     code: "withdraw_first",

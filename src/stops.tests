@@ -789,6 +789,21 @@ test "a delivery isn't held back by the collection whose parts it left" {
   })
 }
 
+// Without stop 1, stop 3 would have had to wait for stop 2, which would then have taken nothing.
+test "a collection stays while its parts back up a later one" {
+  with_two_hauls(() => {
+    _ = sell(admin(), shop_b, "1", [(seal, 2)])
+    make_all([1, 3, 2])
+    expect refusal(1, "withdraw_first").starts_with("Withdraw stop 2 first.")
+    for number in [2, 3, 1] {
+      withdraw_all([number])
+      expect people_with_a_repair() >= 300
+    }
+
+    expect seals_in_shops() == [2, 2, 0, 0]
+  })
+}
+
 // ## Withdrawing on random districts
 
 test "whatever changes on the way, stops are withdrawn and made again as the model says" (

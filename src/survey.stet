@@ -16,13 +16,12 @@ pub fn of_community(edit tx: Tx, id: Int) -> Survey {
 }
 
 // Has every community that the shop's stock could matter to.
-pub fn around_shop(edit tx: Tx, id: Int) -> Survey {
-  load(
-    edit tx,
-    access.communities().where(
-      "id in (select way.community_id from {access.travel_times()} way where way.shop_id = {id})"
-    ),
-  )
+pub fn around_shop(edit tx: Tx, id: Int) -> Survey { around_shops(edit tx, [id]) }
+
+pub fn around_shops(edit tx: Tx, ids: [Int]) -> Survey {
+  load(edit tx, access.communities().where("""
+    id in (select way.community_id from {access.travel_times()} way where way.shop_id = any({ids}))
+    """))
 }
 
 data Populated is Row { id: Int, people: People, models: List<Int> }  // A model for each pump.
