@@ -454,6 +454,76 @@ test "a note is refused just if it lists what its shop was last left, or is abou
   })
 }
 
+// ## Promised repairs and top-ups
+
+// Each stop's shop, and how many it's to leave there. That's negative to collect.
+fn planned_seals(trip: Reply) -> List<(Int, Int)> {
+  json.decode<model.Trip>(trip.body).stops.map(stop => {
+    (stop.shop_id, stop.parts[0].planned * if stop.action == :collect { -1 } else { 1 })
+  })
+}
+
+fn seals_in_shops() -> List<Int> { List.filled_by(4, at => on_hand(at + 1, seal)) }
+
+// Mpale has four pumps near shop A, and Chiwe is near B. `held` is by shop.
+fn with_seals(chiwe_pumps: Int, held: [(Int, Int)], steps: fn()) {
+  with_server(() => {
+    scene.add_seals_catalog()
+    scene.add_village("Mpale", 300, [(shop_a, 20)], pumps: 4)
+    scene.add_village("Chiwe", 500, [(shop_b, 20)], pumps: chiwe_pumps)
+    for (shop, count) in held { _ = deliver(admin(), shop, "1", [(seal, count)]) }
+    steps()
+  })
+}
+
+fn moved_at(number: Int, at_most: [(Int, Int)] = []) -> Int {
+  stop_at(admin(), number, at_most).int_at("parts.0.moved")
+}
+
+test "when a collection comes up short, a top-up goes without before a promised repair does" {
+  with_seals(chiwe_pumps: 1, held: [(shop_a, 2), (shop_c, 8)], () => {
+    expect planned_seals(scene.plan_to_last(365, [])) == [(shop_c, -8), (shop_a, 6), (shop_b, 2)]
+    (sold, most, moves) =
+      each((1, 8, [7, 5, 2]), (0, 7, [7, 5, 2]), (6, 8, [2, 0, 2]), (0, 8, [8, 6, 2]))
+    if sold > 0 { _ = sell(admin(), shop_c, "1", [(seal, sold)]) }
+    expect [moved_at(1, at_most: [(seal, most)]), moved_at(2), moved_at(3)] == moves
+    expect people_with_a_repair() == 800
+  })
+}
+
+test "a delivery leaves its own repair's parts, even if the van then lacks another's" {
+  with_seals(chiwe_pumps: 2, held: [(shop_c, 12)], () => {
+    trip = scene.plan_to_last(365, [])
+    expect planned_seals(trip) == [(shop_c, -12), (shop_a, 8), (shop_b, 4)]
+    expect trip.int_at("forecast.people_gaining_first_repair") == 800
+    (sold, moves, people) = each((7, [5, 3, 2], 800), (9, [3, 2, 1], 300))
+    _ = sell(admin(), shop_c, "1", [(seal, sold)])
+    expect [moved_at(1), moved_at(2), moved_at(3)] == moves and people_with_a_repair() == people
+  })
+}
+
+// The van has Chiwe's two seals, for stop 3. Stop 1 is to collect the two that top A up at stop 2.
+fn with_promised_load(steps: fn()) {
+  with_seals(chiwe_pumps: 1, held: [(shop_a, 6), (shop_c, 2)], () => {
+    trip = scene.plan_to_last(365, [(seal, 2)])
+    expect planned_seals(trip) == [(shop_c, -2), (shop_a, 2), (shop_b, 2)]
+    steps()
+  })
+}
+
+test "a top-up waits for its collection while the van has only a promised repair's parts" {
+  with_promised_load(() => {
+    before = records()
+    early = stop_at(admin(), 2)
+    expect early.status() == 409 and early.text_at("code") == "collect_first"
+    expect records() == before and moved_at(3) == 2
+
+    _ = sell(admin(), shop_c, "1", [(seal, 1)])
+    expect [moved_at(1), moved_at(2)] == [1, 1]
+    expect seals_in_shops() == [7, 2, 0, 0] and people_with_a_repair() == 800
+  })
+}
+
 // ## Withdrawing
 
 // The van has 20 seals. Stop 1 is to leave eight at shop A, and stop 2 four at B.
@@ -764,15 +834,6 @@ fn with_two_hauls(steps: fn()) {
     steps()
   })
 }
-
-// Each stop's shop, and how many it's to leave there. That's negative to collect.
-fn planned_seals(trip: Reply) -> List<(Int, Int)> {
-  json.decode<model.Trip>(trip.body).stops.map(stop => {
-    (stop.shop_id, stop.parts[0].planned * if stop.action == :collect { -1 } else { 1 })
-  })
-}
-
-fn seals_in_shops() -> List<Int> { List.filled_by(4, at => on_hand(at + 1, seal)) }
 
 test "a delivery isn't held back by the collection whose parts it left" {
   with_two_hauls(() => {
