@@ -524,6 +524,50 @@ test "a top-up waits for its collection while the van has only a promised repair
   })
 }
 
+// Shops A, B and C each have a village of their own, so a shop's first two seals are a repair and
+// any more are a top-up. D has seals to spare.
+test "whatever is made, cut short or withdrawn, no top-up has the seals of a promised repair" (
+  seed: u32,
+) {
+  set_time_limit(5m)
+  with_server(() => {
+    var rng = random.new(seed)
+    scene.add_seals_catalog()
+    shops = [shop_a, shop_b, shop_c]
+    for shop in shops {
+      scene.add_village("Village", 100, [(shop, 20)], pumps: 1 + rng.below(3))
+    }
+
+    for shop in shops.filter(_ => rng.below(2) == 0) + [shop_d] {
+      _ = deliver(admin(), shop, "1", [(seal, 1 + rng.below(if shop == shop_d { 9 } else { 3 }))])
+    }
+
+    held = seals_in_shops()
+    trip = json.decode<model.Trip>(scene.plan_to_last(365, [(seal, 1 + rng.below(6))]).body)
+    for _ in 0..6 * trip.stops.size {
+      number = 1 + rng.below(trip.stops.size)
+      _ = match rng.below(4) {
+        0 => withdraw_at(admin(), number)
+        1 => stop_at(admin(), number, at_most: [(seal, rng.below(3))])
+        else => stop_at(admin(), number)
+      }
+
+      var owed = 0, has_topped_up = false
+      for stop in json.decode<model.Trip>(admin().get("/trips/1").body).stops {
+        if stop.action == :collect { continue }
+        is_promised = trip.forecast.communities_gaining.has(stop.shop_id)
+        for_repair = if is_promised { 2 - held[stop.shop_id - 1] } else { 0 }
+        match stop.parts[0].moved {
+          none => owed += for_repair
+          some(moved) => if moved > for_repair { has_topped_up = true }
+        }
+      }
+
+      if has_topped_up { expect in_van(seal) >= owed }
+    }
+  })
+}
+
 // ## Withdrawing
 
 // The van has 20 seals. Stop 1 is to leave eight at shop A, and stop 2 four at B.
