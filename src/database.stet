@@ -302,5 +302,12 @@ pub Migrations is db.Schema {
           on part (lower(btrim(name) collate "C"))
         """,
     ),
+    db.step(
+      "add_top_ups",
+      """
+        alter table trip_line
+          add column top_up bigint not null default 0 check (top_up between 0 and planned)
+        """,
+    ),
   ]
 }

@@ -6,7 +6,8 @@ import ./network { Community, Network, Stock, has_a_repair, is_in_reach, on_shel
 import ./restock
 import ./targets { Days, Shortfall }
 
-pub data Move { shop_id: Int, part_id: Int, quantity: Size }
+// `top_up` is how many of a delivery's parts no promised repair needs.
+pub data Move { shop_id: Int, part_id: Int, quantity: Size, top_up: Size = 0 }
 
 pub data Forecast is Json, Row {
   people_gaining: Int = 0,
@@ -92,17 +93,18 @@ pub fn plan_trip(
   claim are_in_van(load, result.collections, result.deliveries)
 
   wanted = targets.for_trip(district, days)
-  changes = restock.propose(district, stock, wanted, load, max_shops)
+  proposed = restock.propose(district, stock, wanted, load, max_shops)
 
   var collections = List<Move>(), deliveries = List<Move>()
-  for entry in changes.entry_list().sorted_by(entry => entry.key) {
+  for entry in proposed.changes.entry_list().sorted_by(entry => entry.key) {
     (shop_id, part_id) = entry.key
     if entry.value < 0 {
       collections.push(Move { shop_id, part_id, quantity: -entry.value })
     }
 
     if entry.value > 0 {
-      deliveries.push(Move { shop_id, part_id, quantity: entry.value })
+      top_up = Size(proposed.top_ups.get(entry.key) else 0)
+      deliveries.push(Move { shop_id, part_id, quantity: entry.value, top_up })
     }
   }
 

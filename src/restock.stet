@@ -2,10 +2,14 @@
 // plan.stet checks that they cost no pump a repair, and each stop checks its shop's targets.
 import ./draft { Draft }
 import ./network { Network, Stock }
+import ./promise
 import ./route
 import ./search
 import ./supply { Changes, Supply, shops_in }
 import ./targets
+
+// `top_ups` has how many of each delivery's parts no promised repair needs.
+pub data Proposal { changes: Changes, top_ups: Changes = Changes() }
 
 // `wanted` has the shops' targets, and `load` is by part.
 pub fn propose(
@@ -14,13 +18,23 @@ pub fn propose(
   wanted: Stock,
   load: Map<Int, Size>,
   max_shops: Int,
-) -> Changes {
+) -> Proposal {
   placed = fill_and_place(district, stock, wanted, load, max_shops)
     else place_repairs(district, stock, wanted, load, max_shops)
-  if wanted.is_empty() { return placed }
+  if wanted.is_empty() { return Proposal { changes: placed } }
 
   supplies = supply.by_part(district, stock, wanted, load, placed)
   everywhere = Set.of((stock.keys() + wanted.keys()).map(((shop, _)) => shop))
+  changes = top_up_within(placed, supplies, everywhere, max_shops)
+  Proposal { changes, top_ups: promise.find_top_ups(district, stock, placed, changes) }
+}
+
+fn top_up_within(
+  placed: Changes,
+  supplies: Map<Int, Supply>,
+  everywhere: Set<Int>,
+  max_shops: Int,
+) -> Changes {
   unlimited = top_up(placed, supplies, everywhere)
   if shops_in(unlimited).size <= max_shops { return unlimited }
 

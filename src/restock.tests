@@ -141,7 +141,7 @@ test "with one kit or one stop, the shop that serves everyone gets it, though it
 test "filling a target doesn't tie up an idle part that's someone's first repair" {
   district = network_of([village(1, 5000, [1, 3]), village(2, 40, [2])])
   stock = stock_of([(1, bearing, 2), (3, rod, 1)])
-  expect propose(district, stock, targets.to_last(district, 90), load_of([(seal, 4)]), 9)
+  expect propose(district, stock, targets.to_last(district, 90), load_of([(seal, 4)]), 9).changes
     == Map.of_pairs([((1, seal), 2), ((2, seal), 2), ((3, rod), -1), ((2, rod), 1)])
 }
 
@@ -150,7 +150,7 @@ test "repairs come before targets if there isn't room for both" {
   district = network_of([village(1, 300, [1, 2]), village(2, 200, [2])])
   stock = stock_of([(2, seal, 2)])
   (wanted, load) = (targets.to_last(district, 90), load_of([(seal, 2), (rod, 1)]))
-  expect propose(district, stock, wanted, load, 1) == Map.of_pairs([((2, rod), 1)])
+  expect propose(district, stock, wanted, load, 1).changes == Map.of_pairs([((2, rod), 1)])
 }
 
 test "of shops that serve the same people, a kit goes to the one with the target" {
@@ -158,7 +158,7 @@ test "of shops that serve the same people, a kit goes to the one with the target
   own = each(1, 2, 3)
   home.minutes_to[own] = 10
   district = samples.seals_only([home])
-  expect propose(district, Stock(), targets.to_last(district, 365), load_of([(seal, 7)]), 9)
+  expect propose(district, Stock(), targets.to_last(district, 365), load_of([(seal, 7)]), 9).changes
     == Map.of_pairs([((own, seal), 7)])
 }
 
@@ -171,6 +171,7 @@ data Outing {
   load: Map<Int, Size>,
   max_shops: Int,
   changes: Changes,
+  top_ups: Changes,
 }
 
 const no_limit = 100_000
@@ -191,7 +192,9 @@ fn random_outing(seed: Int) -> Outing {
   for move in planned.deliveries { changes[(move.shop_id, move.part_id)] = move.quantity }
   expect changes.size == planned.collections.size + planned.deliveries.size
 
-  Outing { district, before, wanted: samples.targets_of(district, days), load, max_shops, changes }
+  top_ups = Map.of(planned.deliveries, move => ((move.shop_id, move.part_id), Int(move.top_up)))
+  wanted = samples.targets_of(district, days)
+  Outing { district, before, wanted, load, max_shops, changes, top_ups }
 }
 
 fn Outing.stock_after(self, changes: Changes) -> Stock {
@@ -244,6 +247,32 @@ test "top-ups keep every repair and limit, and share all that the van has by the
   }
 }
 
+test "the promised repairs need all of a plan's parts but its top-ups, and no more than were placed" {
+  set_time_limit(120s)
+  for seed in 0..5000 {
+    outing = random_outing(seed)
+    var kept = copy outing.changes
+    for shelf, count in outing.top_ups { kept[shelf] -= count }
+
+    promised = covered(outing.district, outing.stock_after(outing.changes))
+    expect covered(outing.district, outing.stock_after(kept)) == promised
+
+    // What was placed is enough, unless the top-ups add a repair or collect a part.
+    placed = outing.placed()
+    is_enough = covered(outing.district, outing.stock_after(placed)) == promised
+      and outing.changes.all((shelf, change) => change >= (placed.get(shelf) else 0))
+
+    for shelf, _ in outing.top_ups {
+      expect 0 <= kept[shelf] <= outing.changes[shelf]
+      if kept[shelf] == 0 { continue }
+      if is_enough { expect kept[shelf] <= (placed.get(shelf) else 0) }
+      var fewer = copy kept
+      fewer[shelf] -= 1
+      expect covered(outing.district, outing.stock_after(fewer)) != promised
+    }
+  }
+}
+
 // Whether the trip passes up a part that's still short, and that no repair before or after it
 // needs.
 fn Outing.leaves_idle(self) -> Bool {
@@ -278,7 +307,7 @@ test "a trip uses every idle part that's short, and serves as many as it would w
   for seed in 0..5000 {
     outing = random_outing(seed)
     if outing.max_shops == no_limit and outing.leaves_idle() { wasteful.push(seed) }
-    Outing { district, before, wanted, load, max_shops, changes } = outing
+    Outing { district, before, wanted, load, max_shops, changes, .. } = outing
     plain = place_repairs(district, before, wanted, load, max_shops)
     if outing.people_served_by(changes) < outing.people_served_by(plain) { worse.push(seed) }
   }

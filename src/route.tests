@@ -9,8 +9,13 @@ fn top_ups(
   load: [(Int, Int)],
   max_shops: Int,
 ) -> List<(Int, Int, Int)> {
-  changes =
-    restock.propose(network_of([]), stock_of(held), stock_of(wanted), load_of(load), max_shops)
+  changes = restock.propose(
+    network_of([]),
+    stock_of(held),
+    stock_of(wanted),
+    load_of(load),
+    max_shops,
+  ).changes
   changes.map(((shop, part), change) => (shop, part, change)).sorted()
 }
 

@@ -10,7 +10,7 @@ pub fn shops_in(changes: Changes) -> Set<Int> {
   Set.of(changes.filter_map(((shop, _), change) => if change != 0 { some(shop) } else { none }))
 }
 
-fn changed(take stock: Stock, changes: Changes) -> Stock {
+pub fn changed(take stock: Stock, changes: Changes) -> Stock {
   for shelf, change in changes { stock.get_or_insert(shelf, 0) += change }
   stock
 }

@@ -38,6 +38,10 @@ pub data TripLine is Row {
   planned: Size,
   moved: Size? = none,
 
+  // How many of a delivery's planned parts no promised repair needs. It's 0 on a trip without
+  // `days`, or one that an earlier build planned.
+  top_up: Size = 0,
+
   // Stops that were made later have higher turns. It's 0 for a stop that's still to be made, or
   // that an earlier build made.
   turn: Size = 0,
@@ -117,9 +121,12 @@ fn save(coordinator: Coordinator, edit tx: Tx, proposal: Proposal) -> Created<Tr
 }
 
 spec fn moves_in(lines: [TripLine], action: Action) -> [Move] {
-  lines
-    .filter(line => line.action == action)
-    .map(line => Move { shop_id: line.shop_id, part_id: line.part_id, quantity: line.planned })
+  lines.filter(line => line.action == action).map(line => Move {
+    shop_id: line.shop_id,
+    part_id: line.part_id,
+    quantity: line.planned,
+    top_up: line.top_up,
+  })
 }
 
 spec fn are_lines_of(planned: Plan, lines: [TripLine]) -> Bool {
@@ -172,8 +179,8 @@ fn add_line(edit lines: List<TripLine>, trip_id: Int, action: Action, move: Move
     none => 1
   }
 
-  Move { shop_id, part_id, quantity } = move
-  lines.push(TripLine { trip_id, stop, shop_id, action, part_id, planned: quantity })
+  Move { shop_id, part_id, quantity, top_up } = move
+  lines.push(TripLine { trip_id, stop, shop_id, action, part_id, planned: quantity, top_up })
 }
 
 // Stops that weren't made are dropped, and what's in the van goes back to the charity's store.

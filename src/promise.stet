@@ -1,0 +1,81 @@
+// Tells a plan's top-ups from the parts that its promised repairs need, so that the top-ups can go
+// without if the van turns out short.
+import ./network { Community, Network, Stock }
+import ./supply { Changes }
+
+// Returns how many of each delivery's parts are top-ups. Every repair that's covered after the trip
+// would be covered without any of them, and needs all of the rest.
+//
+// `placed` has the plan's changes before the top-ups were shared. It isn't the whole answer, since
+// a top-up can complete a repair or replace its parts, and a placement can turn out needless.
+pub fn find_top_ups(district: Network, stock: Stock, placed: Changes, changes: Changes) -> Changes {
+  var margins = Margins(district, supply.changed(stock, changes)), top_ups = Changes()
+  deliveries = changes.filter((_, change) => change > 0)
+
+  // The placed parts go last, since they cover the repairs with the fewest.
+  for shelf, count in deliveries {
+    top_ups[shelf] = margins.give_up(shelf, count - (placed.get(shelf) else 0).clamp(0, count))
+  }
+
+  for shelf, count in deliveries {
+    top_ups[shelf] += margins.give_up(shelf, count - top_ups[shelf])
+  }
+
+  top_ups
+}
+
+// Communities are known by their place in the district's list.
+type Margins {
+  near: Map<Int, List<Size>> = Map(),  // By shop, the communities that reach it.
+
+  // By part, how many each community could do without. It's none if no covered repair needs any.
+  spare: Map<Int, List<Int?>> = Map(),
+}
+
+fn Margins.new(district: Network, stock: Stock) -> Margins {
+  var margins = Margins {}
+  for at, community in district.communities {
+    for shop, minutes in community.minutes_to {
+      if minutes <= district.travel_limit { margins.near.get_or_insert(shop, []).push(at) }
+    }
+
+    for part, count in needs_of(district, community, stock) {
+      edit spare = margins.spare.get_or_insert_by(part, () => district.communities.map(_ => none))
+      spare[at] = district.nearby(community, stock, part) - count
+    }
+  }
+
+  margins
+}
+
+// By part, the most that one of a community's covered repairs takes.
+fn needs_of(district: Network, community: Community, stock: Stock) -> Map<Int, Int> {
+  var needs = Map<Int, Int>()
+  for repair in district.repairs {
+    if not district.covers(community, stock, repair) { continue }
+    for line in repair.parts {
+      edit need = needs.get_or_insert(line.part_id, 0)
+      need = max(need, line.quantity)
+    }
+  }
+
+  needs
+}
+
+// Takes up to `most` off a shelf, as far as no repair needs them, and returns how many that is.
+fn Margins.give_up(edit self, shelf: (Int, Int), most: Int) -> Int {
+  (shop, part) = shelf
+  near = @near.get(shop) else return most
+  edit spare = @spare.get(part) else return most
+
+  var count = most
+  for at in near {
+    if spare[at] is some(margin) { count = min(count, margin) }
+  }
+
+  for at in near {
+    if edit spare[at] is some(margin) { margin -= count }
+  }
+
+  count
+}
