@@ -1,9 +1,9 @@
 # Notes
 
 ## Open questions
-- May `withdraw_first` also refuse a withdrawal that would set up a circle? If a collection relied on a
-  delivery, and the collection that supplied that delivery could be withdrawn, the only way out would
-  leave a pump without its repair. Rule 2 comes first, so that withdrawal is refused.
+- `withdraw_first` was to stand as built, but rules 2 and 10 each need it in one more case. Is that wanted?
+  One is a withdrawal that would leave a top-up with a promised repair's parts. The other is one that would
+  set up a circle whose only way out costs a pump its repair. Both are refused (below).
 
 ## Rules that must always hold
 1. A pump counts as covered for a repair only when every required part is in stock, in the number
@@ -23,7 +23,8 @@
 8. A refused report changes no stock, and a refused withdrawal changes nothing.
 9. A trip with `days` never takes a shop below its target, even if things have changed since it was
    planned.
-10. Top-ups never cost a pump a repair that it has or that the trip promises it.
+10. Top-ups never cost a pump a repair that it has or that the trip promises it. A top-up never gets parts
+    that the van needs for a promised repair still to be delivered.
 11. A trip's `still_short` comes true if nothing else changes and its stops are made in full, in any
     order that's allowed.
 12. Withdrawing a stop straight after making it leaves the stock, the van and the trip just as they were
@@ -84,13 +85,18 @@
   collection relies on a delivery without which it would have cost a pump a repair. A delivery relies on
   a stop without which it would have completed a repair with parts that were still to be collected.
   Both are judged by the reports, pumps and travel times as they are now.
-- A delivery counts as made only once the van had its parts. So withdrawing the collection that supplied
+- A top-up also relies on a stop without which the van would lack a promised repair's parts.
+- A delivery counts as made only once the van could spare its parts. So withdrawing the collection that supplied
   it moves it after the one that now does. That's refused if a stop in between relies on the delivery.
 - A part is idle if it can leave its shelf without any pump losing a repair. On a trip with `days` it
   also has to be above its shop's target. One without can leave a busy shop parts for just one repair.
 - What's idle goes by the records. If they say 4, the shelf has 3 and a repair needs 2, a collection
   still takes 2, even with an `at_most` of 3. Missing parts have to be reported first.
-- A collection takes only what's still idle, and a delivery leaves only what the van has.
+- A collection takes only what's still idle. A delivery leaves its own promised repairs' parts as far as
+  the van has them, even if a later one then goes without. It tops up from what the van has beyond what the
+  other deliveries still to be made need for theirs, and so may leave none.
+- A promised repair is any that the whole plan brings within reach, first or further. Which parts those need
+  is settled at planning, and the rest are top-ups. A trip without `days` has no top-ups.
 - Stops can be made in any order. But a delivery is refused, and told which collection to make first,
   if it would fall short without it, or would complete a repair with parts that it's to take.
 - `at_most` limits what a stop moves, and doesn't correct the records.

@@ -47,6 +47,11 @@ A trip with `days` completes repairs first, and then tops shops up from the rest
 idle parts. It never takes a shop below its target. Earlier builds know nothing of targets, so don't
 let one serve while such a trip is open.
 
+If the van turns out short, as after a sale at a shop that it collects from, top-ups go without before any
+promised repair does. A top-up that would be cut short gets 409 `collect_first` while a collection of that
+part is still to be made. A trip that an earlier build planned finishes as it would have then, with each
+delivery leaving whatever the van has.
+
 Earlier builds took "M.G. 7" and "MG7" for two receipts. A migration joins them, and gives back any
 part that left twice. If the same report stands under both spellings, startup stops at the step
 `join_letters_in_references`. Withdraw one of the two with the earlier build, and start again.
@@ -101,7 +106,7 @@ refusal gets 409, and changes nothing:
 | `trip_closed` | The trip is closed. | |
 | `not_in_stock` | The shop no longer has all that the stop left. | Withdraw the sale or fitting that took them, correct the stop, and report it again. |
 | `not_in_van` | Some of what the stop collected has been delivered. | Withdraw those deliveries first, starting with the latest. |
-| `withdraw_first` | A later stop relies on this one, as when a collection took parts that were only idle thanks to this delivery. | Withdraw the stop that it names first. |
+| `withdraw_first` | A later stop relies on this one, as when a collection took parts that were only idle thanks to this delivery, or a top-up took parts that the van could only spare thanks to this stop. | Withdraw the stop that it names first. |
 
 Following that advice comes to an end, since a refusal only sends you to a later stop, and nothing but
 `not_in_stock` holds the last one back. A delivery counts as later than any collection that it can't have

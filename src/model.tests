@@ -2,6 +2,7 @@
 // expects the reply that NOTES.md calls for.
 import json { Json }
 import random { Rng }
+import server/test_db
 import ./api
 import ./needs { Needs }
 import ./network { Community, Network, Repair, Stock }
@@ -35,7 +36,8 @@ pub type Model {
   coming_drops: Map<Int, Drop> = Map(),         // By shop.
   load: Map<Int, Int> = Map(),
   van: Map<Int, Int> = Map(),
-  made: List<Stop> = [],  // The open trip's, in the order that they were made.
+  promised: Map<(Int, Int), Int> = Map(),  // By (stop, part), what a delivery has for repairs.
+  made: List<Stop> = [],                   // The open trip's, in the order that they were made.
   last_number: Int = 0,
 }
 
@@ -351,6 +353,18 @@ pub fn Model.plan_trip(edit self, days: Int? = none) -> Trip {
   reply = if days is some(count) { scene.plan_to_last(count, load) } else { scene.plan_trip(load) }
   trip = json.decode<Trip>(reply.body)
   for stop in trip.stops { @expect_drop(trip, stop) }
+
+  // No reply shows these. restock.tests checks that they're just what the repairs need.
+  saved = test_db.rows("""
+    select stop, part_id, planned - top_up from trip_line join trip on trip.id = trip_id
+    where is_open and action = 'deliver'
+    """)
+
+  @promised = Map.of(saved, row => {
+    numbers = row.map(text => text?.to_int() else panic("these columns are numbers"))
+    ((numbers[0], numbers[1]), numbers[2])
+  })
+
   trip
 }
 
@@ -373,7 +387,11 @@ pub fn Model.make_stop(edit self, trip: Trip, stop: Stop, at_most: [(Int, Int)] 
   for edit line in expected.parts {
     most = min(line.planned, Map.of_pairs(at_most).get(line.part_id) else line.planned)
     var moved = 0
-    while moved < most and @move_one(stop, line.part_id, trip.days) { moved += 1 }
+    while moved < most and @keeps_promises(@made, stop, line.part_id, moved + 1) {
+      if not @move_one(stop, line.part_id, trip.days) { break }
+      moved += 1
+    }
+
     line.moved = moved
     if moved > 0 { parts[line.part_id] = moved }
   }
@@ -391,6 +409,24 @@ pub fn Model.make_stop(edit self, trip: Trip, stop: Stop, at_most: [(Int, Int)] 
   expect made == expected
   @made.push(made)
   made
+}
+
+// What the van has of a part after these stops.
+fn Model.aboard(self, made: [Stop], part: Int) -> Int {
+  @load[part] - made.sum(stop => {
+    stop.parts.sum(line => if line.part_id == part { added_by(stop, line) } else { 0 })
+  })
+}
+
+// Whether a stop that follows those `made` can move `count` of a part, and top nothing up with what
+// another is to leave for a repair.
+fn Model.keeps_promises(self, made: [Stop], stop: Stop, part: Int, count: Int) -> Bool {
+  own = @promised.get((stop.number, part)) else return true
+  others = @promised.filter((key, _) => {
+    key.1 == part and key.0 != stop.number and made.all(done => done.number != key.0)
+  })
+
+  count <= own or @aboard(made, part) - count >= others.values().sum()
 }
 
 // Returns false if there's none to move, if a pump would lose a repair by it, or if the shop needs
@@ -450,6 +486,7 @@ fn Model.undo_stop(edit self, trip: Trip, number: Int) -> Text? {
 
   if @is_overdrawn() { return "not_in_stock" }
   if @van.any((_, count) => count < 0) { return "not_in_van" }
+  if @in_order().size < @made.size { return "withdraw_first" }
   order = before.in_order()
   at = try order.find_where(made => made.number == number)
   had = before.faults(trip, order[at + 1..])
@@ -473,11 +510,8 @@ fn Model.in_order(self) -> List<Stop> {
 
 fn Model.could_follow(self, earlier: [Stop], stop: Stop) -> Bool {
   stop.parts.all(line => {
-    used = earlier.sum(other => {
-      other.parts.sum(each => if each.part_id == line.part_id { added_by(other, each) } else { 0 })
-    })
-
-    added_by(stop, line) <= @load[line.part_id] - used
+    count = added_by(stop, line)
+    count <= @aboard(earlier, line.part_id) and @keeps_promises(earlier, stop, line.part_id, count)
   })
 }
 

@@ -4,34 +4,39 @@ import ./api { Line }
 import ./idle
 import ./network { Community, Network, Repair, Stock, on_shelf }
 import ./trips { Action, TripLine }
+import ./van { Van }
 
 // The lines of one stop.
 type Made = List<TripLine>
 
-// The stops that have been made, in the order that they count as made. That's by their turns,
-// except that a delivery comes only once the van had its parts. So nothing holds the last one back,
-// and a refusal that names a later stop can't lead round in a circle.
+// `stranded` has any top-ups that the van could at no point have spared.
+data History { order: List<Made>, stranded: List<Made> }
+
+// Puts the stops that have been made in the order that they count as made. That's by their turns,
+// except that a delivery comes only once the van could spare its parts. So nothing holds the last
+// one back, and a refusal that names a later stop can't lead round in a circle.
 //
 // Earlier builds kept no turns, so their deliveries count as made as early as they could have been.
-fn in_order(load: [Line], lines: [TripLine]) -> List<Made> {
+fn History.new(load: [Line], lines: [TripLine]) -> History {
   var waiting: List<Made> = lines
     .filter(line => line.moved is not none)
     .sorted_by(line => (line.turn, line.action == :collect, line.stop))
     .chunks_by(line => line.stop)
     .map(stop => copy stop)
 
-  var van = trips.van(load, []), order = List<Made>()
-  while waiting.find_where(stop => stop.all(line => can_move(van, line))) is some(at) {
-    stop = waiting.remove(at)
-    for part, count in trips.van([], stop) { van.get_or_insert(part, 0) += count }
-    order.push(stop)
+  var loaded = Van(load, lines.map(line => as_unmade(line))), order = List<Made>()
+  while waiting.find_where(stop => stop.all(line => could_move(loaded, line))) is some(at) {
+    for line in waiting[at] { loaded.record(line) }
+    order.push(waiting.remove(at))
   }
 
-  order
+  History { order, stranded: waiting }
 }
 
-fn can_move(van: Map<Int, Int>, line: TripLine) -> Bool {
-  line.action == :collect or (line.moved else 0) <= (van.get(line.part_id) else 0)
+fn as_unmade(line: TripLine) -> TripLine { TripLine { ..line, moved: none } }
+
+fn could_move(loaded: Van, line: TripLine) -> Bool {
+  line.action == :collect or (line.moved else 0) <= loaded.can_leave(line)
 }
 
 // A stop that's to be withdrawn, and those that were made after it.
@@ -41,19 +46,26 @@ pub type Sequel {
   // The same stops, in the order that they'd have without the withdrawn one.
   corrected: List<Made>,
   unmade: List<TripLine>,
+
+  // One of them that would be left with parts which the van needs for a promised repair.
+  pub readonly reliant_top_up: Int?,
 }
 
 // It's none if the stop is the last. The van has to have any parts that are to go back.
 pub fn Sequel.of(load: [Line], lines: [TripLine], number: Int) -> Sequel? {
-  order = in_order(load, lines)
+  // Only an earlier build, which doesn't know of promises, can have stranded a stop already.
+  before = History(load, lines)
+  order = before.order + before.stranded
   at = order.find_where(stop => stop[0].stop == number) else panic("the stop has been made")
   if at == order.size - 1 { return none }
 
+  after = History(load, lines.map(line => if line.stop == number { as_unmade(line) } else { line }))
   Sequel {
     withdrawn: order[at],
     recorded: copy order[at + 1..],
-    corrected: copy in_order(load, lines.filter(line => line.stop != number))[at..],
+    corrected: copy (after.order + after.stranded)[at..],
     unmade: lines.filter(line => line.moved is none),
+    reliant_top_up: after.stranded.last_where(stop => not before.stranded.has(stop))?.first()?.stop,
   }
 }
 

@@ -99,6 +99,14 @@ fn Tour.secure(self) -> Set<(Int, Int)> {
 
 fn Tour.is_overdrawn(self) -> Bool { trips.van(@load, @lines).any((_, count) => count < 0) }
 
+// Only a haul has top-ups, and its one part is the bearing.
+fn Tour.breaks_a_promise(self) -> Bool {
+  deliveries = @lines.filter(line => line.action == :deliver)
+  owed = deliveries.sum(line => if line.moved is none { line.planned - line.top_up } else { 0 })
+  deliveries.any(line => line.moved is not none and line.top_up > 0)
+    and trips.van(@load, @lines)[bearing] < owed
+}
+
 // Makes these stops in full. It's none if one would cost a repair, or would have to wait.
 fn Tour.after(self, order: [Int]) -> Tour? {
   var tour = copy self
@@ -116,7 +124,7 @@ fn Tour.after(self, order: [Int]) -> Tour? {
       }
     }
 
-    if tour.is_overdrawn() { return none }
+    if tour.is_overdrawn() or tour.breaks_a_promise() { return none }
     has = tour.covered()
     if not has.has_all(had) or not tour.secure().has_all(has.difference(had)) { return none }
   }
@@ -125,7 +133,8 @@ fn Tour.after(self, order: [Int]) -> Tour? {
 }
 
 fn Tour.reliant(self, stop: Int) -> Int? {
-  Sequel.of(@load, @lines, stop)?.find_reliant_stop(@district, @stock)
+  sequel = try Sequel.of(@load, @lines, stop)
+  sequel.reliant_top_up else sequel.find_reliant_stop(@district, @stock)
 }
 
 test "a stop can be withdrawn just if the others could have been made without it" {
@@ -161,10 +170,12 @@ fn Tour.haul(edit rng: Rng) -> Tour {
   })
 
   var stock = Stock()
+  has_days = rng.below(2) == 0
   lines = List.filled_by(6, at => {
     count = 1 + rng.below(2)
     if at < 3 { stock[(at + 1, bearing)] = count + rng.below(3) }
-    TripLine { ..made(at + 1, if at < 3 { -count } else { count }, turn: 0), moved: none }
+    top_up = if at >= 3 and has_days { rng.below(count + 1) } else { 0 }
+    TripLine { ..made(at + 1, if at < 3 { -count } else { count }, turn: 0), moved: none, top_up }
   })
 
   load = if rng.below(2) == 0 { [] } else { samples.parts([(bearing, 1 + rng.below(2))]) }
@@ -202,7 +213,7 @@ fn Tour.step(edit self, edit rng: Rng) {
 test "whatever has happened, the advice of refusals comes to an end" {
   set_time_limit(3m)
   var refusals = 0
-  for seed in 0..5000 {
+  for seed in 0..10_000 {
     var rng = random.new(seed), tour = Tour.haul(edit rng)
     for _ in 0..rng.below(30) { tour.step(edit rng) }
     for shop in 1..=3 {
@@ -227,14 +238,14 @@ test "whatever has happened, the advice of refusals comes to an end" {
 }
 
 // A circle mustn't be broken at a pump's expense.
-test "making and withdrawing stops never costs a pump a repair that it had before the trip" {
+test "making and withdrawing stops costs no pump a repair that it had, and breaks no promise" {
   set_time_limit(3m)
-  for seed in 0..5000 {
+  for seed in 0..10_000 {
     var rng = random.new(seed), tour = Tour.haul(edit rng)
     had = tour.covered()
     for _ in 0..60 {
       tour.step(edit rng)
-      expect tour.covered().has_all(had)
+      expect tour.covered().has_all(had) and not tour.breaks_a_promise()
     }
   }
 }

@@ -14,6 +14,7 @@ import ./stock
 import ./survey { Survey }
 import ./targets { Days }
 import ./trips { Stop, Trip, TripLine }
+import ./van { Van }
 
 pub fn add_routes(edit router: http.Router<Bearer>) {
   // A stop checks each community that reaches its shop, and has to do so in its transaction.
@@ -48,7 +49,7 @@ fn make_stop(person: Person, edit tx: Tx, id: Int, number: Int, visit: Visit) ->
 
   moved = match first.action {
     :collect => collect(edit tx, permit, wanted, trip.days)
-    :deliver => unload(edit tx, permit, wanted, id, all_lines)
+    :deliver => unload(edit tx, permit, wanted, lines, all_lines)
   }
 
   turn = 1 + (all_lines.map(line => line.turn).max() else 0)
@@ -130,25 +131,25 @@ fn collect(edit tx: Tx, permit: Permit, wanted: Map<Int, Size>, days: Days?) -> 
   taken
 }
 
-// Leaves as many as the van has. It's refused if making it this early would leave it short, or
-// would leave a collection short.
+// Leaves as many as the van can spare. It's refused if making it this early would leave it short,
+// or would leave a collection short.
 fn unload(
   edit tx: Tx,
   permit: Permit,
   wanted: Map<Int, Size>,
-  trip_id: Int,
   lines: [TripLine],
+  all_lines: [TripLine],
 ) -> Map<Int, Size> {
-  van = trips.van(trips.load_of(edit tx, trip_id), lines)
-  waiting = lines.filter(line => line.action == :collect and line.moved is none)
+  loaded = Van(trips.load_of(edit tx, lines[0].trip_id), all_lines)
+  waiting = all_lines.filter(line => line.action == :collect and line.moved is none)
   var left = Map<Int, Size>()
-  for part, count in wanted {
-    aboard = van.get(part) else 0
-    if aboard < count and waiting.first_where(line => line.part_id == part) is some(line) {
-      fail collect_first(line)
+  for line in lines {
+    (part, most) = (line.part_id, loaded.can_leave(line))
+    if most < wanted[part] and waiting.first_where(other => other.part_id == part) is some(source) {
+      fail collect_first(source)
     }
 
-    left[part] = min(count, aboard)
+    left[part] = min(wanted[part], most)
   }
 
   check_still_idle(edit tx, waiting, permit.shop_id, left)
@@ -190,10 +191,10 @@ fn withdraw_stop(person: Person, edit tx: Tx, id: Int, number: Int) {
   if first.moved is none { return }
 
   load = trips.load_of(edit tx, id)
-  van = trips.van(load, all_lines)
+  aboard = trips.van(load, all_lines)
   corrected = Map.of(lines, line => {
     on_hand = stock.on_hand(edit tx, permit.shop_id, line.part_id)
-    (line.part_id, shelf_without(line, on_hand, van[line.part_id]))
+    (line.part_id, shelf_without(line, on_hand, aboard[line.part_id]))
   })
 
   if Sequel.of(load, all_lines, number) is some(sequel) { check_not_relied_on(edit tx, sequel) }
@@ -228,10 +229,18 @@ fn shelf_without(line: TripLine, on_hand: Size, aboard: Size) -> Size {
 }
 
 fn check_not_relied_on(edit tx: Tx, sequel: Sequel) {
+  if sequel.reliant_top_up is some(later) {
+    fail withdraw_first(later, "a top-up has parts that the van needs for a promised repair")
+  }
+
   around = survey.around_shops(edit tx, sequel.shops())
   later = sequel.find_reliant_stop(around.network, around.stock) else return
-  fail error.conflict(
-    "Withdraw stop {later} first. With that stop and without this one, the trip's collections take parts that a pump needs for a repair.",
+  fail withdraw_first(later, "the trip's collections take parts that a pump needs for a repair")
+}
+
+fn withdraw_first(stop: Int, harm: Literal) -> error.Error {
+  error.conflict(
+    "Withdraw stop {stop} first. With that stop and without this one, {harm}.",
     code: "withdraw_first",
   )
 }

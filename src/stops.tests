@@ -524,6 +524,18 @@ test "a top-up waits for its collection while the van has only a promised repair
   })
 }
 
+test "a top-up that races a promised delivery and a short collection leaves the repair its parts" {
+  set_time_limit(3m)
+  with_seals(chiwe_pumps: 1, held: [(shop_a, 2), (shop_c, 8)], () => {
+    _ = scene.plan_to_last(365, [])
+    _ = simulate(only: [], () => tasks.map_index(3, at => {
+      stop_at(admin(), at + 1, at_most: [(seal, 7)]).status()
+    }))
+
+    expect [moved_at(1), moved_at(2), moved_at(3)] == [7, 5, 2]
+  })
+}
+
 // Shops A, B and C each have a village of their own, so a shop's first two seals are a repair and
 // any more are a top-up. D has seals to spare.
 test "whatever is made, cut short or withdrawn, no top-up has the seals of a promised repair" (
@@ -891,6 +903,27 @@ test "a delivery isn't held back by the collection whose parts it left" {
     withdraw_all([3, 2])
     expect seals_in_shops() == [0, 3, 0, 0] and in_van(seal) == 0
     expect people_with_a_repair() == 300
+  })
+}
+
+test "a stop stays while a top-up has parts that would then be needed for a promised repair" {
+  with_promised_load(() => {
+    planned = records()
+    (first, count) = each((1, 2), (3, 0))
+    expect moved_at(first, at_most: [(seal, count)]) == count and moved_at(2) == 2
+    expect refusal(first, "withdraw_first").starts_with("Withdraw stop 2 first.")
+    withdraw_all([2, first])
+    expect records() == planned
+  })
+}
+
+test "a top-up doesn't hold a collection back once no delivery is still to be made" {
+  with_promised_load(() => {
+    make_all([1, 2])
+    expect moved_at(3, at_most: [(seal, 0)]) == 0
+    withdraw_all([1])
+    expect seals_in_shops() == [8, 0, 2, 0]
+    expect refusal(3, "withdraw_first").starts_with("Withdraw stop 2 first.")
   })
 }
 
