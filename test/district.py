@@ -18,7 +18,9 @@ rng = random.Random(1)
 
 
 class District:
-    def __init__(self):
+    """Distances are in minutes. By default, a community has about two shops within the hour."""
+
+    def __init__(self, shops=SHOPS, communities=COMMUNITIES, side=75 * math.sqrt(SHOPS)):
         self.parts = [add("/parts", name=f"Part {n}") for n in range(40)]
         self.repairs = {}
         for n in range(3):
@@ -28,12 +30,10 @@ class District:
                 repair = {"parts": lines(parts), "per_100_pumps": RATES[number]}
                 add(f"/models/{model}/repairs", name=f"Repair {number}", **repair)
 
-        # Distances are in minutes. A community has about two shops within the hour.
-        side = 75 * math.sqrt(SHOPS)
         place = lambda: (rng.uniform(0, side), rng.uniform(0, side))
-        self.shops = {add("/shops", name=f"Shop {n}"): place() for n in range(SHOPS)}
+        self.shops = {add("/shops", name=f"Shop {n}"): place() for n in range(shops)}
         self.communities = []
-        for _ in range(COMMUNITIES):
+        for _ in range(communities):
             home = place()
             minutes = {shop: round(math.dist(home, at)) for shop, at in self.shops.items()}
             self.communities.append({
@@ -128,7 +128,7 @@ def make_trip(district, **request):
     return trip
 
 
-with running_server():
+def main():
     district = timed("set up", District)
     timed("trade", lambda: trade(district))
     each_part = lambda count: lines({part: count for part in district.parts})
@@ -145,3 +145,8 @@ with running_server():
     load = timed("needs", lambda: call("GET", "/needs?days=365"))["load"]
     assert load == district.shortfall(365) != []
     assert make_trip(district, load=load, days=365)["forecast"]["still_short"] == []
+
+
+if __name__ == "__main__":
+    with running_server():
+        main()
