@@ -12,8 +12,11 @@ pub data Gain {
   repairs: Int = 0,        // Each newly covered repair, times the people that it reaches.
 }
 
-// Parts to leave at a shop. They're just what each of `areas` lacks for one of its repairs.
-pub data Offer { shop: Int, parts: List<Line>, areas: List<Size>, gain: Gain }
+// What an area lacks for one of its repairs, in order of part.
+pub type Gap = List<Line>
+
+// Parts to leave at a shop. They're just the gap of some area that reaches it.
+pub data Offer { shop: Int, parts: Gap, gain: Gain }
 
 // Communities that reach the same shops and have the same models, and so fare alike.
 type Area {
@@ -26,10 +29,27 @@ type Area {
 
 // How many of a part an area's shops have, and how many of those they can give up. Deliveries don't
 // add to `spare`, so coverage holds while the parts are in the van.
-type Level { nearby: Int, spare: Int }
+// `counted` is what `nearby` was when its shops' `demand` was last brought up to date.
+type Level { nearby: Int, spare: Int, counted: Int }
 
-// `shelf` has only what's above the shop's targets, by part.
-type Shop { areas: List<Size> = [], shelf: Map<Int, Int> = Map() }
+type Shop {
+  areas: List<Size> = [],
+  unserved: List<Size> = [],     // Those of its areas that may still have no repair.
+  shelf: Map<Int, Int> = Map(),  // By part, only what's above the shop's targets.
+  demand: Map<Gap, Demand> = Map(),
+}
+
+// The open repairs in a shop's areas that have one gap. A placement changes few of these, though
+// it can bear on a hundred shops with thousands of areas each.
+type Demand { repairs: Int = 0, people: Int = 0 }
+
+fn Shop.add_demand(edit self, gap: Gap, repairs: Int, people: Int) {
+  if gap.is_empty() or people == 0 { return }
+  edit demand = @demand.get_or_insert(gap, Demand {})
+  demand.repairs += repairs
+  demand.people += repairs * people
+  if demand.repairs == 0 { @demand.swap_remove(gap) }
+}
 
 pub type Draft {
   repairs: List<List<Line>>,
@@ -42,7 +62,7 @@ pub type Draft {
   pub readonly visited: Set<Int> = Set(),
   pub readonly changes: Map<(Int, Int), Int> = Map(),  // By (shop, part), and negative to collect.
   pub readonly gain: Gain = Gain {},
-  pub readonly work: Int = 0,  // Roughly how many steps it has taken.
+  pub readonly work: Int = 0,  // Roughly how many steps it would have taken with no `demand`.
 }
 
 // `wanted` has the shops' targets.
@@ -82,13 +102,17 @@ pub fn Draft.new(
       area.open_repairs.push(at)
       for line in repair.parts {
         nearby = shops.sum(shop => network.on_shelf(stock, shop, line.part_id))
-        area.levels[line.part_id] = Level { nearby, spare: nearby }
+        area.levels[line.part_id] = Level { nearby, spare: nearby, counted: nearby }
       }
     }
 
     _ = area.close_covered(draft.repairs)
-    for shop in shops {
-      draft.shops.get_or_insert(shop, Shop {}).areas.push(draft.areas.size)
+    gaps = area.open_repairs.map(at => area.lacks(draft.repairs[at]))
+    for id in shops {
+      edit shop = draft.shops.get_or_insert(id, Shop {})
+      shop.areas.push(draft.areas.size)
+      shop.unserved.push(draft.areas.size)
+      for gap in gaps { shop.add_demand(gap, 1, people) }
     }
 
     draft.areas.push(area)
@@ -97,9 +121,10 @@ pub fn Draft.new(
   draft
 }
 
-fn Area.lacks(self, parts: [Line]) -> List<Line> {
+fn Area.lacks(self, parts: [Line], as_counted: Bool = false) -> Gap {
   parts.filter_map(line => {
-    short = line.quantity - @levels[line.part_id].nearby
+    level = @levels[line.part_id]
+    short = line.quantity - if as_counted { level.counted } else { level.nearby }
     if short > 0 { Line { part_id: line.part_id, quantity: short } } else { none }
   })
 }
@@ -176,33 +201,77 @@ fn includes(parts: [Line], wanted: [Line]) -> Bool {
 
 // Each set of parts that would complete a repair for someone, if it were left at this shop.
 pub fn Draft.offers_at(edit self, shop: Int) -> List<Offer> {
-  var gaps = Map<List<Line>, List<Size>>(), steps = 0
+  var offers = List<Offer>(), people = List<Int>()
+  for gap, demand in @shops[shop].demand {
+    @work += 10 * demand.repairs
+    if not gap.all(line => @may_find(line)) { continue }
+    offers.push(Offer { shop, parts: gap, gain: Gain {} })
+    people.push(demand.people)
+  }
+
+  @work += offers.size * offers.size
+  fillers = list_fillers(offers)
+  for gap, filling in fillers {
+    for at in filling { offers[at].gain.repairs += people[gap] }
+  }
+
+  @shops[shop].unserved.retain(at => not @areas[at].has_repair)
+  @count_first_repairs(edit offers, fillers, @shops[shop].unserved)
+  offers
+}
+
+// For each offer's gap, the offers that would fill it.
+fn list_fillers(offers: [Offer]) -> List<List<Size>> {
+  // Most pairs have different parts, which a bit for each part shows at once.
+  masks = offers.map(offer => {
+    var mask: u64 = 0
+    for line in offer.parts { mask |= u64(1) << (line.part_id & 63) }
+    mask
+  })
+
+  List.filled_by(offers.size, gap => {
+    var filling = List<Size>()
+    for at, mask in masks {
+      if (masks[gap] & ~mask) == 0 and includes(offers[at].parts, offers[gap].parts) {
+        filling.push(at)
+      }
+    }
+
+    filling
+  })
+}
+
+// An area gains one first repair, however many of its gaps an offer fills.
+fn Draft.count_first_repairs(self, edit offers: [Offer], fillers: [List<Size>], unserved: [Size]) {
+  if unserved.is_empty() { return }
+
+  places = Map.of_pairs(List.filled_by(offers.size, at => (copy offers[at].parts, at)))
+  var last_served = offers.map(_ => -1)
+  for id in unserved {
+    for repair in @areas[id].open_repairs {
+      gap = places.get(@areas[id].lacks(@repairs[repair])) else continue
+      for at in fillers[gap] {
+        if replace(edit last_served[at], id) != id {
+          offers[at].gain.first_repairs += @areas[id].people
+        }
+      }
+    }
+  }
+}
+
+// By gap, the shop's areas that have it. Unlike its offers, the gaps are in an order that doesn't
+// depend on what was placed before.
+pub fn Draft.gaps_at(self, shop: Int) -> Map<Gap, List<Size>> {
+  var gaps = Map<Gap, List<Size>>()
   for at in @shops[shop].areas {
     area = @areas[at]
     if area.people == 0 { continue }
-    steps += 10 * area.open_repairs.size
     for repair in area.open_repairs {
-      lacking = area.lacks(@repairs[repair])
-      if lacking.all(line => @may_find(line)) { gaps.get_or_insert(lacking, []).push(at) }
+      gaps.get_or_insert(area.lacks(@repairs[repair]), []).push(at)
     }
   }
 
-  @work += steps + gaps.size * gaps.size
-  gaps.map((parts, areas) => Offer { shop, parts, areas, gain: @gain_from(parts, gaps) })
-}
-
-fn Draft.gain_from(self, parts: [Line], gaps: Map<List<Line>, List<Size>>) -> Gain {
-  var gain = Gain {}, served = Set<Size>()
-  for lacking, areas in gaps {
-    if not includes(parts, lacking) { continue }
-    for at in areas {
-      area = @areas[at]
-      gain.repairs += area.people
-      if not area.has_repair and served.add(at) { gain.first_repairs += area.people }
-    }
-  }
-
-  gain
+  gaps
 }
 
 // ## Placing
@@ -214,8 +283,9 @@ data Pickup { shop: Int, part: Int, count: Int }
 pub fn Draft.accept(edit self, offer: Offer) -> Set<Int>? {
   if not @may_visit(offer.shop) { return none }
   for line in offer.parts { @forget_empty_holders(line.part_id) }
+  if not offer.parts.all(line => @may_find(line)) { return none }
 
-  for at in offer.areas {
+  for at in @gaps_at(offer.shop)[offer.parts] {
     pickups = @gather(offer, copy @areas[at].shops) else continue
     return @deliver(offer, pickups)
   }
@@ -310,20 +380,47 @@ fn Draft.deliver(edit self, offer: Offer, pickups: [Pickup]) -> Set<Int> {
   }
 
   for at in @shops[offer.shop].areas {
-    edit area = @areas[at]
     for line in offer.parts {
-      if edit area.levels.get(line.part_id) is some(level) { level.nearby += line.quantity }
+      if edit @areas[at].levels.get(line.part_id) is some(level) { level.nearby += line.quantity }
     }
-
-    gain = area.close_covered(@repairs)
-    @gain.first_repairs += gain.first_repairs
-    @gain.repairs += gain.repairs
   }
 
+  parts = offer.parts.map(line => line.part_id)
+  may_differ = @repairs.map(lines => lines.any(line => parts.has(line.part_id)))
   var affected = Set<Int>()
-  for shop in pickups.map(pickup => pickup.shop) + [offer.shop] {
-    for at in @shops[shop].areas { affected.extend(@areas[at].shops) }
+  for shop in Set.of(pickups.map(pickup => pickup.shop) + [offer.shop]) {
+    for at in copy @shops[shop].areas {
+      @recount(at, parts, may_differ)
+      affected.extend(@areas[at].shops)
+    }
   }
 
   affected
+}
+
+// Brings an area and its shops up to date with its levels of these parts. `may_differ` says which
+// repairs need any of them.
+fn Draft.recount(edit self, at: Size, parts: [Int], may_differ: [Bool]) {
+  edit area = @areas[at]
+  var is_any_covered = false
+  for repair in area.open_repairs {
+    if not may_differ[repair] { continue }
+    (was, gap) = (area.lacks(@repairs[repair], as_counted: true), area.lacks(@repairs[repair]))
+    if gap == was { continue }
+    if gap.is_empty() { is_any_covered = true }
+    for id in area.shops {
+      edit shop = @shops[id]
+      shop.add_demand(was, -1, area.people)
+      shop.add_demand(gap, 1, area.people)
+    }
+  }
+
+  for part in parts {
+    if edit area.levels.get(part) is some(level) { level.counted = level.nearby }
+  }
+
+  if not is_any_covered { return }
+  gain = area.close_covered(@repairs)
+  @gain.first_repairs += gain.first_repairs
+  @gain.repairs += gain.repairs
 }

@@ -68,7 +68,24 @@ fn Search.value_of(self, offer: Offer) -> Value {
 
 // Every choice, with the best first.
 fn Search.choices(self) -> List<Choice> {
-  @choices_at.values().flat_map(choices => choices).sorted_by(choice => choice.value).reversed()
+  @choices_at.keys()
+    .flat_map(shop => @with_ties_settled(shop))
+    .sorted_by(choice => choice.value)
+    .reversed()
+}
+
+// A shop's choices, with the best last. This goes through all of its areas, so it's only done when
+// one is to be chosen.
+fn Search.with_ties_settled(self, shop: Int) -> List<Choice> {
+  if @choices_at[shop].is_empty() { return [] }
+
+  gaps = @draft.gaps_at(shop)
+  @choices_at[shop].sorted_by(
+    choice => (
+      choice.value,
+      gaps.position(choice.offer.parts) else panic("a shop is reviewed when its gaps change"),
+    )
+  )
 }
 
 fn Search.accept(edit self, offer: Offer) -> Bool {
@@ -99,6 +116,7 @@ fn Search.pop_best(edit self) -> Choice? {
   }
 
   (shop, _) = try best
+  @choices_at[shop] = @with_ties_settled(shop)
   @choices_at[shop].pop()
 }
 

@@ -13,7 +13,7 @@ from district import District
 
 COMMUNITIES = int(os.environ.get("COMMUNITIES", 4000))
 SIDE = int(os.environ.get("SIDE", 340))
-MOST_SECONDS = COMMUNITIES / 200  # A whole country has to be inside the server's two minutes.
+MOST_SECONDS = 60  # Half of what the server allows.
 
 
 def plan(label, **request):
