@@ -18,8 +18,9 @@ pub fn add_routes(edit router: http.Router<Bearer>) {
   router.query("GET /trips/:id", show_trip)
   router.change("POST /trips/:id/close", close)
 
-  // The search keeps a few copies of every community's totals for every part.
-  router.with(http.Options { time_limit: 2m, memory: 2 << 30 }, slow => {
+  // The search keeps a few copies of every community's totals for every part. Reading a country's
+  // travel times comes before it, and can take more than the usual CPU time.
+  router.with(http.Options { time_limit: 2m, cpu: 10s, memory: 2 << 30 }, slow => {
     slow.change_after("POST /trips", work_out, save)
   })
 }
