@@ -39,27 +39,34 @@ fn Margins.new(district: Network, stock: Stock) -> Margins {
       if minutes <= district.travel_limit { margins.near.get_or_insert(shop, []).push(at) }
     }
 
-    for part, count in needs_of(district, community, stock) {
+    for part, count in margins_of(district, community, stock) {
       edit spare = margins.spare.get_or_insert_by(part, () => district.communities.map(_ => none))
-      spare[at] = district.nearby(community, stock, part) - count
+      spare[at] = count
     }
   }
 
   margins
 }
 
-// By part, the most that one of a community's covered repairs takes.
-fn needs_of(district: Network, community: Community, stock: Stock) -> Map<Int, Int> {
-  var needs = Map<Int, Int>()
+// Has each part that the community's covered repairs need. It adds a part up just once, since a
+// town can have a hundred shops and hundreds of repairs.
+fn margins_of(district: Network, community: Community, stock: Stock) -> Map<Int, Int> {
+  var nearby = Map<Int, Int>(), margins = Map<Int, Int>()
   for repair in district.repairs {
-    if not district.covers(community, stock, repair) { continue }
+    is_covered = community.models.has(repair.model_id) and repair.parts.all(line => {
+      part = line.part_id
+      nearby.get_or_insert_by(part, () => district.nearby(community, stock, part)) >= line.quantity
+    })
+
+    if not is_covered { continue }
     for line in repair.parts {
-      edit need = needs.get_or_insert(line.part_id, 0)
-      need = max(need, line.quantity)
+      left_over = nearby[line.part_id] - line.quantity
+      edit margin = margins.get_or_insert(line.part_id, left_over)
+      margin = min(margin, left_over)
     }
   }
 
-  needs
+  margins
 }
 
 // Takes up to `most` off a shelf, as far as no repair needs them, and returns how many that is.
