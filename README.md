@@ -130,6 +130,7 @@ tested.
 | When a collection is made, what it takes costs no pump a repair. | That it takes all the planned parts that are still idle. The `withdraw_first` check, which guards this rule when a delivery is withdrawn later. |
 | A collection takes no part below its shop's target for a given number of days. | That the stop uses its trip's `days`. |
 | While the collections still to be made are of idle parts, the check on an early delivery objects exactly when it would make a pump rely on those parts. | Working out the stock that the delivery and collections would leave, and refusing the stop. |
+| For each part, the most that a delivery may leave covers its own promised repairs as far as the van has them. It's more only if the van then still has what the other deliveries still to be made need for theirs, and no more than that is held back. | Which of a plan's parts are for promised repairs, counting what's in the van, and that the stop keeps to this number. The `withdraw_first` check, which guards this rule when a stop is withdrawn later. |
 | A forecast's two totals and its list are exactly those who gain if the planned moves are made in full, with no community counted twice. Its `still_short` is exactly what the shops would then lack of their targets. The trip's stops have those same moves. | That the plan helps anyone, and that its stops can be made in full. |
 | Targets are worked out exactly as described above, and are enough for any one repair in a shop's own communities. The `load` in `/needs` is exactly what the shops lack of them. | The rest of `/needs`, including the figures that it shows for each shop. |
 | For each part, withdrawing a stop changes the shop's count by exactly what was moved. It's refused for lack of that part exactly when the shop or the van would go below zero. | Counting what's in the van, the other refusals, and that all of a stop's parts go back together and only once. |
@@ -153,6 +154,12 @@ tested.
 - A forecast, with its `still_short`, comes true in whatever order the stops are made, withdrawn and made again.
 - Withdrawals of stops agree with that model. One straight after its stop leaves no trace, and the parts go
   back once. If nothing else changes, a stop is relied on just if the others couldn't have been made without it.
+- On random trips with stops made, withdrawn and made again, every stop can be withdrawn in the end, and none
+  that a refusal names is waiting for the refused one. If nothing else changes, no pump loses a repair that it
+  had, and no top-up is left with a promised repair's parts.
+- The order of a list's lines changes neither a refusal nor the order in which shelves are locked. Twenty sales
+  sent at once take about 0.2 seconds in any order (test/burst.py).
+- The limits on a fitting's date, and which names of parts are alike.
 - Top-ups undo no repair that the trip placed, pass no target, are shared as if one at a time, and keep
   to `max_shops`. Loading a part's whole shortfall fills its targets.
 - The step `believe_sales` corrects the stock once, and leaves the reports as they are.
@@ -167,14 +174,31 @@ districts, it gave a first repair to at least as many people as the best sharing
 The tests keep 300 of those. In 2,000 more, a trip to two shops helps someone whenever moving one
 shop's idle parts to another would, though not always as many people.
 
-With 400 shops and 20,000 communities (slow/country.sh), a plan takes 1 to 15 seconds. One that takes
-over two minutes, as it can with dozens of long parts lists, is stopped with 503. At that size, the
-overview and a plan work with 60 shops in reach of each community, though now and then the overview gets
-500 for its CPU time. With 100 they get 507 and 500
-until the travel limit is lowered. A stop takes about a second where 1,500 communities each reach
+These are measured times for a first trip, on four cores, with 400 empty shops, 20,000 communities, 40 parts
+and 30 repairs (slow/first_trip.sh, where `SIDE` sets how close the shops are):
+
+| Shops in reach of a community | The load from `/needs`, with `days` 90 | 100 of each part |
+|-|-|-|
+| 2 | 5 s | 1.5 s |
+| 18 | 15 s | 11 s |
+| 34 | 18 s | 15 s |
+| 59 | 28 s | 25 s |
+| 98 | 36 s, with 100,000 of each part | 33 s |
+| 194 | 84 s, with 100,000 of each part | 64 s |
+
+A plan that takes over two minutes is stopped with 503. None from empty shelves was, even with 283 shops in
+reach. But gathering idle parts is much slower than placing new ones: with 34 in reach, a few of one part at
+each shop and a load of just 10 of each, planning gets 503. A larger load or a small `max_shops` leaves less
+to gather. Dozens of long parts lists can also take too long. With two shops in reach and stock on the shelves
+(slow/country.sh), a plan takes 2 to 8 seconds.
+
+At that size, `/needs` and the overview work with 59 shops in reach, though now and then the overview gets 500
+for its CPU time. With 76 they get 507 until the travel limit is lowered.
+
+A stop takes about a second where 1,500 communities each reach
 100 shops (test/crowded.py), and is given up to ten. A sale whose fittings list 5,000 different parts
 takes about a second (test/paperwork.py). Topping up 500 parts at each of 400 shops takes about 25
 seconds to plan and save (test/full_van.py with `SHOPS=400`).
 
-Withdrawing a stop of that trip takes about half a second. It takes about a second in that town, with up
+Withdrawing a stop of that trip takes under a second. It takes about a second in that town, with up
 to 98 later stops to check. It gets 503 if that check alone takes over three.

@@ -28,8 +28,8 @@ type Area {
 }
 
 // How many of a part an area's shops have, and how many of those they can give up. Deliveries don't
-// add to `spare`, so coverage holds while the parts are in the van.
-// `counted` is what `nearby` was when its shops' `demand` was last brought up to date.
+// add to `spare`, so coverage holds while the parts are in the van. `counted` is what `nearby` was
+// when its shops' `demand` was last brought up to date.
 type Level { nearby: Int, spare: Int, counted: Int }
 
 type Shop {

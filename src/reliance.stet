@@ -43,8 +43,7 @@ fn could_move(loaded: Van, line: TripLine) -> Bool {
 pub type Sequel {
   withdrawn: Made,
   recorded: List<Made>,
-  // The same stops, in the order that they'd have without the withdrawn one.
-  corrected: List<Made>,
+  corrected: List<Made>,  // The same stops, in their order without the withdrawn one.
   unmade: List<TripLine>,
 
   // One of them that would be left with parts which the van needs for a promised repair.

@@ -80,12 +80,10 @@ fn Search.with_ties_settled(self, shop: Int) -> List<Choice> {
   if @choices_at[shop].is_empty() { return [] }
 
   gaps = @draft.gaps_at(shop)
-  @choices_at[shop].sorted_by(
-    choice => (
-      choice.value,
-      gaps.position(choice.offer.parts) else panic("a shop is reviewed when its gaps change"),
-    )
-  )
+  @choices_at[shop].sorted_by(choice => {
+    place = gaps.position(choice.offer.parts) else panic("a shop is reviewed when its gaps change")
+    (choice.value, place)
+  })
 }
 
 fn Search.accept(edit self, offer: Offer) -> Bool {
