@@ -188,7 +188,7 @@ and 30 repairs (slow/first_trip.sh, where `SIDE` sets how close the shops are):
 
 A plan that takes over two minutes is stopped with 503. None from empty shelves was, even with 283 shops in
 reach. But gathering idle parts is much slower than placing new ones: with 34 in reach, a few of one part at
-each shop and a load of just 10 of each, planning gets 503. A larger load or a small `max_shops` leaves less
+each shop and a load of just 10 of each, planning can get 503. A larger load or a small `max_shops` leaves less
 to gather. Dozens of long parts lists can also take too long. With two shops in reach and stock on the shelves
 (slow/country.sh), a plan takes 2 to 8 seconds.
 

@@ -259,19 +259,30 @@ fn Draft.count_first_repairs(self, edit offers: [Offer], fillers: [List<Size>], 
   }
 }
 
-// By gap, the shop's areas that have it. Unlike its offers, the gaps are in an order that doesn't
-// depend on what was placed before.
-pub fn Draft.gaps_at(self, shop: Int) -> Map<Gap, List<Size>> {
-  var gaps = Map<Gap, List<Size>>()
+// Numbers the gaps in a shop's areas. Unlike the order of its offers, this doesn't depend on what
+// was placed before.
+pub fn Draft.rank_gaps(self, shop: Int) -> Map<Gap, Size> {
+  var places = Map<Gap, Size>()
   for at in @shops[shop].areas {
     area = @areas[at]
     if area.people == 0 { continue }
     for repair in area.open_repairs {
-      gaps.get_or_insert(area.lacks(@repairs[repair]), []).push(at)
+      _ = places.get_or_insert(area.lacks(@repairs[repair]), places.size)
     }
   }
 
-  gaps
+  places
+}
+
+// The areas that lack just an offer's parts for one of their repairs.
+fn Draft.areas_for(self, offer: Offer) -> List<Size> {
+  could_match = @repairs.map(parts => includes(parts, offer.parts))
+  @shops[offer.shop].areas.filter(at => {
+    area = @areas[at]
+    area.people > 0 and area.open_repairs.any(repair => {
+      could_match[repair] and area.lacks(@repairs[repair]) == offer.parts
+    })
+  })
 }
 
 // ## Placing
@@ -285,7 +296,7 @@ pub fn Draft.accept(edit self, offer: Offer) -> Set<Int>? {
   for line in offer.parts { @forget_empty_holders(line.part_id) }
   if not offer.parts.all(line => @may_find(line)) { return none }
 
-  for at in @gaps_at(offer.shop)[offer.parts] {
+  for at in @areas_for(offer) {
     pickups = @gather(offer, copy @areas[at].shops) else continue
     return @deliver(offer, pickups)
   }

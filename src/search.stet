@@ -35,6 +35,7 @@ type Search {
   draft: Draft,
   supply: Map<Int, Int>,                       // By part, at the start.
   choices_at: Map<Int, List<Choice>> = Map(),  // By shop, with the best last.
+  ties_settled: Set<Int> = Set(),              // The shops whose equal choices are in order too.
   accepted: List<Offer> = [],
 }
 
@@ -53,6 +54,7 @@ fn Search.review(edit self, shop: Int) {
 
   choices.sort_by(choice => choice.value)
   @choices_at[shop] = choices
+  @ties_settled.swap_remove(shop)
 }
 
 // A scarce part costs more than a plentiful one, and one more shop to visit has a cost too.
@@ -77,13 +79,10 @@ fn Search.choices(self) -> List<Choice> {
 // A shop's choices, with the best last. This goes through all of its areas, so it's only done when
 // one is to be chosen.
 fn Search.with_ties_settled(self, shop: Int) -> List<Choice> {
-  if @choices_at[shop].is_empty() { return [] }
+  if @choices_at[shop].size < 2 { return @choices_at[shop] }
 
-  gaps = @draft.gaps_at(shop)
-  @choices_at[shop].sorted_by(choice => {
-    place = gaps.position(choice.offer.parts) else panic("a shop is reviewed when its gaps change")
-    (choice.value, place)
-  })
+  ranks = @draft.rank_gaps(shop)
+  @choices_at[shop].sorted_by(choice => (choice.value, ranks[choice.offer.parts]))
 }
 
 fn Search.accept(edit self, offer: Offer) -> Bool {
@@ -114,7 +113,8 @@ fn Search.pop_best(edit self) -> Choice? {
   }
 
   (shop, _) = try best
-  @choices_at[shop] = @with_ties_settled(shop)
+  if not @ties_settled.has(shop) { @choices_at[shop] = @with_ties_settled(shop) }
+  @ties_settled.add(shop)
   @choices_at[shop].pop()
 }
 
