@@ -357,9 +357,10 @@ test "all the stops that were made before an upgrade can be withdrawn" {
 }
 
 test "a trip that's open at an upgrade tops up as it would have before" {
-  short: Sql = "update trip_load set quantity = 9; update trip_line set moved = null; update stock set quantity = 0"
+  short: Sql = "update trip_load set quantity = 9"
   steps = Migrations.steps[..steps_before_turns]
   test_db.run(main.main, steps, inserts: rows_before_turns + [short], () => {
+    expect scene.withdraw_at(admin(), 1).status() == 204
     expect [1, 2].map(number => stop_at(admin(), number).int_at("parts.0.moved")) == [8, 1]
   })
 }
