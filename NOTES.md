@@ -1,10 +1,5 @@
 # Notes
 
-## Open questions
-- `withdraw_first` was to stand as built, but rules 2 and 10 each need it in one more case. Is that wanted?
-  One is a withdrawal that would leave a top-up with a promised repair's parts. The other is one that would
-  set up a circle whose only way out costs a pump its repair. Both are refused (below).
-
 ## Rules that must always hold
 1. A pump counts as covered for a repair only when every required part is in stock, in the number
    required, within the travel limit.
