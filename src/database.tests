@@ -5,7 +5,8 @@ import server/test_db
 import ./main
 import ./samples { bearing }
 import ./scene {
-  add_district, admin, deliver, fit, on_hand, plan_trip, sell, stop_at, tsoka, with_server,
+  add_district, admin, close_trip, deliver, fit, on_hand, plan_trip, sell, stop_at, tsoka,
+  with_server,
 }
 
 with scenarios, Keys, keys.KeyChecks = scene.fake_keys()
@@ -279,7 +280,7 @@ test "an upgrade starts every rate at 0, and its open trip is finished as before
     }
 
     for number in 1..=2 { expect stop_at(admin(), number).int_at("parts.0.moved") == 2 }
-    expect admin().post("/trips/1/close", "").json_at("forecast")
+    expect close_trip().json_at("forecast")
       == `{"people_gaining":500,"people_gaining_first_repair":500,"communities_gaining":[2]}`
   })
 }

@@ -7,8 +7,8 @@ import server/request_search
 import server/scenarios { TestClient }
 import server/test_db
 import ./scene {
-  add, add_mechanic, add_shopkeeper, admin, community, deliver, deliver_separately, fit, lines,
-  named, plan_trip, pump, rated_repair, sell, with_server,
+  add, add_mechanic, add_shopkeeper, admin, close_trip, community, deliver, deliver_separately, fit,
+  named, plan_trip, pump, rated_repair, sell, stop_at, with_server, withdraw_at,
 }
 
 with scenarios, Keys, keys.KeyChecks = scene.fake_keys()
@@ -72,11 +72,11 @@ fn set_up_village(name: Str) -> Customer {
   _ = sell(keeper, shop, "1", parts.map(part => (part, 1)))
   for receipt in ["2", "3"] {
     _ = fit(mechanic, pumps[0], shop, receipt, kit)
-    trip = scene.plan_to_last(90, kit).int_at("id")
-    expect keeper.post("/trips/{trip}/stops/1", `{}`).status() == 200
-    expect keeper.delete("/trips/{trip}/stops/1").status() == 204
-    expect keeper.post("/trips/{trip}/stops/1", "\{\"at_most\":{lines(kit)}}").status() == 200
-    _ = admin().post("/trips/{trip}/close", "")
+    trip = plan_trip(kit, days: 90).int_at("id")
+    expect stop_at(keeper, 1, trip: trip).status() == 200
+    expect withdraw_at(keeper, 1, trip).status() == 204
+    expect stop_at(keeper, 1, at_most: kit, trip).status() == 200
+    _ = close_trip(trip)
   }
 
   _ = deliver(admin(), shops[1], "1", kit)
@@ -152,13 +152,13 @@ test "another village can't withdraw a stop, and its keeper's withdrawal changes
   with_server(() => {
     (ours, theirs) = (set_up_village("avocet"), set_up_village("bittern"))
     expect sell(admin(), 1, "4", [(1, 2)]).status() == 201
-    path = "/trips/{plan_trip([(1, 2)]).int_at("id")}/stops/1"
+    trip = plan_trip([(1, 2)]).int_at("id")
     queries = coordinators_rows + [fittings_as_reported, shelves_with_no_keeper]
-    expect admin().post(path, `{}`).status() == 200
+    expect stop_at(admin(), 1, trip: trip).status() == 200
 
     before = queries.map(query => test_db.rows(query))
-    for person in theirs.people { expect person.delete(path).status() == 403 }
-    expect ours.people[0].delete(path).status() == 204
+    for person in theirs.people { expect withdraw_at(person, 1, trip).status() == 403 }
+    expect withdraw_at(ours.people[0], 1, trip).status() == 204
     expect queries.map(query => test_db.rows(query)) == before
   })
 }

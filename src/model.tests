@@ -350,8 +350,7 @@ pub fn Model.plan_trip(edit self, days: Int? = none) -> Trip {
   @van = Map.of(all_parts, part => (part, @pick([0, 0, 0, 1, 3])))
   @load = @van
   load = all_parts.filter(part => @van[part] > 0).map(part => (part, @van[part]))
-  reply = if days is some(count) { scene.plan_to_last(count, load) } else { scene.plan_trip(load) }
-  trip = json.decode<Trip>(reply.body)
+  trip = json.decode<Trip>(scene.plan_trip(load, days).body)
   for stop in trip.stops { @expect_drop(trip, stop) }
 
   // No reply shows these. restock.tests checks that they're just what the repairs need.
@@ -375,7 +374,7 @@ fn Model.expect_drop(edit self, trip: Trip, stop: Stop) {
 }
 
 pub fn Model.close_trip(edit self, trip: Trip) {
-  expect admin().post("/trips/{trip.id}/close", "").status() == 200
+  expect scene.close_trip(trip.id).status() == 200
   @coming_drops.clear()
   @made.clear()
 }
@@ -404,8 +403,7 @@ pub fn Model.make_stop(edit self, trip: Trip, stop: Stop, at_most: [(Int, Int)] 
     }
   }
 
-  body = if at_most.is_empty() { "\{}" } else { "\{\"at_most\":{scene.lines(at_most)}}" }
-  made = json.decode<Stop>(admin().post("/trips/{trip.id}/stops/{stop.number}", body).body)
+  made = json.decode<Stop>(scene.stop_at(admin(), stop.number, at_most, trip.id).body)
   expect made == expected
   @made.push(made)
   made
@@ -452,7 +450,7 @@ fn Model.move_one(edit self, stop: Stop, part: Int, days: Int?) -> Bool {
 pub fn Model.has_made(self, stop: Stop) -> Bool { @made.any(made => made.number == stop.number) }
 
 pub fn Model.withdraw_stop(edit self, trip: Trip, number: Int) {
-  reply = admin().delete("/trips/{trip.id}/stops/{number}")
+  reply = scene.withdraw_at(admin(), number, trip.id)
   var tried = copy self
   if tried.undo_stop(trip, number) is some(code) {
     expect reply.status() == 409 and reply.text_at("code") == code

@@ -4,8 +4,8 @@ import tasks
 import server/scenarios { TestClient, day, wait }
 import server/two_worlds
 import ./scene {
-  add, add_mechanic, add_shopkeeper, admin, community, deliver, deliver_separately, fit, named,
-  on_hand, people_with_a_repair, plan_trip, pump, repair, sell, stop_at, with_server,
+  add, add_mechanic, add_shopkeeper, admin, close_trip, community, deliver, deliver_separately, fit,
+  named, on_hand, people_with_a_repair, plan_trip, pump, repair, sell, stop_at, with_server,
 }
 
 with scenarios, Keys, keys.KeyChecks = scene.fake_keys()
@@ -355,7 +355,7 @@ test "a note for what a closed trip left is refused, unless it's said to be sepa
   with_village((keeper, _) => {
     _ = plan_trip([(seal, 10)])
     _ = stop_at(keeper, 1)
-    _ = admin().post("/trips/1/close", "")
+    _ = close_trip()
     refused = deliver(keeper, shop, "D-9", [(seal, 2)])
     expect refused.status() == 409 and refused.text_at("code") == "left_by_trip"
     expect refused.text_at("error").contains("trip 1")
@@ -387,7 +387,7 @@ test "a note is compared with a stop's plan until it's made, and then with what 
 test "a stop that its trip never made is no reason to refuse a note" {
   with_village((keeper, _) => {
     _ = plan_trip([(seal, 10)])
-    _ = admin().post("/trips/1/close", "")
+    _ = close_trip()
     expect deliver(keeper, shop, "D-9", [(seal, 2)]).status() == 201 and on_hand(shop, seal) == 2
   })
 }
@@ -399,19 +399,18 @@ test "a shop's last stop gives way only to a later one that leaves something" {
     _ = admin().put("/repairs/1", repair("Plunger", kit))
     _ = plan_trip(kit)
     _ = stop_at(keeper, 1, at_most: [(seal, 1)])
-    _ = admin().post("/trips/1/close", "")
+    _ = close_trip()
     _ = sell(keeper, shop, "1", [(seal, 1), (rod, 1)])
 
     // Each pair is a count of seals and of rods.
     (is_made, is_closed) = (each(false, true), each(false, true))
     left = if is_made { each((0, 0), (2, 0), (2, 1)) } else { (0, 0) }
     _ = plan_trip(kit)
-    at_most = scene.lines([(seal, left.0), (rod, left.1)])
     if is_made {
-      _ = keeper.post("/trips/2/stops/1", "\{\"at_most\":{at_most}}")
+      _ = stop_at(keeper, 1, at_most: [(seal, left.0), (rod, left.1)], trip: 2)
     }
 
-    if is_closed { _ = admin().post("/trips/2/close", "") }
+    if is_closed { _ = close_trip(2) }
 
     var trip_of = Map.of_pairs([if left == (0, 0) { ((1, 1), 1) } else { (left, 2) }])
     if not is_made and not is_closed { trip_of[(2, 1)] = 2 }

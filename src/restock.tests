@@ -8,7 +8,7 @@ import ./network { on_shelf }
 import ./plan
 import ./samples { afridev, bearing, covered, load_of, network_of, rod, seal, stock_of, village }
 import ./scene {
-  add_seals_district, admin, deliver, move_chiwe, on_hand, plan_to_last, shop_a, shop_b, shop_c,
+  add_seals_district, admin, deliver, move_chiwe, on_hand, plan_trip, shop_a, shop_b, shop_c,
   stop_at, with_server,
 }
 
@@ -30,15 +30,10 @@ fn make(planned: scenarios.Reply) -> (Int, Int) {
   (trip.forecast.people_gaining, json.decode<List<api.Line>>(load).sum(line => line.quantity))
 }
 
-fn plan_for_shops(max_shops: Int, seals: Int) -> scenarios.Reply {
-  load = scene.lines([(seal, seals)])
-  admin().post("/trips", "\{\"load\":{load},\"days\":365,\"max_shops\":{max_shops}}")
-}
-
 test "a trip tops each shop up in one stop, which needs no note, and keeps the rest" {
   with_server(() => {
     add_seals_district()
-    trip = plan_to_last(365, [(seal, 20)])
+    trip = plan_trip([(seal, 20)], days: 365)
     expect trip.int_at("stops.size") == 2
     expect make(trip) == (800, 0) and seals_held() == [8, 4, 0]
     expect admin().get("/trips/1").json_at("in_van") == scene.lines([(seal, 8)])
@@ -51,7 +46,7 @@ test "a trip tops each shop up in one stop, which needs no note, and keeps the r
 test "a trip without days tops nobody up" {
   with_server(() => {
     add_seals_district()
-    expect scene.plan_trip([(seal, 20)]).int_at("stops.size") == 2
+    expect plan_trip([(seal, 20)]).int_at("stops.size") == 2
     for number in 1..=2 { _ = stop_at(admin(), number) }
     expect seals_held() == [2, 2, 0]
   })
@@ -61,14 +56,16 @@ test "a scarce load completes repairs, and the rest is shared" {
   with_server(() => {
     add_seals_district()
     (load, held, people) = each((7, [5, 2, 0], 800), (9, [6, 3, 0], 800), (2, [0, 2, 0], 500))
-    expect make(plan_to_last(365, [(seal, load)])) == (people, 12 - load) and seals_held() == held
+    expect make(plan_trip([(seal, load)], days: 365)) == (people, 12 - load)
+      and seals_held() == held
   })
 }
 
 test "top-ups count toward the limit on shops" {
   with_server(() => {
     add_seals_district()
-    expect make(plan_for_shops(1, seals: 20)) == (500, 8) and seals_held() == [0, 4, 0]
+    expect make(plan_trip([(seal, 20)], days: 365, max_shops: 1)) == (500, 8)
+      and seals_held() == [0, 4, 0]
   })
 }
 
@@ -76,7 +73,7 @@ test "a shop's surplus completes a repair elsewhere, and tops that shop up" {
   with_server(() => {
     add_seals_district()
     _ = deliver(admin(), shop_a, "1", [(seal, 11)])
-    expect make(plan_to_last(365, [])) == (500, 1) and seals_held() == [8, 3, 0]
+    expect make(plan_trip([], days: 365)) == (500, 1) and seals_held() == [8, 3, 0]
   })
 }
 
@@ -84,7 +81,7 @@ test "a top-up is only what's left of a surplus after a sale or a new pump" {
   with_server(() => {
     add_seals_district()
     _ = deliver(admin(), shop_a, "1", [(seal, 11)])
-    _ = plan_to_last(365, [])
+    _ = plan_trip([], days: 365)
     _ = if each(false, true) {
       scene.sell(admin(), shop_a, "1", [(seal, 2)])
     } else {
@@ -101,7 +98,7 @@ test "a shop with no target keeps the parts that a community relies on" {
     move_chiwe([(shop_b, 20), (shop_c, 40)])
     _ = deliver(admin(), shop_a, "1", [(seal, 2)])
     _ = deliver(admin(), shop_c, "1", [(seal, 5)])
-    expect make(plan_to_last(365, [])) == (0, 7) and seals_held() == [3, 2, 2]
+    expect make(plan_trip([], days: 365)) == (0, 7) and seals_held() == [3, 2, 2]
   })
 }
 
@@ -114,12 +111,7 @@ fn add_district_around_c() {
 test "the whole shortfall fills every target, though one shop could serve everyone" {
   with_server(() => {
     add_district_around_c()
-    trip = if each(false, true) {
-      plan_for_shops(2, seals: 12)
-    } else {
-      plan_to_last(365, [(seal, 12)])
-    }
-
+    trip = plan_trip([(seal, 12)], days: 365, max_shops: each(none, some(2)))
     expect make(trip) == (800, 0) and seals_held() == [8, 4, 0]
   })
 }
@@ -128,9 +120,9 @@ test "with one kit or one stop, the shop that serves everyone gets it, though it
   with_server(() => {
     add_district_around_c()
     trip = if each(false, true) {
-      plan_for_shops(1, seals: 12)
+      plan_trip([(seal, 12)], days: 365, max_shops: 1)
     } else {
-      plan_to_last(365, [(seal, 2)])
+      plan_trip([(seal, 2)], days: 365)
     }
 
     expect make(trip) == (800, 12) and seals_held() == [0, 0, 2]

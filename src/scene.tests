@@ -120,6 +120,40 @@ pub fn on_hand(shop: Int, part: Int) -> Int {
   0
 }
 
+pub fn people_with_a_repair() -> Int { admin().get("/coverage").int_at("people_with_a_repair") }
+
+// ## Trips
+
+pub fn plan_trip(load: [(Int, Int)], days: Int? = none, max_shops: Int? = none) -> Reply {
+  var fields = "\"load\":{lines(load)}"
+  if days is some(count) { fields += ",\"days\":{count}" }
+  if max_shops is some(count) { fields += ",\"max_shops\":{count}" }
+  admin().post("/trips", "\{{fields}}")
+}
+
+pub fn stop_at(
+  client: TestClient,
+  number: Int,
+  at_most: [(Int, Int)] = [],
+  trip: Int = 1,
+) -> Reply {
+  body = if at_most.is_empty() { "\{}" } else { "\{\"at_most\":{lines(at_most)}}" }
+  client.post("/trips/{trip}/stops/{number}", body)
+}
+
+pub fn withdraw_at(client: TestClient, number: Int, trip: Int = 1) -> Reply {
+  client.delete("/trips/{trip}/stops/{number}")
+}
+
+pub fn close_trip(trip: Int = 1) -> Reply { admin().post("/trips/{trip}/close", "") }
+
+pub fn in_van(part: Int) -> Int {
+  trip = json.parse(admin().get("/trips/1").body)
+  trip.at("in_van").items().list().sum(line => {
+    if line.at("part_id").int() == part { line.at("quantity").int() } else { 0 }
+  })
+}
+
 // ## A small district
 // There are three shops, and a community with an Afridev pump beside each. Its plunger takes two
 // seals and a rod, and its handle takes two bearings. These are the ids, for shops, communities and
@@ -143,31 +177,6 @@ pub fn add_district() {
   ]
 
   for body in communities { _ = add("/pumps", pump(add("/communities", body), model)) }
-}
-
-pub fn people_with_a_repair() -> Int { admin().get("/coverage").int_at("people_with_a_repair") }
-
-pub fn plan_trip(load: [(Int, Int)]) -> Reply {
-  admin().post("/trips", "\{\"load\":{lines(load)}}")
-}
-
-pub fn plan_to_last(days: Int, load: [(Int, Int)]) -> Reply {
-  admin().post("/trips", "\{\"load\":{lines(load)},\"days\":{days}}")
-}
-
-pub fn stop_at(client: TestClient, number: Int, at_most: [(Int, Int)] = []) -> Reply {
-  client.post("/trips/1/stops/{number}", "\{\"at_most\":{lines(at_most)}}")
-}
-
-pub fn withdraw_at(client: TestClient, number: Int) -> Reply {
-  client.delete("/trips/1/stops/{number}")
-}
-
-pub fn in_van(part: Int) -> Int {
-  trip = json.parse(admin().get("/trips/1").body)
-  trip.at("in_van").items().list().sum(line => {
-    if line.at("part_id").int() == part { line.at("quantity").int() } else { 0 }
-  })
 }
 
 // ## A district with rates

@@ -7,9 +7,9 @@ import server/test_db
 import ./model { Model, villages_of }
 import ./samples { afridev, bearing, rod, seal }
 import ./scene {
-  add, add_district, add_mechanic, add_shopkeeper, admin, chisi, community, deliver, fit, stop_at,
-  mpale, on_hand, people_with_a_repair, plan_trip, pump, repair, sell, shop_a, shop_b, tsoka,
-  shop_c, shop_d, in_van, with_server, withdraw_at,
+  add, add_district, add_mechanic, add_shopkeeper, admin, chisi, close_trip, community, deliver,
+  fit, in_van, mpale, on_hand, people_with_a_repair, plan_trip, pump, repair, sell, shop_a, shop_b,
+  shop_c, shop_d, stop_at, tsoka, with_server, withdraw_at,
 }
 
 with scenarios, Keys, keys.KeyChecks = scene.fake_keys()
@@ -33,7 +33,13 @@ test "a trip that goes as planned gains the people that it said, and a stop coun
     for _ in 0..2 { expect stop_at(admin(), 2).int_at("parts.0.moved") == 2 }
     expect on_hand(tsoka, bearing) == 2 and on_hand(mpale, bearing) == 2
     expect people_with_a_repair() == 1000
-    expect admin().post("/trips/1/close", "").int_at("in_van.size") == 0
+    expect close_trip().int_at("in_van.size") == 0
+  })
+}
+
+test "an empty list of limits is the same as none" {
+  with_trip(() => {
+    expect admin().post("/trips/1/stops/1", `{"at_most":[]}`).int_at("parts.0.moved") == 2
   })
 }
 
@@ -131,8 +137,8 @@ test "only a trip without days plans to take a shop below its target" {
   with_server(() => {
     scene.add_seals_district()
     _ = deliver(admin(), shop_a, "1", [(seal, 8)])
-    expect scene.plan_to_last(365, []).int_at("stops.size") == 0
-    _ = admin().post("/trips/1/close", "")
+    expect plan_trip([], days: 365).int_at("stops.size") == 0
+    _ = close_trip()
     expect plan_trip([]).json_at("stops.1")
       == `{"number":2,"shop_id":2,"action":"deliver","parts":[{"part_id":1,"planned":2}]}`
   })
@@ -143,7 +149,7 @@ fn with_surplus(steps: fn()) {
   with_server(() => {
     scene.add_seals_district()
     _ = deliver(admin(), shop_a, "1", [(seal, 10)])
-    expect scene.plan_to_last(365, []).int_at("stops.0.parts.0.planned") == 2
+    expect plan_trip([], days: 365).int_at("stops.0.parts.0.planned") == 2
     steps()
   })
 }
@@ -285,7 +291,7 @@ test "what's still short comes true in whatever order the stops are made" (seed:
 test "a closed trip makes no more stops, and says what it brought back" {
   with_trip(() => {
     _ = stop_at(admin(), 1)
-    expect admin().post("/trips/1/close", "").int_at("in_van.0.quantity") == 2
+    expect close_trip().int_at("in_van.0.quantity") == 2
     expect stop_at(admin(), 2).text_at("code") == "trip_closed"
     expect stop_at(admin(), 3).status() == 404
   })
@@ -482,7 +488,7 @@ fn moved_at(number: Int, at_most: [(Int, Int)] = []) -> Int {
 
 test "when a collection comes up short, a top-up goes without before a promised repair does" {
   with_seals(chiwe_pumps: 1, held: [(shop_a, 2), (shop_c, 8)], () => {
-    expect planned_seals(scene.plan_to_last(365, [])) == [(shop_c, -8), (shop_a, 6), (shop_b, 2)]
+    expect planned_seals(plan_trip([], days: 365)) == [(shop_c, -8), (shop_a, 6), (shop_b, 2)]
     (sold, most, moves) =
       each((1, 8, [7, 5, 2]), (0, 7, [7, 5, 2]), (6, 8, [2, 0, 2]), (0, 8, [8, 6, 2]))
     if sold > 0 { _ = sell(admin(), shop_c, "1", [(seal, sold)]) }
@@ -493,7 +499,7 @@ test "when a collection comes up short, a top-up goes without before a promised 
 
 test "a delivery leaves its own repair's parts, even if the van then lacks another's" {
   with_seals(chiwe_pumps: 2, held: [(shop_c, 12)], () => {
-    trip = scene.plan_to_last(365, [])
+    trip = plan_trip([], days: 365)
     expect planned_seals(trip) == [(shop_c, -12), (shop_a, 8), (shop_b, 4)]
     expect trip.int_at("forecast.people_gaining_first_repair") == 800
     (sold, moves, people) = each((7, [5, 3, 2], 800), (9, [3, 2, 1], 300))
@@ -505,7 +511,7 @@ test "a delivery leaves its own repair's parts, even if the van then lacks anoth
 // The van has Chiwe's two seals, for stop 3. Stop 1 is to collect the two that top A up at stop 2.
 fn with_promised_load(steps: fn()) {
   with_seals(chiwe_pumps: 1, held: [(shop_a, 6), (shop_c, 2)], () => {
-    trip = scene.plan_to_last(365, [(seal, 2)])
+    trip = plan_trip([(seal, 2)], days: 365)
     expect planned_seals(trip) == [(shop_c, -2), (shop_a, 2), (shop_b, 2)]
     steps()
   })
@@ -527,7 +533,7 @@ test "a top-up waits for its collection while the van has only a promised repair
 test "a top-up that races a promised delivery and a short collection leaves the repair its parts" {
   set_time_limit(3m)
   with_seals(chiwe_pumps: 1, held: [(shop_a, 2), (shop_c, 8)], () => {
-    _ = scene.plan_to_last(365, [])
+    _ = plan_trip([], days: 365)
     _ = simulate(only: [], () => tasks.map_index(3, at => {
       stop_at(admin(), at + 1, at_most: [(seal, 7)]).status()
     }))
@@ -555,7 +561,7 @@ test "whatever is made, cut short or withdrawn, no top-up has the seals of a pro
     }
 
     held = seals_in_shops()
-    trip = json.decode<model.Trip>(scene.plan_to_last(365, [(seal, 1 + rng.below(6))]).body)
+    trip = json.decode<model.Trip>(plan_trip([(seal, 1 + rng.below(6))], days: 365).body)
     for _ in 0..6 * trip.stops.size {
       number = 1 + rng.below(trip.stops.size)
       _ = match rng.below(4) {
@@ -586,7 +592,7 @@ test "whatever is made, cut short or withdrawn, no top-up has the seals of a pro
 fn with_top_ups(steps: fn()) {
   with_server(() => {
     scene.add_seals_district()
-    expect scene.plan_to_last(365, [(seal, 20)]).int_at("stops.size") == 2
+    expect plan_trip([(seal, 20)], days: 365).int_at("stops.size") == 2
     steps()
   })
 }
@@ -662,7 +668,7 @@ test "a withdrawn collection goes back to its shop, and is made again by the sto
   with_server(() => {
     scene.add_seals_district()
     _ = deliver(admin(), shop_a, "1", [(seal, 11)])
-    _ = scene.plan_to_last(365, [])
+    _ = plan_trip([], days: 365)
     make_all([1])
     expect seals() == (8, 0, 3)
     withdraw_all([1])
@@ -682,7 +688,7 @@ test "a note is compared with what a withdrawn stop plans to leave, and not with
     expect deliver(admin(), shop_a, "8", [(seal, 8)]).text_at("code") == "left_by_trip"
     expect deliver(admin(), shop_a, "5", [(seal, 5)]).status() == 201
 
-    _ = admin().post("/trips/1/close", "")
+    _ = close_trip()
     expect deliver(admin(), shop_a, "8", [(seal, 8)]).status() == 201
     expect on_hand(shop_a, seal) == 13
   })
@@ -697,10 +703,10 @@ test "a stop is withdrawn only by those who may make it, and only while its trip
     expect withdraw_at(add_shopkeeper("grace", shop_a), 1).status() == 204
     for other in others { expect withdraw_at(other, 1).status() == 403 }
     expect withdraw_at(admin(), 9).status() == 404
-    expect admin().delete("/trips/99/stops/1").status() == 404
+    expect withdraw_at(admin(), 1, trip: 99).status() == 404
 
     make_all([1])
-    _ = admin().post("/trips/1/close", "")
+    _ = close_trip()
     for number in 1..=2 {
       expect refusal(number, "trip_closed") == "This trip is closed."
     }
@@ -784,7 +790,7 @@ test "a trip that's closed during a withdrawal stays as its closing showed it" {
   with_top_ups(() => {
     make_all([1])
     replies = simulate(only: [], () => tasks.map_index(2, i => {
-      if i == 0 { withdraw_at(admin(), 1) } else { admin().post("/trips/1/close", "") }
+      if i == 0 { withdraw_at(admin(), 1) } else { close_trip() }
     }))
 
     outcome = (replies[0].status(), seals())
@@ -812,7 +818,7 @@ fn with_last_seals(steps: fn()) {
   with_server(() => {
     scene.add_seals_district()
     _ = deliver(admin(), shop_a, "1", [(seal, 10)])
-    expect scene.plan_to_last(365, [(seal, 2)]).int_at("stops.size") == 2
+    expect plan_trip([(seal, 2)], days: 365).int_at("stops.size") == 2
     scene.move_mpale([(shop_a, 20), (shop_b, 10)])
     _ = sell(admin(), shop_a, "1", [(seal, 8)])
     steps()

@@ -2,7 +2,9 @@ import keys
 import tasks
 import server/scenarios
 import ./samples { bearing, rod, seal }
-import ./scene { add_district, admin, deliver, mpale, on_hand, plan_trip, tsoka, with_server }
+import ./scene {
+  add_district, admin, close_trip, deliver, mpale, on_hand, plan_trip, tsoka, with_server,
+}
 
 with scenarios, Keys, keys.KeyChecks = scene.fake_keys()
 
@@ -27,7 +29,7 @@ test "a trip collects idle parts, adds new stock, and says who gains" {
 test "a trip can be limited to a few shops" {
   with_server(() => {
     add_district()
-    trip = admin().post("/trips", `{"load":[{"part_id":3,"quantity":9}],"max_shops":1}`)
+    trip = plan_trip([(bearing, 9)], max_shops: 1)
     expect trip.int_at("stops.size") == 1 and trip.int_at("forecast.people_gaining") == 800
   })
 }
@@ -35,9 +37,9 @@ test "a trip can be limited to a few shops" {
 test "a trip shows its days and what will still be short, but only if it was given days" {
   with_server(() => {
     scene.add_seals_district()
-    for days in [0, 366] { expect scene.plan_to_last(days, []).status() == 400 }
+    for days in [0, 366] { expect plan_trip([], days).status() == 400 }
 
-    trip = scene.plan_to_last(365, [(seal, 2)])
+    trip = plan_trip([(seal, 2)], days: 365)
     expect trip.int_at("days") == 365
     expect trip.json_at("forecast.still_short") == scene.lines([(seal, 10)])
     expect admin().get("/trips/1").body == trip.body
@@ -48,7 +50,7 @@ test "a trip shows its days and what will still be short, but only if it was giv
     // The needs go by the stock as it stands.
     expect admin().get("/needs?days=365").json_at("load") == scene.lines([(seal, 12)])
 
-    _ = admin().post("/trips/1/close", "")
+    _ = close_trip()
     plain = plan_trip([(seal, 2)])
     expect plain.status() == 201
       and not plain.contains("days")
@@ -63,7 +65,7 @@ test "only one trip is open, even if two are planned at once" {
     expect plan_trip([]).text_at("code") == "trip_open"
 
     id = admin().get("/trips").int_at("items.0.id")
-    expect admin().post("/trips/{id}/close", "").json_at("is_open") == "false"
+    expect close_trip(id).json_at("is_open") == "false"
     expect plan_trip([]).int_at("stops.size") == 0
   })
 }
@@ -71,7 +73,7 @@ test "only one trip is open, even if two are planned at once" {
 test "a load has to be of known parts, and a trip has to exist" {
   with_server(() => {
     expect plan_trip([(9, 1)]).text_at("code") == "unknown_part"
-    expect admin().post("/trips/9/close", "").status() == 404
+    expect close_trip(9).status() == 404
     expect plan_trip([]).int_at("forecast.people_gaining") == 0
   })
 }
