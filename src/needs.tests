@@ -28,10 +28,11 @@ test "needs list the shops that have targets, and the load that would meet them"
     _ = deliver(admin(), shop_b, "1", [(seal, 1)])
     shown = admin().get("/needs?days=365")
     expect shown.json_at("shops.0")
-      == `{"shop_id":1,"name":"A","parts":[{"part_id":1,"name":"Seal","target":8,"in_stock":10,"short":0}]}`
+      == `{"shop_id":1,"name":"A","parts":[{"part_id":1,"name":"seal","target":8,"in_stock":10,"short":0}]}`
     expect shown.int_at("shops.1.parts.0.short") == 3
     expect shown.json_at("load") == lines([(seal, 3)]) and shown.int_at("people_with_no_shop") == 0
 
+    _ = add("/parts", scene.named("Rod"))
     _ = add("/models/{afridev}/repairs", scene.repair("New rod", [(rod, 1), (seal, 1)]))
     expect targets_for(365)
       == [(shop_a, seal, 9), (shop_a, rod, 1), (shop_b, seal, 5), (shop_b, rod, 1)]

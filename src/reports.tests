@@ -3,45 +3,31 @@ import random
 import tasks
 import server/scenarios { TestClient, day, wait }
 import server/two_worlds
+import ./samples { rod, seal }
 import ./scene {
-  add, add_mechanic, add_shopkeeper, admin, close_trip, community, deliver, deliver_separately, fit,
-  named, on_hand, people_with_a_repair, plan_trip, pump, repair, sell, stop_at, with_server,
+  add, add_mechanic, add_shopkeeper, admin, close_trip, deliver, deliver_separately, fit, named,
+  on_hand, people_with_a_repair, plan_trip, repair, sell, stop_at, with_server,
 }
 
 with scenarios, Keys, keys.KeyChecks = scene.fake_keys()
 
 // The ids that `with_shop` gets.
-const shop = 1
-const other_shop = 2
-const seal = 1
-const rod = 2
+const shop = scene.shop_a
+const other_shop = scene.shop_b
 const borehole = 1
 const well = 2
 
-// Runs a scene with a shopkeeper and a mechanic. The shop has ten seals, and no rods.
-fn with_shop(steps: fn(TestClient, TestClient)) {
+// Runs a scene with a shopkeeper and a mechanic. The shop has what's `held`, and is in reach of 300
+// people whose two pumps take two seals.
+fn with_shop(held: [(Int, Int)] = [(seal, 10)], steps: fn(TestClient, TestClient)) {
   with_server(() => {
-    for name in ["Mpale", "Chisi"] { _ = add("/shops", named(name)) }
-    for name in ["U-seal", "Rod"] { _ = add("/parts", named(name)) }
-    (home, model) =
-      (add("/communities", community("Mpale", 300, [])), add("/models", named("Afridev")))
-    for _ in [borehole, well] { _ = add("/pumps", pump(home, model)) }
+    scene.add_seals_catalog()
+    _ = add("/parts", named("Rod"))
+    scene.add_village("Mpale", 300, [(shop, 25)], pumps: 2)
 
     keeper = add_shopkeeper("grace", shop)
-    expect deliver(keeper, shop, "1", [(seal, 10)]).status() == 201
+    if not held.is_empty() { expect deliver(keeper, shop, "1", held).status() == 201 }
     steps(keeper, add_mechanic("mphatso"))
-  })
-}
-
-// Like `with_shop`, but the shop is empty, and in reach of 300 people whose pump takes two seals.
-fn with_village(steps: fn(TestClient, TestClient)) {
-  with_server(() => {
-    for name in ["Mpale", "Chisi"] { _ = add("/shops", named(name)) }
-    for name in ["U-seal", "Rod"] { _ = add("/parts", named(name)) }
-    model = add("/models", named("Afridev"))
-    _ = add("/models/{model}/repairs", repair("New seals", [(seal, 2)]))
-    _ = add("/pumps", pump(add("/communities", community("Mpale", 300, [(shop, 25)])), model))
-    steps(add_shopkeeper("grace", shop), add_mechanic("mphatso"))
   })
 }
 
@@ -352,7 +338,7 @@ test "any mix of reports, repeats and withdrawals agrees with a model" (steps: [
 // ## Delivery notes for what a trip leaves
 
 test "a note for what a closed trip left is refused, unless it's said to be separate" {
-  with_village((keeper, _) => {
+  with_shop(held: [], (keeper, _) => {
     _ = plan_trip([(seal, 10)])
     _ = stop_at(keeper, 1)
     _ = close_trip()
@@ -375,7 +361,7 @@ test "a note for what a closed trip left is refused, unless it's said to be sepa
 }
 
 test "a note is compared with a stop's plan until it's made, and then with what it left" {
-  with_village((keeper, _) => {
+  with_shop(held: [], (keeper, _) => {
     _ = plan_trip([(seal, 10)])
     expect deliver(keeper, shop, "D-9", [(seal, 2)]).text_at("code") == "left_by_trip"
     _ = stop_at(keeper, 1, at_most: [(seal, 1)])
@@ -385,7 +371,7 @@ test "a note is compared with a stop's plan until it's made, and then with what 
 }
 
 test "a stop that its trip never made is no reason to refuse a note" {
-  with_village((keeper, _) => {
+  with_shop(held: [], (keeper, _) => {
     _ = plan_trip([(seal, 10)])
     _ = close_trip()
     expect deliver(keeper, shop, "D-9", [(seal, 2)]).status() == 201 and on_hand(shop, seal) == 2
@@ -394,7 +380,7 @@ test "a stop that its trip never made is no reason to refuse a note" {
 
 test "a shop's last stop gives way only to a later one that leaves something" {
   set_time_limit(3m)
-  with_village((keeper, _) => {
+  with_shop(held: [], (keeper, _) => {
     kit = [(seal, 2), (rod, 1)]
     _ = admin().put("/repairs/1", repair("Plunger", kit))
     _ = plan_trip(kit)
@@ -428,7 +414,7 @@ test "a shop's last stop gives way only to a later one that leaves something" {
 }
 
 test "a note that stands is a repeat or a clash, whatever a trip is to leave" {
-  with_village((keeper, _) => {
+  with_shop(held: [], (keeper, _) => {
     _ = deliver(keeper, shop, "D-8", [(rod, 1)])
     note = deliver(keeper, shop, "D-9", [(seal, 1)]).int_at("id")
     expect plan_trip([(seal, 10)]).int_at("stops.0.parts.0.planned") == 1
@@ -444,7 +430,7 @@ test "a note that stands is a repeat or a clash, whatever a trip is to leave" {
 
 test "a note that's sent as its stop is made adds nothing" {
   set_time_limit(3m)
-  with_village((keeper, _) => {
+  with_shop(held: [], (keeper, _) => {
     _ = plan_trip([(seal, 10)])
     statuses = simulate(only: [], () => tasks.map_index(2, i => {
       if i == 0 { return stop_at(admin(), 1).status() }
@@ -457,17 +443,12 @@ test "a note that's sent as its stop is made adds nothing" {
 
 // ## Fittings that differ from their sale
 
-fn with_four_seals_and_a_rod(steps: fn(TestClient, TestClient)) {
-  with_village((keeper, mechanic) => {
-    _ = deliver(keeper, shop, "D-1", [(seal, 4), (rod, 1)])
-    steps(keeper, mechanic)
-  })
-}
+const four_seals_and_a_rod = [(seal, 4), (rod, 1)]
 
 fn seals_and_rods() -> (Int, Int) { (on_hand(shop, seal), on_hand(shop, rod)) }
 
 test "a sold part leaves once, though its job is reported under two dates" {
-  with_four_seals_and_a_rod((keeper, mechanic) => {
+  with_shop(held: four_seals_and_a_rod, (keeper, mechanic) => {
     _ = sell(keeper, shop, "R-17", [(seal, 2)])
     for on in ["2027-01-05", "2027-01-06"] {
       expect fit(mechanic, borehole, shop, "R-17", [(seal, 2)], on).status() == 201
@@ -480,7 +461,7 @@ test "a sold part leaves once, though its job is reported under two dates" {
 }
 
 test "a late sale gives back whatever it hadn't sold, until it's withdrawn" {
-  with_four_seals_and_a_rod((keeper, mechanic) => {
+  with_shop(held: four_seals_and_a_rod, (keeper, mechanic) => {
     _ = fit(mechanic, borehole, shop, "R-17", [(seal, 2)], on: "2027-01-05")
     _ = fit(mechanic, borehole, shop, "R-17", [(seal, 2), (rod, 1)], on: "2027-01-06")
     expect seals_and_rods() == (0, 0)
@@ -491,7 +472,7 @@ test "a late sale gives back whatever it hadn't sold, until it's withdrawn" {
 }
 
 test "a fitting of more than was sold is accepted, and can then keep its sale from being withdrawn" {
-  with_four_seals_and_a_rod((keeper, mechanic) => {
+  with_shop(held: four_seals_and_a_rod, (keeper, mechanic) => {
     sale = "/reports/{sell(keeper, shop, "R-17", [(seal, 2)]).int_at("id")}"
     fitting = fit(mechanic, borehole, shop, "R-17", [(seal, 20)])
     expect fitting.status() == 201 and seals_and_rods() == (2, 1)
@@ -506,7 +487,7 @@ test "a fitting of more than was sold is accepted, and can then keep its sale fr
 }
 
 test "a shopkeeper can withdraw a fitting that emptied their shop, but can't report one" {
-  with_four_seals_and_a_rod((keeper, mechanic) => {
+  with_shop(held: four_seals_and_a_rod, (keeper, mechanic) => {
     _ = sell(keeper, shop, "R-17", [(seal, 2)])
     mistake = "/reports/{fit(mechanic, borehole, shop, "17", [(seal, 2)]).int_at("id")}"
     expect add_shopkeeper("cy", other_shop).delete(mistake).status() == 404
@@ -541,7 +522,7 @@ fn left_by(papers: [Paper]) -> (Int, Int) {
 
 test "just what was sold has left, whatever is reported or withdrawn around it" (seed: u32) {
   set_time_limit(5m)
-  with_four_seals_and_a_rod((keeper, mechanic) => {
+  with_shop(held: four_seals_and_a_rod, (keeper, mechanic) => {
     var rng = random.new(seed), choices = [(1, 0), (2, 0), (3, 0), (0, 1), (2, 1), (1, 2), (5, 0)]
     rng.shuffle(edit choices)
     var papers = choices[..4].map(((seals, rods)) => Paper { seals, rods })
@@ -571,7 +552,7 @@ test "just what was sold has left, whatever is reported or withdrawn around it" 
 
 test "a sale and a fitting of a part that wasn't sold can arrive at once" {
   set_time_limit(3m)
-  with_four_seals_and_a_rod((keeper, mechanic) => {
+  with_shop(held: four_seals_and_a_rod, (keeper, mechanic) => {
     statuses = simulate(only: [], () => tasks.map_index(2, i => {
       if i == 0 { return sell(keeper, shop, "R-17", [(seal, 2)]).status() }
       fit(mechanic, borehole, shop, "R-17", [(rod, 1)]).status()
@@ -583,7 +564,7 @@ test "a sale and a fitting of a part that wasn't sold can arrive at once" {
 
 test "a sale can't be withdrawn just as more is fitted under it than the shop could have sold" {
   set_time_limit(3m)
-  with_four_seals_and_a_rod((keeper, mechanic) => {
+  with_shop(held: four_seals_and_a_rod, (keeper, mechanic) => {
     sale = sell(keeper, shop, "R-17", [(seal, 2)]).int_at("id")
     statuses = simulate(only: [], () => tasks.map_index(2, i => {
       if i == 0 { return keeper.delete("/reports/{sale}").status() }

@@ -8,13 +8,11 @@ import ./network { on_shelf }
 import ./plan
 import ./samples { afridev, bearing, covered, load_of, network_of, rod, seal, stock_of, village }
 import ./scene {
-  add_seals_district, admin, deliver, move_chiwe, on_hand, plan_trip, shop_a, shop_b, shop_c,
+  add_seals_district, admin, deliver, move_chiwe, plan_trip, seals_in_shops, shop_a, shop_b, shop_c,
   stop_at, with_server,
 }
 
 with scenarios, Keys, keys.KeyChecks = scene.fake_keys()
-
-fn seals_held() -> List<Int> { [shop_a, shop_b, shop_c].map(shop => on_hand(shop, seal)) }
 
 // Makes every stop of a trip with 365 days. Returns how many people gain a first repair, and how
 // many parts are still short.
@@ -35,7 +33,7 @@ test "a trip tops each shop up in one stop, which needs no note, and keeps the r
     add_seals_district()
     trip = plan_trip([(seal, 20)], days: 365)
     expect trip.int_at("stops.size") == 2
-    expect make(trip) == (800, 0) and seals_held() == [8, 4, 0]
+    expect make(trip) == (800, 0) and seals_in_shops() == [8, 4, 0]
     expect admin().get("/trips/1").json_at("in_van") == scene.lines([(seal, 8)])
 
     note = deliver(admin(), shop_a, "1", [(seal, 8)])
@@ -48,7 +46,7 @@ test "a trip without days tops nobody up" {
     add_seals_district()
     expect plan_trip([(seal, 20)]).int_at("stops.size") == 2
     for number in 1..=2 { _ = stop_at(admin(), number) }
-    expect seals_held() == [2, 2, 0]
+    expect seals_in_shops() == [2, 2, 0]
   })
 }
 
@@ -57,7 +55,7 @@ test "a scarce load completes repairs, and the rest is shared" {
     add_seals_district()
     (load, held, people) = each((7, [5, 2, 0], 800), (9, [6, 3, 0], 800), (2, [0, 2, 0], 500))
     expect make(plan_trip([(seal, load)], days: 365)) == (people, 12 - load)
-      and seals_held() == held
+      and seals_in_shops() == held
   })
 }
 
@@ -65,7 +63,7 @@ test "top-ups count toward the limit on shops" {
   with_server(() => {
     add_seals_district()
     expect make(plan_trip([(seal, 20)], days: 365, max_shops: 1)) == (500, 8)
-      and seals_held() == [0, 4, 0]
+      and seals_in_shops() == [0, 4, 0]
   })
 }
 
@@ -73,7 +71,7 @@ test "a shop's surplus completes a repair elsewhere, and tops that shop up" {
   with_server(() => {
     add_seals_district()
     _ = deliver(admin(), shop_a, "1", [(seal, 11)])
-    expect make(plan_trip([], days: 365)) == (500, 1) and seals_held() == [8, 3, 0]
+    expect make(plan_trip([], days: 365)) == (500, 1) and seals_in_shops() == [8, 3, 0]
   })
 }
 
@@ -98,7 +96,7 @@ test "a shop with no target keeps the parts that a community relies on" {
     move_chiwe([(shop_b, 20), (shop_c, 40)])
     _ = deliver(admin(), shop_a, "1", [(seal, 2)])
     _ = deliver(admin(), shop_c, "1", [(seal, 5)])
-    expect make(plan_trip([], days: 365)) == (0, 7) and seals_held() == [3, 2, 2]
+    expect make(plan_trip([], days: 365)) == (0, 7) and seals_in_shops() == [3, 2, 2]
   })
 }
 
@@ -112,7 +110,7 @@ test "the whole shortfall fills every target, though one shop could serve everyo
   with_server(() => {
     add_district_around_c()
     trip = plan_trip([(seal, 12)], days: 365, max_shops: each(none, some(2)))
-    expect make(trip) == (800, 0) and seals_held() == [8, 4, 0]
+    expect make(trip) == (800, 0) and seals_in_shops() == [8, 4, 0]
   })
 }
 
@@ -125,7 +123,7 @@ test "with one kit or one stop, the shop that serves everyone gets it, though it
       plan_trip([(seal, 2)], days: 365)
     }
 
-    expect make(trip) == (800, 12) and seals_held() == [0, 0, 2]
+    expect make(trip) == (800, 12) and seals_in_shops() == [0, 0, 2]
   })
 }
 

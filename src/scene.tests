@@ -179,32 +179,29 @@ pub fn add_district() {
   for body in communities { _ = add("/pumps", pump(add("/communities", body), model)) }
 }
 
-// ## A district with rates
-// Its one repair takes two seals, and each pump needs that once a year. Mpale has 300 people and
-// four pumps near shop A, and Chiwe has 500 people and two pumps near shop B.
+// ## Districts with just seals
+// There are three empty shops and one repair. It takes two seals, and each pump needs it once a
+// year.
 
 pub const shop_a = 1
 pub const shop_b = 2
 pub const shop_c = 3
-pub const shop_d = 4
+pub const shop_d = 4  // A test that needs a fourth shop adds it.
 pub const chiwe = 2
 
-pub fn add_seals_district() {
+// It has no communities yet.
+pub fn add_seals_catalog() {
   for name in ["A", "B", "C"] { _ = add("/shops", named(name)) }
-  for name in ["Seal", "Rod"] { _ = add("/parts", named(name)) }
+  _ = add("/parts", named("seal"))
   model = add("/models", named("Afridev"))
   _ = add("/models/{model}/repairs", rated_repair("New seals", [(seal, 2)], 100))
-  _ = add("/communities", community("Mpale", 300, [(shop_a, 20)]))
-  _ = add("/communities", community("Chiwe", 500, [(shop_b, 20)]))
-  for home in [mpale, mpale, mpale, mpale, chiwe, chiwe] { _ = add("/pumps", pump(home, model)) }
 }
 
-// The same repair, with four shops and no communities yet.
-pub fn add_seals_catalog() {
-  for name in ["A", "B", "C", "D"] { _ = add("/shops", named(name)) }
-  _ = add("/parts", named("Seal"))
-  model = add("/models", named("Afridev"))
-  _ = add("/models/{model}/repairs", rated_repair("New seals", [(seal, 2)], 100))
+// Mpale has 300 people near shop A, and Chiwe has 500 near shop B.
+pub fn add_seals_district(mpale_pumps: Int = 4, chiwe_pumps: Int = 2) {
+  add_seals_catalog()
+  add_village("Mpale", 300, [(shop_a, 20)], mpale_pumps)
+  add_village("Chiwe", 500, [(shop_b, 20)], chiwe_pumps)
 }
 
 pub fn add_village(name: Str, people: Int, times: [(Int, Int)], pumps: Int) {
@@ -218,4 +215,9 @@ pub fn move_mpale(times: [(Int, Int)]) {
 
 pub fn move_chiwe(times: [(Int, Int)]) {
   expect admin().put("/communities/{chiwe}", community("Chiwe", 500, times)).status() == 204
+}
+
+// How many each shop has, in order of shop.
+pub fn seals_in_shops() -> List<Int> {
+  List.filled_by(admin().get("/shops").int_at("items.size"), at => on_hand(at + 1, seal))
 }

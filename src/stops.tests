@@ -8,8 +8,8 @@ import ./model { Model, villages_of }
 import ./samples { afridev, bearing, rod, seal }
 import ./scene {
   add, add_district, add_mechanic, add_shopkeeper, admin, chisi, close_trip, community, deliver,
-  fit, in_van, mpale, on_hand, people_with_a_repair, plan_trip, pump, repair, sell, shop_a, shop_b,
-  shop_c, shop_d, stop_at, tsoka, with_server, withdraw_at,
+  fit, in_van, mpale, on_hand, people_with_a_repair, plan_trip, pump, repair, seals_in_shops, sell,
+  shop_a, shop_b, shop_c, shop_d, stop_at, tsoka, with_server, withdraw_at,
 }
 
 with scenarios, Keys, keys.KeyChecks = scene.fake_keys()
@@ -469,14 +469,10 @@ fn planned_seals(trip: Reply) -> List<(Int, Int)> {
   })
 }
 
-fn seals_in_shops() -> List<Int> { List.filled_by(4, at => on_hand(at + 1, seal)) }
-
 // Mpale has four pumps near shop A, and Chiwe is near B. `held` is by shop.
 fn with_seals(chiwe_pumps: Int, held: [(Int, Int)], steps: fn()) {
   with_server(() => {
-    scene.add_seals_catalog()
-    scene.add_village("Mpale", 300, [(shop_a, 20)], pumps: 4)
-    scene.add_village("Chiwe", 500, [(shop_b, 20)], pumps: chiwe_pumps)
+    scene.add_seals_district(chiwe_pumps: chiwe_pumps)
     for (shop, count) in held { _ = deliver(admin(), shop, "1", [(seal, count)]) }
     steps()
   })
@@ -526,7 +522,7 @@ test "a top-up waits for its collection while the van has only a promised repair
 
     _ = sell(admin(), shop_c, "1", [(seal, 1)])
     expect [moved_at(1), moved_at(2)] == [1, 1]
-    expect seals_in_shops() == [7, 2, 0, 0] and people_with_a_repair() == 800
+    expect seals_in_shops() == [7, 2, 0] and people_with_a_repair() == 800
   })
 }
 
@@ -551,6 +547,7 @@ test "whatever is made, cut short or withdrawn, no top-up has the seals of a pro
   with_server(() => {
     var rng = random.new(seed)
     scene.add_seals_catalog()
+    _ = add("/shops", scene.named("D"))
     shops = [shop_a, shop_b, shop_c]
     for shop in shops {
       scene.add_village("Village", 100, [(shop, 20)], pumps: 1 + rng.below(3))
@@ -597,9 +594,6 @@ fn with_top_ups(steps: fn()) {
   })
 }
 
-// The seals at shop A, at shop B and in the van.
-fn seals() -> (Int, Int, Int) { (on_hand(shop_a, seal), on_hand(shop_b, seal), in_van(seal)) }
-
 // The trip, the reports and each shop's stock.
 fn records() -> List<Text> {
   ["/trips/1", "/reports", "/shops/1/stock", "/shops/2/stock", "/shops/3/stock"].map(
@@ -628,11 +622,11 @@ test "a withdrawn delivery goes back to the van, once, and coverage and needs fo
   with_top_ups(() => {
     planned = records()
     make_all([1])
-    expect seals() == (8, 0, 12) and people_with_a_repair() == 300
+    expect seals_in_shops() == [8, 0, 0] and in_van(seal) == 12 and people_with_a_repair() == 300
 
     for number in [1, 1, 2] {
       withdraw_all([number])
-      expect seals() == (0, 0, 20) and people_with_a_repair() == 0
+      expect seals_in_shops() == [0, 0, 0] and in_van(seal) == 20 and people_with_a_repair() == 0
       expect admin().get("/needs?days=365").json_at("load") == scene.lines([(seal, 12)])
       expect records() == planned
     }
@@ -645,13 +639,13 @@ test "a withdrawn stop can be made again with any limit, and withdrawn again" {
     withdraw_all([1])
     for most in [5, 0] {
       expect stop_at(admin(), 1, at_most: [(seal, most)]).int_at("parts.0.moved") == most
-      expect seals() == (most, 0, 20 - most)
+      expect seals_in_shops() == [most, 0, 0] and in_van(seal) == 20 - most
       withdraw_all([1])
-      expect seals() == (0, 0, 20)
+      expect seals_in_shops() == [0, 0, 0] and in_van(seal) == 20
     }
 
     make_all([1])
-    expect seals() == (8, 0, 12)
+    expect seals_in_shops() == [8, 0, 0] and in_van(seal) == 12
   })
 }
 
@@ -659,7 +653,7 @@ test "ten withdrawals at once put an earlier stop's parts back once, and leave t
   with_top_ups(() => {
     make_all([1, 2])
     expect tasks.map_index(10, _ => withdraw_at(admin(), 1).status()).all(status => status == 204)
-    expect seals() == (0, 4, 16)
+    expect seals_in_shops() == [0, 4, 0] and in_van(seal) == 16
     expect admin().get("/trips/1").int_at("stops.1.parts.0.moved") == 4
   })
 }
@@ -670,13 +664,15 @@ test "a withdrawn collection goes back to its shop, and is made again by the sto
     _ = deliver(admin(), shop_a, "1", [(seal, 11)])
     _ = plan_trip([], days: 365)
     make_all([1])
-    expect seals() == (8, 0, 3)
+    expect seals_in_shops() == [8, 0, 0] and in_van(seal) == 3
     withdraw_all([1])
-    expect seals() == (11, 0, 0) and stop_at(admin(), 2).text_at("code") == "collect_first"
+    expect seals_in_shops() == [11, 0, 0]
+      and in_van(seal) == 0
+      and stop_at(admin(), 2).text_at("code") == "collect_first"
 
     _ = sell(admin(), shop_a, "1", [(seal, 2)])
     make_all([1, 2])
-    expect seals() == (8, 1, 0)
+    expect seals_in_shops() == [8, 1, 0] and in_van(seal) == 0
   })
 }
 
@@ -699,7 +695,7 @@ test "a stop is withdrawn only by those who may make it, and only while its trip
     make_all([1])
     others = [add_shopkeeper("yamikani", shop_b), add_mechanic("mphatso")]
     for other in others { expect withdraw_at(other, 1).status() == 403 }
-    expect seals() == (8, 0, 12)
+    expect seals_in_shops() == [8, 0, 0] and in_van(seal) == 12
     expect withdraw_at(add_shopkeeper("grace", shop_a), 1).status() == 204
     for other in others { expect withdraw_at(other, 1).status() == 403 }
     expect withdraw_at(admin(), 9).status() == 404
@@ -769,8 +765,8 @@ test "a stop's parts can't be both sold and put back in the van" {
   with_top_ups(() => {
     make_all([1])
     statuses = race_withdrawal(() => sell(admin(), shop_a, "1", [(seal, 1)]))
-    expect (statuses == [204, 409] and seals() == (0, 0, 20))
-      or (statuses == [409, 201] and seals() == (7, 0, 12))
+    expect (statuses == [204, 409] and seals_in_shops() == [0, 0, 0] and in_van(seal) == 20)
+      or (statuses == [409, 201] and seals_in_shops() == [7, 0, 0] and in_van(seal) == 12)
   })
 }
 
@@ -793,8 +789,8 @@ test "a trip that's closed during a withdrawal stays as its closing showed it" {
       if i == 0 { withdraw_at(admin(), 1) } else { close_trip() }
     }))
 
-    outcome = (replies[0].status(), seals())
-    expect outcome == (204, (0, 0, 20)) or outcome == (409, (8, 0, 12))
+    outcome = (replies[0].status(), seals_in_shops(), in_van(seal))
+    expect outcome == (204, [0, 0, 0], 20) or outcome == (409, [8, 0, 0], 12)
     expect replies[1].body == admin().get("/trips/1").body
   })
 }
@@ -806,7 +802,7 @@ test "whatever fails, a withdrawal that's sent again puts the parts back once" {
     _ = deliver(admin(), shop_a, "1", [(seal, 10)])  // So that there's enough to go back twice.
     simulate(() => { _ = withdraw_at(admin(), 1) })
     withdraw_all([1])
-    expect seals() == (10, 0, 20)
+    expect seals_in_shops() == [10, 0, 0] and in_van(seal) == 20
   })
 }
 
@@ -829,7 +825,7 @@ test "a delivery stays while a collection has taken the parts that it made idle"
   with_last_seals(() => {
     _ = stop_at(admin(), 2, at_most: [(seal, 2)])
     make_all([1])
-    expect seals() == (0, 2, 2)
+    expect seals_in_shops() == [0, 2, 0] and in_van(seal) == 2
     expect refusal(2, "withdraw_first").starts_with("Withdraw stop 1 first.")
 
     if each(false, true) {
@@ -849,7 +845,7 @@ test "a collection that came first doesn't hold a delivery back, whatever has be
     make_all([1, 2])
     _ = sell(admin(), shop_a, "2", [(seal, 2)])
     withdraw_all([2])
-    expect seals() == (0, 0, 4)
+    expect seals_in_shops() == [0, 0, 0] and in_van(seal) == 4
   })
 }
 
@@ -861,8 +857,8 @@ test "a collection that races the withdrawal of a delivery leaves a pump its rep
       if i == 0 { withdraw_at(admin(), 2).status() } else { stop_at(admin(), 1).status() }
     }))
 
-    expect (statuses == [204, 200] and seals() == (2, 0, 2))
-      or (statuses == [409, 200] and seals() == (0, 2, 2))
+    expect (statuses == [204, 200] and seals_in_shops() == [2, 0, 0] and in_van(seal) == 2)
+      or (statuses == [409, 200] and seals_in_shops() == [0, 2, 0] and in_van(seal) == 2)
   })
 }
 
@@ -885,6 +881,7 @@ test "a collection stays while a delivery that had to wait for it stands" {
 fn with_two_hauls(steps: fn()) {
   with_server(() => {
     scene.add_seals_catalog()
+    _ = add("/shops", scene.named("D"))
     scene.add_village("Mpale", 300, [(shop_b, 20), (shop_c, 40)], pumps: 1)
     scene.add_village("Chiwe", 500, [(shop_c, 20)], pumps: 1)
     scene.add_village("Tsoka", 200, [(shop_d, 20)], pumps: 1)
@@ -928,7 +925,7 @@ test "a top-up doesn't hold a collection back once no delivery is still to be ma
     make_all([1, 2])
     expect moved_at(3, at_most: [(seal, 0)]) == 0
     withdraw_all([1])
-    expect seals_in_shops() == [8, 0, 2, 0]
+    expect seals_in_shops() == [8, 0, 2]
     expect refusal(3, "withdraw_first").starts_with("Withdraw stop 2 first.")
   })
 }
