@@ -1,7 +1,8 @@
 import keys
 import random
 import tasks
-import server/scenarios
+import server/scenarios { Reply }
+import ./samples
 import ./scene { add, add_mechanic, admin, lines, named, rated_repair, repair, with_server }
 
 with scenarios, Keys, keys.KeyChecks = scene.fake_keys()
@@ -135,6 +136,12 @@ test "a repair can't be renamed to a name that its model has" {
   })
 }
 
+// Adds something that's called "Same", or renames a repair to that.
+fn ask_for_same_name(path: Str) -> Reply {
+  body = if path.contains("repairs") { repair("Same", [(samples.seal, 1)]) } else { named("Same") }
+  if path.starts_with("/repairs") { admin().put(path, body) } else { admin().post(path, body) }
+}
+
 test "of any two requests for one name, even at once, the loser is told that it's taken" {
   set_time_limit(3m)
   with_server(() => {
@@ -151,16 +158,9 @@ test "of any two requests for one name, even at once, the loser is told that it'
       ["/repairs/1", "/repairs/2"],
     )
 
-    replies = simulate(only: [], () => tasks.map_index(2, i => {
-      body = if paths[i].contains("repairs") { repair("Same", kit) } else { named("Same") }
-      if paths[i].starts_with("/repairs") {
-        admin().put(paths[i], body)
-      } else {
-        admin().post(paths[i], body)
-      }
-    }))
-
-    refused = replies.filter(reply => reply.status() >= 300)
+    (first, second) =
+      scene.race(() => ask_for_same_name(paths[0]), () => ask_for_same_name(paths[1]))
+    refused = [first, second].filter(reply => reply.status() >= 300)
     expect refused.map(reply => (reply.status(), reply.text_at("code"))) == [(409, "name_taken")]
   })
 }

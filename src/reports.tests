@@ -6,7 +6,7 @@ import server/two_worlds
 import ./samples { rod, seal }
 import ./scene {
   add, add_mechanic, add_shopkeeper, admin, close_trip, deliver, deliver_separately, fit, named,
-  on_hand, people_with_a_repair, plan_trip, repair, sell, stop_at, with_server,
+  on_hand, people_with_a_repair, plan_trip, race, repair, sell, statuses, stop_at, with_server,
 }
 
 with scenarios, Keys, keys.KeyChecks = scene.fake_keys()
@@ -432,12 +432,8 @@ test "a note that's sent as its stop is made adds nothing" {
   set_time_limit(3m)
   with_shop(held: [], (keeper, _) => {
     _ = plan_trip([(seal, 10)])
-    statuses = simulate(only: [], () => tasks.map_index(2, i => {
-      if i == 0 { return stop_at(admin(), 1).status() }
-      deliver(keeper, shop, "D-9", [(seal, 2)]).status()
-    }))
-
-    expect statuses == [200, 409] and on_hand(shop, seal) == 2
+    replies = race(() => stop_at(admin(), 1), () => deliver(keeper, shop, "D-9", [(seal, 2)]))
+    expect statuses(replies) == (200, 409) and on_hand(shop, seal) == 2
   })
 }
 
@@ -553,12 +549,11 @@ test "just what was sold has left, whatever is reported or withdrawn around it" 
 test "a sale and a fitting of a part that wasn't sold can arrive at once" {
   set_time_limit(3m)
   with_shop(held: four_seals_and_a_rod, (keeper, mechanic) => {
-    statuses = simulate(only: [], () => tasks.map_index(2, i => {
-      if i == 0 { return sell(keeper, shop, "R-17", [(seal, 2)]).status() }
-      fit(mechanic, borehole, shop, "R-17", [(rod, 1)]).status()
-    }))
-
-    expect statuses == [201, 201] and seals_and_rods() == (2, 1)
+    replies = race(
+      () => sell(keeper, shop, "R-17", [(seal, 2)]),
+      () => fit(mechanic, borehole, shop, "R-17", [(rod, 1)]),
+    )
+    expect statuses(replies) == (201, 201) and seals_and_rods() == (2, 1)
   })
 }
 
@@ -566,12 +561,11 @@ test "a sale can't be withdrawn just as more is fitted under it than the shop co
   set_time_limit(3m)
   with_shop(held: four_seals_and_a_rod, (keeper, mechanic) => {
     sale = sell(keeper, shop, "R-17", [(seal, 2)]).int_at("id")
-    statuses = simulate(only: [], () => tasks.map_index(2, i => {
-      if i == 0 { return keeper.delete("/reports/{sale}").status() }
-      fit(mechanic, borehole, shop, "R-17", [(rod, 2)]).status()
-    }))
-
-    outcome = (statuses[0], statuses[1], seals_and_rods())
+    replies = race(
+      () => keeper.delete("/reports/{sale}"),
+      () => fit(mechanic, borehole, shop, "R-17", [(rod, 2)]),
+    )
+    outcome = (replies.0.status(), replies.1.status(), seals_and_rods())
     expect outcome == (204, 409, (4, 1)) or outcome == (409, 201, (2, 1))
   })
 }

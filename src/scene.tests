@@ -1,6 +1,7 @@
 // Helpers for tests that run the real server beside an empty database, on a simulated network.
 import json
 import keys { FakeKeys }
+import tasks
 import server/db { Schema }
 import server/scenarios { Reply, TestClient, as_user }
 import server/test_db
@@ -29,6 +30,17 @@ pub fn add(path: Str, body: Str) -> Int {
   expect reply.status() == 201
   reply.int_at("id")
 }
+
+// Sends two requests at the same moment. The whole test is run again for each order that's tried.
+pub fn race(first: fn() -> Reply, second: fn() -> Reply) -> (Reply, Reply) {
+  replies = simulate(only: [], () => tasks.map_index(2, at => {
+    if at == 0 { first() } else { second() }
+  }))
+
+  (replies[0], replies[1])
+}
+
+pub fn statuses(replies: (Reply, Reply)) -> (Int, Int) { (replies.0.status(), replies.1.status()) }
 
 pub fn named(name: Str) -> Text { json.object().put("name", name).finish() }
 

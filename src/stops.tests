@@ -8,8 +8,8 @@ import ./model { Model, villages_of }
 import ./samples { afridev, bearing, rod, seal }
 import ./scene {
   add, add_district, add_mechanic, add_shopkeeper, admin, chisi, close_trip, community, deliver,
-  fit, in_van, mpale, on_hand, people_with_a_repair, plan_trip, pump, repair, seals_in_shops, sell,
-  shop_a, shop_b, shop_c, shop_d, stop_at, tsoka, with_server, withdraw_at,
+  fit, in_van, mpale, on_hand, people_with_a_repair, plan_trip, pump, race, repair, seals_in_shops,
+  sell, shop_a, shop_b, shop_c, shop_d, statuses, stop_at, tsoka, with_server, withdraw_at,
 }
 
 with scenarios, Keys, keys.KeyChecks = scene.fake_keys()
@@ -173,11 +173,8 @@ test "a collection goes by the stock and the target as they are at the stop" {
 test "a collection that races a sale takes only what's above the target when its turn comes" {
   set_time_limit(3m)
   with_surplus(() => {
-    replies = simulate(only: [], () => tasks.map_index(2, i => {
-      if i == 0 { sell(admin(), shop_a, "1", [(seal, 1)]) } else { stop_at(admin(), 1) }
-    }))
-
-    outcome = (replies[1].int_at("parts.0.moved"), on_hand(shop_a, seal))
+    replies = race(() => sell(admin(), shop_a, "1", [(seal, 1)]), () => stop_at(admin(), 1))
+    outcome = (replies.1.int_at("parts.0.moved"), on_hand(shop_a, seal))
     expect outcome == (1, 8) or outcome == (2, 7)
   })
 }
@@ -337,9 +334,7 @@ test "a sale and a collection at the same moment end as if one came first" {
   set_time_limit(3m)
   with_trip(() => {
     sold = each(1, 2, 3)
-    replies = simulate(only: [], () => tasks.map_index(2, i => {
-      if i == 0 { sell(admin(), tsoka, "1", [(bearing, sold)]) } else { stop_at(admin(), 1) }
-    }))
+    replies = race(() => sell(admin(), tsoka, "1", [(bearing, sold)]), () => stop_at(admin(), 1))
 
     // Each is the sale's status, how many were collected and how many are left.
     (sale_first, stop_first) = match sold {
@@ -348,7 +343,7 @@ test "a sale and a collection at the same moment end as if one came first" {
       else => ((201, 1, 0), (409, 2, 2))
     }
 
-    outcome = (replies[0].status(), replies[1].int_at("parts.0.moved"), on_hand(tsoka, bearing))
+    outcome = (replies.0.status(), replies.1.int_at("parts.0.moved"), on_hand(tsoka, bearing))
     expect outcome == sale_first or outcome == stop_first
   })
 }
@@ -356,11 +351,8 @@ test "a sale and a collection at the same moment end as if one came first" {
 test "a delivery can't be both withdrawn and collected from" {
   set_time_limit(3m)
   with_trip(() => {
-    replies = simulate(only: [], () => tasks.map_index(2, i => {
-      if i == 0 { admin().delete("/reports/1") } else { stop_at(admin(), 1) }
-    }))
-
-    outcome = (replies[0].status(), replies[1].int_at("parts.0.moved"), on_hand(tsoka, bearing))
+    replies = race(() => admin().delete("/reports/1"), () => stop_at(admin(), 1))
+    outcome = (replies.0.status(), replies.1.int_at("parts.0.moved"), on_hand(tsoka, bearing))
     expect outcome == (204, 0, 0) or outcome == (409, 2, 2)
   })
 }
@@ -753,20 +745,13 @@ test "a stop that's made again comes after the others, and a repeat keeps its pl
   })
 }
 
-// Returns the statuses of a withdrawal of stop 1 and of another request that's sent with it.
-fn race_withdrawal(other: fn() -> Reply) -> List<Int> {
-  simulate(only: [], () => tasks.map_index(2, i => {
-    if i == 0 { withdraw_at(admin(), 1).status() } else { other().status() }
-  }))
-}
-
 test "a stop's parts can't be both sold and put back in the van" {
   set_time_limit(3m)
   with_top_ups(() => {
     make_all([1])
-    statuses = race_withdrawal(() => sell(admin(), shop_a, "1", [(seal, 1)]))
-    expect (statuses == [204, 409] and seals_in_shops() == [0, 0, 0] and in_van(seal) == 20)
-      or (statuses == [409, 201] and seals_in_shops() == [7, 0, 0] and in_van(seal) == 12)
+    replies = race(() => withdraw_at(admin(), 1), () => sell(admin(), shop_a, "1", [(seal, 1)]))
+    outcome = (statuses(replies), seals_in_shops(), in_van(seal))
+    expect outcome == ((204, 409), [0, 0, 0], 20) or outcome == ((409, 201), [7, 0, 0], 12)
   })
 }
 
@@ -774,10 +759,9 @@ test "collected parts can't be both delivered and put back in their shop" {
   set_time_limit(3m)
   with_trip(() => {
     make_all([1])
-    statuses = race_withdrawal(() => stop_at(admin(), 2))
-    bearings = (on_hand(tsoka, bearing), on_hand(mpale, bearing))
-    expect (statuses == [204, 409] and bearings == (4, 0))
-      or (statuses == [409, 200] and bearings == (2, 2))
+    replies = race(() => withdraw_at(admin(), 1), () => stop_at(admin(), 2))
+    outcome = (statuses(replies), on_hand(tsoka, bearing), on_hand(mpale, bearing))
+    expect outcome == ((204, 409), 4, 0) or outcome == ((409, 200), 2, 2)
   })
 }
 
@@ -785,13 +769,10 @@ test "a trip that's closed during a withdrawal stays as its closing showed it" {
   set_time_limit(3m)
   with_top_ups(() => {
     make_all([1])
-    replies = simulate(only: [], () => tasks.map_index(2, i => {
-      if i == 0 { withdraw_at(admin(), 1) } else { close_trip() }
-    }))
-
-    outcome = (replies[0].status(), seals_in_shops(), in_van(seal))
+    replies = race(() => withdraw_at(admin(), 1), () => close_trip())
+    outcome = (replies.0.status(), seals_in_shops(), in_van(seal))
     expect outcome == (204, [0, 0, 0], 20) or outcome == (409, [8, 0, 0], 12)
-    expect replies[1].body == admin().get("/trips/1").body
+    expect replies.1.body == admin().get("/trips/1").body
   })
 }
 
@@ -853,12 +834,9 @@ test "a collection that races the withdrawal of a delivery leaves a pump its rep
   set_time_limit(3m)
   with_last_seals(() => {
     _ = stop_at(admin(), 2, at_most: [(seal, 2)])
-    statuses = simulate(only: [], () => tasks.map_index(2, i => {
-      if i == 0 { withdraw_at(admin(), 2).status() } else { stop_at(admin(), 1).status() }
-    }))
-
-    expect (statuses == [204, 200] and seals_in_shops() == [2, 0, 0] and in_van(seal) == 2)
-      or (statuses == [409, 200] and seals_in_shops() == [0, 2, 0] and in_van(seal) == 2)
+    replies = race(() => withdraw_at(admin(), 2), () => stop_at(admin(), 1))
+    outcome = (statuses(replies), seals_in_shops(), in_van(seal))
+    expect outcome == ((204, 200), [2, 0, 0], 2) or outcome == ((409, 200), [0, 2, 0], 2)
   })
 }
 
