@@ -107,17 +107,33 @@ test "the database keeps the stock of a shelf that has reports or stops" {
   })
 }
 
+// ## Upgrades
+
+// A step doesn't show its name, so it's found by words that only its statement has.
+fn position_of_step(words: Str) -> Int {
+  has_words = Migrations.steps.map(step => step.statement().with_placeholders().contains(words))
+  expect has_words.count(it => it) == 1
+  has_words.find(true) else panic("one step has these words")
+}
+
+fn steps_before(words: Str) -> List<db.Step> { copy Migrations.steps[..position_of_step(words)] }
+fn steps_through(words: Str) -> List<db.Step> { copy Migrations.steps[..=position_of_step(words)] }
+
 // The steps that had run while punctuation between letters still counted.
-const older_steps = 11
+fn older_steps() -> List<db.Step> { steps_before("add constraint reported_shelf_has_stock") }
+
+const one_pump: Sql = """
+  insert into model (name) values ('Afridev');
+  insert into community (name, people) values ('Mpale', 300);
+  insert into pump values (1, 'Borehole', 1, 1, false)
+  """
 
 // Of ten seals, two were sold and fitted under two spellings and so left twice, and a trip
 // collected one.
 const older_rows: List<Sql> = [
+  one_pump,
   "insert into shop (name) values ('Mpale')",
   "insert into part (name) values ('U-seal')",
-  "insert into model (name) values ('Afridev')",
-  "insert into community (name, people) values ('Mpale', 300)",
-  "insert into pump values (1, 'Borehole', 1, 1, false)",
   """
     insert into report (kind, shop_id, reference, pump_id, fitted_on, account_id) values
       ('delivery', 1, 'D-N-O-1-23-A', null, null, 1),
@@ -131,7 +147,7 @@ const older_rows: List<Sql> = [
 ]
 
 test "an upgrade gives back the parts that two spellings of a receipt took twice" {
-  test_db.run(main.main, Migrations.steps[..older_steps], inserts: older_rows, () => {
+  test_db.run(main.main, older_steps(), inserts: older_rows, () => {
     expect on_hand(1, 1) == 7
     expect admin().get("/reports/1").text_at("report.reference") == "DNO-1-23-A"
     expect sell(admin(), 1, "M.G. 42", [(1, 2)]).body == `{"id":2,"is_repeat":true}`
@@ -149,17 +165,11 @@ test "an upgrade changes no report if one sale stands under two spellings" {
     insert into report_line values (4, 1, 1, 1)
     """
 
-  test_db.run(
-    main.main,
-    Migrations.steps[..older_steps],
-    autostart: false,
-    inserts: older_rows + [twin],
-    () => {
-      ended = scenarios.run_command("")
-      expect ended.exit_code == 2 and ended.stderr.contains("join_letters_in_references")
-      expect test_db.rows("select reference from report where id = 2") == [["M-G-42"]]
-    },
-  )
+  test_db.run(main.main, older_steps(), autostart: false, inserts: older_rows + [twin], () => {
+    ended = scenarios.run_command("")
+    expect ended.exit_code == 2 and ended.stderr.contains("join_letters_in_references")
+    expect test_db.rows("select reference from report where id = 2") == [["M-G-42"]]
+  })
 }
 
 test "an upgrade ends a token that was issued for the admin, and no other" {
@@ -168,25 +178,20 @@ test "an upgrade ends a token that was issued for the admin, and no other" {
     "insert into account (name, role, token_hash) values ('thoko', 'coordinator', 'two')",
   ]
 
-  test_db.run(main.main, Migrations.steps[..older_steps], inserts: issued, () => {
+  test_db.run(main.main, older_steps(), inserts: issued, () => {
     expect test_db.rows("select name from account where token_hash is not null") == [["thoko"]]
     expect is_refused(["update account set token_hash = 'one' where id = 1"])
   })
 }
 
-// The steps that had run while a receipt took the larger of what was sold and what was fitted.
-const steps_before_believing_sales = 16
-
 // Mpale had four seals and a rod. R-17 sold two seals, and its job was reported under two dates.
 // Chisi had nine seals and two rods, and trips took two seals and left one. Its R-17 has a fitting
 // and a withdrawn sale, and its R-18 has a fitting of a rod that wasn't sold.
 const overfitted_rows: List<Sql> = [
+  one_pump,
   """
     insert into shop (name) values ('Mpale'), ('Chisi');
     insert into part (name) values ('U-seal'), ('Rod');
-    insert into model (name) values ('Afridev');
-    insert into community (name, people) values ('Mpale', 300);
-    insert into pump values (1, 'Borehole', 1, 1, false);
     insert into report (kind, shop_id, reference, pump_id, fitted_on, account_id, is_withdrawn) values
       ('delivery', 1, 'D-1', null, null, 1, false),
       ('sale', 1, 'R-17', null, null, 1, false),
@@ -218,7 +223,8 @@ fn start_server() {
 }
 
 test "an upgrade gives back what was fitted beyond what was sold, once, and changes no report" {
-  steps = Migrations.steps[..steps_before_believing_sales]
+  // At this point, a receipt took the larger of what was sold and what was fitted.
+  steps = steps_through("add constraint admin_has_no_stored_token")
   test_db.run(main.main, steps, autostart: false, inserts: overfitted_rows, () => {
     reports: Sql = """
       select report::text, line::text from report join report_line line on report_id = id
@@ -236,7 +242,7 @@ test "an upgrade gives back what was fitted beyond what was sold, once, and chan
 }
 
 test "no report is saved between correcting the stock and adding its new rule" {
-  steps = Migrations.steps[..steps_before_believing_sales + 2]
+  steps = steps_through("add constraint reports_are_paused")
   test_db.run(
     main.main,
     steps,
@@ -252,19 +258,28 @@ test "no report is saved between correcting the stock and adding its new rule" {
   )
 }
 
-const steps_before_rates = 20
+// The rows of `scene.add_seals_district`, apart from the rate, which the earliest builds didn't
+// have.
+const seals_district: Sql = """
+  insert into shop (name) values ('A'), ('B'), ('C');
+  insert into part (name) values ('seal');
+  insert into model (name) values ('Afridev');
+  insert into repair (model_id, name) values (1, 'New seals');
+  insert into repair_part values (1, 1, 2);
+  insert into community (name, people) values ('Mpale', 300), ('Chiwe', 500);
+  insert into travel_time values (1, 1, 20), (2, 2, 20);
+  insert into pump (name, community_id, model_id, is_retired)
+    select 'Borehole', unnest(array[1, 1, 1, 1, 2, 2]), 1, false
+  """
+
+const yearly_rate: Sql = "update repair set per_100_pumps = 100"
 
 // Shop A's four seals are its target for two repairs, and an open trip is to take two of them to B.
 const rows_before_rates: List<Sql> = [
+  seals_district,
   """
-    insert into shop (name) values ('A'), ('B');
-    insert into part (name) values ('Seal');
-    insert into model (name) values ('Afridev');
-    insert into repair (model_id, name) values (1, 'New seals'), (1, 'Valve');
-    insert into repair_part values (1, 1, 2), (2, 1, 2);
-    insert into community (name, people) values ('Mpale', 300), ('Chiwe', 500);
-    insert into travel_time values (1, 1, 20), (2, 2, 20);
-    insert into pump values (1, 'Borehole', 1, 1, false), (2, 'Borehole', 2, 1, false);
+    insert into repair (model_id, name) values (1, 'Valve');
+    insert into repair_part values (2, 1, 2);
     insert into report (kind, shop_id, reference, account_id) values ('delivery', 1, '1', 1);
     with reported as (insert into report_line values (1, 1, 1, 4))
     insert into stock values (1, 1, 4);
@@ -274,7 +289,8 @@ const rows_before_rates: List<Sql> = [
 ]
 
 test "an upgrade starts every rate at 0, and its open trip is finished as before" {
-  test_db.run(main.main, Migrations.steps[..steps_before_rates], inserts: rows_before_rates, () => {
+  steps = steps_before("add column per_100_pumps")
+  test_db.run(main.main, steps, inserts: rows_before_rates, () => {
     for at in 0..2 {
       expect admin().get("/models/1").int_at("repairs.{at}.per_100_pumps") == 0
     }
@@ -285,20 +301,13 @@ test "an upgrade starts every rate at 0, and its open trip is finished as before
   })
 }
 
-const steps_before_turns = 22
+fn steps_before_turns() -> List<db.Step> { steps_before("add column turn") }
 
 // An open trip has left eight of its 20 seals at shop A, and is to leave four at B.
 const rows_before_turns: List<Sql> = [
+  seals_district,
+  yearly_rate,
   """
-    insert into shop (name) values ('A'), ('B');
-    insert into part (name) values ('Seal');
-    insert into model (name) values ('Afridev');
-    insert into repair (model_id, name, per_100_pumps) values (1, 'New seals', 100);
-    insert into repair_part values (1, 1, 2);
-    insert into community (name, people) values ('Mpale', 300), ('Chiwe', 500);
-    insert into travel_time values (1, 1, 20), (2, 2, 20);
-    insert into pump (name, community_id, model_id, is_retired)
-      select 'Borehole', unnest(array[1, 1, 1, 1, 2, 2]), 1, false;
     insert into trip values (1, now(), true, 800, 800, array[1, 2], 365, '[]');
     insert into trip_load values (1, 1, 20);
     with visited as (
@@ -309,7 +318,7 @@ const rows_before_turns: List<Sql> = [
 ]
 
 test "a stop that was made before an upgrade can be withdrawn" {
-  test_db.run(main.main, Migrations.steps[..steps_before_turns], inserts: rows_before_turns, () => {
+  test_db.run(main.main, steps_before_turns(), inserts: rows_before_turns, () => {
     made = admin().get("/trips/1").body
     expect on_hand(1, 1) == 8 and scene.people_with_a_repair() == 300
     for number in [1, 1, 2] {
@@ -325,16 +334,10 @@ test "a stop that was made before an upgrade can be withdrawn" {
 // A trip with one seal collected another at shop C, and then left one at A and one at B. Both
 // villages reach all three.
 const rows_of_a_finished_trip: List<Sql> = [
+  seals_district,
+  yearly_rate,
   """
-    insert into shop (name) values ('A'), ('B'), ('C');
-    insert into part (name) values ('Seal');
-    insert into model (name) values ('Afridev');
-    insert into repair (model_id, name, per_100_pumps) values (1, 'New seals', 100);
-    insert into repair_part values (1, 1, 2);
-    insert into community (name, people) values ('Mpale', 300), ('Chiwe', 500);
-    insert into travel_time values (1, 1, 20), (1, 2, 40), (1, 3, 40), (2, 1, 40), (2, 2, 20), (2, 3, 40);
-    insert into pump (name, community_id, model_id, is_retired)
-      select 'Borehole', unnest(array[1, 1, 1, 1, 2, 2]), 1, false;
+    insert into travel_time values (1, 2, 40), (1, 3, 40), (2, 1, 40), (2, 3, 40);
     insert into report (kind, shop_id, reference, account_id) values ('delivery', 3, '1', 1);
     insert into trip values (1, now(), true, 800, 800, array[1, 2], 365, '[]');
     insert into trip_load values (1, 1, 1);
@@ -347,7 +350,7 @@ const rows_of_a_finished_trip: List<Sql> = [
 ]
 
 test "all the stops that were made before an upgrade can be withdrawn" {
-  steps = Migrations.steps[..steps_before_turns]
+  steps = steps_before_turns()
   test_db.run(main.main, steps, inserts: rows_of_a_finished_trip, () => {
     expect scene.withdraw_at(admin(), 3).status() == 204
     expect on_hand(2, 1) == 0 and scene.in_van(1) == 1
@@ -359,23 +362,19 @@ test "all the stops that were made before an upgrade can be withdrawn" {
 
 test "a trip that's open at an upgrade tops up as it would have before" {
   short: Sql = "update trip_load set quantity = 9"
-  steps = Migrations.steps[..steps_before_turns]
+  steps = steps_before_turns()
   test_db.run(main.main, steps, inserts: rows_before_turns + [short], () => {
     expect scene.withdraw_at(admin(), 1).status() == 204
     expect [1, 2].map(number => stop_at(admin(), number).int_at("parts.0.moved")) == [8, 1]
   })
 }
 
-const steps_before_slips = 23
-
 // Shop A had ten seals, and one was fitted.
 const rows_with_slips: List<Sql> = [
+  one_pump,
   """
     insert into shop (name) values ('A');
     insert into part (name) values ('seal'), ('Seal'), (' Rod ');
-    insert into model (name) values ('Afridev');
-    insert into community (name, people) values ('Mpale', 300);
-    insert into pump values (1, 'Borehole', 1, 1, false);
     insert into report (kind, shop_id, reference, pump_id, fitted_on, account_id) values
       ('delivery', 1, '1', null, null, 1), ('fitting', 1, '7', 1, '9999-12-31', 1);
     with reported as (insert into report_line values (1, 1, 1, 10), (2, 1, 1, 1))
@@ -384,7 +383,7 @@ const rows_with_slips: List<Sql> = [
 ]
 
 test "slips of typing that were saved before an upgrade stay, and can't be made again" {
-  test_db.run(main.main, Migrations.steps[..steps_before_slips], inserts: rows_with_slips, () => {
+  test_db.run(main.main, steps_before("part_by_plain_name"), inserts: rows_with_slips, () => {
     for name in ["SEAL", "rod"] {
       expect admin().post("/parts", scene.named(name)).status() == 409
     }
