@@ -28,6 +28,20 @@ test "a part can't be added again in another case, or with spaces at its ends" {
   })
 }
 
+test "only parts' names are alike in another case, and a name is saved as it's sent" {
+  with_server(() => {
+    scene.add_seals_district()
+    _ = add("/shops", named("a"))
+    _ = add("/models", named("afridev"))
+    _ = add("/parts", named(" Rod "))
+    expect admin().get("/parts").text_at("items.1.name") == " Rod "
+
+    for reply in [admin().post("/shops", named("A")), admin().post("/parts", named("rod"))] {
+      expect reply.status() == 409 and reply.text_at("code") == "name_taken"
+    }
+  })
+}
+
 test "of a name's spellings that are sent at once, just one becomes a part" (seed: u32) {
   with_server(() => {
     var rng = random.new(seed)
@@ -80,6 +94,15 @@ test "a repair's rate starts at 0, and is kept until another is given" {
     }
 
     expect admin().get(model).int_at("repairs.1.per_100_pumps") == 0
+  })
+}
+
+test "a rate of null keeps the one that the repair has" {
+  with_server(() => {
+    scene.add_seals_district(mpale_pumps: 1, chiwe_pumps: 1)
+    body = `{"name":"New seals","parts":[{"part_id":1,"quantity":2}],"per_100_pumps":null}`
+    expect admin().put("/repairs/1", body).status() == 204
+    expect admin().get("/models/1").int_at("repairs.0.per_100_pumps") == 100
   })
 }
 

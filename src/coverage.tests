@@ -43,6 +43,16 @@ test "people count once however many pumps they have, and not at all with none i
   })
 }
 
+test "a retired pump is back in use after a PUT that doesn't say that it's retired" {
+  with_server(() => {
+    scene.add_seals_district(mpale_pumps: 1, chiwe_pumps: 1)
+    _ = admin().put("/pumps/1", pump(mpale, samples.afridev, is_retired: true))
+    expect admin().get("/coverage").int_at("people") == 500
+    _ = admin().put("/pumps/1", `{"name":"Borehole","community_id":1,"model_id":1}`)
+    expect admin().get("/coverage").int_at("people") == 800
+  })
+}
+
 test "a community is shown what's missing, and where the rest is" {
   with_server(() => {
     add_district()

@@ -25,6 +25,23 @@ test "when a collection comes up short, a top-up goes without before a promised 
   })
 }
 
+test "a further repair is promised too, and comes before a top-up" {
+  with_seals(chiwe_pumps: 1, held: [(shop_a, 2), (shop_c, 8)], () => {
+    rod = add("/parts", scene.named("rod"))
+    _ = add("/models/1/repairs", scene.repair("New rod", [(rod, 1)]))
+    for shop in [shop_a, shop_b] { _ = deliver(admin(), shop, "2", [(rod, 1)]) }
+
+    trip = plan_trip([], days: 365)
+    expect planned_seals(trip) == [(shop_c, -8), (shop_a, 6), (shop_b, 2)]
+    expect trip.int_at("forecast.people_gaining") == 500
+    expect trip.int_at("forecast.people_gaining_first_repair") == 0
+
+    _ = sell(admin(), shop_c, "1", [(seal, 1)])
+    expect [moved_at(1), moved_at(2), moved_at(3)] == [7, 5, 2]
+    expect admin().get("/coverage").int_at("people_with_every_repair") == 800
+  })
+}
+
 test "a delivery leaves its own repair's parts, even if the van then lacks another's" {
   with_seals(chiwe_pumps: 2, held: [(shop_c, 12)], () => {
     trip = plan_trip([], days: 365)

@@ -104,6 +104,49 @@ test "a report that's sent again changes nothing, even days later or by someone 
   })
 }
 
+test "a late repeat brings a withdrawn report back, unless it has the first one's key" {
+  with_server(() => {
+    scene.add_seals_district()
+    keyed = scene.with_key(admin(), "note-7")
+    first = deliver(keyed, shop, "7", [(seal, 50)])
+    expect admin().delete("/reports/{first.int_at("id")}").status() == 204
+
+    repeat = deliver(keyed, shop, "7", [(seal, 50)])
+    expect repeat.status() == 201 and repeat.body == first.body and on_hand(shop, seal) == 0
+
+    unkeyed = deliver(admin(), shop, "7", [(seal, 50)])
+    expect unkeyed.status() == 201 and unkeyed.int_at("id") != first.int_at("id")
+    expect on_hand(shop, seal) == 50
+  })
+}
+
+test "a key stands for one account's one request, for a day" {
+  with_shop(held: [], (keeper, _) => {
+    keyed = scene.with_key(keeper, "key")
+    first = deliver(keyed, shop, "7", [(seal, 50)])
+    expect deliver(keyed, shop, "8", [(seal, 50)]).text_at("code") == "key_reused"
+    expect deliver(scene.with_key(admin(), "key"), other_shop, "8", [(seal, 1)]).status() == 201
+    _ = keeper.delete("/reports/{first.int_at("id")}")
+
+    for (hours, seals) in [(23, 0), (2, 50)] {
+      wait(1h * hours)
+      expect deliver(keyed, shop, "7", [(seal, 50)]).status() == 201
+        and on_hand(shop, seal) == seals
+    }
+  })
+}
+
+test "a note lists up to 500 parts, and up to a million of each" {
+  set_time_limit(3m)
+  with_server(() => {
+    scene.add_seals_district()
+    parts = [seal] + List.filled_by(500, n => add("/parts", named("Part {n}")))
+    expect deliver(admin(), shop, "1", parts.map(part => (part, 1))).status() == 400
+    expect deliver(admin(), shop, "1", [(seal, 1_000_001)]).status() == 400
+    expect deliver(admin(), shop, "1", parts[..500].map(part => (part, 1_000_000))).status() == 201
+  })
+}
+
 test "a report of more than the shop has is refused whole" {
   with_shop((keeper, mechanic) => {
     expect sell(keeper, shop, "1", [(seal, 1), (rod, 1)]).text_at("code") == "not_in_stock"

@@ -24,6 +24,10 @@ fn with_token(name: Str, token: Str) -> TestClient {
 
 pub fn admin() -> TestClient { with_token("admin", admin_token) }
 
+pub fn with_key(client: TestClient, key: Str) -> TestClient {
+  client.with_header("idempotency-key", key)
+}
+
 // Has the coordinator add something, and returns its id.
 pub fn add(path: Str, body: Str) -> Int {
   reply = admin().post(path, body)

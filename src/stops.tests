@@ -10,7 +10,7 @@ import ./scene {
   fit, in_van, mpale, on_hand, people_with_a_repair, plan_trip, pump, race, repair, sell, shop_a,
   stop_at, tsoka, with_server,
 }
-import ./trip_scenes { add_mixed_district, drive, with_trip }
+import ./trip_scenes { add_mixed_district, drive, moved_at, planned_seals, with_trip }
 
 with scenarios, Keys, keys.KeyChecks = scene.fake_keys()
 
@@ -166,6 +166,15 @@ test "a collection that races a sale takes only what's above the target when its
     replies = race(() => sell(admin(), shop_a, "1", [(seal, 1)]), () => stop_at(admin(), 1))
     outcome = (replies.1.int_at("parts.0.moved"), on_hand(shop_a, seal))
     expect outcome == (1, 8) or outcome == (2, 7)
+  })
+}
+
+test "what's idle goes by the records, even if the driver sees fewer on the shelf" {
+  with_server(() => {
+    scene.add_seals_district(mpale_pumps: 1, chiwe_pumps: 1)
+    _ = deliver(admin(), shop_a, "1", [(seal, 4)])
+    expect planned_seals(plan_trip([])) == [(shop_a, -2), (scene.shop_b, 2)]
+    expect moved_at(1, at_most: [(seal, 3)]) == 2 and on_hand(shop_a, seal) == 2
   })
 }
 

@@ -34,6 +34,14 @@ test "a trip can be limited to a few shops" {
   })
 }
 
+test "the limit on shops is from 1 to 100,000" {
+  with_server(() => {
+    scene.add_seals_district()
+    for count in [0, 100_001] { expect plan_trip([], max_shops: count).status() == 400 }
+    expect plan_trip([], max_shops: 100_000).status() == 201
+  })
+}
+
 test "a trip shows its days and what will still be short, but only if it was given days" {
   with_server(() => {
     scene.add_seals_district()

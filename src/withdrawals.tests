@@ -77,6 +77,16 @@ test "a withdrawn stop can be made again with any limit, and withdrawn again" {
   })
 }
 
+test "a late repeat of a withdrawal undoes the correction, unless it has the first one's key" {
+  with_top_ups(() => {
+    keyed = scene.with_key(admin(), "withdraw-1")
+    expect moved_at(1) == 8 and withdraw_at(keyed, 1).status() == 204
+    expect moved_at(1, at_most: [(seal, 5)]) == 5
+    expect withdraw_at(keyed, 1).status() == 204 and on_hand(shop_a, seal) == 5
+    expect withdraw_at(admin(), 1).status() == 204 and on_hand(shop_a, seal) == 0
+  })
+}
+
 test "ten withdrawals at once put an earlier stop's parts back once, and leave the other stop" {
   with_top_ups(() => {
     make_all([1, 2])
