@@ -6,7 +6,7 @@ Only the built program shows how long they wait for each other. Each deadlock co
 import time
 from concurrent.futures import ThreadPoolExecutor
 
-from client import add, call, lines, running_server
+from client import add, call, each_part, running_server
 
 AT_ONCE, ROUNDS = 20, 10
 
@@ -14,10 +14,10 @@ AT_ONCE, ROUNDS = 20, 10
 def sell_in_rounds(name, orders):
     """Returns how many seconds a round took, on average."""
     shop = add("/shops", name=name)
-    add(f"/shops/{shop}/deliveries", note="1", parts=lines({part: 1000 for part in orders[0]}))
+    add(f"/shops/{shop}/deliveries", note="1", parts=each_part(orders[0], 1000))
 
     def sell(receipt):
-        sold = lines({part: 1 for part in orders[receipt % len(orders)]})
+        sold = each_part(orders[receipt % len(orders)], 1)
         add(f"/shops/{shop}/sales", receipt=str(receipt), parts=sold)
 
     start = time.monotonic()

@@ -31,6 +31,10 @@ def lines(counts):
     return [{"part_id": part, "quantity": count} for part, count in counts.items()]
 
 
+def each_part(parts, count):
+    return lines({part: count for part in parts})
+
+
 def timed(label, work):
     start = time.monotonic()
     result = work()

@@ -6,7 +6,7 @@ the last trip's collections are made and withdrawn.
 """
 import os
 
-from client import add, at_once, call, lines, running_server, timed
+from client import add, at_once, call, each_part, lines, running_server, timed
 
 COLLECTIONS = int(os.environ.get("COLLECTIONS", 3))
 
@@ -26,7 +26,7 @@ def serve_outpost(parts, town, communities, shops, repairs, list_size):
 
     stocked = [add("/shops", name=f"{town} {n}") for n in range(shops)]
     for shop in stocked:
-        add(f"/shops/{shop}/deliveries", note="1", parts=lines({part: 5 for part in parts}))
+        add(f"/shops/{shop}/deliveries", note="1", parts=each_part(parts, 5))
     at_once(lambda _: add_village(model, stocked), range(communities))
     add_village(model, [add("/shops", name=f"{town} outpost")])
 

@@ -9,7 +9,7 @@ import os
 import random
 from collections import Counter
 
-from client import add, at_once, call, lines, running_server, timed
+from client import add, at_once, call, each_part, lines, running_server, timed
 
 SHOPS = int(os.environ.get("SHOPS", 40))
 COMMUNITIES = int(os.environ.get("COMMUNITIES", 1000))
@@ -131,16 +131,16 @@ def make_trip(district, **request):
 def main():
     district = timed("set up", District)
     timed("trade", lambda: trade(district))
-    each_part = lambda count: lines({part: count for part in district.parts})
-    assert make_trip(district, load=each_part(10), max_shops=12)["forecast"]["people_gaining"] > 0
-    assert make_trip(district, load=each_part(1_000_000))["forecast"]["people_gaining"] > 0
+    few, plenty = each_part(district.parts, 10), each_part(district.parts, 1_000_000)
+    assert make_trip(district, load=few, max_shops=12)["forecast"]["people_gaining"] > 0
+    assert make_trip(district, load=plenty)["forecast"]["people_gaining"] > 0
 
     # Some shops are overstocked, so that top-ups have idle parts to move.
     for shop in list(district.shops)[::4]:
         add(f"/shops/{shop}/deliveries", note="2", parts=lines(district.some_parts(20, 200)))
-    limited = make_trip(district, load=each_part(10), days=90, max_shops=SHOPS // 2)
+    limited = make_trip(district, load=few, days=90, max_shops=SHOPS // 2)
     assert len({stop["shop_id"] for stop in limited["stops"]}) == SHOPS // 2
-    assert make_trip(district, load=each_part(10), days=90)["stops"]
+    assert make_trip(district, load=few, days=90)["stops"]
 
     load = timed("needs", lambda: call("GET", "/needs?days=365"))["load"]
     assert load == district.shortfall(365) != []

@@ -8,7 +8,7 @@ about 34 shops in reach.
 import os
 import time
 
-from client import call, lines, running_server, timed
+from client import call, each_part, running_server, timed
 from district import District
 
 COMMUNITIES = int(os.environ.get("COMMUNITIES", 4000))
@@ -28,7 +28,6 @@ with running_server():
     district = timed("set up", lambda: District(400, COMMUNITIES, SIDE))
     in_reach = [sum(m <= 60 for m in each["minutes"].values()) for each in district.communities]
     print(f"{sum(in_reach) / COMMUNITIES:.0f} shops in reach", flush=True)
-    each_part = lambda count: lines({part: count for part in district.parts})
 
     load = timed("needs", lambda: call("GET", "/needs?days=90"))["load"]
     forecast = plan("what's needed", load=load, days=90)
@@ -36,5 +35,5 @@ with running_server():
     assert forecast["people_gaining_first_repair"] == district.people(in_reach)
 
     for count in [100, 1_000_000]:
-        forecast = plan(f"{count} of each", load=each_part(count))
+        forecast = plan(f"{count} of each", load=each_part(district.parts, count))
         assert forecast["people_gaining_first_repair"] == district.people(in_reach)

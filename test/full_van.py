@@ -5,7 +5,7 @@ Only the built program shows whether that fits in a request's limits. SHOPS sets
 """
 import os
 
-from client import add, at_once, call, lines, running_server, timed
+from client import add, at_once, call, each_part, running_server, timed
 
 SHOPS = int(os.environ.get("SHOPS", 40))
 MOST = 1_000_000
@@ -14,7 +14,7 @@ with running_server():
     parts = [add("/parts", name=f"Part {n}") for n in range(500)]
     model = add("/models", name="Afridev")
     for at in range(0, 500, 100):
-        needed = lines({part: MOST for part in parts[at:at + 100]})
+        needed = each_part(parts[at:at + 100], MOST)
         add(f"/models/{model}/repairs", name=f"Repair {at}", parts=needed, per_100_pumps=10_000)
 
     for n in range(SHOPS):
@@ -24,11 +24,11 @@ with running_server():
         add("/pumps", name="Borehole", community_id=village, model_id=model)
 
     # With nobody to gain a repair, the whole load goes to top-ups.
-    each_part = lambda count: lines({part: count for part in parts})
     needs = timed("needs", lambda: call("GET", "/needs?days=365"))
-    assert needs["load"] == each_part(SHOPS * 100 * MOST)
-    trip = timed("plan", lambda: call("POST", "/trips", {"load": each_part(MOST), "days": 365}))
-    assert trip["forecast"]["still_short"] == each_part(SHOPS * 100 * MOST - MOST)
+    assert needs["load"] == each_part(parts, SHOPS * 100 * MOST)
+    load = each_part(parts, MOST)
+    trip = timed("plan", lambda: call("POST", "/trips", {"load": load, "days": 365}))
+    assert trip["forecast"]["still_short"] == each_part(parts, SHOPS * 100 * MOST - MOST)
     assert len(trip["stops"]) == SHOPS
     assert timed("show", lambda: call("GET", f"/trips/{trip['id']}")) == trip
 
