@@ -11,7 +11,8 @@ import ./plan { Forecast }
 import ./samples { afridev, bearing, malda, rod, seal }
 import ./scene { add, admin, named }
 import ./shelf { Kind }
-import ./trips { Action, Stop, StopPart }
+import ./trip_line { Action }
+import ./trips { Stop, StopPart }
 
 const shops = [1, 2, 3, 4]
 const all_parts = [seal, rod, bearing]

@@ -3,7 +3,7 @@
 import ./api { Line }
 import ./idle
 import ./network { Community, Network, Repair, Stock, on_shelf }
-import ./trips { Action, TripLine }
+import ./trip_line { Action, TripLine }
 import ./van { Van }
 
 // The lines of one stop.
@@ -36,7 +36,7 @@ fn History.new(load: [Line], lines: [TripLine]) -> History {
 fn as_unmade(line: TripLine) -> TripLine { TripLine { ..line, moved: none } }
 
 fn could_move(loaded: Van, line: TripLine) -> Bool {
-  line.action == :collect or (line.moved else 0) <= loaded.can_leave(line)
+  line.action == :collect or line.added_to_shop() <= loaded.can_leave(line)
 }
 
 // A stop that's to be withdrawn, and those that were made after it.
@@ -87,11 +87,11 @@ pub fn Sequel.find_reliant_stop(self, district: Network, stock: Stock) -> Int? {
   steps = @recorded.reversed().map(stop => as_step(stock, stop))
   reordered = @corrected.reversed().map(stop => as_step(stock, stop))
   waiting = @unmade + @recorded.flat_map(stop => stop)
-  recorded = Shelves { now: stock, staying: trips.after_collections(stock, waiting) }
+  recorded = Shelves { now: stock, staying: trip_line.after_collections(stock, waiting) }
 
   var corrected = Shelves {
     now: stock,
-    staying: trips.after_collections(recorded.staying, @withdrawn),
+    staying: trip_line.after_collections(recorded.staying, @withdrawn),
   }
 
   mistake.undo(edit corrected.now)
@@ -124,9 +124,7 @@ data Step { stop: Int, shop: Int, action: Action, added: Map<Int, Int> }
 // there.
 fn as_step(stock: Stock, lines: [TripLine]) -> Step {
   added = Map.of(lines, line => {
-    moved = line.moved else panic("a step is a stop that was made")
-    on_hand = on_shelf(stock, line.shop_id, line.part_id)
-    (line.part_id, if line.action == :collect { -moved } else { min(moved, on_hand) })
+    (line.part_id, min(line.added_to_shop(), on_shelf(stock, line.shop_id, line.part_id)))
   })
 
   Step { stop: lines[0].stop, shop: lines[0].shop_id, action: lines[0].action, added }

@@ -97,14 +97,26 @@ fn Tour.secure(self) -> Set<(Int, Int)> {
   covered(@district, left)
 }
 
-fn Tour.is_overdrawn(self) -> Bool { trips.van(@load, @lines).any((_, count) => count < 0) }
+fn Tour.aboard(self, part: Int) -> Int {
+  loaded = @load.sum(line => if line.part_id == part { line.quantity } else { 0 })
+  loaded + @moved(:collect, part) - @moved(:deliver, part)
+}
+
+fn Tour.moved(self, action: Action, part: Int) -> Int {
+  @lines.sum(line => if line.action == action and line.part_id == part {
+    line.moved else 0
+  } else {
+    0
+  })
+}
+
+fn Tour.is_overdrawn(self) -> Bool { [seal, rod, bearing].any(part => @aboard(part) < 0) }
 
 // Only a haul has top-ups, and its one part is the bearing.
 fn Tour.breaks_a_promise(self) -> Bool {
   deliveries = @lines.filter(line => line.action == :deliver)
   owed = deliveries.sum(line => if line.moved is none { line.planned - line.top_up } else { 0 })
-  deliveries.any(line => line.moved is not none and line.top_up > 0)
-    and trips.van(@load, @lines)[bearing] < owed
+  deliveries.any(line => line.moved is not none and line.top_up > 0) and @aboard(bearing) < owed
 }
 
 // Makes these stops in full. It's none if one would cost a repair, or would have to wait.

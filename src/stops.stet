@@ -13,7 +13,8 @@ import ./reliance { Sequel }
 import ./stock
 import ./survey { Survey }
 import ./targets { Days }
-import ./trips { Stop, Trip, TripLine }
+import ./trip_line { TripLine }
+import ./trips { Stop, Trip }
 import ./van { Van }
 
 pub fn add_routes(edit router: http.Router<Bearer>) {
@@ -168,7 +169,7 @@ fn check_still_idle(edit tx: Tx, waiting: [TripLine], shop: Int, parts: Map<Int,
   var delivered = copy around.stock
   for part, count in parts { delivered.get_or_insert((shop, part), 0) += count }
 
-  collected = trips.after_collections(delivered, waiting)
+  collected = trip_line.after_collections(delivered, waiting)
   short = idle.find_shortage(around.network, around.stock, delivered, collected) else return
   cause = waiting.first_where(line => line.part_id == short.part and short.shops.has(line.shop_id))
   fail collect_first(cause else panic("only a collection lowers the stock"))
@@ -191,10 +192,10 @@ fn withdraw_stop(person: Person, edit tx: Tx, id: Int, number: Int) {
   if first.moved is none { return }
 
   load = trips.load_of(edit tx, id)
-  aboard = trips.van(load, all_lines)
+  loaded = Van(load, all_lines)
   corrected = Map.of(lines, line => {
     on_hand = stock.on_hand(edit tx, permit.shop_id, line.part_id)
-    (line.part_id, shelf_without(line, on_hand, aboard[line.part_id]))
+    (line.part_id, shelf_without(line, on_hand, loaded.aboard[line.part_id]))
   })
 
   if Sequel.of(load, all_lines, number) is some(sequel) { check_not_relied_on(edit tx, sequel) }
@@ -223,8 +224,7 @@ fn shelf_without(line: TripLine, on_hand: Size, aboard: Size) -> Size {
       "The shop has only {on_hand} of part {line.part_id} on record, and this stop left {moved}.",
       code: "not_in_stock",
     )
-    :collect => on_hand + moved
-    :deliver => on_hand - moved
+    else => on_hand - line.added_to_shop()
   }
 }
 

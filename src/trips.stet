@@ -8,10 +8,11 @@ import server/row
 import server/verbs { Verbs }
 import ./access { Bearer, Coordinator }
 import ./api { Line, Lines, Paging }
-import ./network { Stock }
 import ./plan { Forecast, Move, Plan }
 import ./survey
 import ./targets { Days }
+import ./trip_line { Action, TripLine }
+import ./van { Van }
 
 pub fn add_routes(edit router: http.Router<Bearer>) {
   router.read("GET /trips", list_trips)
@@ -23,29 +24,6 @@ pub fn add_routes(edit router: http.Router<Bearer>) {
   router.with(http.Options { time_limit: 2m, cpu: 10s, memory: 2 << 30 }, slow => {
     slow.change_after("POST /trips", work_out, save)
   })
-}
-
-pub type Action = collect | deliver
-pub Action is Json
-pub Action is Row
-
-// One part at one stop. `moved` is none until the stop has been made.
-pub data TripLine is Row {
-  trip_id: Int,
-  stop: Int,
-  shop_id: Int,
-  action: Action,
-  part_id: Int,
-  planned: Size,
-  moved: Size? = none,
-
-  // How many of a delivery's planned parts no promised repair needs. It's 0 on a trip without
-  // `days`, or one that an earlier build planned.
-  top_up: Size = 0,
-
-  // Stops that were made later have higher turns. It's 0 for a stop that's still to be made, or
-  // that an earlier build made.
-  turn: Size = 0,
 }
 
 // ## Planning
@@ -228,29 +206,6 @@ pub fn lines_of(edit tx: Tx, id: Int) -> List<TripLine> {
   )
 }
 
-// What's in the van after the stops that have been made, by part.
-pub fn van(load: [Line], lines: [TripLine]) -> Map<Int, Int> {
-  var aboard = Map.of(load, line => (line.part_id, Int(line.quantity)))
-  for line in lines {
-    moved = line.moved else continue
-    aboard.get_or_insert(line.part_id, 0) += if line.action == :collect { moved } else { -moved }
-  }
-
-  aboard
-}
-
-// The stock once the collections among these lines have taken all that was planned, or all there
-// is.
-pub fn after_collections(stock: Stock, lines: [TripLine]) -> Stock {
-  var left = copy stock
-  for line in lines.filter(each => each.action == :collect) {
-    edit on_hand = left.get_or_insert((line.shop_id, line.part_id), 0)
-    on_hand -= min(line.planned - (line.moved else 0), on_hand)
-  }
-
-  left
-}
-
 // Shows the lines of one stop.
 pub fn as_stop(lines: [TripLine]) -> Stop {
   require not lines.is_empty()
@@ -266,7 +221,7 @@ fn view(edit tx: Tx, id: Int) -> TripView {
   trip = error.found(tx.find<Trip>(access.trips(), id))
   (load, lines) = (load_of(edit tx, id), lines_of(edit tx, id))
   stops = lines.chunks_by(line => line.stop).map(at_stop => as_stop(at_stop))
-  in_van = van(load, lines).filter_map((part_id, quantity) => {
+  in_van = Van(load, lines).aboard.filter_map((part_id, quantity) => {
     if quantity > 0 { InVan { part_id, quantity } } else { none }
   })
 

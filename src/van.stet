@@ -1,10 +1,11 @@
-// How much of what a trip's van holds a delivery may leave. Promised repairs come before top-ups.
+// What a trip's van holds, and how much of it a delivery may leave. Promised repairs come before
+// top-ups.
 import ./api { Line }
-import ./trips { TripLine }
+import ./trip_line { TripLine }
 
 // Both are by part.
 pub type Van {
-  aboard: Map<Int, Int>,
+  pub readonly aboard: Map<Int, Int>,
   promised: Map<Int, Int>,  // What the deliveries still to be made need for their repairs.
 }
 
@@ -25,12 +26,17 @@ pub fn Van.new(load: [Line], lines: [TripLine]) -> Van {
     (result.promised.get(part) else 0) == still_promised(lines, part)
   }
 
+  var aboard = Map.of(load, line => (line.part_id, Int(line.quantity)))
   var promised = Map<Int, Int>()
   for line in lines {
-    if line.moved is none { promised.get_or_insert(line.part_id, 0) += for_repairs(line) }
+    if line.moved is none {
+      promised.get_or_insert(line.part_id, 0) += for_repairs(line)
+    } else {
+      aboard.get_or_insert(line.part_id, 0) -= line.added_to_shop()
+    }
   }
 
-  Van { aboard: trips.van(load, lines), promised }
+  Van { aboard, promised }
 }
 
 // The most of its part that a delivery may leave, if it's made next.
@@ -56,7 +62,8 @@ pub fn Van.can_leave(self, line: TripLine) -> Int {
 
 // Counts one more line of a stop as made.
 pub fn Van.record(edit self, line: TripLine) {
-  moved = line.moved else panic("the line's stop has been made")
-  @aboard.get_or_insert(line.part_id, 0) += if line.action == :collect { moved } else { -moved }
+  require line.moved is not none
+
+  @aboard.get_or_insert(line.part_id, 0) -= line.added_to_shop()
   @promised.get_or_insert(line.part_id, 0) -= for_repairs(line)
 }
