@@ -1,10 +1,7 @@
 // What several routes read and reply with.
-import error
 import json { Json }
 import sql { Row }
-import server/db { Tx }
 import server/owned
-import ./access
 
 pub type Name = Text where 1 <= it.char_count() <= 100 and not it.is_blank()
 
@@ -25,12 +22,3 @@ pub type Lines = List<Line>
 pub type SomeLines = Lines where not it.is_empty(), "must have a part"
 
 pub fn are_distinct(ids: [Int]) -> Bool { Set.of(ids).size == ids.size }
-
-// Fails with 400 if a line names a part that isn't in the catalog.
-pub fn check_parts(edit tx: Tx, lines: [Line]) {
-  ids = lines.map(line => line.part_id)
-  known = Set.of(tx.all<Int>("select id from {access.parts()} where id = any({ids})"))
-  if ids.filter(id => not known.has(id)).min() is some(id) {
-    fail error.bad_request("There is no part {id}.", code: "unknown_part")
-  }
-}

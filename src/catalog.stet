@@ -39,6 +39,15 @@ fn add_part(coordinator: Coordinator, edit tx: Tx, new: NewName) -> Created<Adde
   Created(added else fail error.conflict(code: "name_taken"))
 }
 
+// Fails with 400 if a line names a part that isn't in the catalog.
+pub fn check_parts(edit tx: Tx, lines: [Line]) {
+  ids = lines.map(line => line.part_id)
+  known = Set.of(tx.all<Int>("select id from {access.parts()} where id = any({ids})"))
+  if ids.filter(id => not known.has(id)).min() is some(id) {
+    fail error.bad_request("There is no part {id}.", code: "unknown_part")
+  }
+}
+
 fn list_models(_: SignedIn<Bearer>, paging: Paging) -> Page<Named> {
   db.page<Named>(access.models(), "id", paging.page())
 }
@@ -119,7 +128,7 @@ fn remove_repair(coordinator: Coordinator, edit tx: Tx, id: Int) {
 data RepairPart is Row { repair_id: Int, line: Line }
 
 fn set_parts(coordinator: Coordinator, edit tx: Tx, repair_id: Int, parts: [Line]) {
-  api.check_parts(edit tx, parts)
+  check_parts(edit tx, parts)
   rows = access.repair_parts_for(coordinator)
   tx.execute("delete from {rows} where repair_id = {repair_id}")
   _ = tx.insert_all(rows, parts.map(line => RepairPart { repair_id, line }))

@@ -12,11 +12,12 @@ import server/row
 import server/verbs { Verbs }
 import ./access { Bearer, Permit, Person }
 import ./api { Line, Named, Paging, SomeLines }
+import ./catalog
+import ./delivery_notes
 import ./places { Pump }
 import ./reference { Reference }
 import ./shelf { Change, Kind, Shelf }
 import ./stock
-import ./trips
 
 pub fn add_routes(edit router: http.Router<Bearer>) {
   router.change("POST /shops/:id/deliveries", record_delivery)
@@ -92,7 +93,7 @@ fn record(
   may_be_from_trip: Bool = false,
 ) -> Created<Recorded> {
   permit = person.permit_to_report(heading.kind, heading.shop_id)
-  api.check_parts(edit tx, parts)
+  catalog.check_parts(edit tx, parts)
 
   if find_earlier(edit tx, permit, heading) is some(id) {
     if lines_of(edit tx, id) != parts.sorted_by(line => line.part_id) {
@@ -106,7 +107,10 @@ fn record(
   }
 
   if heading.fitted_on is some(date) { check_date(date) }
-  if may_be_from_trip { check_not_from_trip(edit tx, permit.shop_id, parts) }
+  if may_be_from_trip {
+    delivery_notes.check_not_from_trip(edit tx, permit.shop_id, parts)
+  }
+
   change_stock(edit tx, permit, heading, parts, is_withdrawal: false)
 
   id = row.required(tx.execute_one<Int>("""
@@ -137,15 +141,6 @@ fn check_date(fitted_on: Date) {
   if fitted_on < earliest_fitting or fitted_on > time.date(Clock.now() + 24h) {
     fail error.with_field(error.bad_request("must be from 2000-01-01 until tomorrow"), "fitted_on")
   }
-}
-
-// A stop adds its own parts to the stock, so a delivery note for them would add them again.
-fn check_not_from_trip(edit tx: Tx, shop_id: Int, parts: [Line]) {
-  stop = trips.find_stop_leaving(edit tx, shop_id, parts) else return
-  fail error.conflict(
-    "These parts are added by stop {stop.number} of trip {stop.trip_id}. A different delivery can be sent with \"is_separate\": true.",
-    code: "left_by_trip",
-  )
 }
 
 fn lines_of(edit tx: Tx, report_id: Int) -> List<Line> {

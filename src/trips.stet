@@ -8,6 +8,7 @@ import server/row
 import server/verbs { Verbs }
 import ./access { Bearer, Coordinator }
 import ./api { Line, Lines, Paging }
+import ./catalog
 import ./plan { Forecast, Move, Plan }
 import ./survey
 import ./targets { Days }
@@ -52,7 +53,7 @@ fn work_out(
   }
 
   found = db.snapshot(tx => {
-    api.check_parts(edit tx, new.load)
+    catalog.check_parts(edit tx, new.load)
     check_none_open(edit tx)
     survey.everywhere(edit tx)
   })
@@ -234,35 +235,4 @@ fn view(edit tx: Tx, id: Int) -> TripView {
     stops,
     in_van,
   }
-}
-
-// ## Recognizing what a trip leaves
-
-pub data StopId { trip_id: Int, number: Int }
-data Unloaded is Row { trip_id: Int, stop: Int, line: Line }
-
-// Returns the last stop that left anything at the shop, or else the one that's still to deliver
-// there, if that's exactly these parts. A trip makes at most one delivery to a shop.
-pub fn find_stop_leaving(edit tx: Tx, shop_id: Int, parts: [Line]) -> StopId? {
-  deliveries = access.trip_lines().where("shop_id = {shop_id} and action = 'deliver'")
-  last = tx.all<Unloaded>("""
-    select trip_id, stop, part_id, moved as quantity from {deliveries}
-    where moved > 0 and trip_id = (select max(trip_id) from {deliveries} where moved > 0)
-    order by part_id
-    """)
-
-  coming = tx.all<Unloaded>("""
-    select trip_id, stop, part_id, planned as quantity from {deliveries}
-    where moved is null and trip_id = (select id from {access.trips()} where is_open)
-    order by part_id
-    """)
-
-  listed = parts.sorted_by(line => line.part_id)
-  for rows in [last, coming] {
-    if rows.first() is some(first) and rows.map(each => each.line) == listed {
-      return StopId { trip_id: first.trip_id, number: first.stop }
-    }
-  }
-
-  none
 }
