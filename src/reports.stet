@@ -31,14 +31,11 @@ pub fn add_routes(edit router: http.Router<Bearer>) {
 
 // ## Recording
 
-// What tells one report from another. A receipt has one sale, and a fitting for each pump and day.
-data Heading {
-  kind: Kind,
-  shop_id: Int,
-  reference: Reference,
-  pump_id: Int? = none,
-  fitted_on: Date? = none,
-}
+// What tells a shop's reports apart. A receipt has one sale, and a fitting for each job.
+data Heading { kind: Kind, reference: Reference, job: Job? = none }
+  where (kind == :fitting) == (job is not none)
+
+data Job { pump_id: Int, fitted_on: Date }
 
 data Recorded is Json { id: Int, is_repeat: Bool }
 
@@ -46,25 +43,28 @@ data NewDelivery is Json { note: Reference, parts: SomeLines, is_separate: Bool 
 
 fn record_delivery(person: Person, edit tx: Tx, id: Int, new: NewDelivery) -> Created<Recorded> {
   shop = error.found(tx.find<Named>(access.shops(), id))
-  record(
-    person,
-    edit tx,
-    Heading { kind: :delivery, shop_id: shop.id, reference: new.note },
-    new.parts,
-    may_be_from_trip: not new.is_separate,
-  )
+  permit = person.permit_to_report(:delivery, shop.id)
+  catalog.check_parts(edit tx, new.parts)
+
+  heading = Heading { kind: :delivery, reference: new.note }
+  if find_repeat(edit tx, permit, heading, new.parts) is some(repeat) { return Created(repeat) }
+  if not new.is_separate {
+    delivery_notes.check_not_from_trip(edit tx, shop.id, new.parts)
+  }
+
+  Created(save(edit tx, permit, heading, new.parts))
 }
 
 data NewSale is Json { receipt: Reference, parts: SomeLines }
 
 fn record_sale(person: Person, edit tx: Tx, id: Int, new: NewSale) -> Created<Recorded> {
   shop = error.found(tx.find<Named>(access.shops(), id))
-  record(
-    person,
-    edit tx,
-    Heading { kind: :sale, shop_id: shop.id, reference: new.receipt },
-    new.parts,
-  )
+  permit = person.permit_to_report(:sale, shop.id)
+  catalog.check_parts(edit tx, new.parts)
+
+  heading = Heading { kind: :sale, reference: new.receipt }
+  if find_repeat(edit tx, permit, heading, new.parts) is some(repeat) { return Created(repeat) }
+  Created(save(edit tx, permit, heading, new.parts))
 }
 
 data NewFitting is Json { shop_id: Int, receipt: Reference, fitted_on: Date, parts: SomeLines }
@@ -72,66 +72,53 @@ data NewFitting is Json { shop_id: Int, receipt: Reference, fitted_on: Date, par
 fn record_fitting(person: Person, edit tx: Tx, id: Int, new: NewFitting) -> Created<Recorded> {
   pump = error.found(tx.find<Pump>(access.pumps(), id))
   places.check_shops(edit tx, [new.shop_id])
-  heading = Heading {
-    kind: :fitting,
-    shop_id: new.shop_id,
-    reference: new.receipt,
-    pump_id: pump.id,
-    fitted_on: new.fitted_on,
+  permit = person.permit_to_report(:fitting, new.shop_id)
+  catalog.check_parts(edit tx, new.parts)
+
+  job = Job { pump_id: pump.id, fitted_on: new.fitted_on }
+  heading = Heading { kind: :fitting, reference: new.receipt, job }
+  if find_repeat(edit tx, permit, heading, new.parts) is some(repeat) { return Created(repeat) }
+  check_date(new.fitted_on)
+  Created(save(edit tx, permit, heading, new.parts))
+}
+
+// Fails if a report stands under this heading with other parts. Call it before any check that's
+// only for new reports, since a repeat is accepted whatever has changed since the first.
+fn find_repeat(edit tx: Tx, permit: Permit, heading: Heading, parts: [Line]) -> Recorded? {
+  id = try find_standing(edit tx, permit, heading)
+  if lines_of(edit tx, id) != parts.sorted_by(line => line.part_id) {
+    fail error.conflict(
+      "Report {id} has this number, with other parts.",
+      code: "reported_differently",
+    )
   }
 
-  record(person, edit tx, heading, new.parts)
+  Recorded { id, is_repeat: true }
+}
+
+fn find_standing(edit tx: Tx, permit: Permit, heading: Heading) -> Int? {
+  tx.one<Int>("""
+    select id from {access.reports_at(permit)}
+    where reference = {heading.reference} and kind = {heading.kind} and not is_withdrawn
+      and pump_id is not distinct from {heading.job?.pump_id}
+      and fitted_on is not distinct from {heading.job?.fitted_on}
+    """)
 }
 
 data ReportLine is Row { report_id: Int, shop_id: Int, line: Line }
 
-fn record(
-  person: Person,
-  edit tx: Tx,
-  heading: Heading,
-  parts: [Line],
-  may_be_from_trip: Bool = false,
-) -> Created<Recorded> {
-  permit = person.permit_to_report(heading.kind, heading.shop_id)
-  catalog.check_parts(edit tx, parts)
-
-  if find_earlier(edit tx, permit, heading) is some(id) {
-    if lines_of(edit tx, id) != parts.sorted_by(line => line.part_id) {
-      fail error.conflict(
-        "Report {id} has this number, with other parts.",
-        code: "reported_differently",
-      )
-    }
-
-    return Created(Recorded { id, is_repeat: true })
-  }
-
-  if heading.fitted_on is some(date) { check_date(date) }
-  if may_be_from_trip {
-    delivery_notes.check_not_from_trip(edit tx, permit.shop_id, parts)
-  }
-
-  change_stock(edit tx, permit, heading, parts, is_withdrawal: false)
-
+fn save(edit tx: Tx, permit: Permit, heading: Heading, parts: [Line]) -> Recorded {
+  change_stock(edit tx, permit, heading.kind, heading.reference, parts, is_withdrawal: false)
   id = row.required(tx.execute_one<Int>("""
     insert into {access.reports_at(permit)} (kind, shop_id, reference, pump_id, fitted_on, account_id)
-    values ({heading.kind}, {heading.shop_id}, {heading.reference}, {heading.pump_id},
-      {heading.fitted_on}, {permit.account_id})
+    values ({heading.kind}, {permit.shop_id}, {heading.reference}, {heading.job?.pump_id},
+      {heading.job?.fitted_on}, {permit.account_id})
     returning id
     """))
 
   rows = parts.map(line => ReportLine { report_id: id, shop_id: permit.shop_id, line })
   _ = tx.insert_all(access.report_lines_at(permit), rows)
-  Created(Recorded { id, is_repeat: false })
-}
-
-fn find_earlier(edit tx: Tx, permit: Permit, heading: Heading) -> Int? {
-  tx.one<Int>("""
-    select id from {access.reports_at(permit)}
-    where reference = {heading.reference} and kind = {heading.kind} and not is_withdrawn
-      and pump_id is not distinct from {heading.pump_id}
-      and fitted_on is not distinct from {heading.fitted_on}
-    """)
+  Recorded { id, is_repeat: false }
 }
 
 const earliest_fitting = Date { year: 2000, month: 1, day: 1 }
@@ -149,39 +136,44 @@ fn lines_of(edit tx: Tx, report_id: Int) -> List<Line> {
   )
 }
 
-data Tally is Row { part_id: Int, sold: Size, fitted: Size }
+data Tally is Json, Row { receipt: Reference, part_id: Int, sold: Size, fitted: Size }
 
-// By part, for each that's sold or fitted under this receipt.
-fn tallies_of(edit tx: Tx, permit: Permit, number: Reference) -> Map<Int, Tally> {
-  tallies = tx.all<Tally>("""
-    select part_id, coalesce(sum(quantity) filter (where kind = 'sale'), 0)::bigint as sold,
+// What the shop's standing reports say was sold and fitted, for each receipt and part.
+fn tallies_at(permit: Permit) -> sql.Rows<Tally> {
+  """
+    select reference as receipt, part_id,
+      coalesce(sum(quantity) filter (where kind = 'sale'), 0)::bigint as sold,
       coalesce(sum(quantity) filter (where kind = 'fitting'), 0)::bigint as fitted
     from {access.reports_at(permit)} join {access.report_lines()} on report_id = report.id
-    where reference = {number} and kind <> 'delivery' and not is_withdrawn
-    group by part_id order by part_id
-    """)
-
-  Map.of(tallies, tally => (tally.part_id, tally))
+    where kind <> 'delivery' and not is_withdrawn group by reference, part_id
+    """
 }
 
 // This adds up the stored reports, so call it before storing or withdrawing the one it's for.
-fn change_stock(edit tx: Tx, permit: Permit, heading: Heading, parts: [Line], is_withdrawal: Bool) {
-  sale = Heading { kind: :sale, shop_id: heading.shop_id, reference: heading.reference }
-  has_sale = find_earlier(edit tx, permit, sale) is not none
-  tallies = tallies_of(edit tx, permit, heading.reference)
+fn change_stock(
+  edit tx: Tx,
+  permit: Permit,
+  kind: Kind,
+  number: Reference,
+  parts: [Line],
+  is_withdrawal: Bool,
+) {
+  has_sale = find_standing(edit tx, permit, Heading { kind: :sale, reference: number }) is not none
+  found = tx.all<Tally>("select * from {tallies_at(permit)} tally where receipt = {number}")
+  tallies = Map.of(found, tally => (tally.part_id, (tally.sold, tally.fitted)))
 
   // A sale decides whether its fittings count, even for the parts that it doesn't list.
   var quantities = Map.of(parts, line => (line.part_id, Size(line.quantity)))
-  if heading.kind == :sale {
+  if kind == :sale {
     for part_id, _ in tallies { _ = quantities.get_or_insert(part_id, 0) }
   }
 
   var counts = Map<Int, Size>()
   for part_id in quantities.keys().sorted() {
     on_hand = stock.on_hand(edit tx, permit.shop_id, part_id)
-    tally = tallies.get(part_id) else Tally { part_id, sold: 0, fitted: 0 }
-    before = Shelf { on_hand, sold: if has_sale { tally.sold } else { none }, fitted: tally.fitted }
-    change = Change { kind: heading.kind, quantity: quantities[part_id], is_withdrawal }
+    (sold, fitted) = tallies.get(part_id) else (0, 0)
+    before = Shelf { on_hand, sold: if has_sale { sold } else { none }, fitted }
+    change = Change { kind, quantity: quantities[part_id], is_withdrawal }
     after = before.after(change) else fail error.conflict(
       "The shop has only {on_hand} of part {part_id} on record.",
       code: "not_in_stock",
@@ -229,26 +221,15 @@ fn withdraw(person: Person, edit tx: Tx, id: Int) {
   permit = person.permit_to_withdraw(report.kind, report.shop_id)
   if report.is_withdrawn { return }
 
-  heading = Heading { kind: report.kind, shop_id: report.shop_id, reference: report.reference }
   parts = lines_of(edit tx, id)
-  change_stock(edit tx, permit, heading, parts, is_withdrawal: true)
+  change_stock(edit tx, permit, report.kind, report.reference, parts, is_withdrawal: true)
   tx.must_change("update {access.reports_at(permit)} set is_withdrawn = true where id = {id}")
 }
 
-data Unmatched is Json, Row { receipt: Reference, part_id: Int, sold: Size, fitted: Size }
-
 // Lists the receipts under which more was fitted than sold. Each is a sale that's still to be
 // reported, or else a mistake in a receipt's number or parts.
-fn list_unmatched(person: Person, edit tx: Tx, id: Int, paging: Paging) -> Page<Unmatched> {
+fn list_unmatched(person: Person, edit tx: Tx, id: Int, paging: Paging) -> Page<Tally> {
   shop = error.found(tx.find<Named>(access.shops(), id))
   permit = person.permit_to_report(:sale, shop.id)
-  tallies: sql.Rows<Unmatched> = """
-    select reference as receipt, part_id,
-      coalesce(sum(quantity) filter (where kind = 'sale'), 0)::bigint as sold,
-      coalesce(sum(quantity) filter (where kind = 'fitting'), 0)::bigint as fitted
-    from {access.reports_at(permit)} join {access.report_lines()} on report_id = report.id
-    where not is_withdrawn group by reference, part_id
-    """
-
-  tx.page<Unmatched>(tallies.where("fitted > sold"), "receipt, part_id", paging.page())
+  tx.page<Tally>(tallies_at(permit).where("fitted > sold"), "receipt, part_id", paging.page())
 }
