@@ -21,10 +21,40 @@ fn made(stop: Int, added: Int, turn: Size) -> TripLine {
 }
 
 // One village reaches shops 1 to 3, and needs two bearings. `held` is what each shop has now.
-fn reliant(lines: [TripLine], held: [Int], withdrawn: Int) -> Int? {
+fn reliance_on(withdrawn: Int, load: [Line], lines: [TripLine], held: [Int]) -> Reliance? {
   stock = stock_of(List.filled_by(3, at => (at + 1, bearing, held[at])))
   district = network_of([village(1, 300, [1, 2, 3])])
-  Sequel.of(plenty, lines, withdrawn)?.find_reliant_stop(district, stock)
+  sequel = try Sequel.of(load, lines, withdrawn)
+  sequel.find_van_reliance() else sequel.find_shelf_reliance(district, stock)
+}
+
+fn reliant(lines: [TripLine], held: [Int], withdrawn: Int) -> Int? {
+  reliance_on(withdrawn, plenty, lines, held)?.stop
+}
+
+test "a top-up relies on the collection that lets the van keep a promise" {
+  (top_up, promised) =
+    (TripLine { ..made(2, 2, turn: 2), top_up: 2 }, as_unmade(made(3, 2, turn: 0)))
+  lines = [made(1, -2, turn: 1), top_up, promised]
+  expect reliance_on(1, samples.parts([(bearing, 2)]), lines, held: [2, 2, 0])
+    == Reliance { stop: 2, reason: :top_up_has_promised_parts }
+}
+
+test "a delivery relies on the collection of parts that it would have made a repair with" {
+  expect reliance_on(1, plenty, [made(1, -1, turn: 1), made(2, 1, turn: 2)], held: [0, 1, 0])
+    == Reliance { stop: 2, reason: :delivery_counts_on_parts_to_collect }
+}
+
+test "a collection relies on the delivery that replaced its parts" {
+  expect reliance_on(2, plenty, [made(1, -2, turn: 2), made(2, 2, turn: 1)], held: [0, 2, 0])
+    == Reliance { stop: 1, reason: :collection_needs_withdrawn_delivery }
+}
+
+test "a collection relies on the one that supplied such a delivery, if the van had no others" {
+  lines = [made(1, -2, turn: 3), made(2, 2, turn: 2), made(4, -2, turn: 1)]
+  expect reliance_on(4, [], lines, held: [0, 2, 0])
+    == Reliance { stop: 1, reason: :collection_needs_delayed_delivery }
+  expect reliance_on(4, plenty, lines, held: [0, 2, 0]) is none
 }
 
 test "of two deliveries that back a collection up, either can be withdrawn, but not both" {
@@ -146,7 +176,7 @@ fn Tour.after(self, order: [Int]) -> Tour? {
 
 fn Tour.reliant(self, stop: Int) -> Int? {
   sequel = try Sequel.of(@load, @lines, stop)
-  sequel.reliant_top_up else sequel.find_reliant_stop(@district, @stock)
+  (sequel.find_van_reliance() else sequel.find_shelf_reliance(@district, @stock))?.stop
 }
 
 test "a stop can be withdrawn just if the others could have been made without it" {

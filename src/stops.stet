@@ -9,7 +9,7 @@ import ./access { Bearer, Permit, Person }
 import ./api
 import ./idle
 import ./network { Stock }
-import ./reliance { Sequel }
+import ./reliance { Reliance, Sequel }
 import ./stock
 import ./survey { Survey }
 import ./targets { Days }
@@ -229,18 +229,23 @@ fn shelf_without(line: TripLine, on_hand: Size, aboard: Size) -> Size {
 }
 
 fn check_not_relied_on(edit tx: Tx, sequel: Sequel) {
-  if sequel.reliant_top_up is some(later) {
-    fail withdraw_first(later, "a top-up has parts that the van needs for a promised repair")
-  }
+  if sequel.find_van_reliance() is some(later) { fail withdraw_first(later) }
 
   around = survey.around_shops(edit tx, sequel.shops())
-  later = sequel.find_reliant_stop(around.network, around.stock) else return
-  fail withdraw_first(later, "the trip's collections take parts that a pump needs for a repair")
+  later = sequel.find_shelf_reliance(around.network, around.stock) else return
+  fail withdraw_first(later)
 }
 
-fn withdraw_first(stop: Int, harm: Literal) -> error.Error {
+fn withdraw_first(later: Reliance) -> error.Error {
+  harm: Literal = match later.reason {
+    :top_up_has_promised_parts => "a top-up has parts that the van needs for a promised repair"
+    :delivery_counts_on_parts_to_collect | :collection_needs_withdrawn_delivery
+      | :collection_needs_delayed_delivery =>
+        "the trip's collections take parts that a pump needs for a repair"
+  }
+
   error.conflict(
-    "Withdraw stop {stop} first. With that stop and without this one, {harm}.",
+    "Withdraw stop {later.stop} first. With that stop and without this one, {harm}.",
     code: "withdraw_first",
   )
 }
