@@ -88,10 +88,7 @@ pub fn Draft.new(
 
   var alike = Map<(List<Int>, List<Int>), Int>()
   for community in district.communities {
-    near = community.minutes_to.filter_map((shop, minutes) => {
-      if minutes <= district.travel_limit { some(shop) } else { none }
-    })
-
+    near = district.shops_in_reach(community)
     alike.get_or_insert((near.sorted(), community.models.keys().sorted()), 0) += community.people
   }
 

@@ -1,6 +1,5 @@
 import random
 import ./samples { bearing, load_of, network_of, parts, rod, seal, stock_of, village }
-import ./idle
 import ./supply
 
 test "an offer is just what's lacking, and counts everyone that it would serve" {
@@ -33,7 +32,10 @@ test "an offer that can't be filled puts back what it took" {
 
 // A plain model of a shop's offers, from the stock alone.
 fn plain_offers(district: Network, stock: Stock, shop: Int) -> Map<Gap, Gain> {
-  near = district.communities.filter(each => each.people > 0 and idle.reaches(district, each, shop))
+  near = district.communities.filter(each => {
+    each.people > 0 and each.minutes_to.get(shop) is some(time) and time <= district.travel_limit
+  })
+
   had = samples.covered(district, stock)
   var offers = Map<Gap, Gain>()
   for community in near {

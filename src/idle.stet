@@ -57,7 +57,7 @@ pub fn take_from(edit stock: Stock, network: Network, shop: Int, part: Int, want
       can_spare(network, done, stock, shop, part, taken)
     }
 
-    if reaches(network, community, shop) { taken = surplus(network, community, stock, part, taken) }
+    if network.reaches(community, shop) { taken = surplus(network, community, stock, part, taken) }
   }
 
   spec before = stock
@@ -98,8 +98,7 @@ pub fn find_shortage(
       if not network.covers(community, delivered, repair) { continue }
       for line in repair.parts {
         if network.nearby(community, collected, line.part_id) < line.quantity {
-          shops = community.minutes_to.keys().filter(shop => reaches(network, community, shop))
-          return Shortage { part: line.part_id, shops }
+          return Shortage { part: line.part_id, shops: network.shops_in_reach(community) }
         }
       }
     }
@@ -142,10 +141,6 @@ spec fn can_spare(
 
 spec fn is_near(limit: Int, community: Community, shop: Int) -> Bool {
   community.minutes_to.get(shop) is some(minutes) and minutes <= limit
-}
-
-pub fn reaches(network: Network, community: Community, shop: Int) -> Bool {
-  community.minutes_to.get(shop) is some(minutes) and minutes <= network.travel_limit
 }
 
 // How many of the part near a community are beyond what its covered repairs need, up to `wanted`.

@@ -25,6 +25,26 @@ pub spec fn has_at_least(more: Stock, less: Stock) -> Bool {
   }
 }
 
+pub fn Network.reaches(self, community: Community, shop: Int) -> Bool {
+  community.minutes_to.get(shop) is some(minutes) and minutes <= @travel_limit
+}
+
+pub fn Network.shops_in_reach(self, community: Community) -> List<Int> {
+  community.minutes_to.filter_map((shop, minutes) => {
+    if minutes <= @travel_limit { some(shop) } else { none }
+  })
+}
+
+// For each shop, the communities that reach it, by their places in `communities`.
+pub fn Network.communities_by_shop(self) -> Map<Int, List<Size>> {
+  var near = Map<Int, List<Size>>()
+  for at, community in @communities {
+    for shop in @shops_in_reach(community) { near.get_or_insert(shop, []).push(at) }
+  }
+
+  near
+}
+
 pub spec fn stock_within(limit: Int, community: Community, stock: Stock, part: Int) -> Int {
   community.minutes_to.entry_list().sum(way => {
     if way.value <= limit { stock.get((way.key, part)) else 0 } else { 0 }

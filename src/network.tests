@@ -29,3 +29,12 @@ test "only the repairs for a community's own pumps count" {
 test "a model with no parts lists has no repair" {
   expect district.cover(village(2, 50, [1], model: 9), stock_of([(1, seal, 9)])) == :no_repair
 }
+
+test "a shop at the travel limit is in reach, and one that's further or has no time isn't" {
+  var far = village(7, 100, [2])
+  (far.minutes_to[1], far.minutes_to[3]) = (61, 60)
+  valley = network_of([far, village(8, 100, [1, 2])])
+  expect [1, 2, 3, 4].filter(shop => valley.reaches(far, shop)) == [2, 3]
+  expect valley.shops_in_reach(far) == [2, 3]
+  expect valley.communities_by_shop() == Map.of_pairs([(1, [1]), (2, [0, 1]), (3, [0])])
+}

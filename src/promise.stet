@@ -26,19 +26,15 @@ pub fn find_top_ups(district: Network, stock: Stock, placed: Changes, changes: C
 
 // Communities are known by their place in the district's list.
 type Margins {
-  near: Map<Int, List<Size>> = Map(),  // By shop, the communities that reach it.
+  near: Map<Int, List<Size>>,  // By shop, the communities that reach it.
 
   // By part, how many each community could do without. It's none if no covered repair needs any.
   spare: Map<Int, List<Int?>> = Map(),
 }
 
 fn Margins.new(district: Network, stock: Stock) -> Margins {
-  var margins = Margins {}
+  var margins = Margins { near: district.communities_by_shop() }
   for at, community in district.communities {
-    for shop, minutes in community.minutes_to {
-      if minutes <= district.travel_limit { margins.near.get_or_insert(shop, []).push(at) }
-    }
-
     for part, count in margins_of(district, community, stock) {
       edit spare = margins.spare.get_or_insert_by(part, () => district.communities.map(_ => none))
       spare[at] = count

@@ -1,7 +1,6 @@
 // Whether a stop was only allowed because of an earlier one. Withdrawing the earlier one would then
 // get around the checks that stops.stet made on the later one.
 import ./api { Line }
-import ./idle
 import ./network { Community, Network, Repair, Stock, on_shelf }
 import ./trip_line { Action, TripLine }
 import ./van { Van }
@@ -122,7 +121,7 @@ pub fn Sequel.find_shelf_reliance(self, district: Network, stock: Stock) -> Reli
 
   (shops, is_reordered) = (@shops(), not @reordered_stops().is_empty())
   for community in district.communities {
-    if not shops.any(shop => idle.reaches(district, community, shop)) { continue }
+    if not shops.any(shop => district.reaches(community, shop)) { continue }
     found = faults(district, community, revised_shelves, revised_steps)
     if found.is_empty() { continue }
 
@@ -203,7 +202,7 @@ fn faults(district: Network, community: Community, shelves: Shelves, steps: [Ste
   var staying = totals(district, community, shelves.staying)
   var found = Set<Fault>()
   for step in steps {
-    if not idle.reaches(district, community, step.shop) { continue }
+    if not district.reaches(community, step.shop) { continue }
 
     after = copy nearby
     step.undo_in_totals(edit nearby)

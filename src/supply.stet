@@ -15,12 +15,13 @@ pub fn changed(take stock: Stock, changes: Changes) -> Stock {
   stock
 }
 
+// Communities are known by their place in the district's list.
 pub type Supply {
   pub readonly in_van: Int,
   pub readonly gaps: List<Gap> = [],
   pub readonly sources: Map<Int, Int> = Map(),  // Each shop's excess, in the order to take it.
   margins: Map<Int, Margin> = Map(),            // By community, for those that rely on the part.
-  near: Frozen<Map<Int, List<Int>>>,            // The communities that reach each shop.
+  near: Frozen<Map<Int, List<Size>>>,           // The communities that reach each shop.
 }
 
 // How many of a part a community can do without.
@@ -37,7 +38,7 @@ pub fn by_part(
   load: Map<Int, Size>,
   placed: Changes,
 ) -> Map<Int, Supply> {
-  (after, near) = (changed(stock, placed), Frozen.of(communities_by_shop(district)))
+  (after, near) = (changed(stock, placed), Frozen.of(district.communities_by_shop()))
   var supplies = Map<Int, Supply>()
   for (shop, part), target in wanted {
     held = on_shelf(after, shop, part)
@@ -52,9 +53,9 @@ pub fn by_part(
 
   add_sources(edit supplies, wanted, after, placed)
   collected = changed(stock, placed.filter((_, change) => change < 0))
-  for community in district.communities {
+  for at, community in district.communities {
     for part, need in relied_on(district, community, stock, after, supplies) {
-      supplies[part].margins[community.id] = Margin {
+      supplies[part].margins[at] = Margin {
         on_the_way: district.nearby(community, collected, part) - need.now,
         in_the_end: district.nearby(community, after, part) - need.promised,
       }
@@ -62,17 +63,6 @@ pub fn by_part(
   }
 
   supplies
-}
-
-fn communities_by_shop(district: Network) -> Map<Int, List<Int>> {
-  var near = Map<Int, List<Int>>()
-  for community in district.communities {
-    for shop, minutes in community.minutes_to {
-      if minutes <= district.travel_limit { near.get_or_insert(shop, []).push(community.id) }
-    }
-  }
-
-  near
 }
 
 // Lists where to get each part that the van has too few of. To save stops, the shops that are on
@@ -128,7 +118,7 @@ pub type Limits = Map<Int, Int>
 
 // These keep every repair, wherever the parts go.
 pub fn Supply.safe_limits(self) -> Limits {
-  Map.of_pairs(@margins.map((id, margin) => (id, min(margin.on_the_way, margin.in_the_end))))
+  Map.of_pairs(@margins.map((at, margin) => (at, min(margin.on_the_way, margin.in_the_end))))
 }
 
 // A try may lower a limit by just one, and a repair can take a million of a part.
@@ -139,7 +129,7 @@ const max_tries = 20
 pub fn Supply.share_along(self, route: Set<Int>) -> Map<Int, Int> {
   // A promised repair can give up idle parts if top-ups replace them. That's only known after the
   // sharing, so this starts by supposing that they will.
-  var limits = Map.of_pairs(@margins.map((id, margin) => (id, margin.on_the_way)))
+  var limits = Map.of_pairs(@margins.map((at, margin) => (at, margin.on_the_way)))
   for _ in 0..max_tries {
     changes = @share_within(route, limits)
     tighter = @limits_to_keep_promises(changes)
@@ -170,7 +160,7 @@ fn Supply.share_within(self, route: Set<Int>, take limits: Limits) -> Map<Int, I
   changes
 }
 
-fn Supply.around(self, shop: Int) -> [Int] {
+fn Supply.around(self, shop: Int) -> [Size] {
   communities = @near.get(shop) else return []
   communities
 }
