@@ -3,6 +3,7 @@
 // This keeps running totals for speed. Nothing here is trusted, since plan.stet checks the outcome
 // against the rules themselves.
 import ./api { Line }
+import ./changes { Changes }
 import ./network { Network, Stock }
 import ./targets
 
@@ -60,7 +61,7 @@ pub type Draft {
   holders: Map<Int, List<Int>> = Map(),  // By part, the shops that may still have some idle.
   pub readonly max_shops: Int,
   pub readonly visited: Set<Int> = Set(),
-  pub readonly changes: Map<(Int, Int), Int> = Map(),  // By (shop, part), and negative to collect.
+  pub readonly changes: Changes = Changes(),
   pub readonly gain: Gain = Gain {},
   pub readonly work: Int = 0,  // Roughly how many steps it would have taken with no `demand`.
 }
@@ -311,23 +312,23 @@ fn Draft.forget_empty_holders(edit self, part: Int) {
 // Takes from shelves whatever the van lacks for an offer. Parts in the shops `off_limits` are
 // within reach of the people that it's for, so moving those would gain them nothing.
 fn Draft.gather(edit self, offer: Offer, off_limits: [Int]) -> List<Pickup>? {
-  var pickups = List<Pickup>(), route = copy @visited
-  route.add(offer.shop)
+  var pickups = List<Pickup>(), visiting = copy @visited
+  visiting.add(offer.shop)
 
   for line in offer.parts {
     while @van_lacks(line) > 0 {
-      pickup = @best_pickup(line, offer, route, off_limits) else {
+      pickup = @best_pickup(line, offer, visiting, off_limits) else {
         for made in pickups { @collect(Pickup { ..made, count: -made.count }) }
         return none
       }
 
       @collect(pickup)
-      route.add(pickup.shop)
+      visiting.add(pickup.shop)
       pickups.push(pickup)
     }
   }
 
-  @visited = route
+  @visited = visiting
   pickups
 }
 
@@ -340,25 +341,28 @@ fn Draft.could_fill(self, shop: Int, offer: Offer) -> Int {
   offer.parts.sum(line => min(@van_lacks(line), @idle(shop, line.part_id)))
 }
 
-// Prefers a shop that's already on the route. Any other may be the last that the trip can visit, so
+// Prefers a shop that's already on the trip. Any other may be the last that the trip can visit, so
 // it's chosen by how much of the whole offer it can fill. Ties go to the one with the most idle.
 fn Draft.best_pickup(
   edit self,
   line: Line,
   offer: Offer,
-  route: Set<Int>,
+  visiting: Set<Int>,
   off_limits: [Int],
 ) -> Pickup? {
   part = line.part_id
   holders = try @holders.get(part)
   choices = holders.filter_map(shop => {
-    if off_limits.has(shop) or (route.size >= @max_shops and not route.has(shop)) { return none }
+    if off_limits.has(shop) or (visiting.size >= @max_shops and not visiting.has(shop)) {
+      return none
+    }
+
     count = @idle(shop, part)
     if count > 0 { Pickup { shop, part, count } } else { none }
   })
 
   @work += 10 * holders.size
-  var found = choices.filter(choice => route.has(choice.shop)).max_by(choice => choice.count)
+  var found = choices.filter(choice => visiting.has(choice.shop)).max_by(choice => choice.count)
   if found is none {
     @work += 10 * choices.size * offer.parts.size
     found = choices.max_by(choice => (@could_fill(choice.shop, offer), choice.count))

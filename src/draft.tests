@@ -1,6 +1,6 @@
 import random
+import ./changes { changed }
 import ./samples { bearing, load_of, network_of, parts, rod, seal, stock_of, village }
-import ./supply
 
 test "an offer is just what's lacking, and counts everyone that it would serve" {
   district = network_of([village(1, 300, [1]), village(2, 50, [1, 2]), village(3, 7, [2])])
@@ -80,7 +80,7 @@ test "whatever has been placed or collected, the running totals give the offers 
       var offers = List<Offer>()
       for shop in draft.shop_ids() {
         found = draft.offers_at(shop)
-        expected = plain_offers(district, supply.changed(before, draft.changes), shop)
+        expected = plain_offers(district, changed(before, draft.changes), shop)
           .filter((gap, _) => gap.all(line => draft.may_find(line)))
         expect Map.of(found, offer => (copy offer.parts, offer.gain)) == expected
         offers += found

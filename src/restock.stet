@@ -1,11 +1,12 @@
 // Proposes a trip's moves, which complete repairs first and then top shops up to their targets.
 // plan.stet checks that they cost no pump a repair, and each stop checks its shop's targets.
+import ./changes { Changes, shops_in }
 import ./draft { Draft }
 import ./network { Network, Stock }
 import ./promise
-import ./route
 import ./search
-import ./supply { Changes, Supply, shops_in }
+import ./shop_choice
+import ./supply { Supply }
 import ./targets
 
 // `top_ups` has how many of each delivery's parts no promised repair needs.
@@ -39,11 +40,11 @@ fn top_up_within(
   if shops_in(unlimited).size <= max_shops { return unlimited }
 
   // A shop that's chosen may end up with nothing to move, which leaves room for another.
-  takers = route.list_takers(supplies, placed, unlimited)
+  takers = shop_choice.list_takers(supplies, placed, unlimited)
   var changes = top_up(placed, supplies, shops_in(placed)), tried = shops_in(placed)
   loop {
     visited = shops_in(changes)
-    added = route.more_shops(supplies, takers, visited, edit tried, max_shops - visited.size)
+    added = shop_choice.more_shops(supplies, takers, visited, edit tried, max_shops - visited.size)
     if added.is_empty() { return changes }
     changes = top_up(placed, supplies, visited.union(added))
   }
@@ -101,7 +102,7 @@ fn fill_and_place(
 
 fn top_up(take changes: Changes, supplies: Map<Int, Supply>, shops: Set<Int>) -> Changes {
   for part, available in supplies {
-    for shop, change in available.share_along(shops) {
+    for shop, change in available.share_among(shops) {
       changes.get_or_insert((shop, part), 0) += change
     }
   }

@@ -1,24 +1,12 @@
 // What a trip has of each part for top-ups, once its repairs are placed, and which shops lack it.
+import ./changes { Changes, changed, shops_in }
 import ./network { Community, Network, Stock, on_shelf }
-import ./share { Gap }
+import ./share { LowShelf }
 import ./targets
 
-// What a trip leaves, by (shop, part). It's negative to collect.
-pub type Changes = Map<(Int, Int), Int>
-
-pub fn shops_in(changes: Changes) -> Set<Int> {
-  Set.of(changes.filter_map(((shop, _), change) => if change != 0 { some(shop) } else { none }))
-}
-
-pub fn changed(take stock: Stock, changes: Changes) -> Stock {
-  for shelf, change in changes { stock.get_or_insert(shelf, 0) += change }
-  stock
-}
-
-// Communities are known by their place in the district's list.
 pub type Supply {
   pub readonly in_van: Int,
-  pub readonly gaps: List<Gap> = [],
+  pub readonly low_shelves: List<LowShelf> = [],
   pub readonly sources: Map<Int, Int> = Map(),  // Each shop's excess, in the order to take it.
   margins: Map<Int, Margin> = Map(),            // By community, for those that rely on the part.
   near: Frozen<Map<Int, List<Size>>>,           // The communities that reach each shop.
@@ -44,7 +32,7 @@ pub fn by_part(
     held = on_shelf(after, shop, part)
     if held >= target { continue }
     edit supply = supplies.get_or_insert(part, Supply { in_van: load.get(part) else 0, near })
-    supply.gaps.push(Gap { shop, held, target })
+    supply.low_shelves.push(LowShelf { shop, held, target })
   }
 
   for (_, part), change in placed {
@@ -69,9 +57,10 @@ pub fn by_part(
 // the trip come first, and then those with the most.
 fn add_sources(edit supplies: Map<Int, Supply>, wanted: Stock, after: Stock, placed: Changes) {
   visited = shops_in(placed)
-  scarce = Set.of(
-    supplies.keys().filter(part => supplies[part].in_van < share.total_short(supplies[part].gaps))
-  )
+  scarce = Set.of(supplies.filter_map((part, supply) => {
+    if supply.in_van < share.total_short(supply.low_shelves) { some(part) } else { none }
+  }))
+
   shelves =
     after.keys().map(((shop, part)) => (shop, part, targets.excess(wanted, after, shop, part)))
   for (shop, part, count) in shelves.sorted_by(
@@ -124,28 +113,27 @@ pub fn Supply.safe_limits(self) -> Limits {
 // A try may lower a limit by just one, and a repair can take a million of a part.
 const max_tries = 20
 
-// Returns what to leave at each shop, or to collect if it's negative, using just those on the
-// route.
-pub fn Supply.share_along(self, route: Set<Int>) -> Map<Int, Int> {
+// Returns what to leave at each shop, or to collect if it's negative, using just these shops.
+pub fn Supply.share_among(self, shops: Set<Int>) -> Map<Int, Int> {
   // A promised repair can give up idle parts if top-ups replace them. That's only known after the
   // sharing, so this starts by supposing that they will.
   var limits = Map.of_pairs(@margins.map((at, margin) => (at, margin.on_the_way)))
   for _ in 0..max_tries {
-    changes = @share_within(route, limits)
+    changes = @share_within(shops, limits)
     tighter = @limits_to_keep_promises(changes)
     if tighter.is_empty() { return changes }
     for community, limit in tighter { limits[community] = limit }
   }
 
-  @share_within(route, @safe_limits())
+  @share_within(shops, @safe_limits())
 }
 
-fn Supply.share_within(self, route: Set<Int>, take limits: Limits) -> Map<Int, Int> {
-  gaps = @gaps.filter(gap => route.has(gap.shop))
-  short = share.total_short(gaps)
+fn Supply.share_within(self, shops: Set<Int>, take limits: Limits) -> Map<Int, Int> {
+  low = @low_shelves.filter(shelf => shops.has(shelf.shop))
+  short = share.total_short(low)
   var changes = Map<Int, Int>(), aboard = @in_van
   for shop, _ in @sources {
-    if aboard >= short or not route.has(shop) { continue }
+    if aboard >= short or not shops.has(shop) { continue }
     count = min(@idle_at(shop, limits), short - aboard)
     if count == 0 { continue }
     @collect(shop, count, edit limits)
@@ -153,8 +141,8 @@ fn Supply.share_within(self, route: Set<Int>, take limits: Limits) -> Map<Int, I
     aboard += count
   }
 
-  for at, count in share.evenly(gaps, aboard) {
-    if count > 0 { changes[gaps[at].shop] = count }
+  for at, count in share.evenly(low, aboard) {
+    if count > 0 { changes[low[at].shop] = count }
   }
 
   changes

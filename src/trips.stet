@@ -31,7 +31,7 @@ pub fn add_routes(edit router: http.Router<Bearer>) {
 
 type ShopCount = Int where 1 <= it <= 100_000
 data NewTrip is Json { load: Lines, max_shops: ShopCount = 100_000, days: Days? }
-data Proposal { load: List<Line>, days: Days?, plan: Plan }
+data PlannedTrip { load: List<Line>, days: Days?, plan: Plan }
 
 // This can take seconds, so it runs before the transaction. The stock may have changed by the time
 // it's saved, as it may before the van arrives, and so each collection is checked when it's made.
@@ -40,7 +40,7 @@ fn work_out(
   take _key: http.CallKey,
   request: http.Request,
   new: NewTrip,
-) -> Proposal {
+) -> PlannedTrip {
   claim if succeeds {
     any survey.everywhere(_) returned found {
       any plan.plan_trip(district, stock, _, _, days) returned planned {
@@ -61,7 +61,7 @@ fn work_out(
   load = Map.of(new.load, line => (line.part_id, Size(line.quantity)))
   planned =
     request.compute(() => plan.plan_trip(found.network, found.stock, load, new.max_shops, new.days))
-  Proposal { load: new.load, days: new.days, plan: planned }
+  PlannedTrip { load: new.load, days: new.days, plan: planned }
 }
 
 fn check_none_open(edit tx: Tx) {
@@ -72,10 +72,10 @@ fn check_none_open(edit tx: Tx) {
 
 data Loaded is Row { trip_id: Int, line: Line }
 
-fn save(coordinator: Coordinator, edit tx: Tx, proposal: Proposal) -> Created<TripView> {
+fn save(coordinator: Coordinator, edit tx: Tx, trip: PlannedTrip) -> Created<TripView> {
   // The lines that go to the database are the moves that were rehearsed.
   claim before Tx.insert_all<access.TripLines, sql.Everyone, TripLine>(_, _, lines, _) {
-    are_lines_of(proposal.plan, lines)
+    are_lines_of(trip.plan, lines)
   }
 
   claim if succeeds {
@@ -83,20 +83,20 @@ fn save(coordinator: Coordinator, edit tx: Tx, proposal: Proposal) -> Created<Tr
   }
 
   check_none_open(edit tx)
-  forecast = proposal.plan.forecast
+  forecast = trip.plan.forecast
   trip_id = row.required(tx.execute_one<Int>("""
     insert into {access.trips_for(coordinator)}
       (people_gaining, people_gaining_first_repair, communities_gaining, still_short, days)
     values ({forecast.people_gaining}, {forecast.people_gaining_first_repair},
-      {forecast.communities_gaining}::bigint[], {forecast.still_short}, {proposal.days})
+      {forecast.communities_gaining}::bigint[], {forecast.still_short}, {trip.days})
     returning id
     """))
 
   _ = tx.insert_all(
     access.trip_loads_for(coordinator),
-    proposal.load.map(line => Loaded { trip_id, line }),
+    trip.load.map(line => Loaded { trip_id, line }),
   )
-  _ = tx.insert_all(access.trip_lines_for(coordinator), into_stops(trip_id, proposal.plan))
+  _ = tx.insert_all(access.trip_lines_for(coordinator), into_stops(trip_id, trip.plan))
   Created(view(edit tx, trip_id))
 }
 

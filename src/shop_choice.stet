@@ -1,10 +1,11 @@
 // Chooses the shops for top-ups, when a trip can't visit all that it has a use for.
-import ./supply { Changes, Limits, Supply }
+import ./changes { Changes }
+import ./supply { Limits, Supply }
 
 // By part.
 type Counts = Map<Int, Int>
 
-// How many of the parts that are wanted could be had from those on offer.
+// How many of the parts that are wanted could be had from those that are offered.
 fn overlap(wanted: Counts, offered: Counts) -> Int {
   wanted.map((part, count) => min(count, offered.get(part) else 0)).sum()
 }
@@ -22,11 +23,11 @@ pub data Taker { shop: Int, short: Counts = Map(), is_due: Bool = false }
 pub fn list_takers(supplies: Map<Int, Supply>, placed: Changes, unlimited: Changes) -> List<Taker> {
   var takers = Map<Int, Taker>(), shared_out = Counts()
   for part, supply in supplies {
-    for gap in supply.gaps {
-      given = (unlimited.get((gap.shop, part)) else 0) - (placed.get((gap.shop, part)) else 0)
+    for shelf in supply.low_shelves {
+      given = (unlimited.get((shelf.shop, part)) else 0) - (placed.get((shelf.shop, part)) else 0)
       shared_out.get_or_insert(part, 0) += given
-      edit taker = takers.get_or_insert(gap.shop, Taker { shop: gap.shop })
-      taker.short[part] = gap.short()
+      edit taker = takers.get_or_insert(shelf.shop, Taker { shop: shelf.shop })
+      taker.short[part] = shelf.short()
       if given > 0 { taker.is_due = true }
     }
   }
@@ -44,11 +45,11 @@ pub fn more_shops(
   edit tried: Set<Int>,
   room: Int,
 ) -> Set<Int> {
-  var route = Route(supplies), added = Set<Int>()
-  for shop in visited { route.add(shop, supplies) }
+  var chosen = Chosen(supplies), added = Set<Int>()
+  for shop in visited { chosen.add(shop, supplies) }
   while added.size < room {
-    shop = route.best_addition(supplies, takers, tried, room - added.size) else break
-    route.add(shop, supplies)
+    shop = chosen.best_addition(supplies, takers, tried, room - added.size) else break
+    chosen.add(shop, supplies)
     added.add(shop)
     tried.add(shop)
   }
@@ -57,31 +58,31 @@ pub fn more_shops(
 }
 
 // The totals for the shops that have been chosen so far.
-type Route {
+type Chosen {
   available: Counts,  // In the van, or idle at those shops.
   short: Counts = Map(),
   limits: Map<Int, Limits>,  // By part.
 }
 
-fn Route.new(supplies: Map<Int, Supply>) -> Route {
-  Route {
+fn Chosen.new(supplies: Map<Int, Supply>) -> Chosen {
+  Chosen {
     available: Map.of_pairs(supplies.map((part, supply) => (part, supply.in_van))),
     limits: Map.of_pairs(supplies.map((part, supply) => (part, supply.safe_limits()))),
   }
 }
 
-fn Route.add(edit self, shop: Int, supplies: Map<Int, Supply>) {
+fn Chosen.add(edit self, shop: Int, supplies: Map<Int, Supply>) {
   for part, supply in supplies {
     count = supply.idle_at(shop, @limits[part])
     if count > 0 { supply.collect(shop, count, edit @limits[part]) }
     @available[part] += count
-    if supply.gaps.first_where(gap => gap.shop == shop) is some(gap) {
-      @short.get_or_insert(part, 0) += gap.short()
+    if supply.low_shelves.first_where(shelf => shelf.shop == shop) is some(shelf) {
+      @short.get_or_insert(part, 0) += shelf.short()
     }
   }
 }
 
-fn Route.best_addition(
+fn Chosen.best_addition(
   self,
   supplies: Map<Int, Supply>,
   takers: [Taker],
@@ -95,14 +96,14 @@ fn Route.best_addition(
   }
 
   // Then idle parts, for the shops that have been chosen.
-  (offers, unmet) = (@idle_elsewhere(supplies, tried), beyond(@short, @available))
-  giver = offers.max_by(offer => (overlap(offer.parts, unmet), offer.parts.values().sum()))
-  if giver is some(offer) and overlap(offer.parts, unmet) > 0 { return offer.shop }
+  (givers, unmet) = (@idle_elsewhere(supplies, tried), beyond(@short, @available))
+  best = givers.max_by(giver => (overlap(giver.parts, unmet), giver.parts.values().sum()))
+  if best is some(giver) and overlap(giver.parts, unmet) > 0 { return giver.shop }
 
   // Then a shop that another could supply, if there's room for both.
   if room >= 2 {
     found = best_taker(takers, tried, taker => {
-      offers.map(offer => overlap(offer.parts, taker.short)).max() else 0
+      givers.map(giver => overlap(giver.parts, taker.short)).max() else 0
     })
 
     if found is not none { return found }
@@ -123,19 +124,20 @@ fn best_taker(takers: [Taker], tried: Set<Int>, could_get: fn(Taker) -> Int) -> 
   if counts[at] > 0 { takers[at].shop } else { none }
 }
 
-data Offer { shop: Int, parts: Counts = Map() }
+// A shop with idle parts that could be collected.
+data Giver { shop: Int, parts: Counts = Map() }
 
-fn Route.idle_elsewhere(self, supplies: Map<Int, Supply>, tried: Set<Int>) -> List<Offer> {
-  var offers = Map<Int, Offer>()
+fn Chosen.idle_elsewhere(self, supplies: Map<Int, Supply>, tried: Set<Int>) -> List<Giver> {
+  var givers = Map<Int, Giver>()
   for part, supply in supplies {
     for shop, _ in supply.sources {
       if tried.has(shop) { continue }
       count = supply.idle_at(shop, @limits[part])
       if count > 0 {
-        offers.get_or_insert(shop, Offer { shop }).parts[part] = count
+        givers.get_or_insert(shop, Giver { shop }).parts[part] = count
       }
     }
   }
 
-  offers.values()
+  givers.values()
 }
