@@ -3,8 +3,9 @@
 // This keeps running totals for speed. Nothing here is trusted, since plan.stet checks the outcome
 // against the rules themselves.
 import ./api { Line }
+import ./brief { Brief }
 import ./changes { Changes }
-import ./network { Network, Stock }
+import ./network
 import ./targets
 
 // What a placement achieves. A first repair for someone outranks any number of further ones.
@@ -66,14 +67,8 @@ pub type Draft {
   pub readonly work: Int = 0,  // Roughly how many steps it would have taken with no `demand`.
 }
 
-// `wanted` has the shops' targets.
-pub fn Draft.new(
-  district: Network,
-  stock: Stock,
-  load: Map<Int, Size>,
-  max_shops: Int,
-  wanted: Stock = Stock(),
-) -> Draft {
+pub fn Draft.new(brief: Brief) -> Draft {
+  Brief { district, stock, wanted, load, max_shops } = brief
   short = wanted.map((shelf, target) => (shelf, target - (stock.get(shelf) else 0)))
   var draft = Draft {
     repairs: district.repairs.map(repair => repair.parts.sorted_by(line => line.part_id)),

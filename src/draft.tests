@@ -1,20 +1,25 @@
 import random
 import ./changes { changed }
+import ./network { Network, Stock }
 import ./samples { bearing, load_of, network_of, parts, rod, seal, stock_of, village }
+
+// It has no targets, and room for every shop.
+fn draft_of(district: Network, stock: Stock, load: Map<Int, Size>) -> Draft {
+  Draft(Brief { district, stock, wanted: Stock(), load, max_shops: 9 })
+}
 
 test "an offer is just what's lacking, and counts everyone that it would serve" {
   district = network_of([village(1, 300, [1]), village(2, 50, [1, 2]), village(3, 7, [2])])
-  var draft = Draft(district, stock_of([(2, seal, 1)]), load_of([(seal, 2), (rod, 1)]), 9)
+  var draft = draft_of(district, stock_of([(2, seal, 1)]), load_of([(seal, 2), (rod, 1)]))
   expect draft.offers_at(1).map(offer => (offer.parts, offer.gain.first_repairs))
     == [(parts([(seal, 2), (rod, 1)]), 350), (parts([(seal, 1), (rod, 1)]), 50)]
 }
 
 test "an offer takes from the van first, and then from idle shelves" {
-  var draft = Draft(
+  var draft = draft_of(
     network_of([village(1, 300, [1])]),
     stock_of([(2, bearing, 5)]),
     load_of([(bearing, 1)]),
-    9,
   )
   offer = draft.offers_at(1)[0]
   expect draft.accept(offer) is not none
@@ -23,7 +28,7 @@ test "an offer takes from the van first, and then from idle shelves" {
 }
 
 test "an offer that can't be filled puts back what it took" {
-  var draft = Draft(network_of([village(1, 300, [1])]), stock_of([(2, bearing, 1)]), Map(), 9)
+  var draft = draft_of(network_of([village(1, 300, [1])]), stock_of([(2, bearing, 1)]), Map())
   offer = draft.offers_at(1)[0]
   expect draft.accept(offer) is none
   expect draft.supply(bearing) == 1 and draft.visited.is_empty()
@@ -75,7 +80,7 @@ test "whatever has been placed or collected, the running totals give the offers 
     var rng = random.new(seed)
     (district, before) = samples.random_district(edit rng, shops: 4)
     load = load_of([seal, rod, bearing].map(part => (part, rng.below(6))))
-    var draft = Draft(district, before, load, 9)
+    var draft = draft_of(district, before, load)
     for _ in 0..8 {
       var offers = List<Offer>()
       for shop in draft.shop_ids() {

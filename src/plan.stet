@@ -1,6 +1,7 @@
 // Plans a restocking trip. restock.stet proposes it, and the rules themselves then check it.
 import json { Json }
 import sql { Row }
+import ./brief { Brief }
 import ./idle { keeps_coverage }
 import ./network { Community, Network, Stock, has_a_repair, is_in_reach, on_shelf }
 import ./restock
@@ -93,7 +94,7 @@ pub fn plan_trip(
   claim are_in_van(load, result.collections, result.deliveries)
 
   wanted = targets.for_trip(district, days)
-  proposed = restock.propose(district, stock, wanted, load, max_shops)
+  proposed = restock.propose(Brief { district, stock, wanted, load, max_shops })
 
   var collections = List<Move>(), deliveries = List<Move>()
   for entry in proposed.changes.entry_list().sorted_by(entry => entry.key) {

@@ -1,8 +1,9 @@
 // Proposes a trip's moves, which complete repairs first and then top shops up to their targets.
 // plan.stet checks that they cost no pump a repair, and each stop checks its shop's targets.
+import ./brief { Brief }
 import ./changes { Changes, shops_in }
 import ./draft { Draft }
-import ./network { Network, Stock }
+import ./network
 import ./promise
 import ./search
 import ./shop_choice
@@ -12,22 +13,14 @@ import ./targets
 // `top_ups` has how many of each delivery's parts no promised repair needs.
 pub data Proposal { changes: Changes, top_ups: Changes = Changes() }
 
-// `wanted` has the shops' targets, and `load` is by part.
-pub fn propose(
-  district: Network,
-  stock: Stock,
-  wanted: Stock,
-  load: Map<Int, Size>,
-  max_shops: Int,
-) -> Proposal {
-  placed = fill_and_place(district, stock, wanted, load, max_shops)
-    else place_repairs(district, stock, wanted, load, max_shops)
-  if wanted.is_empty() { return Proposal { changes: placed } }
+pub fn propose(brief: Brief) -> Proposal {
+  placed = fill_and_place(brief) else place_repairs(brief)
+  if brief.wanted.is_empty() { return Proposal { changes: placed } }
 
-  supplies = supply.by_part(district, stock, wanted, load, placed)
-  everywhere = Set.of((stock.keys() + wanted.keys()).map(((shop, _)) => shop))
-  changes = top_up_within(placed, supplies, everywhere, max_shops)
-  Proposal { changes, top_ups: promise.find_top_ups(district, stock, placed, changes) }
+  supplies = supply.by_part(brief, placed)
+  everywhere = Set.of((brief.stock.keys() + brief.wanted.keys()).map(((shop, _)) => shop))
+  changes = top_up_within(placed, supplies, everywhere, brief.max_shops)
+  Proposal { changes, top_ups: promise.find_top_ups(brief.district, brief.stock, placed, changes) }
 }
 
 fn top_up_within(
@@ -50,15 +43,9 @@ fn top_up_within(
   }
 }
 
-fn place_repairs(
-  district: Network,
-  stock: Stock,
-  wanted: Stock,
-  load: Map<Int, Size>,
-  max_shops: Int,
-) -> Changes {
-  parts = Set.of(district.repairs.flat_map(repair => repair.parts.map(line => line.part_id)))
-  search.best_draft(Draft(district, stock, load, max_shops, wanted), parts).changes
+fn place_repairs(brief: Brief) -> Changes {
+  lines = brief.district.repairs.flat_map(repair => repair.parts)
+  search.best_draft(Draft(brief), Set.of(lines.map(line => line.part_id))).changes
 }
 
 // Brings every shop to its target for each part whose whole shortfall is loaded, and completes
@@ -66,13 +53,8 @@ fn place_repairs(
 //
 // A shop at its target has enough of a part for any repair in its own communities. So the search
 // may place as many of those parts as it likes, and wherever it puts them, they aren't needed.
-fn fill_and_place(
-  district: Network,
-  stock: Stock,
-  wanted: Stock,
-  load: Map<Int, Size>,
-  max_shops: Int,
-) -> Changes? {
+fn fill_and_place(brief: Brief) -> Changes? {
+  Brief { district, stock, wanted, load, max_shops } = brief
   in_full = Set.of(targets.shortfall(wanted, stock).filter_map(short => {
     if (load.get(short.part_id) else 0) >= short.quantity { some(short.part_id) } else { none }
   }))
@@ -93,7 +75,7 @@ fn fill_and_place(
     }
   }
 
-  for (shop, part), change in place_repairs(district, stock, wanted, plenty, max_shops) {
+  for (shop, part), change in place_repairs(Brief { ..brief, load: plenty }) {
     if not in_full.has(part) { changes[(shop, part)] = change }
   }
 

@@ -4,7 +4,7 @@ import random
 import server/scenarios
 import ./api
 import ./model { Trip }
-import ./network { on_shelf }
+import ./network { Network, Stock, on_shelf }
 import ./plan
 import ./samples { afridev, bearing, covered, load_of, network_of, rod, seal, stock_of, village }
 import ./scene {
@@ -131,7 +131,8 @@ test "with one kit or one stop, the shop that serves everyone gets it, though it
 test "filling a target doesn't tie up an idle part that's someone's first repair" {
   district = network_of([village(1, 5000, [1, 3]), village(2, 40, [2])])
   stock = stock_of([(1, bearing, 2), (3, rod, 1)])
-  expect propose(district, stock, targets.to_last(district, 90), load_of([(seal, 4)]), 9).changes
+  (wanted, load) = (targets.to_last(district, 90), load_of([(seal, 4)]))
+  expect propose(Brief { district, stock, wanted, load, max_shops: 9 }).changes
     == Map.of_pairs([((1, seal), 2), ((2, seal), 2), ((3, rod), -1), ((2, rod), 1)])
 }
 
@@ -140,7 +141,8 @@ test "repairs come before targets if there isn't room for both" {
   district = network_of([village(1, 300, [1, 2]), village(2, 200, [2])])
   stock = stock_of([(2, seal, 2)])
   (wanted, load) = (targets.to_last(district, 90), load_of([(seal, 2), (rod, 1)]))
-  expect propose(district, stock, wanted, load, 1).changes == Map.of_pairs([((2, rod), 1)])
+  expect propose(Brief { district, stock, wanted, load, max_shops: 1 }).changes
+    == Map.of_pairs([((2, rod), 1)])
 }
 
 test "of shops that serve the same people, a kit goes to the one with the target" {
@@ -148,7 +150,8 @@ test "of shops that serve the same people, a kit goes to the one with the target
   own = each(1, 2, 3)
   home.minutes_to[own] = 10
   district = samples.seals_only([home])
-  expect propose(district, Stock(), targets.to_last(district, 365), load_of([(seal, 7)]), 9).changes
+  (stock, wanted, load) = (Stock(), targets.to_last(district, 365), load_of([(seal, 7)]))
+  expect propose(Brief { district, stock, wanted, load, max_shops: 9 }).changes
     == Map.of_pairs([((own, seal), 7)])
 }
 
@@ -200,11 +203,12 @@ fn Outing.check_coverage(self) {
     .has_all(covered(@district, @stock_after(@placed())))
 }
 
-// The moves before the top-ups are shared.
-fn Outing.placed(self) -> Changes {
-  fill_and_place(@district, @before, @wanted, @load, @max_shops)
-    else place_repairs(@district, @before, @wanted, @load, @max_shops)
+fn Outing.brief(self) -> Brief {
+  Brief { district: @district, stock: @before, wanted: @wanted, load: @load, max_shops: @max_shops }
 }
+
+// The moves before the top-ups are shared.
+fn Outing.placed(self) -> Changes { fill_and_place(@brief()) else place_repairs(@brief()) }
 
 fn Outing.check_part(self, part: Int) {
   (placed, after, visited) = (@stock_after(@placed()), @stock_after(@changes), shops_in(@changes))
@@ -297,9 +301,8 @@ test "a trip uses every idle part that's short, and serves as many as it would w
   for seed in 0..5000 {
     outing = random_outing(seed)
     if outing.max_shops == no_limit and outing.leaves_idle() { wasteful.push(seed) }
-    Outing { district, before, wanted, load, max_shops, changes, .. } = outing
-    plain = place_repairs(district, before, wanted, load, max_shops)
-    if outing.people_served_by(changes) < outing.people_served_by(plain) { worse.push(seed) }
+    plain = place_repairs(outing.brief())
+    if outing.people_served_by(outing.changes) < outing.people_served_by(plain) { worse.push(seed) }
   }
 
   expect (wasteful, worse) == ([], [])

@@ -1,3 +1,4 @@
+import ./brief { Brief }
 import ./restock
 import ./samples { load_of, network_of, rod, seal, stock_of }
 
@@ -9,13 +10,14 @@ fn top_ups(
   load: [(Int, Int)],
   max_shops: Int,
 ) -> List<(Int, Int, Int)> {
-  changes = restock.propose(
-    network_of([]),
-    stock_of(held),
-    stock_of(wanted),
-    load_of(load),
+  changes = restock.propose(Brief {
+    district: network_of([]),
+    stock: stock_of(held),
+    wanted: stock_of(wanted),
+    load: load_of(load),
     max_shops,
-  ).changes
+  }).changes
+
   changes.map(((shop, part), change) => (shop, part, change)).sorted()
 }
 

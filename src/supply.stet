@@ -1,4 +1,5 @@
 // What a trip has of each part for top-ups, once its repairs are placed, and which shops lack it.
+import ./brief { Brief }
 import ./changes { Changes, changed, shops_in }
 import ./network { Community, Network, Stock, on_shelf }
 import ./share { LowShelf }
@@ -18,14 +19,9 @@ data Margin {
   in_the_end: Int,  // For those that it's promised too, before any top-ups.
 }
 
-// Has each part that some shop is still short of once `placed` is done. `wanted` has the targets.
-pub fn by_part(
-  district: Network,
-  stock: Stock,
-  wanted: Stock,
-  load: Map<Int, Size>,
-  placed: Changes,
-) -> Map<Int, Supply> {
+// Has each part that some shop is still short of once `placed` is done.
+pub fn by_part(brief: Brief, placed: Changes) -> Map<Int, Supply> {
+  Brief { district, stock, wanted, load, .. } = brief
   (after, near) = (changed(stock, placed), Frozen.of(district.communities_by_shop()))
   var supplies = Map<Int, Supply>()
   for (shop, part), target in wanted {

@@ -7,8 +7,9 @@ const district = seals_only([village(1, 300, [1], pumps: 4), village(2, 500, [2,
 // `held` and the result have the seals at shops 1, 2 and so on.
 fn after_trip(held: [Int], load: Int = 0, place: Network = district) -> List<Int> {
   stock = stock_of(List.filled_by(held.size, at => (at + 1, seal, held[at])))
+  (wanted, seals) = (targets.to_last(place, 365), load_of([(seal, load)]))
   changes =
-    restock.propose(place, stock, targets.to_last(place, 365), load_of([(seal, load)]), 9).changes
+    restock.propose(Brief { district: place, stock, wanted, load: seals, max_shops: 9 }).changes
   List.filled_by(held.size, at => Int(on_shelf(changed(stock, changes), at + 1, seal)))
 }
 
