@@ -29,10 +29,10 @@ type Area {
   levels: Map<Int, Level> = Map(),  // By part, for each part that its repairs need.
 }
 
-// How many of a part an area's shops have, and how many of those they can give up. Deliveries don't
-// add to `spare`, so coverage holds while the parts are in the van. `counted` is what `nearby` was
-// when its shops' `demand` was last brought up to date.
-type Level { nearby: Int, spare: Int, counted: Int }
+// How many of a part an area's shops have, and how many of those they can give up. `spare` falls
+// with each pickup, but `nearby` changes only once the whole offer is placed. Deliveries don't add
+// to `spare`, so coverage holds while the parts are in the van.
+type Level { nearby: Int, spare: Int }
 
 type Shop {
   areas: List<Size> = [],
@@ -95,7 +95,7 @@ pub fn Draft.new(brief: Brief) -> Draft {
       area.open_repairs.push(at)
       for line in repair.parts {
         nearby = shops.sum(shop => network.on_shelf(stock, shop, line.part_id))
-        area.levels[line.part_id] = Level { nearby, spare: nearby, counted: nearby }
+        area.levels[line.part_id] = Level { nearby, spare: nearby }
       }
     }
 
@@ -114,10 +114,9 @@ pub fn Draft.new(brief: Brief) -> Draft {
   draft
 }
 
-fn Area.lacks(self, parts: [Line], as_counted: Bool = false) -> Gap {
+fn Area.lacks(self, parts: [Line]) -> Gap {
   parts.filter_map(line => {
-    level = @levels[line.part_id]
-    short = line.quantity - if as_counted { level.counted } else { level.nearby }
+    short = line.quantity - @levels[line.part_id].nearby
     if short > 0 { Line { part_id: line.part_id, quantity: short } } else { none }
   })
 }
@@ -374,45 +373,51 @@ fn Draft.collect(edit self, pickup: Pickup) {
   @van.get_or_insert(part, 0) += count
   @changes.get_or_insert((shop, part), 0) -= count
   for at in @shops[shop].areas {
-    edit level = @areas[at].levels.get(part) else continue
-    level.nearby -= count
-    level.spare -= count
+    if edit @areas[at].levels.get(part) is some(level) { level.spare -= count }
   }
 }
 
+// Leaves an offer's parts, once its pickups are in the van. Returns the shops whose offers that
+// changes.
 fn Draft.deliver(edit self, offer: Offer, pickups: [Pickup]) -> Set<Int> {
-  for line in offer.parts {
-    @van[line.part_id] -= line.quantity
-    @changes.get_or_insert((offer.shop, line.part_id), 0) += line.quantity
+  var added = Map<Size, List<(Int, Int)>>()  // By area, each (part, count) that comes or goes.
+  for Pickup { shop, part, count } in pickups {
+    for at in @shops[shop].areas { added.get_or_insert(at, []).push((part, -count)) }
   }
 
-  for at in @shops[offer.shop].areas {
-    for line in offer.parts {
-      if edit @areas[at].levels.get(line.part_id) is some(level) { level.nearby += line.quantity }
-    }
+  delivered = offer.parts.map(line => (line.part_id, Int(line.quantity)))
+  for at in @shops[offer.shop].areas { added.get_or_insert(at, []).extend(delivered) }
+  for (part, count) in delivered {
+    @van[part] -= count
+    @changes.get_or_insert((offer.shop, part), 0) += count
   }
 
   parts = offer.parts.map(line => line.part_id)
   may_differ = @repairs.map(lines => lines.any(line => parts.has(line.part_id)))
   var affected = Set<Int>()
-  for shop in Set.of(pickups.map(pickup => pickup.shop) + [offer.shop]) {
-    for at in copy @shops[shop].areas {
-      @recount(at, parts, may_differ)
-      affected.extend(@areas[at].shops)
-    }
+  for at, counts in added {
+    @add_nearby(at, counts, may_differ)
+    affected.extend(@areas[at].shops)
   }
 
   affected
 }
 
-// Brings an area and its shops up to date with its levels of these parts. `may_differ` says which
-// repairs need any of them.
-fn Draft.recount(edit self, at: Size, parts: [Int], may_differ: [Bool]) {
+// Adds each (part, count) to an area's levels, and brings its shops' demand and the gain up to
+// date. `may_differ` says which repairs need any of these parts.
+fn Draft.add_nearby(edit self, at: Size, counts: [(Int, Int)], may_differ: [Bool]) {
   edit area = @areas[at]
+  old_gaps = area.open_repairs.filter_map(repair => {
+    if may_differ[repair] { some((repair, area.lacks(@repairs[repair]))) } else { none }
+  })
+
+  for (part, count) in counts {
+    if edit area.levels.get(part) is some(level) { level.nearby += count }
+  }
+
   var is_any_covered = false
-  for repair in area.open_repairs {
-    if not may_differ[repair] { continue }
-    (was, gap) = (area.lacks(@repairs[repair], as_counted: true), area.lacks(@repairs[repair]))
+  for (repair, was) in old_gaps {
+    gap = area.lacks(@repairs[repair])
     if gap == was { continue }
     if gap.is_empty() { is_any_covered = true }
     for id in area.shops {
@@ -420,10 +425,6 @@ fn Draft.recount(edit self, at: Size, parts: [Int], may_differ: [Bool]) {
       shop.add_demand(was, -1, area.people)
       shop.add_demand(gap, 1, area.people)
     }
-  }
-
-  for part in parts {
-    if edit area.levels.get(part) is some(level) { level.counted = level.nearby }
   }
 
   if not is_any_covered { return }
