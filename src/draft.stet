@@ -53,6 +53,13 @@ fn Shop.add_demand(edit self, gap: Gap, repairs: Int, people: Int) {
   if demand.repairs == 0 { @demand.swap_remove(gap) }
 }
 
+// The prices that add up to `Draft.work`, by which search.stet decides when to stop. They're a
+// tariff, and only roughly follow the time that's taken. What's charged decides how many choices
+// are tried, so changing a price, or what it's charged for, changes plans.
+const price_of_pair = 1     // Comparing two of a shop's offers.
+const price_of_lookup = 10  // One open repair of an area, or one shop's idle stock of a part.
+const price_of_copy = 20    // Copying an area or a shop.
+
 pub type Draft {
   repairs: List<List<Line>>,
   areas: List<Area> = [],
@@ -64,7 +71,7 @@ pub type Draft {
   pub readonly visited: Set<Int> = Set(),
   pub readonly changes: Changes = Changes(),
   pub readonly gain: Gain = Gain {},
-  pub readonly work: Int = 0,  // Roughly how many steps it would have taken with no `demand`.
+  pub readonly work: Int = 0,  // What has been spent on it, at the prices above.
 }
 
 pub fn Draft.new(brief: Brief) -> Draft {
@@ -142,10 +149,10 @@ fn Area.close_covered(edit self, repairs: [List<Line>]) -> Gain {
 
 // ## What could be placed
 
+// The shops that have stock come first, and the rest as the district's communities reach them.
 pub fn Draft.shop_ids(self) -> List<Int> { @shops.keys() }
 
-// Roughly how many steps it takes to copy.
-pub fn Draft.size(self) -> Int { 20 * (@areas.size + @shops.size) }
+pub fn Draft.work_to_copy(self) -> Int { price_of_copy * (@areas.size + @shops.size) }
 
 pub fn Draft.may_visit(self, shop: Int) -> Bool { @visited.size < @max_shops or @visited.has(shop) }
 
@@ -191,17 +198,18 @@ fn includes(parts: [Line], wanted: [Line]) -> Bool {
   true
 }
 
-// Each set of parts that would complete a repair for someone, if it were left at this shop.
+// Each set of parts that would complete a repair for someone, if it were left at this shop. They're
+// in no particular order.
 pub fn Draft.offers_at(edit self, shop: Int) -> List<Offer> {
   var offers = List<Offer>(), people = List<Int>()
   for gap, demand in @shops[shop].demand {
-    @work += 10 * demand.repairs
+    @work += price_of_lookup * demand.repairs
     if not gap.all(line => @may_find(line)) { continue }
     offers.push(Offer { shop, parts: gap, gain: Gain {} })
     people.push(demand.people)
   }
 
-  @work += offers.size * offers.size
+  @work += price_of_pair * offers.size * offers.size
   fillers = list_fillers(offers)
   for gap, filling in fillers {
     for at in filling { offers[at].gain.repairs += people[gap] }
@@ -251,9 +259,10 @@ fn Draft.count_first_repairs(self, edit offers: [Offer], fillers: [List<Size>], 
   }
 }
 
-// Numbers the gaps in a shop's areas. Unlike the order of its offers, this doesn't depend on what
-// was placed before.
-pub fn Draft.rank_gaps(self, shop: Int) -> Map<Gap, Size> {
+// Numbers a shop's gaps as they first come up, going through its areas and each one's open repairs
+// in the district's order. The order of `offers_at` won't do for breaking ties, since it depends on
+// how the running totals came about.
+pub fn Draft.gap_order(self, shop: Int) -> Map<Gap, Size> {
   var places = Map<Gap, Size>()
   for at in @shops[shop].areas {
     area = @areas[at]
@@ -298,9 +307,8 @@ pub fn Draft.accept(edit self, offer: Offer) -> Set<Int>? {
 
 fn Draft.forget_empty_holders(edit self, part: Int) {
   shops = @holders.get(part) else return
-  steps = shops.size
+  @work += price_of_lookup * shops.size
   @holders[part] = shops.filter(shop => @idle(shop, part) > 0)
-  @work += 10 * steps
 }
 
 // Takes from shelves whatever the van lacks for an offer. Parts in the shops `off_limits` are
@@ -355,10 +363,10 @@ fn Draft.best_pickup(
     if count > 0 { Pickup { shop, part, count } } else { none }
   })
 
-  @work += 10 * holders.size
+  @work += price_of_lookup * holders.size
   var found = choices.filter(choice => visiting.has(choice.shop)).max_by(choice => choice.count)
   if found is none {
-    @work += 10 * choices.size * offer.parts.size
+    @work += price_of_lookup * choices.size * offer.parts.size
     found = choices.max_by(choice => (@could_fill(choice.shop, offer), choice.count))
   }
 

@@ -1,8 +1,15 @@
 // Chooses a trip's placements. Finding the very best is NP-hard, so this takes the best value at
 // each step, and then spends a fixed amount of work on trying other choices.
+//
+// Choices of equal value go by the district's order:
+// - Within a shop, the one whose gap is latest in `Draft.gap_order` comes first.
+// - Between shops, finishing a draft takes the earliest in `Draft.shop_ids`, while the other
+//   choices are tried from the latest.
+// A trial has to do better than the best draft so far to replace it.
 import ./draft { Draft, Offer }
 
-// About half a second. It's counted in steps, so that the same data always gives the same plan.
+// About half a second. It's counted as `Draft.work` and not by the clock, so that the same data
+// always gives the same plan.
 const work_on_other_choices = 20_000_000
 
 pub fn best_draft(take start: Draft, parts: Set<Int>) -> Draft {
@@ -13,7 +20,7 @@ pub fn best_draft(take start: Draft, parts: Set<Int>) -> Draft {
     for choice in settled.choices() {
       if work_left <= 0 { return best.draft }
       var trial = copy settled
-      work_left -= trial.draft.size()
+      work_left -= trial.draft.work_to_copy()
       if trial.accept(choice.offer) { trial.finish() }
       work_left -= trial.draft.work - settled.draft.work
       if trial.accepted.size > settled.accepted.size and trial.score() > best.score() {
@@ -31,11 +38,14 @@ pub fn best_draft(take start: Draft, parts: Set<Int>) -> Draft {
 type Value = (F64, F64, Int)
 type Choice { offer: Offer, value: Value }
 
+// A shop's choices, with the best last. Breaking their ties goes through all of the shop's areas,
+// so it waits until one of them is wanted.
+type Menu { choices: List<Choice>, are_ties_broken: Bool = false }
+
 type Search {
   draft: Draft,
-  supply: Map<Int, Int>,                       // By part, at the start.
-  choices_at: Map<Int, List<Choice>> = Map(),  // By shop, with the best last.
-  ties_settled: Set<Int> = Set(),              // The shops whose equal choices are in order too.
+  supply: Map<Int, Int>,          // By part, at the start.
+  menus: Map<Int, Menu> = Map(),  // By shop.
   accepted: List<Offer> = [],
 }
 
@@ -53,8 +63,7 @@ fn Search.review(edit self, shop: Int) {
     .map(offer => Choice { offer, value: @value_of(offer) })
 
   choices.sort_by(choice => choice.value)
-  @choices_at[shop] = choices
-  @ties_settled.swap_remove(shop)
+  @menus[shop] = Menu { choices }
 }
 
 // A scarce part costs more than a plentiful one, and one more shop to visit has a cost too.
@@ -70,19 +79,16 @@ fn Search.value_of(self, offer: Offer) -> Value {
 
 // Every choice, with the best first.
 fn Search.choices(self) -> List<Choice> {
-  @choices_at.keys()
-    .flat_map(shop => @with_ties_settled(shop))
-    .sorted_by(choice => choice.value)
-    .reversed()
+  @menus.keys().flat_map(shop => @break_ties(shop)).sorted_by(choice => choice.value).reversed()
 }
 
-// A shop's choices, with the best last. This goes through all of its areas, so it's only done when
-// one is to be chosen.
-fn Search.with_ties_settled(self, shop: Int) -> List<Choice> {
-  if @choices_at[shop].size < 2 { return @choices_at[shop] }
+// Returns a shop's choices in their full order, with the best last.
+fn Search.break_ties(self, shop: Int) -> List<Choice> {
+  choices = @menus[shop].choices
+  if choices.size < 2 { return choices }
 
-  ranks = @draft.rank_gaps(shop)
-  @choices_at[shop].sorted_by(choice => (choice.value, ranks[choice.offer.parts]))
+  order = @draft.gap_order(shop)
+  choices.sorted_by(choice => (choice.value, order[choice.offer.parts]))
 }
 
 fn Search.accept(edit self, offer: Offer) -> Bool {
@@ -105,17 +111,19 @@ fn Search.finished(self) -> Search {
 
 fn Search.pop_best(edit self) -> Choice? {
   var best: (Int, Value)? = none
-  for shop, choices in @choices_at {
-    choice = choices.last() else continue
+  for shop, menu in @menus {
+    choice = menu.choices.last() else continue
     if not @draft.may_visit(shop) { continue }
     if best is some((_, value)) and choice.value <= value { continue }
     best = (shop, choice.value)
   }
 
   (shop, _) = try best
-  if not @ties_settled.has(shop) { @choices_at[shop] = @with_ties_settled(shop) }
-  @ties_settled.add(shop)
-  @choices_at[shop].pop()
+  if not @menus[shop].are_ties_broken {
+    @menus[shop] = Menu { choices: @break_ties(shop), are_ties_broken: true }
+  }
+
+  @menus[shop].choices.pop()
 }
 
 // Of two trips that gain the same, the one with fewer shops and fewer parts to handle is better.
