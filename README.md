@@ -1,69 +1,84 @@
 # Pump Spares Within Reach
 
-An HTTP service on Postgres that tracks hand pump parts in village shops. It finds the communities
-with no complete repair nearby, plans the next restocking trip, including moving idle parts between
-shops, and says how many people gain. It also says what to load so that each shop's stock lasts until
-the next trip. NOTES.md has the rules.
+A charity in Malawi supplies seals, rods and bearings to village shops, so that mechanics can fix
+hand pumps quickly. This program is an HTTP service on Postgres that helps it decide where those
+parts should go.
+
+Shopkeepers report deliveries and sales, and mechanics report the parts that they fit. From that,
+the service knows what each shop has, and finds the communities with no complete repair nearby. It
+tells the coordinator what to load for the next restocking trip, plans where to leave it, and says
+how many people gain. NOTES.md has the finer rules.
+
+## The words that it uses
+- A **repair** is a list of parts for one job on one model of pump.
+- A shop is **within reach** of a community if the journey is no longer than the travel limit. A
+  repair is **covered** there if the shops within reach have, between them, all of its parts.
+- A community with no repair covered gains a **first repair** when one becomes covered. Any other
+  that it gains is a **further repair**.
+- A community's **own shop** is its nearest within reach.
+- A shop's **target** for a part is how many it needs to last a given number of `days`. For each
+  repair that its own communities' pumps can need, it expects pumps × `per_100_pumps` × `days` ÷
+  36,500 jobs, rounded up and at least one. The target is what all those jobs need.
+- A part is **idle** if it can leave its shelf without any pump losing a repair. On a trip with
+  `days`, it also has to be above its shop's target.
+- A **trip** takes a van with a **load** of new parts to the shops. At each **stop**, the van either
+  collects idle parts or delivers some.
+- A **promised repair** is one that the trip's whole plan brings within reach, first or further.
+- A **top-up** is a delivered part that no promised repair needs, and that brings a shop closer to
+  its target. Only a trip with `days` has top-ups.
+- A **report** is a delivery note, a sale or a fitting. A mistaken report or stop can be
+  **withdrawn**, which undoes it.
 
 ## Running it
-Postgres 14 or later has to be installed. This builds the program, and serves it at
-http://127.0.0.1:8080 on a development database:
+You need Stet, curl, and Postgres 14 or later. Run this section's commands in one shell, from the top
+of the project. These build the program, and serve it at http://127.0.0.1:8080 on a new, empty
+database:
 
-    export ADMIN_TOKEN=$(openssl rand -hex 16)
     stet build
-    kit/bin/with-database tmp/main
-
-In production, set `DATABASE_URL`, and `HOST`, `PORT` and `HOSTS` as needed. `ADMIN_TOKEN` signs in
-the first coordinator, and is ended only by changing it. In a shell with the same token:
-
+    export ADMIN_TOKEN=$(openssl rand -hex 16)
+    DATA=$(mktemp -d) kit/bin/with-database tmp/main &
+    until curl -sf 127.0.0.1:8080/healthz; do sleep 1; done
     api() { curl -s -w '\n' -H "Authorization: Bearer $ADMIN_TOKEN" "127.0.0.1:8080$1" ${2:+--json "$2"}; }
+
+First describe the district. This one has one village, whose pump needs two seals for a repair:
+
     api /parts '{"name": "U-seal"}'
     api /models '{"name": "Afridev"}'
     api /models/1/repairs '{"name": "New seals", "per_100_pumps": 500, "parts": [{"part_id": 1, "quantity": 2}]}'
     api /shops '{"name": "Mpale Grocery"}'
     api /communities '{"name": "Mpale", "people": 300, "travel_times": [{"shop_id": 1, "minutes": 25}]}'
     api /pumps '{"name": "School borehole", "community_id": 1, "model_id": 1}'
+
+Then plan a trip, record its stop, and close it:
+
     api /coverage                                            # Mpale has no repair
     api /trips '{"load": [{"part_id": 1, "quantity": 10}]}'  # 300 people gain
     api /trips/1/stops/1 '{}'                                # two seals are delivered
     api /trips/1/close '{}'
+
+The shopkeeper sells a seal, and the mechanic reports fitting it. Both give the same receipt, so the
+seal leaves the stock only once:
+
     api /shops/1/sales '{"receipt": "R-17", "parts": [{"part_id": 1, "quantity": 1}]}'
     api /pumps/1/fittings '{"shop_id": 1, "receipt": "r17", "fitted_on": "2027-01-08", "parts": [{"part_id": 1, "quantity": 1}]}'
-    api /shops/1/stock                                       # one seal is left
+    api /shops/1/stock  # one seal is left
 
-To stock each shop until the next trip, ask what to load, and plan with that load and the same `days`:
+To stock each shop until the next trip, ask what to load, and plan with that load and the same
+`days`. The last command stops the server.
 
-    api '/needs?days=90'    # the target is 4 seals, so "load" is [{"part_id":1,"quantity":3}]
+    api '/needs?days=90'  # the target is 4 seals, so "load" is [{"part_id":1,"quantity":3}]
     api /trips '{"days": 90, "load": [{"part_id": 1, "quantity": 3}]}'  # "still_short" is []
     api /trips/2/stops/1 '{}'                                           # three seals are delivered
     api /trips/2/close '{}'
+    kill $!
 
-A community's own shop is its nearest within the travel limit. For each repair that its own
-communities' pumps can need, a shop expects pumps × `per_100_pumps` × `days` ÷ 36,500 jobs, rounded up
-and at least one. Its target for a part is what all those jobs need. Targets are averages from the
-rates, so a shop can still run out. Asking for more `days` than there are between trips gives a margin.
-
-A trip with `days` completes repairs first, and then tops shops up from the rest of its load and from
-idle parts. It never takes a shop below its target. Earlier builds know nothing of targets, so don't
-let one serve while such a trip is open.
-
-If the van turns out short, as after a sale at a shop that it collects from, top-ups go without before any
-promised repair does. A top-up that would be cut short gets 409 `collect_first` while a collection of that
-part is still to be made. A trip that an earlier build planned finishes as it would have then, with each
-delivery leaving whatever the van has.
-
-Earlier builds took "M.G. 7" and "MG7" for two receipts. A migration joins them, and gives back any
-part that left twice. If the same report stands under both spellings, startup stops at the step
-`join_letters_in_references`. Withdraw one of the two with the earlier build, and start again.
-
-Earlier builds also took whatever was fitted beyond a receipt's sale. The step `believe_sales` gives
-those parts back at startup, and changes no report. Stop every older copy first, since one that's
-still serving gets 500 for such reports, and none will start afterward.
+In production, run the program itself with `DATABASE_URL` and `ADMIN_TOKEN` set, and `HOST`, `PORT`
+and `HOSTS` as needed. `ADMIN_TOKEN` signs in the first coordinator, and is ended only by changing it.
 
 ## Routes
-Each but `GET /healthz` needs a bearer token. A coordinator may call them all, and the last column says who else may.
-`parts`, `load` and `at_most` are lists of `{part_id, quantity}`. A list that replies with `items`
-takes `limit`, and `after` with the last page's `next`.
+Every route but `GET /healthz` needs a bearer token. A coordinator may call them all, and the last
+column says who else may. `parts`, `load` and `at_most` are lists of `{part_id, quantity}`. A route
+that replies with `items` takes `limit`, and `after` with the last page's `next`.
 
 | Route | Body, or what it shows | Also for |
 |-|-|-|
@@ -91,15 +106,39 @@ takes `limit`, and `after` with the last page's `next`.
 | `DELETE /trips/:id/stops/:number` | Withdraws a mistaken stop of the open trip | That shop's keeper |
 | `POST /trips/:id/close` | Ends or abandons a trip | |
 
+A `PUT` of a pump replaces all of it. So one without `is_retired` puts a retired pump back in use.
+
+### Sending a request again
+A report that's sent again changes nothing while the first one stands, and neither does a stop or a
+withdrawal. But a repeat can arrive late, after someone has made a correction. It then looks like a
+new request, so it brings a withdrawn report back, or withdraws a stop that has been made again.
+
+The `Idempotency-Key` header guards against that. Give each request that changes something a new key,
+and send the same key with its retries. For a day, a repeat from the same account changes nothing, and
+gets the first reply, or 409 `already_done` if that was over 1 MiB. A different request with that key
+gets 409 `key_reused`. After a day, the key is forgotten. A refused request doesn't use its key up, and
+`POST /accounts/:id/token` ignores the header.
+
+### Planning a trip
+A trip completes repairs first. If it has `days`, it then tops shops up from the rest of its load and
+from idle parts, and it never takes a shop below its target. Targets are averages from the rates, so
+a shop can still run out. Asking for more `days` than there are between trips gives a margin.
+
+The van can turn out short, as after a sale at a shop that it collects from. Top-ups then go without
+before any promised repair does. A delivery that would be cut short gets 409 `collect_first` while a
+collection of that part is still to be made.
+
+### Delivery notes for a trip's parts
 A stop adds what it leaves to the stock, so it needs no delivery note. A new note gets 409
 `left_by_trip` if its parts and quantities are exactly what the last stop to leave anything at that
 shop really left, or what the open trip still plans to leave there. If it's a different delivery, send
 it with `"is_separate": true`. A note with other parts or quantities isn't caught, nor is one for an
 earlier stop, and it adds the parts again until it's withdrawn.
 
+### Withdrawing a stop
 Withdrawing a stop puts what it moved back in the van or the shop, and it can then be made again. The
-other stops, the forecast and the reports stay as they are. A stop that isn't made gets 204 too. A
-refusal gets 409, and changes nothing:
+other stops, the forecast and the reports stay as they are. The reply is 204, even if the stop hadn't
+been made. A refusal gets 409, and changes nothing:
 
 | Code | Why | What to do |
 |-|-|-|
@@ -112,16 +151,11 @@ Following that advice comes to an end, since a refusal only sends you to a later
 `not_in_stock` holds the last one back. A delivery counts as later than any collection that it can't have
 been made without, as when the one that first supplied it has been withdrawn.
 
-Earlier builds don't record the order of stops. Theirs count as made before this build's, so don't let both
-record a trip's stops. Among them, each delivery counts as made as early as the van had its parts, and
-otherwise they go by number. Where the real order was different, `withdraw_first` can name a stop needlessly,
-or miss one that did rely on this one. A pump can then lack a repair, or the forecast fail, until that stop
-is withdrawn too.
-
-## How sure it is
-**Proved,** for all inputs to these calculations. Each goes by the pumps, travel times, stock and reports
-that it's given, at that moment. Reading the right ones from the database, and saving the answer, are only
-tested.
+## What is proved, and what is only tested
+### Proved
+The first column holds for all inputs to these calculations. Each goes by the pumps, travel times,
+stock and reports that it's given at that moment. Reading the right ones from the database, and saving
+the answer, are only tested.
 
 | What's proved | What's only tested |
 |-|-|
@@ -139,7 +173,7 @@ tested.
 | A receipt's number ignores case, leading zeros, which separator is used, and any separator that isn't between two digits. It keeps every letter and every digit from 1 to 9, in order. | That 10 and 100 are different receipts, as are 1-23 and 12-3. |
 | The check on roles allows a coordinator any change to a shop's stock. It allows a shopkeeper any at their own shop, except reporting a fitting. It allows a mechanic only to report and withdraw fittings, at any shop. | Signing in, ending a token, that each route makes the right check, and that a mechanic withdraws only their own fittings. |
 
-**Checked as it runs:**
+### Checked as it runs
 - Each plan is rehearsed, and isn't saved if it collects a part that a pump's repair relies on, or delivers
   one that's not in the van. If nothing else changes, a plan that passes is proved to cost no pump a
   repair, whichever of its stops are made.
@@ -147,7 +181,8 @@ tested.
   on record, that this equals what those add up to and isn't negative, and that a trip has delivered
   no more than it had.
 
-**Only tested,** besides the table's last column:
+### Only tested
+Besides the table's second column, tests check the following:
 - Stock, coverage, needs, stops and forecasts agree with a plain model on random districts, while reports,
   parts lists, pumps, travel times and the limit change between a plan and its stops.
 - A delivery note is refused as a trip's just when that model says so.
@@ -157,22 +192,26 @@ tested.
 - On random trips with stops made, withdrawn and made again, every stop can be withdrawn in the end, and none
   that a refusal names is waiting for the refused one. If nothing else changes, no pump loses a repair that it
   had, and no top-up is left with a promised repair's parts.
-- The order of a list's lines changes neither a refusal nor the order in which shelves are locked. Twenty sales
-  sent at once take about 0.2 seconds in any order (test/burst.py).
-- The limits on a fitting's date, and which names of parts are alike.
 - Top-ups undo no repair that the trip placed, pass no target, are shared as if one at a time, and keep
   to `max_shops`. Loading a part's whole shortfall fills its targets.
-- The step `believe_sales` corrects the stock once, and leaves the reports as they are.
-- Reports, withdrawals and stops that come at the same moment, reports whose replies are lost, and
-  stops and their withdrawals that are cut off by a crash.
+- The order of a list's lines changes neither a refusal nor the order in which shelves are locked.
+- The stock stays right when reports, withdrawals and stops come at the same moment, when a report's reply
+  is lost, and when a crash cuts off a stop or its withdrawal.
+- An `Idempotency-Key` keeps a late repeat from undoing a correction, and lasts a day.
+- A fitting's date keeps to its limits, and a part is refused if its name is like another's.
 - A shop's reports are hidden from other shops' keepers, and from mechanics who didn't make them.
   Anyone can see the stock change, and a mechanic can learn of a receipt by reporting a fitting under
   its number.
+- An earlier build's database opens. Where that corrects the stock, it does so once.
 
 The planner is a search, and isn't certain to find the best trip. In 9,997 of 10,000 small random
 districts, it gave a first repair to at least as many people as the best sharing of the new stock.
 The tests keep 300 of those. In 2,000 more, a trip to two shops helps someone whenever moving one
 shop's idle parts to another would, though not always as many people.
+
+## Limits and measured times
+A list has up to 500 parts, or 100 for a repair, and up to a million of each. `max_shops` is from 1 to
+100,000.
 
 These are measured times for a first trip, on four cores, with 400 empty shops, 20,000 communities, 40 parts
 and 30 repairs (slow/first_trip.sh, where `SIDE` sets how close the shops are):
@@ -186,19 +225,40 @@ and 30 repairs (slow/first_trip.sh, where `SIDE` sets how close the shops are):
 | 98 | 36 s, with 100,000 of each part | 33 s |
 | 194 | 84 s, with 100,000 of each part | 64 s |
 
-A plan that takes over two minutes is stopped with 503. None from empty shelves was, even with 283 shops in
-reach. But gathering idle parts is much slower than placing new ones: with 34 in reach, a few of one part at
-each shop and a load of just 10 of each, planning can get 503. A larger load or a small `max_shops` leaves less
-to gather. Dozens of long parts lists can also take too long. With two shops in reach and stock on the shelves
-(slow/country.sh), a plan takes 2 to 8 seconds.
+A plan that takes over two minutes is stopped with 503. No plan from empty shelves took that long, even
+with 283 shops in reach. But gathering idle parts is much slower than placing new ones. With 34 shops in
+reach, a few of one part at each shop and a load of just 10 of each, planning can get 503. A larger load or
+a small `max_shops` leaves less to gather. Dozens of long parts lists can also take too long. With two shops
+in reach and stock on the shelves (slow/country.sh), a plan takes 2 to 8 seconds.
 
-At that size, `/needs` and the overview work with 59 shops in reach, though now and then the overview gets 500
+At that size, `/needs` and `/coverage` work with 59 shops in reach, though now and then `/coverage` gets 500
 for its CPU time. With 76 they get 507 until the travel limit is lowered.
 
-A stop takes about a second where 1,500 communities each reach
-100 shops (test/crowded.py), and is given up to ten. A sale whose fittings list 5,000 different parts
-takes about a second (test/paperwork.py). Topping up 500 parts at each of 400 shops takes about 25
-seconds to plan and save (test/full_van.py with `SHOPS=400`).
+- In a town where 1,500 communities each reach 100 shops (test/crowded.py), a stop takes about a second, and
+  is given up to ten. Withdrawing one also takes about a second, with up to 98 later stops to check. It gets
+  503 if that check alone takes over three.
+- A trip that tops up 500 parts at each of 400 shops takes about 25 seconds to plan and save
+  (test/full_van.py with `SHOPS=400`). Withdrawing one of its stops takes under a second.
+- A sale whose fittings list 5,000 different parts takes about a second (test/paperwork.py).
+- Twenty sales sent at once take about 0.2 seconds, in whatever order they list their parts (test/burst.py).
 
-Withdrawing a stop of that trip takes under a second. It takes about a second in that town, with up
-to 98 later stops to check. It gets 503 if that check alone takes over three.
+## Upgrading from an earlier build
+This build brings an earlier one's database up to date when it starts. Stop every older copy first,
+and don't let one serve beside it. An older copy can get 500 for some reports, knows nothing of a
+trip's targets, and doesn't record the order of its stops.
+
+**Receipts.** Earlier builds took "M.G. 7" and "MG7" for two receipts. A migration joins them, and gives
+back any part that left twice. If the same report stands under both spellings, startup stops at the step
+`join_letters_in_references`. Withdraw one of the two with the earlier build, and start again.
+
+**Fittings.** Earlier builds also took whatever was fitted beyond a receipt's sale. The step
+`believe_sales` gives those parts back, and changes no report. No build from before that step will start
+afterward.
+
+**An open trip.** A trip that an earlier build planned finishes as it would have then, with each delivery
+leaving whatever the van has.
+
+**Its stops.** Those that an earlier build recorded count as made before this build's. Among them, each
+delivery counts as made as early as the van had its parts, and otherwise they go by number. Where the real
+order was different, `withdraw_first` can name a stop needlessly, or miss one that did rely on the withdrawn
+one. A pump can then lack a repair, or the forecast fail, until that stop is withdrawn too.

@@ -1,5 +1,5 @@
 // A plain model of a small district. It makes each change both here and on the scene's server, and
-// expects the reply that NOTES.md calls for.
+// expects the reply that README.md and NOTES.md call for.
 import json { Json }
 import random { Rng }
 import server/test_db
